@@ -1,0 +1,40 @@
+// Tells the two alphabets apart, by each character's Unicode script and never by its shape.
+import unicode
+
+pub table Alphabet | title: Str {
+  cyrillic         | "Cyrillic"
+  latin            | "Latin"
+}
+
+// Digits, spaces, punctuation and combining accents are at home in either alphabet.
+pub fn is_neutral(c: Char) -> Bool { unicode.script(c) is :common | :inherited }
+
+pub fn Alphabet.allows(self, c: Char) -> Bool {
+  is_neutral(c) or match self {
+    :cyrillic => unicode.script(c) is :cyrillic
+    :latin => unicode.script(c) is :latin
+  }
+}
+
+// No letter belongs to both alphabets, whatever it looks like.
+claim every c: Char {
+  is_neutral(c) or not (Alphabet.cyrillic.allows(c) and Alphabet.latin.allows(c))
+}
+
+// A letter of another alphabet. `position` counts characters, from 1.
+pub data Stray { letter: Char, position: Int }
+
+pub fn Alphabet.strays(self, name: Str) -> List<Stray> {
+  var strays = List<Stray>()
+  for at, letter in name.char_list() {
+    if not @allows(letter) { strays.push(Stray { letter, position: at + 1 }) }
+  }
+
+  strays
+}
+
+// Gives the script and the code point, since a reader can't see what's wrong with a look-alike.
+pub fn Stray.describe(self) -> Text {
+  code = Int(@letter).hex(4).upper_ascii()
+  "character {@position} is {unicode.script(@letter).name} {@letter} (U+{code})"
+}
