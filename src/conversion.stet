@@ -1,0 +1,129 @@
+// One of the ministry's conversion tables, and how it spells a name.
+import json { Json }
+import unicode
+import ./alphabet { Alphabet }
+
+// A table as the ministry writes it. Everything is in small letters, apart from `capitals`' values.
+pub data TableFile is Json {
+  name: Text,
+  letters: Map<Text, Text>,
+  word_start: Map<Text, Text> = Map(),  // comes before `letters` at the start of a word
+  capitals: Map<Text, Text> = Map(),    // for a Latin letter with an unusual capital, as i has in İ
+}
+
+// A mistake in what the ministry supplied.
+pub data InvalidRules { message: Text }
+
+pub type Table {
+  pub readonly name: Text,
+  letters: Replacements,
+  word_start: Replacements,
+  capitals: Map<Char, Char>,
+}
+
+// The Latin text for each run of small Cyrillic letters. `longest` counts the longest run's
+// letters.
+type Replacements { latin_for: Map<List<Char>, Text>, longest: Size }
+
+pub fn Table.new(file: TableFile) -> Table {
+  if file.name.is_blank() { fail InvalidRules { message: "a table has no name" } }
+
+  owner = "table {file.name}"
+  Table {
+    name: file.name,
+    letters: read_replacements(owner, file.letters),
+    word_start: read_replacements(owner, file.word_start),
+    capitals: read_capitals(owner, file.capitals),
+  }
+}
+
+// Returns the text in NFC. A look-alike in the rules would pass for correct in every name that it
+// reached, so it's refused here.
+pub fn read_text_in(expected: Alphabet, owner: Str, text: Str) -> Text {
+  normal = unicode.nfc(text)
+  if expected.strays(normal).first() is some(stray) {
+    fail InvalidRules { message: "{owner}: \"{text}\" isn't {expected.title}: {stray.describe()}" }
+  }
+
+  normal
+}
+
+fn read_replacements(owner: Str, written: Map<Text, Text>) -> Replacements {
+  var latin_for = Map<List<Char>, Text>(), longest: Size = 0
+  for cyrillic, latin in written {
+    run = read_text_in(:cyrillic, owner, cyrillic).char_list()
+    if run.is_empty() or not run.all(c => unicode.is_lower(c) and not alphabet.is_neutral(c)) {
+      fail InvalidRules { message: "{owner}: \"{cyrillic}\" must be one or more small letters" }
+    }
+
+    if latin.chars.any(c => unicode.is_upper(c)) {
+      fail InvalidRules { message: "{owner}: \"{latin}\" must have no capitals" }
+    }
+
+    if latin_for.has(run) {
+      fail InvalidRules { message: "{owner}: \"{cyrillic}\" is there twice" }
+    }
+
+    longest = max(longest, run.size)
+    latin_for[run] = read_text_in(:latin, owner, latin)
+  }
+
+  Replacements { latin_for, longest }
+}
+
+fn read_capitals(owner: Str, written: Map<Text, Text>) -> Map<Char, Char> {
+  Map.of_pairs(
+    written.map((small, capital) => (read_letter(owner, small), read_letter(owner, capital)))
+  )
+}
+
+fn read_letter(owner: Str, text: Str) -> Char {
+  [letter] = read_text_in(:latin, owner, text).char_list()
+    else fail InvalidRules { message: "{owner}: \"{text}\" must be one letter" }
+  letter
+}
+
+// Returns the name's Latin spelling, in NFC, or none if the table lacks one of its letters. A Latin
+// letter is never copied through, since it may be a look-alike that was typed by mistake.
+pub fn Table.spell(self, name: Str) -> Text? {
+  var latin = ""
+  for run in name.char_list().chunks_by(c => alphabet.is_neutral(c)) {
+    if alphabet.is_neutral(run[0]) {
+      for c in run { latin.push_char(c) }
+    } else {
+      latin.add(try @spell_word(run))
+    }
+  }
+
+  unicode.nfc(latin)
+}
+
+fn Table.spell_word(self, word: [Char]) -> Text? {
+  small = word.map(c => unicode.lower_char(c))
+  is_all_capitals = word.size > 1 and word.all(c => unicode.is_upper(c))
+
+  var latin = "", at = 0
+  while at < word.size {
+    opening = if at == 0 { @word_start.longest_match(small) } else { none }
+    (size, replacement) = try (opening else @letters.longest_match(small[at..]))
+
+    var is_capital = unicode.is_upper(word[at])
+    for c in replacement.chars {
+      latin.push_char(if is_capital { @capitals.get(c) else unicode.upper_char(c) } else { c })
+      is_capital = is_all_capitals
+    }
+
+    at += size
+  }
+
+  latin
+}
+
+// Finds the longest run that `letters` begins with, and returns its size and its Latin text.
+fn Replacements.longest_match(self, letters: [Char]) -> (Int, Str)? {
+  for size in reverse 1..=min(@longest, letters.size) {
+    if @latin_for.get(letters[..size]) is some(latin) { return (size, latin[..]) }
+  }
+
+  none
+}

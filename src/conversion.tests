@@ -1,0 +1,45 @@
+fn table_of(fields: Str) -> Table {
+  Table(json.decode<TableFile>("\{\"name\": \"t\", {fields}\}"))
+}
+
+fn spelled(name: Str) -> Text? {
+  table_of(
+    `"letters": {"а": "a", "е": "e", "и": "i", "і": "ı", "л": "l", "у": "u", "ш": "sh", "ь": "", `
+      + `"я": "ia", "ия": "ia"}, "word_start": {"е": "ye"}, "capitals": {"i": "İ"}`
+  ).spell(name)
+}
+
+test spelled {
+  ""          => ""
+  "Шу"        => "Shu"
+  "ШУ"        => "SHU"
+  "Ш. Аль-2"  => "Sh. Al-2"
+  "Іле Или"   => "Ile İli"
+  "Алия"      => "Alia"
+  "АЛИЯ"      => "ALİA"
+  "Еле ел"    => "Yele yel"
+  "Шу\u{301}" => "Sh\u{fa}"
+  "Шар"       => none
+  "Ш\u{79}"   => none
+}
+
+fn refusal(fields: Str) -> Text? {
+  _ = table_of(fields) catch InvalidRules(e) { return e.message }
+  none
+}
+
+test refusal {
+  `"letters": {"\u0061": "a"}`              => `table t: "a" isn't Cyrillic: character 1 is latin a (U+0061)`
+  `"letters": {"а": "\u0430"}`              => `table t: "а" isn't Latin: character 1 is cyrillic а (U+0430)`
+  `"letters": {"": "a"}`                    => `table t: "" must be one or more small letters`
+  `"letters": {"Б": "b"}`                   => `table t: "Б" must be one or more small letters`
+  `"letters": {"б": "B"}`                   => `table t: "B" must have no capitals`
+  `"letters": {"и\u0306": "i", "й": "y"}`   => `table t: "й" is there twice`
+  `"letters": {}, "capitals": {"sh": "SH"}` => `table t: "sh" must be one letter`
+}
+
+test "a spelling is wholly Latin, and comes from a name that's wholly Cyrillic" (name: Text) {
+  if spelled(name) is some(latin) {
+    expect Alphabet.latin.strays(latin).is_empty() and Alphabet.cyrillic.strays(name).is_empty()
+  }
+}
