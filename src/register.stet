@@ -1,0 +1,44 @@
+// One register, held in memory: a tree of places, from regions down to streets.
+import unicode
+
+// `parent` is a position in the register's `places`, and is none for a place at the top.
+pub data Place { id: Text, name: Text, kind: Text, parent: Size? }
+
+pub type Register { pub readonly places: List<Place>, ids: Set<Text> }
+  // A parent comes before its children, so the places form a tree.
+  claim every at, place in @places {
+    if place.parent is some(parent) { parent < at }
+  }
+
+pub data RepeatedId { id: Text }
+
+pub fn Register.new() -> Register { Register { places: [], ids: Set() } }
+
+// Names are kept in NFC, so й is the same letter whether it was typed as one character or two.
+pub fn Register.add(edit self, place: Place) {
+  require if place.parent is some(parent) { parent < @places.size }
+
+  if not @ids.add(place.id) { fail RepeatedId { id: place.id } }
+  @places.push(Place { ..place, name: unicode.nfc(place.name) })
+}
+
+// Returns the names from the top down to this place.
+pub fn Register.path(self, at: Size) -> List<Text> {
+  var names = List<Text>(), next: Size? = at
+  while next is some(current) {
+    names.push(@places[current].name)
+    next = @places[current].parent
+  }
+
+  names.reversed()
+}
+
+// Returns how many places lie below each place, at any depth.
+pub fn Register.descendant_counts(self) -> List<Int> {
+  var counts = List.filled(@places.size, 0)
+  for at, place in reverse @places {
+    if place.parent is some(parent) { counts[parent] += counts[at] + 1 }
+  }
+
+  counts
+}

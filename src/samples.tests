@@ -1,0 +1,27 @@
+// Builds the values that several modules' tests need.
+import ./register { Place, Register }
+
+const kinds: List<Text> = ["region", "village", "street"]
+
+// Reads an outline such as "Абай, >Ақсу, >>Мир, Ұлытау", where each > is a level down: regions,
+// then villages, then streets. The ids are the prefix and 1, 2, 3 and so on.
+pub fn register_of(id_prefix: Str, outline: Str) -> Register {
+  var built = Register(), ancestors = List<Size>()
+  if outline.is_empty() { return built }
+
+  for at, item in outline.split_text(", ").list() {
+    depth = item.count(">")
+    ancestors.truncate(depth)
+    place = Place {
+      id: "{id_prefix}{at + 1}",
+      name: item[depth..],
+      kind: kinds[depth],
+      parent: ancestors.last(),
+    }
+
+    built.add(place) catch _ { panic("the ids are numbered") }
+    ancestors.push(at)
+  }
+
+  built
+}
