@@ -1,5 +1,14 @@
 // Builds the values that several modules' tests need.
 import ./register { Place, Register }
+import ./rulebook { Rulebook }
+
+pub const example_rules: Str = embed "../example/rules.json"
+
+// The example's rules, with these exceptions added.
+pub fn rules_with(exceptions: [Str]) -> Rulebook {
+  added = exceptions.map(entry => "{entry},").join("")
+  Rulebook.parse(example_rules.replace(`"exceptions": [`, `"exceptions": [` + added))
+}
 
 const kinds: List<Text> = ["region", "village", "street"]
 

@@ -1,0 +1,118 @@
+// All that the ministry supplies: the current table, the older ones and the exceptions.
+import json { Json }
+import unicode
+import ./conversion { InvalidRules, Table, TableFile, read_text_in }
+import ./register { Place }
+
+data RulesFile is Json {
+  current: TableFile,
+  older: List<TableFile> = [],  // newest first
+  exceptions: List<ExceptionEntry> = [],
+}
+
+// `approved` has no default, so that a proposal can't take effect by an oversight.
+data ExceptionEntry { cyrillic: Text, id: Text?, latin: Text, approved: Bool }
+
+// What an exception applies to: every place with this Cyrillic name, or just the one with this id.
+pub data Subject { name: Text, id: Text? }
+
+pub type Rulebook { current: Table, older: List<Table>, pub readonly approved: Map<Subject, Text> }
+
+// Where a spelling comes from.
+pub type Source = exception | current | older(Size)
+
+pub fn Rulebook.parse(text: Str) -> Rulebook {
+  file = json.decode_strict<RulesFile>(text) catch e { fail InvalidRules { message: "{e}" } }
+
+  var names = Set<Text>()
+  for written in [file.current] + file.older {
+    if not names.add(written.name) {
+      fail InvalidRules { message: "two tables are named {written.name}" }
+    }
+  }
+
+  Rulebook {
+    current: Table(file.current),
+    older: file.older.map(written => Table(written)),
+    approved: read_approved(file.exceptions),
+  }
+}
+
+fn read_approved(entries: [ExceptionEntry]) -> Map<Subject, Text> {
+  var approved = Map<Subject, Text>()
+  for at, entry in entries {
+    if not entry.approved { continue }
+
+    owner = "exception {at + 1}"
+    latin = read_text_in(:latin, owner, entry.latin)
+    if latin.is_blank() {
+      fail InvalidRules { message: "{owner}: the Latin name is blank" }
+    }
+
+    subject = Subject { name: unicode.nfc(entry.cyrillic), id: entry.id }
+    if approved.get(subject) is some(earlier) and earlier != latin {
+      fail InvalidRules {
+        message: "{owner}: \"{subject.name}\" is already approved as \"{earlier}\"",
+      }
+    }
+
+    approved[subject] = latin
+  }
+
+  approved
+}
+
+// Lists the sources in order of priority.
+pub fn Rulebook.sources(self) -> List<Source> {
+  var sources: List<Source> = [:exception, :current]
+  for at in 0..@older.size { sources.push(:older(at)) }
+  sources
+}
+
+pub fn Rulebook.title(self, source: Source) -> Text {
+  match source {
+    :exception => "exception"
+    :current => "table {@current.name}"
+    :older(at) => "table {@older[at].name}"
+  }
+}
+
+// An exception for the place itself comes before one for every place of its name.
+pub fn Rulebook.exception(self, place: Place) -> Text? {
+  @approved.get(Subject { name: place.name, id: place.id })
+    else @approved.get(Subject { name: place.name, id: none })
+}
+
+pub fn Rulebook.spell(self, place: Place, source: Source) -> Text? {
+  match source {
+    :exception => @exception(place)
+    :current => @current.spell(place.name)
+    :older(at) => @older[at].spell(place.name)
+  }
+}
+
+// Returns the Latin name that this place ought to have, or none if the rules don't give one.
+pub fn Rulebook.required(self, place: Place) -> Text? {
+  @exception(place) else @current.spell(place.name)
+}
+
+pub type Verdict = correct | outdated | exception_ignored
+
+// Judges a spelling that one of the sources gives for this place.
+pub fn Rulebook.judge(self, place: Place, latin: Str) -> Verdict {
+  // Whatever the tables say, the approved spelling is correct, and no other is.
+  spec for_place = @approved.get(Subject { name: place.name, id: place.id })
+  spec for_name = @approved.get(Subject { name: place.name, id: none })
+  claim if for_place is some(approved) { (result is :correct) == (latin == approved) }
+  claim if for_place is none and for_name is some(approved) {
+    (result is :correct) == (latin == approved)
+  }
+
+  // Otherwise only the current table is.
+  claim if for_place is none and for_name is none {
+    (result is :correct) == (@current.spell(place.name) == latin)
+  }
+
+  if @required(place) == latin { return :correct }
+  if @exception(place) is none { :outdated } else { :exception_ignored }
+}
