@@ -42,3 +42,10 @@ pub fn Register.descendant_counts(self) -> List<Int> {
 
   counts
 }
+
+pub fn Register.positions(self) -> List<Size> { List.filled_by(@places.size, at => Size(at)) }
+
+// Returns the children of each parent, in the order of the first child.
+pub fn Register.families(self) -> Map<Size?, List<Size>> {
+  @positions().group_by(at => @places[at].parent)
+}

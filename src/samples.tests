@@ -1,4 +1,5 @@
 // Builds the values that several modules' tests need.
+import ./pairing { Inputs }
 import ./register { Place, Register }
 import ./rulebook { Rulebook }
 
@@ -33,4 +34,12 @@ pub fn register_of(id_prefix: Str, outline: Str) -> Register {
   }
 
   built
+}
+
+pub fn inputs_of(cyrillic: Str, latin: Str, exceptions: [Str] = []) -> Inputs {
+  Inputs {
+    cyrillic: register_of("c", cyrillic),
+    latin: register_of("l", latin),
+    rules: rules_with(exceptions),
+  }
 }

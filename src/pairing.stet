@@ -1,0 +1,134 @@
+// Pairs the two registers' entries, from the top down. Entries are named by their positions.
+//
+// Under each pair of parents there's a round for each source of spellings, in order of priority. A
+// round pairs two entries only if neither has a rival in it.
+import ./register { Place, Register }
+import ./rulebook { Rulebook, Source }
+
+pub data Inputs { cyrillic: Register, latin: Register, rules: Rulebook }
+
+// All that can tell one Latin entry from another, since the ids mean nothing across the registers.
+pub data Slot { parent: Size?, kind: Text, name: Text }
+
+pub fn slot_of(place: Place) -> Slot {
+  Slot { parent: place.parent, kind: place.kind, name: place.name }
+}
+
+// Returns the Latin entries that are in each slot.
+pub fn index_slots(latin: Register) -> Map<Slot, List<Size>> {
+  claim indexes(result, latin)
+
+  latin.positions().group_by(at => slot_of(latin.places[at]))
+}
+
+spec fn indexes(slots: Map<Slot, List<Size>>, latin: Register) -> Bool {
+  every slot, entries in slots {
+    every at in entries { at < latin.places.size and slot_of(latin.places[at]) == slot }
+  }
+}
+
+// A Cyrillic entry's partner, and the source that explains the partner's name.
+pub data Partner { at: Size, source: Source }
+
+pub type Pairing {
+  pub readonly of_cyrillic: Map<Size, Partner>,
+  pub readonly of_latin: Map<Size, Size>,
+}
+  // Each entry is its partner's only partner.
+  claim every cyrillic, partner in @of_cyrillic { @of_latin.get(partner.at) == cyrillic }
+  claim every latin, cyrillic in @of_latin { @of_cyrillic.get(cyrillic)?.at == latin }
+
+// Returns where this source says that the place's partner is, or none if its parent has no partner
+// or the source can't spell its name.
+pub fn Pairing.slot_for(self, place: Place, source: Source, rules: Rulebook) -> Slot? {
+  parent: Size? = if place.parent is some(at) { (try @of_cyrillic.get(at)).at } else { none }
+  Slot { parent, kind: place.kind, name: try rules.spell(place, source) }
+}
+
+// Partners are of one kind, and either both are at the top or their parents are partners.
+spec fn follows_parents(pairing: Pairing, inputs: Inputs) -> Bool {
+  every at, partner in pairing.of_cyrillic {
+    inputs.cyrillic.places.get(at) is some(cyrillic)
+      and inputs.latin.places.get(partner.at) is some(latin)
+      and cyrillic.kind == latin.kind
+      and match cyrillic.parent {
+        none => latin.parent is none
+        some(parent) => pairing.of_cyrillic.get(parent) is some(above) and latin.parent == above.at
+      }
+  }
+}
+
+// Each partner's name is, character for character, what its source gives.
+spec fn is_explained(pairing: Pairing, inputs: Inputs) -> Bool {
+  every at, partner in pairing.of_cyrillic {
+    inputs.cyrillic.places.get(at) is some(cyrillic)
+      and inputs.latin.places.get(partner.at) is some(latin)
+      and inputs.rules.spell(cyrillic, partner.source) == latin.name
+  }
+}
+
+// The entries that were tied with a rival. A later round can't settle the tie, since it has weaker
+// evidence.
+type Ties { cyrillic: Set<Size> = Set(), latin: Set<Slot> = Set() }
+
+pub fn pair(inputs: Inputs) -> Pairing {
+  claim follows_parents(result, inputs)
+  claim is_explained(result, inputs)
+
+  slots = index_slots(inputs.latin)
+  var pairing = Pairing { of_cyrillic: Map(), of_latin: Map() }
+
+  // A parent comes before its children, so its family does too.
+  for _, siblings in inputs.cyrillic.families() {
+    var ties = Ties {}
+    for source in inputs.rules.sources() {
+      pairing.run_round(edit ties, siblings, source, slots, inputs)
+    }
+  }
+
+  pairing
+}
+
+fn Pairing.run_round(
+  edit self,
+  edit ties: Ties,
+  siblings: [Size],
+  source: Source,
+  slots: Map<Slot, List<Size>>,
+  inputs: Inputs,
+) {
+  proved require indexes(slots, inputs.latin)
+  proved require follows_parents(self, inputs) and is_explained(self, inputs)
+  claim follows_parents(self, inputs) and is_explained(self, inputs)
+
+  var demand = Map<Slot, Int>()
+  for at in siblings {
+    if @wanted_slot(ties, at, source, inputs) is some(slot) { demand.increment(slot) }
+  }
+
+  for at in siblings {
+    slot = @wanted_slot(ties, at, source, inputs) else continue
+    candidates = slots.get(slot) else continue
+    if @of_latin.has(candidates[0]) { continue }
+
+    if demand[slot] == 1 and candidates.size == 1 and not ties.latin.has(slot) {
+      @join(at, Partner { at: candidates[0], source })
+    } else {
+      ties.cyrillic.add(at)
+      ties.latin.add(slot)
+    }
+  }
+}
+
+// Returns none if the entry takes no part in this round.
+fn Pairing.wanted_slot(self, ties: Ties, at: Size, source: Source, inputs: Inputs) -> Slot? {
+  if @of_cyrillic.has(at) or ties.cyrillic.has(at) { return none }
+  @slot_for(inputs.cyrillic.places[at], source, inputs.rules)
+}
+
+fn Pairing.join(edit self, at: Size, partner: Partner) {
+  proved require not @of_cyrillic.has(at) and not @of_latin.has(partner.at)
+
+  @of_cyrillic[at] = partner
+  @of_latin[partner.at] = at
+}
