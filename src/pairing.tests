@@ -1,4 +1,4 @@
-import ./samples { inputs_of }
+import ./samples { World, inputs_of }
 
 fn describe_pairs(inputs: Inputs) -> Text {
   pair(inputs).of_cyrillic
@@ -37,4 +37,52 @@ test "a better source wins a spelling, and the loser may still find its own" {
   exception = `{"cyrillic": "Абай", "latin": "Şu", "approved": true}`
   expect describe_pairs(inputs_of("Шу, Абай", "Şu, Shu, Abai", [exception]))
     == "c1=l2 table passport, c2=l1 exception"
+}
+
+// The plain way: compare every entry with every other, and then descend into each pair.
+fn model(inputs: Inputs, cyrillic_parent: Size?, latin_parent: Size?) -> List<(Size, Partner)> {
+  (cyrillic, latin) = (inputs.cyrillic.places[..], inputs.latin.places[..])
+  var waiting = inputs.cyrillic.positions().filter(c => cyrillic[c].parent == cyrillic_parent)
+  var free = inputs.latin.positions().filter(l => latin[l].parent == latin_parent)
+  var links = List<(Size, Size)>(), found = List<(Size, Partner)>()
+
+  for source in inputs.rules.sources() {
+    earlier = links.size
+    for c in waiting {
+      for l in free {
+        if cyrillic[c].kind == latin[l].kind
+            and inputs.rules.spell(cyrillic[c], source) == latin[l].name {
+          links.push((c, l))
+        }
+      }
+    }
+
+    for (c, l) in links[earlier..] {
+      waiting.retain(other => other != c)
+      if links.count(link => link.0 == c or link.1 == l) == 1 {
+        free.retain(other => other != l)
+        found.push((c, Partner { at: l, source }))
+        found.append(model(inputs, c, l))
+      }
+    }
+  }
+
+  found
+}
+
+test "matches a plain model" (world: World) {
+  inputs = world.inputs()
+  expect pair(inputs).of_cyrillic == Map.of_pairs(model(inputs, none, none))
+}
+
+test "matches the model in every small family" {
+  cyrillic: [Str] = ["Қара", "Кара", "Ғара", "Гара"]
+  latin: [Str] = ["Qara", "Kara", "Gara"]
+  exception = `{"cyrillic": "Ғара", "latin": "Kara", "approved": true}`
+  inputs = inputs_of(
+    "Шу, >{each(cyrillic)}, >{each(cyrillic)}, >{each(cyrillic)}, >>Абай",
+    "Şu, >{each(latin)}, >{each(latin)}, >>Abai",
+    [exception],
+  )
+  expect pair(inputs).of_cyrillic == Map.of_pairs(model(inputs, none, none))
 }

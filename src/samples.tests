@@ -1,4 +1,5 @@
 // Builds the values that several modules' tests need.
+import json
 import ./pairing { Inputs }
 import ./register { Place, Register }
 import ./rulebook { Rulebook }
@@ -42,4 +43,47 @@ pub fn inputs_of(cyrillic: Str, latin: Str, exceptions: [Str] = []) -> Inputs {
     latin: register_of("l", latin),
     rules: rules_with(exceptions),
   }
+}
+
+// Few names, whose spellings overlap from one source to the next, so that generated registers are
+// full of ties and rivals. The last of each has a look-alike.
+const cyrillic_names: List<Text> = ["Қара", "Кара", "Хан", "Һан", "Шу", "Шү", "Ш\u{79}"]
+const latin_names: List<Text> = ["Qara", "Kara", "Han", "Khan", "Şu", "Shu", "Q\u{430}ra"]
+
+pub type NameChoice = Int where 0 <= it < 7
+pub data Draw { name: NameChoice, is_city: Bool, parent: u8 }
+pub data World { cyrillic: List<Draw>, latin: List<Draw>, exception: (NameChoice, NameChoice)? }
+
+pub fn World.inputs(self) -> Inputs {
+  var exceptions = List<Text>()
+
+  // An exception whose Latin name has the look-alike would be refused.
+  if @exception is some((cyrillic, latin)) and latin < 6 {
+    exceptions.push(
+      json.object()
+        .put("cyrillic", cyrillic_names[cyrillic])
+        .put("latin", latin_names[latin])
+        .put("approved", true)
+        .finish()
+    )
+  }
+
+  Inputs {
+    cyrillic: drawn_register(@cyrillic, cyrillic_names),
+    latin: drawn_register(@latin, latin_names),
+    rules: rules_with(exceptions.map(entry => entry[..])),
+  }
+}
+
+fn drawn_register(draws: [Draw], names: [Text]) -> Register {
+  var built = Register()
+  for at, draw in draws {
+    kind = if draw.is_city { "city" } else { "village" }
+    parent = Size.of(Int(draw.parent) % min(at + 1, 4) - 1)
+    built.add(Place { id: "{at}", name: names[draw.name], kind, parent }) catch _ {
+      panic("the ids are numbered")
+    }
+  }
+
+  built
 }
