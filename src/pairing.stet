@@ -15,7 +15,7 @@ pub fn slot_of(place: Place) -> Slot {
 }
 
 // Returns the Latin entries that are in each slot.
-pub fn index_slots(latin: Register) -> Map<Slot, List<Size>> {
+fn index_slots(latin: Register) -> Map<Slot, List<Size>> {
   claim indexes(result, latin)
 
   latin.positions().group_by(at => slot_of(latin.places[at]))

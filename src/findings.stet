@@ -1,0 +1,118 @@
+// Says what became of each entry.
+import ./pairing { Inputs, Pairing, Partner, Slot, slot_of }
+
+// In the order of the report.
+pub table Kind      | is_problem: Bool {
+  missing           | true
+  extra             | true
+  unconvertible     | true
+  ambiguous         | true
+  exception_ignored | true
+  outdated          | true
+  not_compared      | false
+  correct           | false
+}
+
+// `cyrillic` and `latin` are the positions of the entries that it's about.
+pub data Finding {
+  kind: Kind,
+  cyrillic: List<Size> = [],
+  latin: List<Size> = [],
+  explained_by: Text? = none,
+  expected: Text? = none,
+}
+
+pub fn find(inputs: Inputs) -> List<Finding> {
+  pairs = pairing.pair(inputs)
+  var findings = pairs.of_cyrillic.map((at, partner) => judge_pair(inputs, at, partner))
+
+  var left = Leftovers {
+    cyrillic: inputs.cyrillic.positions().filter(at => not pairs.of_cyrillic.has(at)),
+    latin: inputs.latin.positions().filter(at => not pairs.of_latin.has(at)),
+  }
+
+  findings += left.take_ties(inputs, pairs)
+  findings += left.cyrillic.map(at => lone_cyrillic(inputs, pairs, at))
+  findings += left.latin.map(at => lone_latin(inputs, pairs, at))
+
+  findings.sort_by(finding => (Int(finding.kind), finding.cyrillic[..], finding.latin[..]))
+  findings
+}
+
+fn judge_pair(inputs: Inputs, at: Size, partner: Partner) -> Finding {
+  claim (result.kind is :correct)
+    == (inputs.rules.required(inputs.cyrillic.places[at]) == inputs.latin.places[partner.at].name)
+
+  place = inputs.cyrillic.places[at]
+  kind: Kind = match inputs.rules.judge(place, inputs.latin.places[partner.at].name) {
+    :correct => :correct
+    :outdated => :outdated
+    :exception_ignored => :exception_ignored
+  }
+
+  Finding {
+    kind,
+    cyrillic: [at],
+    latin: [partner.at],
+    explained_by: inputs.rules.title(partner.source),
+    expected: if kind is :correct { none } else { inputs.rules.required(place) },
+  }
+}
+
+// The entries that have no partner, and aren't yet in a finding.
+type Leftovers { cyrillic: List<Size>, latin: List<Size> }
+
+// A source links these entries, but names alone can't say which is which.
+fn Leftovers.take_ties(edit self, inputs: Inputs, pairs: Pairing) -> List<Finding> {
+  sources = inputs.rules.sources()
+  @take_groups(
+    :ambiguous,
+    at => sources.filter_map(
+      source => pairs.slot_for(inputs.cyrillic.places[at], source, inputs.rules)
+    ),
+    at => slot_of(inputs.latin.places[at]),
+  )
+}
+
+// Makes a finding of each key that both registers' leftovers have, and removes those entries.
+fn Leftovers.take_groups<K: Key + Copy + Owned>(
+  edit self,
+  kind: Kind,
+  cyrillic_keys: fn(Size) -> List<K>,
+  latin_key: fn(Size) -> K,
+) -> List<Finding> {
+  var groups = Map<K, Finding>()
+  for at in @latin {
+    groups.get_or_insert(latin_key(at), Finding { kind }).latin.push(at)
+  }
+
+  for at in @cyrillic {
+    for key in Set.of(cyrillic_keys(at)) {
+      if edit groups.get(key) is some(group) { group.cyrillic.push(at) }
+    }
+  }
+
+  findings = groups.values().filter(group => not group.cyrillic.is_empty())
+  grouped_cyrillic = Set.of(findings.flat_map(finding => finding.cyrillic))
+  grouped_latin = Set.of(findings.flat_map(finding => finding.latin))
+  @cyrillic.retain(at => not grouped_cyrillic.has(at))
+  @latin.retain(at => not grouped_latin.has(at))
+  findings
+}
+
+fn lone_cyrillic(inputs: Inputs, pairs: Pairing, at: Size) -> Finding {
+  place = inputs.cyrillic.places[at]
+  if place.parent is some(parent) and not pairs.of_cyrillic.has(parent) {
+    return Finding { kind: :not_compared, cyrillic: [at] }
+  }
+
+  // With no spelling to look for, nobody can say that it's missing.
+  expected = inputs.rules.required(place)
+    else return Finding { kind: :unconvertible, cyrillic: [at] }
+  Finding { kind: :missing, cyrillic: [at], expected }
+}
+
+fn lone_latin(inputs: Inputs, pairs: Pairing, at: Size) -> Finding {
+  is_cut_off = inputs.latin.places[at].parent is some(parent) and not pairs.of_latin.has(parent)
+  Finding { kind: if is_cut_off { :not_compared } else { :extra }, latin: [at] }
+}

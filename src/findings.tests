@@ -1,0 +1,53 @@
+import ./samples { World, inputs_of }
+
+// Lists every finding but the correct ones, each as its kind and its entries' ids.
+fn found(cyrillic: Str, latin: Str) -> Text {
+  find(inputs_of(cyrillic, latin))
+    .filter(finding => finding.kind is not :correct)
+    .map(finding => outline(finding))
+    .join(", ")
+}
+
+fn outline(finding: Finding) -> Text {
+  ids = finding.cyrillic.map(at => "c{at + 1}") + finding.latin.map(at => "l{at + 1}")
+  "{finding.kind.name} {ids.join(" ")}"
+}
+
+test "a pair is correct, outdated or against an exception" {
+  expect found("Шу, Ақсу, Байқоңыр", "Şu, Aqsý, Baiqoñyr")
+    == "exception_ignored c3 l3, outdated c2 l2"
+  expect find(inputs_of("Ақсу", "Aqsý")).has(Finding {
+    kind: :outdated,
+    cyrillic: [0],
+    latin: [0],
+    explained_by: "table 2018",
+    expected: "Aqsu",
+  })
+}
+
+test "a place that has moved is missing from one parent and extra in the other" {
+  expect found("Абай, >Шу, >>Мир, Алматы", "Abai, Almaty, >Şu, >>Mir")
+    == "missing c2, extra l3, not_compared l4, not_compared c3"
+}
+
+test "a name that the rules can't spell isn't called missing" {
+  expect found("Київ", "") == "unconvertible c1"
+}
+
+test "namesakes are ambiguous, and not missing or extra" {
+  expect found("Шу, Шу", "Şu") == "ambiguous c1 c2 l1"
+  expect found("Шу", "Şu, Şu, Shu") == "ambiguous c1 l1 l2, ambiguous c1 l3"
+}
+
+test "every entry has exactly one kind of outcome" (world: World) {
+  inputs = world.inputs()
+  outcomes = find(inputs)
+  for at in inputs.latin.positions() {
+    expect outcomes.count(finding => finding.latin.has(at)) == 1
+  }
+
+  for at in inputs.cyrillic.positions() {
+    kinds = outcomes.filter(finding => finding.cyrillic.has(at)).map(finding => finding.kind)
+    expect kinds.size == 1 or (kinds.size > 1 and kinds.all(kind => kind is :ambiguous))
+  }
+}
