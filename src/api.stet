@@ -1,0 +1,85 @@
+// Reads a whole register from its server. README.md describes the API.
+import json { Json }
+import tasks
+import web
+import ./register { Place, Register }
+
+const max_calls_at_once = 8
+
+// The one kind of place that has nothing below it.
+const street = "street"
+
+// `places` has no default, so that an error sent with status 200 isn't taken for an empty list.
+pub data Page is Json { places: List<Item>, next: Text? }
+pub data Item { id: Id, name: Text, kind: Text }
+pub type Id = Text where not it.is_empty(), "can't be empty"
+
+pub data Unreadable { message: Text }
+
+pub type Server { client: web.Client }
+
+// Reading changes nothing, so a call that fails can be made again.
+pub fn Server.new(url: Url, take auth: web.Auth?) -> Server {
+  retry = web.Retry { statuses: [408, 429, 500, 502, 503, 504], first_delay: 500ms }
+  Server { client: web.Client { site: web.site(url), auth, timeout: 30s, retry } }
+}
+
+// Walks down a level at a time. It fails unless it reads everything, since a gap would be reported
+// as missing places.
+pub fn Server.read_register(self) -> Register {
+  var found = Register()
+  var parents: List<Size?> = [none]
+  while not parents.is_empty() {
+    ids = parents.map(parent => parent.map(at => found.places[at].id))
+    families = tasks.map(ids, max_tasks: max_calls_at_once, id => @children(id))
+
+    var next_parents = List<Size?>()
+    for at, family in families {
+      for item in family {
+        if item.kind != street { next_parents.push(found.places.size) }
+
+        // This also ends a walk that a cycle of parents would keep going.
+        found.add(Place {
+          id: item.id,
+          name: item.name,
+          kind: item.kind,
+          parent: parents[at],
+        }) catch e {
+          fail Unreadable { message: "the id {e.id} is listed twice" }
+        }
+      }
+    }
+
+    parents = next_parents
+  }
+
+  found
+}
+
+fn Server.children(self, parent: Text?) -> List<Item> {
+  listing = if parent is some(id) { "the places under {id}" } else { "the top places" }
+  var items = List<Item>(), cursor: Text? = none, cursors_seen = Set<Text>()
+  loop {
+    page = @page(parent, cursor) catch e {
+      fail Unreadable { message: "{listing}: {e.operator_message()}" }
+    }
+
+    items.extend(page.places)
+
+    next = page.next else return items
+    if not cursors_seen.add(next) {
+      fail Unreadable { message: "{listing}: the pages go in a circle" }
+    }
+
+    cursor = next
+  }
+}
+
+fn Server.page(self, parent: Text?, cursor: Text?) -> Page {
+  match (parent, cursor) {
+    (none, none) => @client.get_json<Page>("/places")
+    (none, some(page)) => @client.get_json<Page>("/places?page={page}")
+    (some(id), none) => @client.get_json<Page>("/places?parent={id}")
+    (some(id), some(page)) => @client.get_json<Page>("/places?parent={id}&page={page}")
+  }
+}

@@ -1,0 +1,40 @@
+const abai = `{"id": "a&b", "name": "Абай", "kind": "region"}`
+const mir = `{"id": "2", "name": "Мир", "kind": "street", "postcode": "070000"}`
+
+fn page_of(items: Str, next: Str = "null") -> Text { "\{\"places\": [{items}], \"next\": {next}\}" }
+
+fn answering(bodies: List<Text>) -> web.FakeHttp {
+  web.FakeHttp { replies: bodies.map(body => web.reply(200, body)) }
+}
+
+fn read_from(edit http: web.FakeHttp) -> Register {
+  with Http = edit http { Server("https://register.example/v1", none).read_register() }
+}
+
+test "the walk follows pages, and stops at streets" {
+  var http = answering([page_of("", `"p"`), page_of(abai), page_of(mir, `"p"`), page_of("")])
+  expect read_from(edit http).path(1) == ["Абай", "Мир"]
+  expect http.sent.map(call => "{call.url}".replace("https://register.example", "")) == [
+    "/v1/places", "/v1/places?page=p", "/v1/places?parent=a%26b", "/v1/places?parent=a%26b&page=p",
+  ]
+}
+
+fn refusal(bodies: List<Text>) -> Text? {
+  var http = answering(bodies)
+  _ = read_from(edit http) catch Unreadable(e) { return e.message }
+  none
+}
+
+test "a place that's its own parent is refused" {
+  expect refusal([page_of(abai), page_of(abai)]) == "the id a&b is listed twice"
+}
+
+test "pages that never end are refused" {
+  expect refusal([page_of("", `"p"`), page_of("", `"p"`)])
+    == "the top places: the pages go in a circle"
+}
+
+test "an error sent with status 200 isn't an empty list" {
+  expect refusal([page_of(abai), `{"error": "busy"}`])
+    == "the places under a&b: places: the response isn't the expected JSON: is needed"
+}
