@@ -35,6 +35,7 @@ pub fn Alphabet.strays(self, name: Str) -> List<Stray> {
 
 // Gives the script and the code point, since a reader can't see what's wrong with a look-alike.
 pub fn Stray.describe(self) -> Text {
-  code = Int(@letter).hex(4).upper_ascii()
-  "character {@position} is {unicode.script(@letter).name} {@letter} (U+{code})"
+  "character {@position} is {unicode.script(@letter).name} {@letter} ({code_point(@letter)})"
 }
+
+pub fn code_point(c: Char) -> Text { "U+{Int(c).hex(4).upper_ascii()}" }

@@ -1,0 +1,100 @@
+// Writes out the findings.
+import unicode
+import ./alphabet
+import ./findings { Finding, Kind }
+import ./pairing { Inputs }
+import ./register { Register }
+
+pub type Report {
+  pub readonly problems: Int,
+  cyrillic_entries: Int,
+  latin_entries: Int,
+  counts: Map<Text, Int>,
+  findings: List<Item>,
+}
+
+// A finding, with its entries looked up.
+data Item {
+  kind: Kind,
+  cyrillic: List<Entry>,
+  latin: List<Entry>,
+  explained_by: Text?,
+  expected: Text?,
+}
+
+data Entry { id: Text, kind: Text, path: List<Text> }
+
+// Every finding is counted, but only the problems are listed unless `lists_all` is set.
+pub fn Report.new(inputs: Inputs, found: [Finding], lists_all: Bool) -> Report {
+  Report {
+    problems: found.count(finding => finding.kind.is_problem),
+    cyrillic_entries: inputs.cyrillic.places.size,
+    latin_entries: inputs.latin.places.size,
+    counts: Map.of(
+      Kind.all,
+      kind => (copy kind.name, found.count(finding => finding.kind == kind)),
+    ),
+    findings: found
+      .filter(finding => lists_all or finding.kind.is_problem)
+      .map(finding => item_of(inputs, finding)),
+  }
+}
+
+fn item_of(inputs: Inputs, finding: Finding) -> Item {
+  Item {
+    kind: finding.kind,
+    cyrillic: finding.cyrillic.map(at => entry_of(inputs.cyrillic, at)),
+    latin: finding.latin.map(at => entry_of(inputs.latin, at)),
+    explained_by: finding.explained_by,
+    expected: finding.expected,
+  }
+}
+
+fn entry_of(source: Register, at: Size) -> Entry {
+  Entry { id: source.places[at].id, kind: source.places[at].kind, path: source.path(at) }
+}
+
+pub fn Report.as_text(self) -> Text {
+  var text = ""
+  for item in @findings { text.add("{item.as_text()}\n") }
+
+  text.add("{@problems.with_noun("problem", "problems")} in {@cyrillic_entries} Cyrillic and ")
+  text.add("{@latin_entries} Latin entries\n")
+  for kind, count in @counts {
+    if count > 0 { text.add("  {in_words(kind)}: {count}\n") }
+  }
+
+  text
+}
+
+fn Item.as_text(self) -> Text {
+  var text = "{in_words(@kind.name)}\n"
+  for entry in @cyrillic { text.add("  Cyrillic: {entry.as_text()}\n") }
+  for entry in @latin { text.add("  Latin: {entry.as_text()}\n") }
+  if @explained_by is some(source) { text.add("  explained by: {visible(source)}\n") }
+  if @expected is some(name) { text.add("  expected: {visible(name)}\n") }
+  text
+}
+
+fn Entry.as_text(self) -> Text {
+  "{@path.map(name => visible(name)).join(" / ")} ({visible(@kind)} {visible(@id)})"
+}
+
+fn in_words(case_name: Str) -> Text { case_name.replace("_", " ") }
+
+// Spells out the characters that a reader couldn't see, or that a terminal would obey.
+fn visible(text: Str) -> Text {
+  chars = text.char_list()
+  var shown = ""
+  for at, c in chars {
+    is_hidden = if c == ' ' {
+      at == 0 or at == chars.size - 1
+    } else {
+      c.is_space() or c.is_unsafe_to_print() or unicode.is_default_ignorable(c)
+    }
+
+    if is_hidden { shown.add("<{alphabet.code_point(c)}>") } else { shown.push_char(c) }
+  }
+
+  shown
+}
