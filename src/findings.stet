@@ -1,16 +1,19 @@
 // Says what became of each entry.
+import ./alphabet { Alphabet }
 import ./pairing { Inputs, Pairing, Partner, Slot, slot_of }
+import ./register { Register }
 
-// In the order of the report.
-pub table Kind      | is_problem: Bool {
-  missing           | true
-  extra             | true
-  unconvertible     | true
-  ambiguous         | true
-  exception_ignored | true
-  outdated          | true
-  not_compared      | false
-  correct           | false
+// In the order of the report. Each entry has one kind of outcome, and may have other findings too.
+pub table Kind      | is_problem: Bool | is_outcome: Bool {
+  missing           | true             | true
+  extra             | true             | true
+  mixed_alphabets   | true             | false
+  unconvertible     | true             | true
+  ambiguous         | true             | true
+  exception_ignored | true             | true
+  outdated          | true             | true
+  not_compared      | false            | true
+  correct           | false            | true
 }
 
 // `cyrillic` and `latin` are the positions of the entries that it's about.
@@ -20,6 +23,7 @@ pub data Finding {
   latin: List<Size> = [],
   explained_by: Text? = none,
   expected: Text? = none,
+  notes: List<Text> = [],
 }
 
 pub fn find(inputs: Inputs) -> List<Finding> {
@@ -34,6 +38,8 @@ pub fn find(inputs: Inputs) -> List<Finding> {
   findings += left.take_ties(inputs, pairs)
   findings += left.cyrillic.map(at => lone_cyrillic(inputs, pairs, at))
   findings += left.latin.map(at => lone_latin(inputs, pairs, at))
+  findings += mixed_alphabets(inputs.cyrillic, :cyrillic)
+  findings += mixed_alphabets(inputs.latin, :latin)
 
   findings.sort_by(finding => (Int(finding.kind), finding.cyrillic[..], finding.latin[..]))
   findings
@@ -115,4 +121,20 @@ fn lone_cyrillic(inputs: Inputs, pairs: Pairing, at: Size) -> Finding {
 fn lone_latin(inputs: Inputs, pairs: Pairing, at: Size) -> Finding {
   is_cut_off = inputs.latin.places[at].parent is some(parent) and not pairs.of_latin.has(parent)
   Finding { kind: if is_cut_off { :not_compared } else { :extra }, latin: [at] }
+}
+
+// Looks at every entry, whether or not it was compared.
+fn mixed_alphabets(entries: Register, side: Alphabet) -> List<Finding> {
+  var findings = List<Finding>()
+  for at, place in entries.places {
+    notes = side.strays(place.name).map(stray => stray.describe())
+    if notes.is_empty() { continue }
+
+    findings.push(match side {
+      :cyrillic => Finding { kind: :mixed_alphabets, cyrillic: [at], notes }
+      :latin => Finding { kind: :mixed_alphabets, latin: [at], notes }
+    })
+  }
+
+  findings
 }

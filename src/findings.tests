@@ -41,7 +41,7 @@ test "namesakes are ambiguous, and not missing or extra" {
 
 test "every entry has exactly one kind of outcome" (world: World) {
   inputs = world.inputs()
-  outcomes = find(inputs)
+  outcomes = find(inputs).filter(finding => finding.kind.is_outcome)
   for at in inputs.latin.positions() {
     expect outcomes.count(finding => finding.latin.has(at)) == 1
   }
@@ -50,4 +50,13 @@ test "every entry has exactly one kind of outcome" (world: World) {
     kinds = outcomes.filter(finding => finding.cyrillic.has(at)).map(finding => finding.kind)
     expect kinds.size == 1 or (kinds.size > 1 and kinds.all(kind => kind is :ambiguous))
   }
+}
+
+test "a look-alike is reported in either register, even under a parent with no partner" {
+  expect found("Абай, >Ш\u{79}", "") == "missing c1, mixed_alphabets c2, not_compared c2"
+  expect find(inputs_of("", "Ab\u{430}i")).has(Finding {
+    kind: :mixed_alphabets,
+    latin: [0],
+    notes: ["character 3 is cyrillic а (U+0430)"],
+  })
 }

@@ -20,6 +20,7 @@ data Item {
   latin: List<Entry>,
   explained_by: Text?,
   expected: Text?,
+  notes: List<Text>,
 }
 
 data Entry { id: Text, kind: Text, path: List<Text> }
@@ -47,6 +48,7 @@ fn item_of(inputs: Inputs, finding: Finding) -> Item {
     latin: finding.latin.map(at => entry_of(inputs.latin, at)),
     explained_by: finding.explained_by,
     expected: finding.expected,
+    notes: finding.notes,
   }
 }
 
@@ -73,6 +75,7 @@ fn Item.as_text(self) -> Text {
   for entry in @latin { text.add("  Latin: {entry.as_text()}\n") }
   if @explained_by is some(source) { text.add("  explained by: {visible(source)}\n") }
   if @expected is some(name) { text.add("  expected: {visible(name)}\n") }
+  for note in @notes { text.add("  {visible(note)}\n") }
   text
 }
 
