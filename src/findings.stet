@@ -9,6 +9,7 @@ pub table Kind      | is_problem: Bool | is_outcome: Bool {
   extra             | true             | true
   mixed_alphabets   | true             | false
   unconvertible     | true             | true
+  collision         | true             | false
   ambiguous         | true             | true
   exception_ignored | true             | true
   outdated          | true             | true
@@ -36,6 +37,7 @@ pub fn find(inputs: Inputs) -> List<Finding> {
   }
 
   findings += left.take_ties(inputs, pairs)
+  findings += collisions(inputs, findings)
   findings += left.cyrillic.map(at => lone_cyrillic(inputs, pairs, at))
   findings += left.latin.map(at => lone_latin(inputs, pairs, at))
   findings += mixed_alphabets(inputs.cyrillic, :cyrillic)
@@ -134,6 +136,35 @@ fn mixed_alphabets(entries: Register, side: Alphabet) -> List<Finding> {
       :cyrillic => Finding { kind: :mixed_alphabets, cyrillic: [at], notes }
       :latin => Finding { kind: :mixed_alphabets, latin: [at], notes }
     })
+  }
+
+  findings
+}
+
+// Finds distinct names under one parent that share a Latin spelling: either the one that the rules
+// require, or one that the Latin register has for them. `links` are the pairs and the ties.
+fn collisions(inputs: Inputs, links: [Finding]) -> List<Finding> {
+  places = inputs.cyrillic.places
+  var sharers = Map<(Size?, Text), Set<Size>>()
+  for at, place in places {
+    if inputs.rules.required(place) is some(spelling) {
+      sharers.get_or_insert((place.parent, spelling), Set()).add(at)
+    }
+  }
+
+  for link in links {
+    spelling = inputs.latin.places[link.latin[0]].name
+    for at in link.cyrillic {
+      sharers.get_or_insert((places[at].parent, spelling), Set()).add(at)
+    }
+  }
+
+  var findings = List<Finding>()
+  for (_, spelling), group in sharers {
+    cyrillic = group.keys().sorted()
+    if cyrillic.any(at => places[at].name != places[cyrillic[0]].name) {
+      findings.push(Finding { kind: :collision, cyrillic, notes: ["each becomes {spelling}"] })
+    }
   }
 
   findings

@@ -60,3 +60,25 @@ test "a look-alike is reported in either register, even under a parent with no p
     notes: ["character 3 is cyrillic а (U+0430)"],
   })
 }
+
+test "distinct names that the current table spells alike collide" {
+  expect found("Хан, Һан", "Han, Han") == "collision c1 c2, ambiguous c1 c2 l1 l2"
+  expect found("Хан, Һан", "") == "missing c1, missing c2, collision c1 c2"
+}
+
+test "an older table's collision counts only where that table was used" {
+  expect found("Шу, Шү", "Shu, Shu") == "collision c1 c2, ambiguous c1 c2 l1 l2"
+  expect found("Қара, Кара", "Qara, Kara") == ""
+}
+
+test "names under different parents don't collide" {
+  expect found("Абай, >Хан, Шу, >Һан", "Abai, >Han, Şu, >Han") == ""
+}
+
+test "an exception can end a collision, or cause one" {
+  exception = `{"cyrillic": "Хан", "latin": "Kan", "approved": true}`
+  expect find(inputs_of("Хан, Һан", "Han, Kan", [exception])).map(finding => outline(finding))
+    == ["correct c1 l2", "correct c2 l1"]
+  expect find(inputs_of("Хан, Кан", "", [exception]))
+    .has(Finding { kind: :collision, cyrillic: [0, 1], notes: ["each becomes Kan"] })
+}
