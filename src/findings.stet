@@ -2,11 +2,13 @@
 import ./alphabet { Alphabet }
 import ./pairing { Inputs, Pairing, Partner, Slot, slot_of }
 import ./register { Register }
+import ./resemblance
 
 // In the order of the report. Each entry has one kind of outcome, and may have other findings too.
 pub table Kind      | is_problem: Bool | is_outcome: Bool {
   missing           | true             | true
   extra             | true             | true
+  near_miss         | true             | true
   mixed_alphabets   | true             | false
   unconvertible     | true             | true
   collision         | true             | false
@@ -38,6 +40,7 @@ pub fn find(inputs: Inputs) -> List<Finding> {
 
   findings += left.take_ties(inputs, pairs)
   findings += collisions(inputs, findings)
+  findings += left.take_near_misses(inputs, pairs)
   findings += left.cyrillic.map(at => lone_cyrillic(inputs, pairs, at))
   findings += left.latin.map(at => lone_latin(inputs, pairs, at))
   findings += mixed_alphabets(inputs.cyrillic, :cyrillic)
@@ -82,6 +85,27 @@ fn Leftovers.take_ties(edit self, inputs: Inputs, pairs: Pairing) -> List<Findin
   )
 }
 
+// No source links these entries, but they look too much alike to be an omission and an addition.
+// Their kinds may differ.
+fn Leftovers.take_near_misses(edit self, inputs: Inputs, pairs: Pairing) -> List<Finding> {
+  var findings = @take_groups(
+    :near_miss,
+    at => {
+      place = inputs.cyrillic.places[at]
+      if not pairs.is_compared(place) { return List<(Size?, Text)>() }
+      resemblance.skeletons_for(place, inputs.rules).map(name => (pairs.latin_parent(place), name))
+    },
+    at => (inputs.latin.places[at].parent, resemblance.skeleton(inputs.latin.places[at].name)),
+  )
+  for edit finding in findings {
+    if finding.cyrillic is [at] {
+      finding.expected = inputs.rules.required(inputs.cyrillic.places[at])
+    }
+  }
+
+  findings
+}
+
 // Makes a finding of each key that both registers' leftovers have, and removes those entries.
 fn Leftovers.take_groups<K: Key + Copy + Owned>(
   edit self,
@@ -110,9 +134,7 @@ fn Leftovers.take_groups<K: Key + Copy + Owned>(
 
 fn lone_cyrillic(inputs: Inputs, pairs: Pairing, at: Size) -> Finding {
   place = inputs.cyrillic.places[at]
-  if place.parent is some(parent) and not pairs.of_cyrillic.has(parent) {
-    return Finding { kind: :not_compared, cyrillic: [at] }
-  }
+  if not pairs.is_compared(place) { return Finding { kind: :not_compared, cyrillic: [at] } }
 
   // With no spelling to look for, nobody can say that it's missing.
   expected = inputs.rules.required(place)

@@ -1,3 +1,4 @@
+import ./register { Place }
 import ./samples { World, inputs_of }
 
 // Lists every finding but the correct ones, each as its kind and its entries' ids.
@@ -48,7 +49,8 @@ test "every entry has exactly one kind of outcome" (world: World) {
 
   for at in inputs.cyrillic.positions() {
     kinds = outcomes.filter(finding => finding.cyrillic.has(at)).map(finding => finding.kind)
-    expect kinds.size == 1 or (kinds.size > 1 and kinds.all(kind => kind is :ambiguous))
+    expect Set.of(kinds).size == 1
+    expect kinds.size == 1 or kinds[0] is :ambiguous | :near_miss
   }
 }
 
@@ -81,4 +83,30 @@ test "an exception can end a collision, or cause one" {
     == ["correct c1 l2", "correct c2 l1"]
   expect find(inputs_of("Хан, Кан", "", [exception]))
     .has(Finding { kind: :collision, cyrillic: [0, 1], notes: ["each becomes Kan"] })
+}
+
+test "a look-alike makes a near miss, and neither a pair nor an omission" {
+  expect found("Абай, >Шу", "\u{410}bai, >Şu")
+    == "near_miss c1 l1, mixed_alphabets l1, not_compared l2, not_compared c2"
+  expect found("\u{43}емей", "Semei") == "near_miss c1 l1, mixed_alphabets c1"
+}
+
+test "a name that lost its accents, or was never converted, is a near miss" {
+  expect find(inputs_of("Ақтөбе", "AQ-TOBE"))
+    == [Finding { kind: :near_miss, cyrillic: [0], latin: [0], expected: "Aqtöbe" }]
+  expect found("Шу", "Шу") == "near_miss c1 l1, mixed_alphabets l1"
+}
+
+test "a change of kind is a near miss" {
+  var inputs = inputs_of("Алматы", "")
+  inputs.latin.add(Place { id: "l1", name: "Almaty", kind: "city", parent: none })
+  expect find(inputs).map(finding => outline(finding)) == ["near_miss c1 l1"]
+}
+
+test "different numbers aren't a near miss" {
+  expect found("Шу-1", "Şu-2") == "missing c1, extra l1"
+}
+
+test "a place is shown beside each name that nearly fits it" {
+  expect found("Хан", "HAN, KHAN") == "near_miss c1 l1, near_miss c1 l2"
 }

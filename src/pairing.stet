@@ -38,11 +38,23 @@ pub type Pairing {
   claim every cyrillic, partner in @of_cyrillic { @of_latin.get(partner.at) == cyrillic }
   claim every latin, cyrillic in @of_latin { @of_cyrillic.get(cyrillic)?.at == latin }
 
+// Whether this Cyrillic place is at the top, or has a parent with a partner.
+pub fn Pairing.is_compared(self, place: Place) -> Bool {
+  @of_cyrillic.has(place.parent else return true)
+}
+
+// Returns the parent that this Cyrillic place's partner must have, which is none at the top.
+pub fn Pairing.latin_parent(self, place: Place) -> Size? {
+  require @is_compared(place)
+
+  @of_cyrillic[try place.parent].at
+}
+
 // Returns where this source says that the place's partner is, or none if its parent has no partner
 // or the source can't spell its name.
 pub fn Pairing.slot_for(self, place: Place, source: Source, rules: Rulebook) -> Slot? {
-  parent: Size? = if place.parent is some(at) { (try @of_cyrillic.get(at)).at } else { none }
-  Slot { parent, kind: place.kind, name: try rules.spell(place, source) }
+  if not @is_compared(place) { return none }
+  Slot { parent: @latin_parent(place), kind: place.kind, name: try rules.spell(place, source) }
 }
 
 // Partners are of one kind, and either both are at the top or their parents are partners.

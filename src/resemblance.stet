@@ -1,0 +1,58 @@
+// Finds names that a reader would take for the same. This only puts two unpaired entries side by
+// side in the report. It must never be used to pair them.
+import unicode
+import ./alphabet { Alphabet }
+import ./register { Place }
+import ./rulebook { Rulebook }
+
+// Each letter looks like the one at the same position in the other list.
+const cyrillic_twins: List<Char> = "АВЕЁКМНОРСТУҮХІӘаеёорсухіһә".char_list()
+const latin_twins: List<Char> = "ABEËKMHOPCTYYXIƏaeëopcyxihə".char_list()
+
+// Replaces the other alphabet's look-alikes with this one's.
+fn read_as(side: Alphabet, name: Str) -> Text {
+  (foreign, own) = match side {
+    :cyrillic => (latin_twins[..], cyrillic_twins[..])
+    :latin => (cyrillic_twins[..], latin_twins[..])
+  }
+
+  var mended = ""
+  for c in name.chars {
+    mended.push_char(if foreign.find(c) is some(at) { own[at] } else { c })
+  }
+
+  mended
+}
+
+// Returns what's left of a Latin name without its look-alikes, case, accents, spaces and
+// punctuation.
+pub fn skeleton(name: Str) -> Text {
+  var kept = ""
+  for c in unicode.lower(unicode.nfd(read_as(:latin, name))).chars {
+    if unicode.is_lower(c) or unicode.is_digit(c) {
+      kept.push_char(if c == 'ı' { 'i' } else { c })
+    }
+  }
+
+  kept
+}
+
+// Returns the skeletons of the Latin names that may have been meant for this Cyrillic place. One is
+// of its own name, which may have been copied without being converted.
+pub fn skeletons_for(place: Place, rules: Rulebook) -> List<Text> {
+  mended = Place { ..place, name: read_as(:cyrillic, place.name) }
+  spellings = rules.sources()
+    .filter_map(source => rules.spell(place, source) else rules.spell(mended, source))
+  (spellings + [place.name]).map(name => skeleton(name))
+}
+
+test "the twins line up, and each is in its own alphabet" {
+  expect cyrillic_twins.size == latin_twins.size
+  expect cyrillic_twins.all(c => not Alphabet.latin.allows(c))
+  expect latin_twins.all(c => not Alphabet.cyrillic.allows(c))
+}
+
+test skeleton {
+  "\u{410}qsý-2" => "aqsy2"
+  "İle  Bı'"     => "ilebi"
+}
