@@ -15,6 +15,7 @@ pub table Kind      | is_problem: Bool | is_outcome: Bool {
   ambiguous         | true             | true
   exception_ignored | true             | true
   outdated          | true             | true
+  unused_exception  | true             | false
   not_compared      | false            | true
   correct           | false            | true
 }
@@ -45,6 +46,7 @@ pub fn find(inputs: Inputs) -> List<Finding> {
   findings += left.latin.map(at => lone_latin(inputs, pairs, at))
   findings += mixed_alphabets(inputs.cyrillic, :cyrillic)
   findings += mixed_alphabets(inputs.latin, :latin)
+  findings += unused_exceptions(inputs)
 
   findings.sort_by(finding => (Int(finding.kind), finding.cyrillic[..], finding.latin[..]))
   findings
@@ -190,4 +192,13 @@ fn collisions(inputs: Inputs, links: [Finding]) -> List<Finding> {
   }
 
   findings
+}
+
+// A slip in an exception, such as a look-alike, would otherwise let a table win without a word.
+fn unused_exceptions(inputs: Inputs) -> List<Finding> {
+  inputs.rules.subjects_absent_from(inputs.cyrillic.places).map(subject => {
+    place = if subject.id is some(id) { "place with the id {id}" } else { "place" }
+    strays = Alphabet.cyrillic.strays(subject.name).map(stray => stray.describe())
+    Finding { kind: :unused_exception, notes: ["no {place} is named {subject.name}"] + strays }
+  })
 }

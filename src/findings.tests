@@ -1,9 +1,9 @@
 import ./register { Place }
-import ./samples { World, inputs_of }
+import ./samples { World, baikonur, inputs_of }
 
 // Lists every finding but the correct ones, each as its kind and its entries' ids.
-fn found(cyrillic: Str, latin: Str) -> Text {
-  find(inputs_of(cyrillic, latin))
+fn found(cyrillic: Str, latin: Str, exceptions: [Str] = []) -> Text {
+  find(inputs_of(cyrillic, latin, exceptions))
     .filter(finding => finding.kind is not :correct)
     .map(finding => outline(finding))
     .join(", ")
@@ -15,7 +15,7 @@ fn outline(finding: Finding) -> Text {
 }
 
 test "a pair is correct, outdated or against an exception" {
-  expect found("Шу, Ақсу, Байқоңыр", "Şu, Aqsý, Baiqoñyr")
+  expect found("Шу, Ақсу, Байқоңыр", "Şu, Aqsý, Baiqoñyr", [baikonur])
     == "exception_ignored c3 l3, outdated c2 l2"
   expect find(inputs_of("Ақсу", "Aqsý")).has(Finding {
     kind: :outdated,
@@ -109,4 +109,19 @@ test "different numbers aren't a near miss" {
 
 test "a place is shown beside each name that nearly fits it" {
   expect found("Хан", "HAN, KHAN") == "near_miss c1 l1, near_miss c1 l2"
+}
+
+test "an approved exception that fits no place is reported" {
+  exceptions: [Str] = [
+    `{"cyrillic": "Ш\u0079", "latin": "Chu", "approved": true}`,
+    `{"cyrillic": "Шу", "id": "c9", "latin": "Chu", "approved": true}`,
+    `{"cyrillic": "Шу", "id": "c1", "latin": "Chu", "approved": true}`,
+  ]
+  expect find(inputs_of("Шу", "Chu", exceptions))
+      .filter(finding => finding.kind is :unused_exception)
+      .map(finding => finding.notes.join(": "))
+    == [
+      "no place is named Шy: character 2 is latin y (U+0079)",
+      "no place with the id c9 is named Шу",
+    ]
 }

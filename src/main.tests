@@ -4,7 +4,7 @@ import server/scenarios {
   Behavior, CommandResult, FakeResponse, PeerRequest, Peers, peer_address, run_command, set_peer,
   set_peer_behavior, start_command, write_file,
 }
-import ./samples { example_rules, register_of }
+import ./samples { register_of, rules_text }
 
 with scenarios
 
@@ -50,7 +50,7 @@ fn with_tool(scene: fn()) {
     main,
     autostart: false,
     settings: variables,
-    files: [("rules.json", example_rules)],
+    files: [("rules.json", rules_text([]))],
     scene,
   )
 }
@@ -120,7 +120,7 @@ test "rules that can't be used end the run with 2" {
     expect run_command("x")
       == CommandResult { exit_code: 2, stderr: "place-names: \"x\": no such file or folder\n" }
 
-    write_file("x", example_rules.replace("2018", "2021"))
+    write_file("x", rules_text([]).replace("2018", "2021"))
     expect run_command("x") == CommandResult {
       exit_code: 2,
       stderr: "place-names: in the rules: two tables are named 2021\n",
@@ -130,13 +130,13 @@ test "rules that can't be used end the run with 2" {
 
 test "the rules may begin with a byte-order mark" {
   with_tool(() => {
-    write_file("x", "\u{feff}{example_rules}")
+    write_file("x", "\u{feff}{rules_text([])}")
     expect run_command("x") == CommandResult { stdout: all_correct }
   })
 }
 
 test "a missing address ends the run with 2" {
-  scenarios.run(main, autostart: false, files: [("rules.json", example_rules)], () => {
+  scenarios.run(main, autostart: false, files: [("rules.json", rules_text([]))], () => {
     expect run_command("rules.json")
       == CommandResult { exit_code: 2, stderr: "place-names: CYRILLIC_URL isn't set\n" }
   })

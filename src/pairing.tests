@@ -1,4 +1,4 @@
-import ./samples { World, inputs_of }
+import ./samples { World, baikonur, inputs_of }
 
 fn describe_pairs(inputs: Inputs) -> Text {
   pair(inputs).of_cyrillic
@@ -7,7 +7,9 @@ fn describe_pairs(inputs: Inputs) -> Text {
     .join(", ")
 }
 
-fn pairs(cyrillic: Str, latin: Str) -> Text { describe_pairs(inputs_of(cyrillic, latin)) }
+fn pairs(cyrillic: Str, latin: Str) -> Text {
+  describe_pairs(inputs_of(cyrillic, latin, [baikonur]))
+}
 
 test "each pair names the best source that explains it" {
   expect pairs("Шу, Ақсу, Қызылорда, Байқоңыр, Алматы", "Almaty, Baikonur, Kyzylorda, Aqsý, Şu")

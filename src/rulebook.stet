@@ -16,7 +16,7 @@ data ExceptionEntry { cyrillic: Text, id: Text?, latin: Text, approved: Bool }
 // What an exception applies to: every place with this Cyrillic name, or just the one with this id.
 pub data Subject { name: Text, id: Text? }
 
-pub type Rulebook { current: Table, older: List<Table>, pub readonly approved: Map<Subject, Text> }
+pub type Rulebook { current: Table, older: List<Table>, approved: Map<Subject, Text> }
 
 // Where a spelling comes from.
 pub type Source = exception | current | older(Size)
@@ -81,6 +81,21 @@ pub fn Rulebook.title(self, source: Source) -> Text {
 pub fn Rulebook.exception(self, place: Place) -> Text? {
   @approved.get(Subject { name: place.name, id: place.id })
     else @approved.get(Subject { name: place.name, id: none })
+}
+
+// Returns the subjects of the approved exceptions that fit none of these places.
+pub fn Rulebook.subjects_absent_from(self, places: [Place]) -> List<Subject> {
+  var present = Set<Subject>()
+  for place in places {
+    for subject in [
+      Subject { name: place.name, id: place.id },
+      Subject { name: place.name, id: none },
+    ] {
+      if @approved.has(subject) { present.add(subject) }
+    }
+  }
+
+  @approved.keys().filter(subject => not present.has(subject))
 }
 
 pub fn Rulebook.spell(self, place: Place, source: Source) -> Text? {

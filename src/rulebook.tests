@@ -1,9 +1,9 @@
-import ./samples { example_rules, rules_with }
+import ./samples { baikonur, example_rules, rules_with }
 
 fn village(id: Str, name: Str) -> Place { Place { id, name, kind: "village", parent: none } }
 
 test "the sources come in order of priority, and each has its spelling" {
-  rules = rules_with([])
+  rules = Rulebook.parse(example_rules)
   place = village("c1", "Байқоңыр")
   expect rules.sources()
       .map(source => "{rules.title(source)}: {rules.spell(place, source) else "none"}")
@@ -17,14 +17,15 @@ test "the sources come in order of priority, and each has its spelling" {
 
 test "an approved exception beats every table" {
   place = village("c1", "Байқоңыр")
-  expect rules_with([]).judge(place, "Baikonur") == :correct
-  expect rules_with([]).judge(place, each("Baiqoñyr", "Baykonyr")) == :exception_ignored
+  expect Rulebook.parse(example_rules).judge(place, "Baikonur") == :correct
+  expect Rulebook.parse(example_rules).judge(place, each("Baiqoñyr", "Baykonyr"))
+    == :exception_ignored
 }
 
 test "an exception that isn't approved counts for nothing" {
   place = village("c1", "Семей")
-  expect rules_with([]).required(place) == "Semei"
-  expect rules_with([]).judge(place, "Semey") == :outdated
+  expect Rulebook.parse(example_rules).required(place) == "Semei"
+  expect Rulebook.parse(example_rules).judge(place, "Semey") == :outdated
 }
 
 test "an exception for one place beats one for its name, and lapses if the place is renamed" {
@@ -56,5 +57,6 @@ test refusal {
 test "two approved exceptions can't disagree" {
   expect rules_with([
     `{"cyrillic": "Байқоңыр", "latin": "Leninsk", "approved": true}`,
+    baikonur,
   ]) fails InvalidRules { message: `exception 2: "Байқоңыр" is already approved as "Leninsk"` }
 }

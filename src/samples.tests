@@ -6,11 +6,15 @@ import ./rulebook { Rulebook }
 
 pub const example_rules: Str = embed "../example/rules.json"
 
-// The example's rules, with these exceptions added.
-pub fn rules_with(exceptions: [Str]) -> Rulebook {
-  added = exceptions.map(entry => "{entry},").join("")
-  Rulebook.parse(example_rules.replace(`"exceptions": [`, `"exceptions": [` + added))
+pub const baikonur = `{"cyrillic": "Байқоңыр", "latin": "Baikonur", "approved": true}`
+
+// The example's tables, with these exceptions in place of its own.
+pub fn rules_text(exceptions: [Str]) -> Text {
+  (tables, _) = example_rules.cut_text(`"exceptions"`)
+  "{tables}\"exceptions\": [{exceptions.join(",")}]\}"
 }
+
+pub fn rules_with(exceptions: [Str]) -> Rulebook { Rulebook.parse(rules_text(exceptions)) }
 
 const kinds: List<Text> = ["region", "village", "street"]
 
