@@ -21,6 +21,7 @@ import ./rulebook { Rulebook }
 data Options {
   rules: cli.File,  // the ministry's conversion tables and exceptions, in JSON
   all: Bool,        // also list the correct pairs, and the entries that weren't compared
+  json: Bool,       // print the report as JSON
 }
 
 Options is cli.Cli { rules as "RULES" }
@@ -78,7 +79,7 @@ fn run(options: Options) -> u8 {
 
   inputs = Inputs { cyrillic, latin, rules }
   outcome = Report(inputs, findings.find(inputs), options.all)
-  io.write_stdout(outcome.as_text()) catch e {
+  io.write_stdout(if options.json { outcome.as_json() } else { outcome.as_text() }) catch e {
     fail Failure { trouble: :lost_output, message: "the report is incomplete: {e}" }
   }
 

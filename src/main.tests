@@ -89,6 +89,18 @@ test "problems are listed, and the exit code is 1"
   })
 }
 
+test "the report can be JSON" with Peers = registers("Шу", "Shu") {
+  with_tool(() => {
+    ended = run_command("rules.json --json")
+    printed = json.parse(ended.stdout)
+    expect ended.exit_code == 1 and printed.at("counts").at("outdated").int() == 1
+    expect printed.at("findings").json()
+      == `[{"kind":"outdated","cyrillic":[{"id":"c1","kind":"region","path":["Шу"]}],`
+        + `"latin":[{"id":"l1","kind":"region","path":["Shu"]}],`
+        + `"explained_by":"table passport","expected":"Şu","notes":[]}]`
+  })
+}
+
 test "whatever goes wrong with the calls, the report is right or there's none" {
   with_tool(() => {
     set_peer(each("cyrillic", "latin"), :flaky(50))

@@ -1,4 +1,5 @@
 // Writes out the findings.
+import json { Json }
 import unicode
 import ./alphabet
 import ./findings { Finding, Kind }
@@ -12,6 +13,8 @@ pub type Report {
   counts: Map<Text, Int>,
   findings: List<Item>,
 }
+
+Report is Json
 
 // A finding, with its entries looked up.
 data Item {
@@ -55,6 +58,8 @@ fn item_of(inputs: Inputs, finding: Finding) -> Item {
 fn entry_of(source: Register, at: Size) -> Entry {
   Entry { id: source.places[at].id, kind: source.places[at].kind, path: source.path(at) }
 }
+
+pub fn Report.as_json(self) -> Text { "{json.encode(self)}\n" }
 
 pub fn Report.as_text(self) -> Text {
   var text = ""
