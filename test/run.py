@@ -1,0 +1,92 @@
+#!/usr/bin/env python3
+# Runs the built program over real sockets: on the example, and on registers of a country's size.
+import json
+import os
+import pathlib
+import subprocess
+import sys
+
+EXAMPLE = pathlib.Path(__file__).resolve().parent.parent / "example"
+sys.dont_write_bytecode = True
+sys.path.insert(0, str(EXAMPLE))
+import serve
+
+PORT = int(os.environ["PORT"])
+
+
+def expect_counts(port, cyrillic, latin, **expected):
+    serve.start(port, cyrillic, latin)
+    url = f"http://127.0.0.1:{port}"
+    run = subprocess.run(
+        [os.environ["PROGRAM"], EXAMPLE / "rules.json", "--json", "--all"],
+        env={**os.environ, "CYRILLIC_URL": f"{url}/cyrillic", "LATIN_URL": f"{url}/latin"},
+        capture_output=True,
+        timeout=120,
+    )
+    assert run.returncode == 1, (run.returncode, run.stderr)
+    report = json.loads(run.stdout)
+    counts = {kind: count for kind, count in report["counts"].items() if count}
+    assert counts == expected, counts
+    return report["findings"]
+
+
+def only_baikonur():
+    """The example's rules have an exception for this city, which would otherwise be unused."""
+    return [("c1", None, "city", "Байқоңыр")], [("l1", None, "city", "Baikonur")]
+
+
+def test_example():
+    expect_counts(
+        PORT, serve.CYRILLIC, serve.LATIN,
+        missing=1, near_miss=1, mixed_alphabets=1, collision=1, ambiguous=1, outdated=1, correct=2,
+    )
+
+
+def test_country():
+    """20 regions, 200 districts, 7,000 villages and 210,000 streets, with the same names all over."""
+    cyrillic, latin = only_baikonur()
+
+    def add(parent, kind, cyrillic_name, latin_name):
+        number = len(cyrillic) + 1
+        cyrillic.append((f"c{number}", parent and f"c{parent}", kind, cyrillic_name))
+        if latin_name:
+            latin.append((f"l{number}", parent and f"l{parent}", kind, latin_name))
+        return number
+
+    for r in range(20):
+        region = add(None, "region", f"Ұлытау {r}", f"Ūlytau {r}")
+        for d in range(10):
+            district = add(region, "district", f"Іле {d}", f"Ile {d}")
+            for v in range(35):
+                village = add(district, "village", f"Жаңаөзен {v}", f"Jañaözen {v}")
+                add(village, "street", "Әуезов", "Áýezov")
+                add(village, "street", "Достық", None)
+                for s in range(28):
+                    add(village, "street", f"Иманов {s}", f"İmanov {s}")
+
+    findings = expect_counts(
+        PORT + 1, cyrillic, latin[::-1], missing=7000, outdated=7000, correct=7221 + 7000 * 28
+    )
+    for finding in findings:
+        if finding["latin"]:
+            assert finding["cyrillic"][0]["id"][1:] == finding["latin"][0]["id"][1:], finding
+
+
+def test_crowded_parent():
+    """Neither the time nor the report may grow with the square of the number of siblings."""
+    cyrillic, latin = only_baikonur()
+    for n in range(20000):
+        for at, name in enumerate(["Шу", f"Ақтөбе {n}", f"Абай {n}"]):
+            cyrillic.append((f"{n}-{at}", None, "street", name))
+        for at, name in enumerate(["Şu", f"AQTOBE {n}", f"Mir {n}"]):
+            latin.append((f"{n}-{at}", None, "street", name))
+
+    expect_counts(
+        PORT + 2, cyrillic, latin, ambiguous=1, near_miss=20000, missing=20000, extra=20000,
+        correct=1,
+    )
+
+
+test_example()
+test_country()
+test_crowded_parent()
