@@ -40,7 +40,7 @@ pub fn find(inputs: Inputs) -> List<Finding> {
   }
 
   findings += left.take_ties(inputs, pairs)
-  findings += collisions(inputs, findings)
+  findings += collisions(inputs, pairs)
   findings += left.take_near_misses(inputs, pairs)
   findings += left.cyrillic.map(at => lone_cyrillic(inputs, pairs, at))
   findings += left.latin.map(at => lone_latin(inputs, pairs, at))
@@ -166,20 +166,14 @@ fn mixed_alphabets(entries: Register, side: Alphabet) -> List<Finding> {
 }
 
 // Finds distinct names under one parent that share a Latin spelling: either the one that the rules
-// require, or one that the Latin register has for them. `links` are the pairs and the ties.
-fn collisions(inputs: Inputs, links: [Finding]) -> List<Finding> {
+// require, or one that the Latin register has for them.
+fn collisions(inputs: Inputs, pairs: Pairing) -> List<Finding> {
   places = inputs.cyrillic.places
   var sharers = Map<(Size?, Text), Set<Size>>()
   for at, place in places {
-    if inputs.rules.required(place) is some(spelling) {
+    for candidate in [inputs.rules.required(place), pairs.found_name(at, inputs.latin)] {
+      spelling = candidate else continue
       sharers.get_or_insert((place.parent, spelling), Set()).add(at)
-    }
-  }
-
-  for link in links {
-    spelling = inputs.latin.places[link.latin[0]].name
-    for at in link.cyrillic {
-      sharers.get_or_insert((places[at].parent, spelling), Set()).add(at)
     }
   }
 

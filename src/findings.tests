@@ -71,6 +71,7 @@ test "distinct names that the current table spells alike collide" {
 test "an older table's collision counts only where that table was used" {
   expect found("Шу, Шү", "Shu, Shu") == "collision c1 c2, ambiguous c1 c2 l1 l2"
   expect found("Қара, Кара", "Qara, Kara") == ""
+  expect not found("Қара, Қара, Кара, Кара", "Qara, Qara, Kara, Kara").contains("collision")
 }
 
 test "names under different parents don't collide" {

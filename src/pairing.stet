@@ -33,10 +33,21 @@ pub data Partner { at: Size, source: Source }
 pub type Pairing {
   pub readonly of_cyrillic: Map<Size, Partner>,
   pub readonly of_latin: Map<Size, Size>,
+
+  // The Cyrillic entries that met a tie, and the slots that they met it in. A later round can't
+  // settle a tie, since it has weaker evidence.
+  tied_for: Map<Size, Slot> = Map(),
+  contested: Set<Slot> = Set(),
 }
   // Each entry is its partner's only partner.
   claim every cyrillic, partner in @of_cyrillic { @of_latin.get(partner.at) == cyrillic }
   claim every latin, cyrillic in @of_latin { @of_cyrillic.get(cyrillic)?.at == latin }
+
+// Returns the name that the Latin register has for this Cyrillic entry, even if it's shared.
+pub fn Pairing.found_name(self, at: Size, latin: Register) -> Text? {
+  if @of_cyrillic.get(at) is some(partner) { return latin.places[partner.at].name }
+  @tied_for.get(at)?.name
+}
 
 // Whether this Cyrillic place is at the top, or has a parent with a partner.
 pub fn Pairing.is_compared(self, place: Place) -> Bool {
@@ -79,10 +90,6 @@ spec fn is_explained(pairing: Pairing, inputs: Inputs) -> Bool {
   }
 }
 
-// The entries that were tied with a rival. A later round can't settle the tie, since it has weaker
-// evidence.
-type Ties { cyrillic: Set<Size> = Set(), latin: Set<Slot> = Set() }
-
 pub fn pair(inputs: Inputs) -> Pairing {
   claim follows_parents(result, inputs)
   claim is_explained(result, inputs)
@@ -92,10 +99,7 @@ pub fn pair(inputs: Inputs) -> Pairing {
 
   // A parent comes before its children, so its family does too.
   for _, siblings in inputs.cyrillic.families() {
-    var ties = Ties {}
-    for source in inputs.rules.sources() {
-      pairing.run_round(edit ties, siblings, source, slots, inputs)
-    }
+    for source in inputs.rules.sources() { pairing.run_round(siblings, source, slots, inputs) }
   }
 
   pairing
@@ -103,7 +107,6 @@ pub fn pair(inputs: Inputs) -> Pairing {
 
 fn Pairing.run_round(
   edit self,
-  edit ties: Ties,
   siblings: [Size],
   source: Source,
   slots: Map<Slot, List<Size>>,
@@ -115,26 +118,26 @@ fn Pairing.run_round(
 
   var demand = Map<Slot, Int>()
   for at in siblings {
-    if @wanted_slot(ties, at, source, inputs) is some(slot) { demand.increment(slot) }
+    if @wanted_slot(at, source, inputs) is some(slot) { demand.increment(slot) }
   }
 
   for at in siblings {
-    slot = @wanted_slot(ties, at, source, inputs) else continue
+    slot = @wanted_slot(at, source, inputs) else continue
     candidates = slots.get(slot) else continue
     if @of_latin.has(candidates[0]) { continue }
 
-    if demand[slot] == 1 and candidates.size == 1 and not ties.latin.has(slot) {
+    if demand[slot] == 1 and candidates.size == 1 and not @contested.has(slot) {
       @join(at, Partner { at: candidates[0], source })
     } else {
-      ties.cyrillic.add(at)
-      ties.latin.add(slot)
+      @tied_for[at] = slot
+      @contested.add(slot)
     }
   }
 }
 
 // Returns none if the entry takes no part in this round.
-fn Pairing.wanted_slot(self, ties: Ties, at: Size, source: Source, inputs: Inputs) -> Slot? {
-  if @of_cyrillic.has(at) or ties.cyrillic.has(at) { return none }
+fn Pairing.wanted_slot(self, at: Size, source: Source, inputs: Inputs) -> Slot? {
+  if @of_cyrillic.has(at) or @tied_for.has(at) { return none }
   @slot_for(inputs.cyrillic.places[at], source, inputs.rules)
 }
 
