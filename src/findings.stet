@@ -139,8 +139,12 @@ fn lone_cyrillic(inputs: Inputs, pairs: Pairing, at: Size) -> Finding {
   if not pairs.is_compared(place) { return Finding { kind: :not_compared, cyrillic: [at] } }
 
   // With no spelling to look for, nobody can say that it's missing.
-  expected = inputs.rules.required(place)
-    else return Finding { kind: :unconvertible, cyrillic: [at] }
+  expected = inputs.rules.required(place) else {
+    notes = inputs.rules.letters_lacking(place.name)
+      .map(letter => "no rule for {letter} ({alphabet.code_point(letter)})")
+    return Finding { kind: :unconvertible, cyrillic: [at], notes }
+  }
+
   Finding { kind: :missing, cyrillic: [at], expected }
 }
 

@@ -32,7 +32,8 @@ test "a place that has moved is missing from one parent and extra in the other" 
 }
 
 test "a name that the rules can't spell isn't called missing" {
-  expect found("Київ", "") == "unconvertible c1"
+  expect find(inputs_of("Київ", ""))
+    == [Finding { kind: :unconvertible, cyrillic: [0], notes: ["no rule for ї (U+0457)"] }]
 }
 
 test "namesakes are ambiguous, and not missing or extra" {

@@ -111,6 +111,11 @@ pub fn Rulebook.required(self, place: Place) -> Text? {
   @exception(place) else @current.spell(place.name)
 }
 
+// Returns the name's letters that the current table can't spell by themselves.
+pub fn Rulebook.letters_lacking(self, name: Str) -> List<Char> {
+  Set.of(name.char_list()).keys().filter(letter => @current.spell("{letter}") is none)
+}
+
 pub type Verdict = correct | outdated | exception_ignored
 
 // Judges a spelling that one of the sources gives for this place.
