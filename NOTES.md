@@ -2,11 +2,16 @@
 
 ## Open questions
 - **What do the two registers' APIs look like?** SPEC.md doesn't say. The program supposes one small
-  paged JSON API for both, and that both use the same words for kinds of place.
+  paged JSON API for both (see README.md), and that both use the same words for kinds of place.
 - **Should a name with a look-alike letter still be paired?** It isn't, since that would treat the
   two letters as one. So the places below it aren't compared until its name is mended.
 - **Do names collide across the whole country, or only under one parent?** Only under one parent,
   where an address could no longer tell them apart.
+- **Are Roman numerals allowed in a Cyrillic name?** They're reported as mixed alphabets, since X and
+  I can't be told from mistyped Х and І. An exception lets such a place be paired, but it's still
+  reported.
+- **How should the ministry settle namesakes?** Siblings with the same kind and Latin name stay
+  ambiguous, and nothing below them is compared. There's no way to pair two ids by hand.
 
 ## Rules that must always hold
 1. No entry, in either register, has more than one partner.
@@ -16,3 +21,21 @@
 5. The table that's said to explain a spelling gives exactly that spelling.
 6. No place drops out of the report, and where names can't tell places apart, nothing is guessed.
 7. No place is called missing because a server failed.
+
+## Other rules
+- Under each pair of parents, exceptions get the first pick of the Latin names, then the current
+  table, then each older one. A tie is never settled by a later table.
+- If several tables give the same spelling, the newest is said to explain it.
+- An exception with an id beats one without, and lapses if the place's Cyrillic name changes.
+- Names are compared in NFC, and otherwise exactly: case, spaces and the kind of apostrophe all count.
+- A word of two or more letters that's all capitals stays so (ШУ is SHU). Otherwise a capital gives
+  one capital (Шу is Shu). Digits and punctuation are copied, and end a word.
+- The rules are refused if a table or an approved Latin name has a letter of the wrong alphabet, two
+  approved exceptions disagree, two tables share a name, or a field is unknown.
+- A place that has moved is missing under one parent and extra under the other.
+- An unpaired Cyrillic entry is listed once for each Latin name that fits it, or else that nearly does.
+- Mixed alphabets and collisions come on top of an entry's outcome, even if it wasn't compared.
+- The text report writes invisible and control characters as code points, such as `<U+00A0>`.
+- Each server gets at most 8 calls at once. A call has 30 seconds, and is tried up to 4 times.
+- A register that lists an id twice, or whose pages go in a circle, counts as unreadable.
+- The registers shouldn't be edited during a run, since the API has no snapshots.
