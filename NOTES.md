@@ -1,17 +1,7 @@
 # Notes
 
 ## Open questions
-- **What do the two registers' APIs look like?** SPEC.md doesn't say. The program supposes one small
-  paged JSON API for both (see README.md), and that both use the same words for kinds of place.
-- **Should a name with a look-alike letter still be paired?** It isn't, since that would treat the
-  two letters as one. So the places below it aren't compared until its name is mended.
-- **Do names collide across the whole country, or only under one parent?** Only under one parent,
-  where an address could no longer tell them apart.
-- **Are Roman numerals allowed in a Cyrillic name?** They're reported as mixed alphabets, since X and
-  I can't be told from mistyped Х and І. An exception lets such a place be paired, but it's still
-  reported.
-- **How should the ministry settle namesakes?** Siblings with the same kind and Latin name stay
-  ambiguous, and nothing below them is compared. There's no way to pair two ids by hand.
+None.
 
 ## Rules that must always hold
 1. No entry, in either register, has more than one partner.
@@ -23,6 +13,11 @@
 7. No place is called missing because a server failed.
 
 ## Other rules
+- Both registers use the same words for kinds of place.
+- A name with a look-alike is never paired by its spelling, so the places below it aren't compared
+  until it's mended.
+- Roman numerals in a Cyrillic name are reported as mixed alphabets, even if an exception pairs it.
+- Siblings with the same kind and Latin name stay ambiguous, and nothing below them is compared.
 - Under each pair of parents, exceptions get the first pick of the Latin names, then the current
   table, then each older one. A tie is never settled by a later table.
 - If several tables give the same spelling, the newest is said to explain it.
