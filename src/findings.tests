@@ -127,3 +127,38 @@ test "an approved exception that fits no place is reported" {
       "no place with the id c9 is named Шу",
     ]
 }
+
+// Lists every finding, with the spelling that it expects and the characters that it points to.
+fn detailed(cyrillic: Str, latin: Str) -> Text {
+  find(inputs_of(cyrillic, latin))
+    .map(finding => {
+      var text = outline(finding)
+      if finding.expected is some(name) { text.add(" {name}") }
+      for note in finding.notes { text.add(" ({note.cut_text(" is ").0})") }
+      text
+    })
+    .join(", ")
+}
+
+test "a half-converted name is a near miss, and has mixed alphabets" {
+  expect detailed("Ақтөбе", "Aqtөbe") == "near_miss c1 l1 Aqtöbe, mixed_alphabets l1 (character 4)"
+  expect detailed("Қарағанды, >Абай", "Қaraғandy, >Abai")
+    == "near_miss c1 l1 Qarağandy, mixed_alphabets l1 (character 1) (character 5), "
+      + "not_compared l2, not_compared c2"
+  expect detailed("Жаңаөзен", "Zhaңaөz\u{435}n")
+    == "near_miss c1 l1 Jañaözen, mixed_alphabets l1 (character 4) (character 6) (character 8)"
+}
+
+test "a look-alike may be read by a table or by its shape" {
+  expect detailed("Семей", "\u{421}emei")
+    == "near_miss c1 l1 Semei, mixed_alphabets l1 (character 1)"
+  expect detailed("Павлодар", "\u{420}avlodar")
+    == "near_miss c1 l1 Pavlodar, mixed_alphabets l1 (character 1)"
+}
+
+test "a half-converted name is extra if it fits no unpaired place" {
+  expect detailed("Ақтөбе", "Aqkөl")
+    == "missing c1 Aqtöbe, extra l1, mixed_alphabets l1 (character 4)"
+  expect detailed("Ақтөбе", "Aqtöbe, Aqtөbe")
+    == "extra l2, mixed_alphabets l2 (character 4), correct c1 l1"
+}

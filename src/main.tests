@@ -89,6 +89,28 @@ test "problems are listed, and the exit code is 1"
   })
 }
 
+test "a half-converted name is printed beside its place"
+    with Peers = registers("Ақтөбе", "Aqtөbe") {
+  expected = """
+    near miss
+      Cyrillic: Ақтөбе (region c1)
+      Latin: Aqtөbe (region l1)
+      expected: Aqtöbe
+
+    mixed alphabets
+      Latin: Aqtөbe (region l1)
+      character 4 is cyrillic ө (U+04E9)
+
+    2 problems in 1 Cyrillic and 1 Latin entries
+      near miss: 1
+      mixed alphabets: 1
+
+    """
+  with_tool(() => {
+    expect run_command("rules.json") == CommandResult { exit_code: 1, stdout: expected }
+  })
+}
+
 test "the report can be JSON" with Peers = registers("Шу", "Shu") {
   with_tool(() => {
     ended = run_command("rules.json --json")
