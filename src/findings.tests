@@ -1,5 +1,8 @@
+import json { Json }
+import unicode
+import ./conversion { TableFile }
 import ./register { Place }
-import ./samples { World, baikonur, inputs_of }
+import ./samples { World, baikonur, example_rules, inputs_of }
 
 // Lists every finding but the correct ones, each as its kind and its entries' ids.
 fn found(cyrillic: Str, latin: Str, exceptions: [Str] = []) -> Text {
@@ -161,4 +164,74 @@ test "a half-converted name is extra if it fits no unpaired place" {
     == "missing c1 Aqtöbe, extra l1, mixed_alphabets l1 (character 4)"
   expect detailed("Ақтөбе", "Aqtöbe, Aqtөbe")
     == "extra l2, mixed_alphabets l2 (character 4), correct c1 l1"
+}
+
+data WrittenTables is Json { current: TableFile, older: List<TableFile> }
+data DrawnLetter { choice: u8, is_capital: Bool, is_converted: Bool, ends_word: Bool }
+
+// Returns a Cyrillic name, and that name with just some of its letters converted by the table.
+fn half_convert(written: TableFile, drawn: [DrawnLetter]) -> (Text, Text) {
+  letters = written.letters.keys()
+  var name = "", half = "", starts_word = true
+  for draw in drawn {
+    letter = letters[Int(draw.choice) % letters.size]
+    opening = if starts_word { written.word_start.get(letter) } else { none }
+    latin = opening else written.letters[letter]
+    if starts_word and latin.is_empty() { continue }  // No word begins with ъ or ь.
+
+    shown = if draw.is_converted { latin } else { letter }
+    gap = if draw.ends_word { "-" } else { "" }
+    name.add(letter + gap)
+    half.add(if draw.is_capital { unicode.upper(shown + gap) } else { shown + gap })
+    starts_word = draw.ends_word
+  }
+
+  (name, half)
+}
+
+test "no place is missing, whichever of its letters a table has converted" (
+  drawn: List<DrawnLetter>,
+) {
+  tables = json.decode<WrittenTables>(example_rules)
+  for written in [tables.current] + tables.older {
+    (name, half) = half_convert(written, drawn)
+    if not Alphabet.latin.strays(half).is_empty() {
+      expect found("Абай, >{name}", "Abai, >{half}") == "near_miss c2 l2, mixed_alphabets l2"
+    }
+  }
+}
+
+// The Cyrillic names that each of a World's Latin names nearly fits, worked out by hand.
+fn names_near(latin: Str) -> List<Text> {
+  match latin {
+    "Qara" | "Q\u{430}ra" => ["Қара"]
+    "Kara" | "Қara" | "Ka\u{440}a" => ["Қара", "Кара"]
+    "Han" | "\u{425}an" => ["Хан", "Һан"]
+    "Khan" => ["Хан"]
+    "Şu" | "Shu" => ["Шу", "Шү", "Ш\u{79}"]
+    "Шү" => ["Шу", "Шү"]
+    else => panic("no World has this name")
+  }
+}
+
+test "leftovers are set side by side once if they nearly fit, and otherwise never" (world: World) {
+  inputs = world.inputs()
+  pairs = pairing.pair(inputs)
+  outcomes = find(inputs)
+  settled = outcomes.filter(
+    finding => finding.kind is :correct | :outdated | :exception_ignored | :ambiguous
+  )
+
+  for c, place in inputs.cyrillic.places {
+    for l, entry in inputs.latin.places {
+      is_near = not settled.any(finding => finding.cyrillic.has(c) or finding.latin.has(l))
+        and pairs.is_compared(place)
+        and pairs.latin_parent(place) == entry.parent
+        and names_near(entry.name).has(place.name)
+      times = outcomes.count(
+        finding => finding.kind is :near_miss and finding.cyrillic.has(c) and finding.latin.has(l)
+      )
+      expect times == if is_near { 1 } else { 0 }
+    }
+  }
 }

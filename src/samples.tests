@@ -50,12 +50,26 @@ pub fn inputs_of(cyrillic: Str, latin: Str, exceptions: [Str] = []) -> Inputs {
 }
 
 // Few names, whose spellings overlap from one source to the next, so that generated registers are
-// full of ties and rivals. The last of each has a look-alike.
+// full of ties and rivals. The seventh of each has a look-alike, and the Latin ones after it are
+// half-converted or unconverted.
 const cyrillic_names: List<Text> = ["Қара", "Кара", "Хан", "Һан", "Шу", "Шү", "Ш\u{79}"]
-const latin_names: List<Text> = ["Qara", "Kara", "Han", "Khan", "Şu", "Shu", "Q\u{430}ra"]
+
+const latin_names: List<Text> = [
+  "Qara",
+  "Kara",
+  "Han",
+  "Khan",
+  "Şu",
+  "Shu",
+  "Q\u{430}ra",
+  "Қara",
+  "Ka\u{440}a",
+  "\u{425}an",
+  "Шү",
+]
 
 pub type NameChoice = Int where 0 <= it < 7
-pub data Draw { name: NameChoice, is_city: Bool, parent: u8 }
+pub data Draw { name: u8, is_city: Bool, parent: u8 }
 pub data World { cyrillic: List<Draw>, latin: List<Draw>, exception: (NameChoice, NameChoice)? }
 
 pub fn World.inputs(self) -> Inputs {
@@ -84,7 +98,12 @@ fn drawn_register(draws: [Draw], names: [Text]) -> Register {
   for at, draw in draws {
     kind = if draw.is_city { "city" } else { "village" }
     parent = Size.of(Int(draw.parent) % min(at + 1, 4) - 1)
-    built.add(Place { id: "{at}", name: names[draw.name], kind, parent }) catch _ {
+    built.add(Place {
+      id: "{at}",
+      name: names[Int(draw.name) % names.size],
+      kind,
+      parent,
+    }) catch _ {
       panic("the ids are numbered")
     }
   }
