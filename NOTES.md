@@ -1,7 +1,10 @@
 # Notes
 
 ## Open questions
-None.
+- **Is a half-converted name a near miss of a place that's ambiguous?** It's extra, as any other near
+  name is there, so that the place has one kind of outcome. The place isn't called missing.
+- **Should a half-converted form of an exception's spelling be found?** It isn't, since only a table's
+  spelling counts. Байқоңыр is a near miss of `Baiқoңyr`, but missing beside `Baikoңur`.
 
 ## Rules that must always hold
 1. No entry, in either register, has more than one partner.
@@ -11,6 +14,9 @@ None.
 5. The table that's said to explain a spelling gives exactly that spelling.
 6. No place drops out of the report, and where names can't tell places apart, nothing is guessed.
 7. No place is called missing because a server failed.
+8. No place is called missing when an unpaired entry under its parent's partner has its name, partly
+   converted by one table.
+9. A half-converted name is never paired, and is reported as mixed alphabets.
 
 ## Other rules
 - Both registers use the same words for kinds of place.
@@ -29,6 +35,8 @@ None.
   approved exceptions disagree, two tables share a name, or a field is unknown.
 - A place that has moved is missing under one parent and extra under the other.
 - An unpaired Cyrillic entry is listed once for each Latin name that fits it, or else that nearly does.
+- A Latin name is shown beside each place that it nearly fits, and no two entries are set side by
+  side twice.
 - Mixed alphabets and collisions come on top of an entry's outcome, even if it wasn't compared.
 - The text report writes invisible and control characters as code points, such as `<U+00A0>`.
 - Each server gets at most 8 calls at once. A call has 30 seconds, and is tried up to 4 times.

@@ -26,7 +26,7 @@ a bearer token, set `CYRILLIC_TOKEN` or `LATIN_TOKEN`. A token is sent only over
 |-|-|
 | missing | A Cyrillic place has nothing like it under its parent's partner. |
 | extra | The same, for a Latin place. |
-| near miss | Not paired: they'd match but for look-alikes, case, accents, spacing, punctuation or their kind, or the name was never converted. |
+| near miss | Not paired: they'd match but for look-alikes, case, accents, spacing, punctuation or their kind, or the name is unconverted or half-converted. |
 | mixed alphabets | A name in either register has letters of another alphabet. |
 | unconvertible | Not paired: the current table lacks one of the name's letters. |
 | collision | Distinct names under one parent have, or ought to have, the same Latin spelling. |
@@ -36,6 +36,11 @@ a bearer token, set `CYRILLIC_TOKEN` or `LATIN_TOKEN`. A token is sent only over
 | unused exception | An approved exception fits no place. |
 | not compared | The place's parent has no partner. Mend that, and run it again. |
 | correct | Paired by its approved exception, or by the current table if it has none. |
+
+A Latin name that still has Cyrillic letters is a near miss of a place if converting them by one table,
+current or older, gives that table's spelling of the place, as with `Aqtөbe` and Ақтөбе. A name that
+needs one letter read by its shape and another by a table isn't found, so its place is called missing.
+An example is `Рavloдar`, with a Cyrillic Р, for Павлодар.
 
 The exit code is 0 for no problems, 1 for problems, 2 for bad arguments, settings or rules, 3 if a
 register couldn't be read in full (there's no report then), and 4 if the report couldn't be written.
@@ -70,6 +75,7 @@ Only tested:
 - How the rules are read and how a table spells a name. The proofs take both as given.
 - That look-alikes are never converted, and are reported.
 - That all the right pairs are found and that ties are left alone, against a plain model.
+- That a half-converted name is a near miss, and that two entries are set side by side only once.
 - That every entry is accounted for, the other findings, and how the report is printed.
 - That a failing server leads to the right report or none, on a simulated network.
 

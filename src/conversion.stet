@@ -91,23 +91,41 @@ pub fn Table.spell(self, name: Str) -> Text? {
     if alphabet.is_neutral(run[0]) {
       for c in run { latin.push_char(c) }
     } else {
-      latin.add(try @spell_word(run))
+      latin.add(try @spell_letters(run, starts_word: true))
     }
   }
 
   unicode.nfc(latin)
 }
 
-fn Table.spell_word(self, word: [Char]) -> Text? {
-  small = word.map(c => unicode.lower_char(c))
-  is_all_capitals = word.size > 1 and word.all(c => unicode.is_upper(c))
+// Converts the Cyrillic letters that are left in a Latin name, and copies the rest. Returns none if
+// the table lacks one of them.
+pub fn Table.complete(self, name: Str) -> Text? {
+  var latin = "", starts_word = true
+  for run in name.char_list().chunks_by(c => Alphabet.latin.allows(c)) {
+    if Alphabet.latin.allows(run[0]) {
+      for c in run {
+        latin.push_char(c)
+        starts_word = alphabet.is_neutral(c)
+      }
+    } else {
+      latin.add(try @spell_letters(run, starts_word))
+    }
+  }
+
+  latin
+}
+
+fn Table.spell_letters(self, run: [Char], starts_word: Bool) -> Text? {
+  small = run.map(c => unicode.lower_char(c))
+  is_all_capitals = run.size > 1 and run.all(c => unicode.is_upper(c))
 
   var latin = "", at = 0
-  while at < word.size {
-    opening = if at == 0 { @word_start.longest_match(small) } else { none }
+  while at < run.size {
+    opening = if starts_word and at == 0 { @word_start.longest_match(small) } else { none }
     (size, replacement) = try (opening else @letters.longest_match(small[at..]))
 
-    var is_capital = unicode.is_upper(word[at])
+    var is_capital = unicode.is_upper(run[at])
     for c in replacement.chars {
       latin.push_char(if is_capital { @capitals.get(c) else unicode.upper_char(c) } else { c })
       is_capital = is_all_capitals

@@ -2,12 +2,14 @@ fn table_of(fields: Str) -> Table {
   Table(json.decode<TableFile>("\{\"name\": \"t\", {fields}\}"))
 }
 
-fn spelled(name: Str) -> Text? {
+fn small_table() -> Table {
   table_of(
     `"letters": {"а": "a", "е": "e", "и": "i", "і": "ı", "л": "l", "у": "u", "ш": "sh", "ь": "", `
       + `"я": "ia", "ия": "ia"}, "word_start": {"е": "ye"}, "capitals": {"i": "İ"}`
-  ).spell(name)
+  )
 }
+
+fn spelled(name: Str) -> Text? { small_table().spell(name) }
 
 test spelled {
   ""          => ""
@@ -21,6 +23,16 @@ test spelled {
   "Шу\u{301}" => "Sh\u{fa}"
   "Шар"       => none
   "Ш\u{79}"   => none
+}
+
+fn completed(name: Str) -> Text? { small_table().complete(name) }
+
+test completed {
+  "Шu-2"                     => "Shu-2"
+  "Alия"                     => "Alia"
+  "Alь"                      => "Al"
+  "\u{415}l\u{435} \u{435}l" => "Yele yel"
+  "Shaң"                     => none
 }
 
 fn refusal(fields: Str) -> Text? {

@@ -2,7 +2,7 @@
 import ./alphabet { Alphabet }
 import ./pairing { Inputs, Pairing, Partner, Slot, slot_of }
 import ./register { Register }
-import ./resemblance
+import ./resemblance { Reading }
 
 // In the order of the report. Each entry has one kind of outcome, and may have other findings too.
 pub table Kind      | is_problem: Bool | is_outcome: Bool {
@@ -83,7 +83,7 @@ fn Leftovers.take_ties(edit self, inputs: Inputs, pairs: Pairing) -> List<Findin
     at => sources.filter_map(
       source => pairs.slot_for(inputs.cyrillic.places[at], source, inputs.rules)
     ),
-    at => slot_of(inputs.latin.places[at]),
+    at => [slot_of(inputs.latin.places[at])],
   )
 }
 
@@ -94,10 +94,10 @@ fn Leftovers.take_near_misses(edit self, inputs: Inputs, pairs: Pairing) -> List
     :near_miss,
     at => {
       place = inputs.cyrillic.places[at]
-      if not pairs.is_compared(place) { return List<(Size?, Text)>() }
-      resemblance.skeletons_for(place, inputs.rules).map(name => (pairs.latin_parent(place), name))
+      if not pairs.is_compared(place) { return List<Reading>() }
+      resemblance.readings_for(place, pairs.latin_parent(place), inputs.rules)
     },
-    at => (inputs.latin.places[at].parent, resemblance.skeleton(inputs.latin.places[at].name)),
+    at => resemblance.readings_of(inputs.latin.places[at], inputs.rules),
   )
   for edit finding in findings {
     if finding.cyrillic is [at] {
@@ -108,25 +108,39 @@ fn Leftovers.take_near_misses(edit self, inputs: Inputs, pairs: Pairing) -> List
   findings
 }
 
-// Makes a finding of each key that both registers' leftovers have, and removes those entries.
+// Sets side by side the two registers' leftovers that share a key, and removes them. Two entries
+// that share several keys meet only under the first of those in `latin_keys`.
 fn Leftovers.take_groups<K: Key + Copy + Owned>(
   edit self,
   kind: Kind,
   cyrillic_keys: fn(Size) -> List<K>,
-  latin_key: fn(Size) -> K,
+  latin_keys: fn(Size) -> List<K>,
 ) -> List<Finding> {
-  var groups = Map<K, Finding>()
-  for at in @latin {
-    groups.get_or_insert(latin_key(at), Finding { kind }).latin.push(at)
-  }
-
+  // Each of the Latin entries' keys gets a number, and the set of Cyrillic entries that have it.
+  var numbers = Map<K, Size>()
+  numbered =
+    @latin.map(at => (at, latin_keys(at).map(key => numbers.get_or_insert(key, numbers.size))))
+  var holders = List.filled(numbers.size, Set<Size>())
   for at in @cyrillic {
-    for key in Set.of(cyrillic_keys(at)) {
-      if edit groups.get(key) is some(group) { group.cyrillic.push(at) }
+    for key in cyrillic_keys(at) {
+      if numbers.get(key) is some(number) { holders[number].add(at) }
     }
   }
 
-  findings = groups.values().filter(group => not group.cyrillic.is_empty())
+  // Latin entries that come to a key after the same earlier ones meet the same Cyrillic entries
+  // there. They share a finding, or the report would grow with the square of the namesakes.
+  var groups = Map<(Size, List<Size>), List<Size>>()
+  for (at, keys) in numbered {
+    held = keys.filter(key => not holders[key].is_empty())
+    for rank, key in held { groups.get_or_insert((key, copy held[..rank]), []).push(at) }
+  }
+
+  var findings = List<Finding>()
+  for (key, earlier), latin in groups {
+    cyrillic = holders[key].keys().filter(at => not earlier.any(other => holders[other].has(at)))
+    if not cyrillic.is_empty() { findings.push(Finding { kind, cyrillic, latin }) }
+  }
+
   grouped_cyrillic = Set.of(findings.flat_map(finding => finding.cyrillic))
   grouped_latin = Set.of(findings.flat_map(finding => finding.latin))
   @cyrillic.retain(at => not grouped_cyrillic.has(at))

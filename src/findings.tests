@@ -48,7 +48,10 @@ test "every entry has exactly one kind of outcome" (world: World) {
   inputs = world.inputs()
   outcomes = find(inputs).filter(finding => finding.kind.is_outcome)
   for at in inputs.latin.positions() {
-    expect outcomes.count(finding => finding.latin.has(at)) == 1
+    kinds = outcomes.filter(finding => finding.latin.has(at)).map(finding => finding.kind)
+    expect Set.of(kinds).size == 1
+    expect kinds.size == 1 or kinds[0] is :near_miss
+    expect kinds.size == 1 or not Alphabet.latin.strays(inputs.latin.places[at].name).is_empty()
   }
 
   for at in inputs.cyrillic.positions() {
@@ -166,6 +169,23 @@ test "a half-converted name is extra if it fits no unpaired place" {
     == "extra l2, mixed_alphabets l2 (character 4), correct c1 l1"
 }
 
+test "a half-converted name is shown beside each place that it nearly fits" {
+  expect detailed("Парк, Рарк", "\u{420}ark")
+    == "near_miss c1 l1 Park, near_miss c2 l1 Rark, mixed_alphabets l1 (character 1)"
+  expect detailed("Қара, Кара", "Қara")
+    == "near_miss c1 l1 Qara, near_miss c2 l1 Kara, mixed_alphabets l1 (character 1)"
+}
+
+test "the table that completes a name has to be the one that spells the place" {
+  // The passport table completes it as Qarakum, but spells the place Karakum.
+  expect found("Қаракүм", "Qaraқum") == "missing c1, extra l1, mixed_alphabets l1"
+}
+
+test "a half-converted name is expected to have its place's approved spelling" {
+  expect find(inputs_of("Байқоңыр", "Baiқoңyr", [baikonur]))
+    .has(Finding { kind: :near_miss, cyrillic: [0], latin: [0], expected: "Baikonur" })
+}
+
 data WrittenTables is Json { current: TableFile, older: List<TableFile> }
 data DrawnLetter { choice: u8, is_capital: Bool, is_converted: Bool, ends_word: Bool }
 
@@ -214,6 +234,13 @@ fn names_near(latin: Str) -> List<Text> {
   }
 }
 
+// Whether an exception links a World's two names, once their look-alikes are mended.
+fn is_near_exception(inputs: Inputs, place: Place, latin: Str) -> Bool {
+  mended = Place { ..place, name: place.name.replace("\u{79}", "\u{443}") }
+  approved = inputs.rules.exception(place) else inputs.rules.exception(mended)
+  approved == latin.replace("\u{430}", "a")
+}
+
 test "leftovers are set side by side once if they nearly fit, and otherwise never" (world: World) {
   inputs = world.inputs()
   pairs = pairing.pair(inputs)
@@ -227,7 +254,7 @@ test "leftovers are set side by side once if they nearly fit, and otherwise neve
       is_near = not settled.any(finding => finding.cyrillic.has(c) or finding.latin.has(l))
         and pairs.is_compared(place)
         and pairs.latin_parent(place) == entry.parent
-        and names_near(entry.name).has(place.name)
+        and (names_near(entry.name).has(place.name) or is_near_exception(inputs, place, entry.name))
       times = outcomes.count(
         finding => finding.kind is :near_miss and finding.cyrillic.has(c) and finding.latin.has(l)
       )

@@ -3,7 +3,7 @@
 import unicode
 import ./alphabet { Alphabet }
 import ./register { Place }
-import ./rulebook { Rulebook }
+import ./rulebook { Rulebook, Source }
 
 // Each letter looks like the one at the same position in the other list.
 const cyrillic_twins: List<Char> = "АВЕЁКМНОРСТУҮХІӘаеёорсухіһә".char_list()
@@ -26,7 +26,7 @@ fn read_as(side: Alphabet, name: Str) -> Text {
 
 // Returns what's left of a Latin name without its look-alikes, case, accents, spaces and
 // punctuation.
-pub fn skeleton(name: Str) -> Text {
+fn skeleton(name: Str) -> Text {
   var kept = ""
   for c in unicode.lower(unicode.nfd(read_as(:latin, name))).chars {
     if unicode.is_lower(c) or unicode.is_digit(c) {
@@ -37,13 +37,46 @@ pub fn skeleton(name: Str) -> Text {
   kept
 }
 
-// Returns the skeletons of the Latin names that may have been meant for this Cyrillic place. One is
+// How the Cyrillic letters in a Latin name are read: all by their shapes, or all by one table.
+pub type Method = by_shape | by_table(Source)
+
+// A Latin entry nearly fits a Cyrillic place if they have a reading in common. `parent` is a
+// position in the Latin register.
+pub data Reading { parent: Size?, method: Method, skeleton: Text }
+
+pub fn readings_of(latin: Place, rules: Rulebook) -> List<Reading> {
+  parent = latin.parent
+  var readings: List<Reading> = [
+    Reading { parent, method: :by_shape, skeleton: skeleton(latin.name) },
+  ]
+  if latin.name.chars.all(c => Alphabet.latin.allows(c)) { return readings }
+
+  for source in rules.sources() {
+    completed = rules.complete(latin.name, source) else continue
+    readings.push(Reading { parent, method: :by_table(source), skeleton: skeleton(completed) })
+  }
+
+  readings
+}
+
+// Returns the readings of the Latin names that may have been meant for this Cyrillic place. One is
 // of its own name, which may have been copied without being converted.
-pub fn skeletons_for(place: Place, rules: Rulebook) -> List<Text> {
+pub fn readings_for(place: Place, parent: Size?, rules: Rulebook) -> List<Reading> {
   mended = Place { ..place, name: read_as(:cyrillic, place.name) }
-  spellings = rules.sources()
-    .filter_map(source => rules.spell(place, source) else rules.spell(mended, source))
-  (spellings + [place.name]).map(name => skeleton(name))
+  var readings: List<Reading> = [
+    Reading { parent, method: :by_shape, skeleton: skeleton(place.name) },
+  ]
+  for source in rules.sources() {
+    if rules.spell(place, source) is some(spelling) {
+      bare = skeleton(spelling)
+      readings.push(Reading { parent, method: :by_shape, skeleton: bare })
+      readings.push(Reading { parent, method: :by_table(source), skeleton: bare })
+    } else if rules.spell(mended, source) is some(spelling) {
+      readings.push(Reading { parent, method: :by_shape, skeleton: skeleton(spelling) })
+    }
+  }
+
+  readings
 }
 
 test "the twins line up, and each is in its own alphabet" {

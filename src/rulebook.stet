@@ -106,6 +106,15 @@ pub fn Rulebook.spell(self, place: Place, source: Source) -> Text? {
   }
 }
 
+// Converts the Cyrillic letters that are left in a Latin name. Only a table can.
+pub fn Rulebook.complete(self, name: Str, source: Source) -> Text? {
+  match source {
+    :exception => none
+    :current => @current.complete(name)
+    :older(at) => @older[at].complete(name)
+  }
+}
+
 // Returns the Latin name that this place ought to have, or none if the rules don't give one.
 pub fn Rulebook.required(self, place: Place) -> Text? {
   @exception(place) else @current.spell(place.name)
