@@ -19,6 +19,7 @@ pub type Table {
   letters: Replacements,
   word_start: Replacements,
   capitals: Map<Char, Char>,
+  marks: Set<Char>,  // what it writes besides letters, such as the apostrophe in s'
 }
 
 // The Latin text for each run of small Cyrillic letters. `longest` counts the longest run's
@@ -29,11 +30,15 @@ pub fn Table.new(file: TableFile) -> Table {
   if file.name.is_blank() { fail InvalidRules { message: "a table has no name" } }
 
   owner = "table {file.name}"
+  letters = read_replacements(owner, file.letters)
+  word_start = read_replacements(owner, file.word_start)
+  written = (letters.latin_for.values() + word_start.latin_for.values()).join("")
   Table {
     name: file.name,
-    letters: read_replacements(owner, file.letters),
-    word_start: read_replacements(owner, file.word_start),
+    letters,
+    word_start,
     capitals: read_capitals(owner, file.capitals),
+    marks: Set.of(written.char_list().filter(c => alphabet.is_neutral(c))),
   }
 }
 
@@ -98,15 +103,23 @@ pub fn Table.spell(self, name: Str) -> Text? {
   unicode.nfc(latin)
 }
 
-// Converts the Cyrillic letters that are left in a Latin name, and copies the rest. Returns none if
-// the table lacks one of them.
-pub fn Table.complete(self, name: Str) -> Text? {
+// Converts the Cyrillic letters that are left in a Latin name, and copies the rest. There's no
+// result if the table lacks one of them. There can be two if the table writes marks, since a mark
+// in the name may be part of a converted letter, or punctuation that ends a word.
+pub fn Table.completions(self, name: Str) -> List<Text> {
+  choices: List<Bool> = if @marks.is_empty() { [true] } else { [true, false] }
+  var found = choices.filter_map(marks_end_words => @complete(name, marks_end_words))
+  found.dedup()
+  found
+}
+
+fn Table.complete(self, name: Str, marks_end_words: Bool) -> Text? {
   var latin = "", starts_word = true
   for run in name.char_list().chunks_by(c => Alphabet.latin.allows(c)) {
     if Alphabet.latin.allows(run[0]) {
       for c in run {
         latin.push_char(c)
-        starts_word = alphabet.is_neutral(c)
+        if marks_end_words or not @marks.has(c) { starts_word = alphabet.is_neutral(c) }
       }
     } else {
       latin.add(try @spell_letters(run, starts_word))

@@ -25,14 +25,21 @@ test spelled {
   "Ш\u{79}"   => none
 }
 
-fn completed(name: Str) -> Text? { small_table().complete(name) }
+fn completed(name: Str) -> List<Text> { small_table().completions(name) }
 
 test completed {
-  "Шu-2"                     => "Shu-2"
-  "Alия"                     => "Alia"
-  "Alь"                      => "Al"
-  "\u{415}l\u{435} \u{435}l" => "Yele yel"
-  "Shaң"                     => none
+  "Шu-2"                     => ["Shu-2"]
+  "Alия"                     => ["Alia"]
+  "Alь"                      => ["Al"]
+  "\u{415}l\u{435} \u{435}l" => ["Yele yel"]
+  "Shaң"                     => []
+}
+
+test "an apostrophe that the table writes may or may not end a word" {
+  marked = table_of(`"letters": {"е": "e", "л": "l", "ш": "s'"}, "word_start": {"е": "ye"}`)
+  expect marked.spell("Шел") == "S'el"
+  expect marked.completions("S'ел") == ["S'yel", "S'el"]
+  expect marked.completions("S' ел") == ["S' yel"]
 }
 
 fn refusal(fields: Str) -> Text? {

@@ -52,8 +52,9 @@ pub fn readings_of(latin: Place, rules: Rulebook) -> List<Reading> {
   if latin.name.chars.all(c => Alphabet.latin.allows(c)) { return readings }
 
   for source in rules.sources() {
-    completed = rules.complete(latin.name, source) else continue
-    readings.push(Reading { parent, method: :by_table(source), skeleton: skeleton(completed) })
+    for completed in rules.completions(latin.name, source) {
+      readings.push(Reading { parent, method: :by_table(source), skeleton: skeleton(completed) })
+    }
   }
 
   readings

@@ -107,11 +107,11 @@ pub fn Rulebook.spell(self, place: Place, source: Source) -> Text? {
 }
 
 // Converts the Cyrillic letters that are left in a Latin name. Only a table can.
-pub fn Rulebook.complete(self, name: Str, source: Source) -> Text? {
+pub fn Rulebook.completions(self, name: Str, source: Source) -> List<Text> {
   match source {
-    :exception => none
-    :current => @current.complete(name)
-    :older(at) => @older[at].complete(name)
+    :exception => []
+    :current => @current.completions(name)
+    :older(at) => @older[at].completions(name)
   }
 }
 
