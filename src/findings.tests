@@ -99,6 +99,11 @@ test "a look-alike makes a near miss, and neither a pair nor an omission" {
   expect found("\u{43}емей", "Semei") == "near_miss c1 l1, mixed_alphabets c1"
 }
 
+test "a Cyrillic Ј is a look-alike of J" {
+  expect detailed("Жамбыл", "\u{408}ambyl")
+    == "near_miss c1 l1 Jambyl, mixed_alphabets l1 (character 1)"
+}
+
 test "a name that lost its accents, or was never converted, is a near miss" {
   expect find(inputs_of("Ақтөбе", "AQ-TOBE"))
     == [Finding { kind: :near_miss, cyrillic: [0], latin: [0], expected: "Aqtöbe" }]
