@@ -2,7 +2,7 @@ import json { Json }
 import unicode
 import ./conversion { TableFile }
 import ./register { Place }
-import ./samples { World, baikonur, example_rules, inputs_of }
+import ./samples { World, baikonur, example_rules, inputs_of, rules_with }
 
 // Lists every finding but the correct ones, each as its kind and its entries' ids.
 fn found(cyrillic: Str, latin: Str, exceptions: [Str] = []) -> Text {
@@ -102,6 +102,24 @@ test "a look-alike makes a near miss, and neither a pair nor an omission" {
 test "a Cyrillic Ј is a look-alike of J" {
   expect detailed("Жамбыл", "\u{408}ambyl")
     == "near_miss c1 l1 Jambyl, mixed_alphabets l1 (character 1)"
+}
+
+// Each is a Cyrillic letter, and then the Latin one that it looks like.
+const look_alikes = "АA аa ӘƏ әə ВB ЕE еe ЁË ёë ІI іi КK МM НH ОO оo РP рp СC сc ТT УY уy ҮY ХX хx "
+  + "ҺH һh ЈJ јj ЅS ѕs ԚQ ԛq"
+
+test "every look-alike makes a near miss, in either register" {
+  [cyrillic, latin] =
+    each(look_alikes.words().list()).char_list() else panic("each has two letters")
+
+  // No table gives this spelling, so only the letter's shape can explain it.
+  exception = `{"cyrillic": "Шу", "latin": "D_", "approved": true}`.replace("_", "{latin}")
+  expect found("Шу", "D{cyrillic}", [exception]) == "near_miss c1 l1, mixed_alphabets l1"
+
+  place = Place { id: "c1", name: "Д{cyrillic}", kind: "region", parent: none }
+  if rules_with([]).required(place) is some(spelling) {
+    expect found("Д{latin}", spelling) == "near_miss c1 l1, mixed_alphabets c1"
+  }
 }
 
 test "a name that lost its accents, or was never converted, is a near miss" {
