@@ -22,6 +22,8 @@
 - Both registers use the same words for kinds of place.
 - A name with a look-alike is never paired by its spelling, so the places below it aren't compared
   until it's mended.
+- Look-alikes include Һ for H, and Ј, ј, Ѕ, ѕ, Ԛ and ԛ from other Cyrillic alphabets. In a Cyrillic
+  name, Latin H's are read either all as Н or all as Һ.
 - Roman numerals in a Cyrillic name are reported as mixed alphabets, even if an exception pairs it.
 - Siblings with the same kind and Latin name stay ambiguous, and nothing below them is compared.
 - Under each pair of parents, exceptions get the first pick of the Latin names, then the current

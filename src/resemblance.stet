@@ -6,8 +6,8 @@ import ./register { Place }
 import ./rulebook { Rulebook, Source }
 
 // Each letter looks like the one at the same position in the other list.
-const cyrillic_twins: List<Char> = "АВЕЁКМНОРСТУҮХІӘаеёорсухіһә".char_list()
-const latin_twins: List<Char> = "ABEËKMHOPCTYYXIƏaeëopcyxihə".char_list()
+const cyrillic_twins: List<Char> = "АВЕЁКМНОРСТУҮХІӘаеёорсухіһәҺЈјЅѕԚԛ".char_list()
+const latin_twins: List<Char> = "ABEËKMHOPCTYYXIƏaeëopcyxihəHJjSsQq".char_list()
 
 // Replaces the other alphabet's look-alikes with this one's.
 fn read_as(side: Alphabet, name: Str) -> Text {
@@ -22,6 +22,13 @@ fn read_as(side: Alphabet, name: Str) -> Text {
   }
 
   mended
+}
+
+// Returns what a Cyrillic name with Latin look-alikes may have been meant as. An H is the twin of
+// both Н and Һ, which are spelled quite differently.
+fn mendings(name: Str) -> List<Text> {
+  if name.chars.all(c => Alphabet.cyrillic.allows(c)) { return [] }
+  [read_as(:cyrillic, name), read_as(:cyrillic, name.replace("H", "Һ"))]
 }
 
 // Returns what's left of a Latin name without its look-alikes, case, accents, spaces and
@@ -63,7 +70,7 @@ pub fn readings_of(latin: Place, rules: Rulebook) -> List<Reading> {
 // Returns the readings of the Latin names that may have been meant for this Cyrillic place. One is
 // of its own name, which may have been copied without being converted.
 pub fn readings_for(place: Place, parent: Size?, rules: Rulebook) -> List<Reading> {
-  mended = Place { ..place, name: read_as(:cyrillic, place.name) }
+  mended = mendings(place.name).map(name => Place { ..place, name })
   var readings: List<Reading> = [
     Reading { parent, method: :by_shape, skeleton: skeleton(place.name) },
   ]
@@ -72,8 +79,10 @@ pub fn readings_for(place: Place, parent: Size?, rules: Rulebook) -> List<Readin
       bare = skeleton(spelling)
       readings.push(Reading { parent, method: :by_shape, skeleton: bare })
       readings.push(Reading { parent, method: :by_table(source), skeleton: bare })
-    } else if rules.spell(mended, source) is some(spelling) {
-      readings.push(Reading { parent, method: :by_shape, skeleton: skeleton(spelling) })
+    } else {
+      for spelling in mended.filter_map(meant => rules.spell(meant, source)) {
+        readings.push(Reading { parent, method: :by_shape, skeleton: skeleton(spelling) })
+      }
     }
   }
 
