@@ -87,6 +87,21 @@ def test_crowded_parent():
     )
 
 
+def test_half_converted_crowd():
+    """Nor may they when the names are half-converted, even namesakes each in a way of its own."""
+    cyrillic, latin = only_baikonur()
+    letters = list(zip("Қарағанды Ақтөбе", "Qarağandy Aqtöbe"))
+    for n in range(20000):
+        half = "".join(both[n >> at & 1] for at, both in enumerate(letters))
+        for at, name in enumerate(["Қарағанды Ақтөбе Шу", f"Жаңаөзен {n}"]):
+            cyrillic.append((f"{n}-{at}", None, "street", name))
+        for at, name in enumerate([f"{half} Шu", f"Jaңaөzen {n}"]):
+            latin.append((f"{n}-{at}", None, "street", name))
+
+    expect_counts(PORT + 3, cyrillic, latin, near_miss=20001, mixed_alphabets=40000, correct=1)
+
+
 test_example()
 test_country()
 test_crowded_parent()
+test_half_converted_crowd()
