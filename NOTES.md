@@ -5,6 +5,8 @@
   name is there, so that the place has one kind of outcome. The place isn't called missing.
 - **Should a half-converted form of an exception's spelling be found?** It isn't, since only a table's
   spelling counts. Байқоңыр is a near miss of `Baiқoңyr`, but missing beside `Baikoңur`.
+- **Should a name that stops in the middle of a table's run be found?** Only if the letters that are
+  left give the spelling by themselves. Where both ия and я are `ia`, `Aliя` doesn't fit Алия.
 
 ## Rules that must always hold
 1. No entry, in either register, has more than one partner.
