@@ -285,3 +285,141 @@ test "leftovers are set side by side once if they nearly fit, and otherwise neve
     }
   }
 }
+
+// The plain way to say what became of each entry: compare it with every other. It takes just the
+// pairs from the program, and pairing.tests has a model of those.
+type Model { inputs: Inputs, partners: Map<Size, Size> }
+
+fn Model.new(inputs: Inputs) -> Model {
+  partners = pairing.pair(inputs).of_cyrillic.map((c, partner) => (c, partner.at))
+  Model { inputs, partners: Map.of_pairs(partners) }
+}
+
+fn Model.is_taken(self, l: Size) -> Bool { @partners.values().has(l) }
+
+// Whether both entries are unpaired, and are at the top or under partners.
+fn Model.are_left_together(self, c: Size, l: Size) -> Bool {
+  if @partners.has(c) or @is_taken(l) { return false }
+
+  match (@inputs.cyrillic.places[c].parent, @inputs.latin.places[l].parent) {
+    (none, none) => true
+    (some(parent), some(latin_parent)) => @partners.get(parent) == latin_parent
+    else => false
+  }
+}
+
+// The unpaired Latin entries that this unpaired place's spellings fit, the best source's first.
+fn Model.tied_with(self, c: Size) -> List<Size> {
+  (place, latin) = (@inputs.cyrillic.places[c], @inputs.latin.places[..])
+  @inputs.rules.sources().flat_map(source => @inputs.latin.positions().filter(l => {
+    @are_left_together(c, l)
+      and place.kind == latin[l].kind
+      and @inputs.rules.spell(place, source) == latin[l].name
+  }))
+}
+
+fn Model.is_contested(self, l: Size) -> Bool {
+  @inputs.cyrillic.positions().any(c => @tied_with(c).has(l))
+}
+
+fn Model.is_near(self, c: Size, l: Size) -> Bool {
+  (place, name) = (@inputs.cyrillic.places[c], @inputs.latin.places[l].name[..])
+  @are_left_together(c, l)
+    and (names_near(name).has(place.name) or is_near_exception(@inputs, place, name))
+    and @tied_with(c).is_empty()
+    and not @is_contested(l)
+}
+
+fn Model.required(self, c: Size) -> Text? {
+  place = @inputs.cyrillic.places[c]
+  @inputs.rules.spell(place, :exception) else @inputs.rules.spell(place, :current)
+}
+
+fn Model.cyrillic_outcome(self, c: Size) -> Kind {
+  place = @inputs.cyrillic.places[c]
+  if @partners.get(c) is some(l) {
+    if @required(c) == @inputs.latin.places[l].name { return :correct }
+    return if @inputs.rules.spell(place, :exception) is none {
+      :outdated
+    } else {
+      :exception_ignored
+    }
+  }
+
+  if place.parent is some(parent) and not @partners.has(parent) { return :not_compared }
+  if not @tied_with(c).is_empty() { return :ambiguous }
+  if @inputs.latin.positions().any(l => @is_near(c, l)) { return :near_miss }
+  if @required(c) is none { :unconvertible } else { :missing }
+}
+
+fn Model.latin_outcome(self, l: Size) -> Kind {
+  for c, partner in @partners {
+    if partner == l { return @cyrillic_outcome(c) }
+  }
+
+  if @inputs.latin.places[l].parent is some(parent) and not @is_taken(parent) {
+    return :not_compared
+  }
+
+  if @is_contested(l) { return :ambiguous }
+  if @inputs.cyrillic.positions().any(c => @is_near(c, l)) { :near_miss } else { :extra }
+}
+
+// The Latin names that this place ought to have, and that it has.
+fn Model.spellings(self, c: Size) -> List<Text> {
+  found_at = @partners.get(c) else @tied_with(c).first()
+  [@required(c), found_at.map(l => @inputs.latin.places[l].name)].filter_map(name => name)
+}
+
+// Each collision's places and its note.
+fn Model.collisions(self) -> Set<(List<Size>, List<Text>)> {
+  places = @inputs.cyrillic.places[..]
+  spellings = @inputs.cyrillic.positions().map(c => @spellings(c))
+  var all = Set<(List<Size>, List<Text>)>()
+  for c, place in places {
+    for spelling in spellings[c] {
+      sharers = @inputs.cyrillic.positions()
+        .filter(other => places[other].parent == place.parent and spellings[other].has(spelling))
+      if sharers.any(other => places[other].name != place.name) {
+        all.add((sharers, ["each becomes {spelling}"]))
+      }
+    }
+  }
+
+  all
+}
+
+fn expect_as_modeled(inputs: Inputs) {
+  model = Model(inputs)
+  all = find(inputs)
+  outcomes = all.filter(finding => finding.kind.is_outcome)
+  for c in inputs.cyrillic.positions() {
+    kinds = outcomes.filter(finding => finding.cyrillic.has(c)).map(finding => finding.kind)
+    expect Set.of(kinds).keys() == [model.cyrillic_outcome(c)]
+  }
+
+  for l in inputs.latin.positions() {
+    kinds = outcomes.filter(finding => finding.latin.has(l)).map(finding => finding.kind)
+    expect Set.of(kinds).keys() == [model.latin_outcome(l)]
+  }
+
+  collided = all
+    .filter(finding => finding.kind is :collision)
+    .map(finding => (finding.cyrillic, finding.notes))
+  expect collided.sorted() == model.collisions().keys().sorted()
+}
+
+test "each entry's outcome and each collision is as a plain model says" (world: World) {
+  expect_as_modeled(world.inputs())
+}
+
+test "they're as the model says in every small family, and in the one below it" {
+  cyrillic: [Str] = ["Шу", "Шү", "Қара", "Кара"]
+  latin: [Str] = ["Şu", "Shu", "Kara", "Шү"]
+  expect_as_modeled(
+    inputs_of(
+      "Хан, >{each(cyrillic)}, >{each(cyrillic)}, >>Шу, >>Шү, >>Шї",
+      "Han, >{each(latin)}, >{each(latin)}, >>Shu, >>Qara",
+    )
+  )
+}

@@ -51,8 +51,8 @@ pub fn inputs_of(cyrillic: Str, latin: Str, exceptions: [Str] = []) -> Inputs {
 
 // Few names, whose spellings overlap from one source to the next, so that generated registers are
 // full of ties and rivals. The seventh of each has a look-alike, and the Latin ones after it are
-// half-converted or unconverted.
-const cyrillic_names: List<Text> = ["Қара", "Кара", "Хан", "Һан", "Шу", "Шү", "Ш\u{79}"]
+// half-converted or unconverted. No table can spell the last Cyrillic one.
+const cyrillic_names: List<Text> = ["Қара", "Кара", "Хан", "Һан", "Шу", "Шү", "Ш\u{79}", "Шї"]
 
 const latin_names: List<Text> = [
   "Qara",
@@ -68,29 +68,43 @@ const latin_names: List<Text> = [
   "Шү",
 ]
 
-pub type NameChoice = Int where 0 <= it < 7
+pub type NameChoice = Int where 0 <= it < 8
 pub data Draw { name: u8, is_city: Bool, parent: u8 }
-pub data World { cyrillic: List<Draw>, latin: List<Draw>, exception: (NameChoice, NameChoice)? }
+
+pub data World {
+  cyrillic: List<Draw>,
+  latin: List<Draw>,
+  exception: (NameChoice, NameChoice)?,
+  exception_for_first: NameChoice?,  // a Latin name that's approved just for the first place
+}
 
 pub fn World.inputs(self) -> Inputs {
+  cyrillic = drawn_register(@cyrillic, cyrillic_names)
   var exceptions = List<Text>()
 
-  // An exception whose Latin name has the look-alike would be refused.
-  if @exception is some((cyrillic, latin)) and latin < 6 {
-    exceptions.push(
-      json.object()
-        .put("cyrillic", cyrillic_names[cyrillic])
-        .put("latin", latin_names[latin])
-        .put("approved", true)
-        .finish()
-    )
+  // An exception whose Latin name has a Cyrillic letter would be refused.
+  if @exception is some((name, latin)) and latin < 6 {
+    exceptions.push(approval(cyrillic_names[name], none, latin_names[latin]))
+  }
+
+  if @exception_for_first is some(latin) and latin < 6 and cyrillic.places.first() is some(first) {
+    exceptions.push(approval(first.name, first.id, latin_names[latin]))
   }
 
   Inputs {
-    cyrillic: drawn_register(@cyrillic, cyrillic_names),
+    cyrillic,
     latin: drawn_register(@latin, latin_names),
     rules: rules_with(exceptions.map(entry => entry[..])),
   }
+}
+
+fn approval(cyrillic: Str, id: Text?, latin: Str) -> Text {
+  json.object()
+    .put("cyrillic", cyrillic)
+    .put("id", id)
+    .put("latin", latin)
+    .put("approved", true)
+    .finish()
 }
 
 fn drawn_register(draws: [Draw], names: [Text]) -> Register {
