@@ -9,6 +9,12 @@ pub table Alphabet | title: Str {
 // Digits, spaces, punctuation and combining accents are at home in either alphabet.
 pub fn is_neutral(c: Char) -> Bool { unicode.script(c) is :common | :inherited }
 
+// A combining accent, or a joiner. It belongs to the letter before it, and doesn't end a word.
+pub fn is_accent(c: Char) -> Bool { unicode.script(c) is :inherited }
+
+// A digit, a space or punctuation.
+pub fn ends_word(c: Char) -> Bool { unicode.script(c) is :common }
+
 pub fn Alphabet.allows(self, c: Char) -> Bool {
   is_neutral(c) or match self {
     :cyrillic => unicode.script(c) is :cyrillic

@@ -92,8 +92,8 @@ fn read_letter(owner: Str, text: Str) -> Char {
 // letter is never copied through, since it may be a look-alike that was typed by mistake.
 pub fn Table.spell(self, name: Str) -> Text? {
   var latin = ""
-  for run in name.char_list().chunks_by(c => alphabet.is_neutral(c)) {
-    if alphabet.is_neutral(run[0]) {
+  for run in name.char_list().chunks_by(c => alphabet.ends_word(c)) {
+    if alphabet.ends_word(run[0]) {
       for c in run { latin.push_char(c) }
     } else {
       latin.add(try @spell_letters(run, starts_word: true))
@@ -119,7 +119,8 @@ fn Table.complete(self, name: Str, marks_end_words: Bool) -> Text? {
     if Alphabet.latin.allows(run[0]) {
       for c in run {
         latin.push_char(c)
-        if marks_end_words or not @marks.has(c) { starts_word = alphabet.is_neutral(c) }
+        if alphabet.is_accent(c) { continue }
+        if marks_end_words or not @marks.has(c) { starts_word = alphabet.ends_word(c) }
       }
     } else {
       latin.add(try @spell_letters(run, starts_word))
@@ -131,12 +132,18 @@ fn Table.complete(self, name: Str, marks_end_words: Bool) -> Text? {
 
 fn Table.spell_letters(self, run: [Char], starts_word: Bool) -> Text? {
   small = run.map(c => unicode.lower_char(c))
-  is_all_capitals = run.size > 1 and run.all(c => unicode.is_upper(c))
+  is_all_capitals = run.all(c => unicode.is_upper(c) or alphabet.is_accent(c))
+    and run.count(c => unicode.is_upper(c)) > 1
 
-  var latin = "", at = 0
+  var latin = "", at = 0, is_opening = starts_word
   while at < run.size {
-    opening = if starts_word and at == 0 { @word_start.longest_match(small) } else { none }
-    (size, replacement) = try (opening else @letters.longest_match(small[at..]))
+    opening = if is_opening { @word_start.longest_match(small[at..]) } else { none }
+    (size, replacement) = (opening else @letters.longest_match(small[at..])) else {
+      if not alphabet.is_accent(run[at]) { return none }
+      latin.push_char(run[at])
+      at += 1
+      continue
+    }
 
     var is_capital = unicode.is_upper(run[at])
     for c in replacement.chars {
@@ -145,6 +152,7 @@ fn Table.spell_letters(self, run: [Char], starts_word: Bool) -> Text? {
     }
 
     at += size
+    is_opening = false
   }
 
   latin

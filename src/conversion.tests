@@ -1,3 +1,5 @@
+import ./drawn_tables { DrawnLetter, DrawnTable, name_of, pieces_of }
+
 fn table_of(fields: Str) -> Table {
   Table(json.decode<TableFile>("\{\"name\": \"t\", {fields}\}"))
 }
@@ -23,6 +25,21 @@ test spelled {
   "Шу\u{301}" => "Sh\u{fa}"
   "Шар"       => none
   "Ш\u{79}"   => none
+}
+
+test "a stress accent doesn't end a word" {
+  expect spelled("Ала\u{301}ели") == "Al\u{e1}eli"
+  expect spelled("АЛА\u{301}Ш") == "AL\u{c1}SH"
+  expect completed("Al\u{430}\u{301}ели") == ["Ala\u{301}eli"]
+}
+
+test "a drawn table spells a name as a plain model does" (
+  drawn: DrawnTable,
+  letters: List<DrawnLetter>,
+) {
+  (written, name) = (drawn.written(), name_of(letters))
+  expected = pieces_of(name, written).map(piece => piece.latin).join("")
+  expect Table(written).spell(name) == unicode.nfc(expected)
 }
 
 fn completed(name: Str) -> List<Text> { small_table().completions(name) }
