@@ -7,6 +7,8 @@
   spelling counts. Байқоңыр is a near miss of `Baiқoңyr`, but missing beside `Baikoңur`.
 - **Should a name that stops in the middle of a table's run be found?** Only if the letters that are
   left give the spelling by themselves. Where both ия and я are `ia`, `Aliя` doesn't fit Алия.
+- **Can a word begin with ъ or ь?** It's taken that none does. If one has lost that letter, its next
+  is read as the word's first, so by the passport table `Еш` doesn't fit Ьеш.
 
 ## Rules that must always hold
 1. No entry, in either register, has more than one partner.
@@ -26,6 +28,9 @@
   until it's mended.
 - Look-alikes include Һ for H, and Ј, ј, Ѕ, ѕ, Ԛ and ԛ from other Cyrillic alphabets. In a Cyrillic
   name, Latin H's are read either all as Н or all as Һ.
+- Where a half-converted name doesn't show what became of a letter, each reading is tried: an
+  apostrophe as a letter's or as punctuation, and `нг` as a run or as what's left of ньг. If a name has
+  more than six such spots, its runs are read whole, and its apostrophes all in the same way.
 - Roman numerals in a Cyrillic name are reported as mixed alphabets, even if an exception pairs it.
 - Siblings with the same kind and Latin name stay ambiguous, and nothing below them is compared.
 - Under each pair of parents, exceptions get the first pick of the Latin names, then the current

@@ -3,6 +3,9 @@ import json { Json }
 import unicode
 import ./alphabet { Alphabet }
 
+// Each seam doubles the work of completing a name. A real name has one or two at most.
+const max_seams = 6
+
 // A table as the ministry writes it. Everything is in small letters, apart from `capitals`' values.
 pub data TableFile is Json {
   name: Text,
@@ -19,7 +22,8 @@ pub type Table {
   letters: Replacements,
   word_start: Replacements,
   capitals: Map<Char, Char>,
-  marks: Set<Char>,  // what it writes besides letters, such as the apostrophe in s'
+  marks: Set<Char>,          // what it writes besides letters, such as the apostrophe in s'
+  silent: List<List<Char>>,  // the runs that it writes nothing for, as most tables do for ь
 }
 
 // The Latin text for each run of small Cyrillic letters. `longest` counts the longest run's
@@ -32,13 +36,16 @@ pub fn Table.new(file: TableFile) -> Table {
   owner = "table {file.name}"
   letters = read_replacements(owner, file.letters)
   word_start = read_replacements(owner, file.word_start)
-  written = (letters.latin_for.values() + word_start.latin_for.values()).join("")
+  rules = letters.latin_for.entry_list() + word_start.latin_for.entry_list()
   Table {
     name: file.name,
     letters,
     word_start,
     capitals: read_capitals(owner, file.capitals),
-    marks: Set.of(written.char_list().filter(c => alphabet.is_neutral(c))),
+    marks: Set.of(
+      rules.flat_map(rule => rule.value.char_list()).filter(c => alphabet.is_neutral(c))
+    ),
+    silent: rules.filter(rule => rule.value.is_empty()).map(rule => rule.key),
   }
 }
 
@@ -104,27 +111,76 @@ pub fn Table.spell(self, name: Str) -> Text? {
 }
 
 // Converts the Cyrillic letters that are left in a Latin name, and copies the rest. There's no
-// result if the table lacks one of them. There can be two if the table writes marks, since a mark
-// in the name may be part of a converted letter, or punctuation that ends a word.
+// result if the table lacks one of them. There can be several, since the name doesn't show where
+// each converted letter ended: a mark may be part of a letter or end a word, and a silent letter
+// leaves nothing behind. A seam is a position at which one is taken to have ended.
 pub fn Table.completions(self, name: Str) -> List<Text> {
-  choices: List<Bool> = if @marks.is_empty() { [true] } else { [true, false] }
-  var found = choices.filter_map(marks_end_words => @complete(name, marks_end_words))
-  found.dedup()
-  found
+  chars = name.char_list()
+  at_starts = @seams_at_word_starts(chars)
+  seams = (at_starts + @seams_inside_runs(chars)).sorted()
+  choices: List<List<Size>> = if seams.size <= max_seams { subsets(seams) } else { [[], at_starts] }
+
+  Set.of(choices.filter_map(chosen => @complete(chars, chosen))).keys()
 }
 
-fn Table.complete(self, name: Str, marks_end_words: Bool) -> Text? {
-  var latin = "", starts_word = true
-  for run in name.char_list().chunks_by(c => Alphabet.latin.allows(c)) {
-    if Alphabet.latin.allows(run[0]) {
-      for c in run {
-        latin.push_char(c)
-        if alphabet.is_accent(c) { continue }
-        if marks_end_words or not @marks.has(c) { starts_word = alphabet.ends_word(c) }
-      }
-    } else {
-      latin.add(try @spell_letters(run, starts_word))
+// Returns where a letter that `word_start` has may only seem to start a word.
+fn Table.seams_at_word_starts(self, name: [Char]) -> List<Size> {
+  // No word begins with ъ or ь, so dropping those casts no doubt on a word's first letter.
+  may_lose_first = @silent.any(run => run[0] is not 'ъ' | 'ь')
+  if @marks.is_empty() and not may_lose_first { return [] }
+
+  small = name.map(c => unicode.lower_char(c))
+  var seams = List<Size>(), is_in_doubt = may_lose_first
+  for at, c in name {
+    if is_in_doubt and @word_start.longest_match(small[at..]) is not none { seams.push(at) }
+    if alphabet.is_accent(c) { continue }
+    is_in_doubt = @marks.has(c) or (may_lose_first and alphabet.ends_word(c))
+  }
+
+  seams
+}
+
+// Returns where a silent letter may have stood between letters that now make one of the runs.
+fn Table.seams_inside_runs(self, name: [Char]) -> List<Size> {
+  if @silent.is_empty() or max(@letters.longest, @word_start.longest) <= 1 { return [] }
+
+  small = name.map(c => unicode.lower_char(c))
+  var seams = List<Size>(), run_end = 0
+  for at in 0..name.size {
+    if at < run_end { seams.push(at) }
+    for found in [@letters.longest_match(small[at..]), @word_start.longest_match(small[at..])] {
+      if found is some((size, _)) { run_end = max(run_end, at + size) }
     }
+  }
+
+  seams
+}
+
+// Each subset keeps the items' order.
+fn subsets(items: [Size]) -> List<List<Size>> {
+  var all: List<List<Size>> = [[]]
+  for item in items { all += all.map(subset => subset + [item]) }
+  all
+}
+
+// No word starts at a seam, and no run crosses one.
+fn Table.complete(self, name: [Char], seams: [Size]) -> Text? {
+  var latin = "", from: Size = 0
+  for part, to in seams + [name.size] {
+    var starts_word = part == 0
+    for run in name[from..to].chunks_by(c => Alphabet.latin.allows(c)) {
+      if Alphabet.latin.allows(run[0]) {
+        for c in run {
+          latin.push_char(c)
+          if not alphabet.is_accent(c) { starts_word = alphabet.ends_word(c) }
+        }
+      } else {
+        latin.add(try @spell_letters(run, starts_word))
+        starts_word = false
+      }
+    }
+
+    from = to
   }
 
   latin

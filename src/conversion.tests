@@ -31,6 +31,7 @@ test "a stress accent doesn't end a word" {
   expect spelled("Ала\u{301}ели") == "Al\u{e1}eli"
   expect spelled("АЛА\u{301}Ш") == "AL\u{c1}SH"
   expect completed("Al\u{430}\u{301}ели") == ["Ala\u{301}eli"]
+  expect completed("\u{430}\u{301}еli") == ["a\u{301}eli"]
 }
 
 test "a drawn table spells a name as a plain model does" (
@@ -46,7 +47,7 @@ fn completed(name: Str) -> List<Text> { small_table().completions(name) }
 
 test completed {
   "Шu-2"                     => ["Shu-2"]
-  "Alия"                     => ["Alia"]
+  "Alия"                     => ["Alia", "Aliia"]  // The second is for Алиья.
   "Alь"                      => ["Al"]
   "\u{415}l\u{435} \u{435}l" => ["Yele yel"]
   "Shaң"                     => []
@@ -57,6 +58,11 @@ test "an apostrophe that the table writes may or may not end a word" {
   expect marked.spell("Шел") == "S'el"
   expect marked.completions("S'ел") == ["S'yel", "S'el"]
   expect marked.completions("S' ел") == ["S' yel"]
+
+  // Each may go its own way, up to six of them. After that they all go together.
+  expect marked.completions("S'ел'ел").has(marked.spell("Шел'ел") else panic("it has them all"))
+  expect marked.completions("s'е".repeat(6)).size == 64
+  expect marked.completions("s'е".repeat(7)) == ["s'ye".repeat(7), "s'e".repeat(7)]
 }
 
 fn refusal(fields: Str) -> Text? {

@@ -1,4 +1,4 @@
-// Draws conversion tables that have runs, word starts, apostrophes and a silent letter, and names
+// Draws conversion tables that have runs, word starts, apostrophes and silent letters, and names
 // to spell by them.
 import unicode
 import ./conversion { TableFile }
@@ -6,7 +6,11 @@ import ./conversion { TableFile }
 // Few letters, so that a drawn name often has one of the runs.
 const letters: List<Text> = ["а", "е", "и", "я", "н", "ь"]
 const runs: List<Text> = ["ия", "ее", "ан", "нь", "ье", "ияа"]
-const spellings: List<Text> = ["a", "e", "ye", "i", "ı", "ia", "n", "sh", "a'", "n'g", "'", "t-s"]
+
+const spellings: List<Text> = [
+  "a", "e", "ye", "i", "ı", "ia", "n", "sh", "a'", "n'g", "'", "t-s", "",
+]
+
 const soft_sign_spellings: List<Text> = ["", "'", "i"]
 const accent = '\u{301}'
 

@@ -1,8 +1,10 @@
 import json { Json }
 import unicode
 import ./conversion { TableFile }
+import ./drawn_tables { DrawnTable, name_of, pieces_of }
 import ./register { Place }
-import ./samples { World, baikonur, example_rules, inputs_of, rules_with }
+import ./rulebook { Rulebook }
+import ./samples { World, baikonur, example_rules, inputs_of, register_of, rules_with }
 
 // Lists every finding but the correct ones, each as its kind and its entries' ids.
 fn found(cyrillic: Str, latin: Str, exceptions: [Str] = []) -> Text {
@@ -242,6 +244,60 @@ test "no place is missing, whichever of its letters a table has converted" (
       expect found("Абай, >{name}", "Abai, >{half}") == "near_miss c2 l2, mixed_alphabets l2"
     }
   }
+}
+
+// Lists the findings for one place and one Latin name, by one table.
+fn found_by(written: TableFile, cyrillic: Str, latin: Str) -> Text {
+  inputs = Inputs {
+    cyrillic: register_of("c", cyrillic),
+    latin: register_of("l", latin),
+    rules: Rulebook.parse(json.encode(WrittenTables { current: written, older: [] })),
+  }
+
+  find(inputs).map(finding => outline(finding)).join(", ")
+}
+
+const half_converted = "near_miss c1 l1, mixed_alphabets l1"
+
+type ShortName = List<drawn_tables.DrawnLetter> where it.size <= 7
+
+test "no place is missing, whichever of its runs a drawn table has converted" (
+  drawn: DrawnTable,
+  letters: ShortName,
+) {
+  (written, name) = (drawn.written(), name_of(letters))
+  if name.char_list().chunks_by(c => alphabet.ends_word(c)).any(word => word[0] is 'ь' | 'Ь') {
+    return  // No word begins with ь. The next test shows what comes of one that does.
+  }
+
+  pieces = pieces_of(name, written)
+  runs = List.filled_by(pieces.size, at => at).filter(at => pieces[at].cyrillic != pieces[at].latin)
+  for converted in 0..(1 << runs.size) - 1 {
+    var parts = pieces.map(piece => piece.cyrillic)
+    for bit, at in runs {
+      if (converted >> bit) & 1 == 1 { parts[at] = pieces[at].latin }
+    }
+
+    expect (name, parts.join(""), found_by(written, name, parts.join("")))
+      == (name, parts.join(""), half_converted)
+  }
+}
+
+test "a converted letter that left a mark, or nothing, doesn't hide a half-converted name" {
+  written = json.decode<TableFile>(
+    `{"name": "t", "word_start": {"е": "ye"}, "letters": {"ь": "", "һ": "", "ғ": "'", "ш": "s'", `
+      + `"е": "e", "л": "l", "н": "n", "г": "g", "нг": "ŋ"}}`
+  )
+  expect found_by(written, "Шел'ел", "S'ел'ел") == half_converted
+  expect found_by(written, "Ғел", "'ел") == half_converted
+  expect found_by(written, "Леньге", "Leнгe") == half_converted
+  expect found_by(written, "Һел", "\u{415}l") == half_converted
+}
+
+test "a word is never taken to have lost a ь from its start" {
+  // Otherwise this table would read every Е that starts a word as an Э too.
+  passport = json.decode<WrittenTables>(example_rules).older[1]
+  expect found_by(passport, "Ьеш", "\u{415}ш") == "missing c1, extra l1, mixed_alphabets l1"
 }
 
 // The Cyrillic names that each of a World's Latin names nearly fits, worked out by hand.
