@@ -27,12 +27,32 @@ claim every c: Char {
   is_neutral(c) or not (Alphabet.cyrillic.allows(c) and Alphabet.latin.allows(c))
 }
 
+// Whether the text is wholly in this alphabet.
+pub fn Alphabet.writes(self, text: Str) -> Bool {
+  // However alike two letters look, one of the other script never passes.
+  claim if result {
+    every c in text.chars {
+      unicode.script(c) != match self {
+        :cyrillic => unicode.Script.latin
+        :latin => unicode.Script.cyrillic
+      }
+    }
+  }
+
+  text.chars.all(c => @allows(c))
+}
+
 // A letter of another alphabet. `position` counts characters, from 1.
 pub data Stray { letter: Char, position: Int }
 
 pub fn Alphabet.strays(self, name: Str) -> List<Stray> {
+  claim result.is_empty() == @writes(name)
+
   var strays = List<Stray>()
-  for at, letter in name.char_list() {
+  letters = name.char_list()
+  for at, letter in letters {
+    invariant strays.is_empty() == letters[..at].all(c => @allows(c))
+
     if not @allows(letter) { strays.push(Stray { letter, position: at + 1 }) }
   }
 

@@ -25,10 +25,17 @@ pub type Table {
   marks: Set<Char>,          // what it writes besides letters, such as the apostrophe in s'
   silent: List<List<Char>>,  // the runs that it writes nothing for, as most tables do for ь
 }
+  claim every _, capital in @capitals { Alphabet.latin.allows(capital) }
 
 // The Latin text for each run of small Cyrillic letters. `longest` counts the longest run's
 // letters.
 type Replacements { latin_for: Map<List<Char>, Text>, longest: Size }
+  claim every _, latin in @latin_for { is_latin_in_either_case(latin) }
+
+// The micro sign µ belongs to neither alphabet, but its capital is a Greek look-alike of M.
+fn is_latin_in_either_case(text: Str) -> Bool {
+  text.chars.all(c => Alphabet.latin.allows(c) and Alphabet.latin.allows(unicode.upper_char(c)))
+}
 
 pub fn Table.new(file: TableFile) -> Table {
   if file.name.is_blank() { fail InvalidRules { message: "a table has no name" } }
@@ -52,6 +59,8 @@ pub fn Table.new(file: TableFile) -> Table {
 // Returns the text in NFC. A look-alike in the rules would pass for correct in every name that it
 // reached, so it's refused here.
 pub fn read_text_in(expected: Alphabet, owner: Str, text: Str) -> Text {
+  claim if succeeds { expected.writes(result) }
+
   normal = unicode.nfc(text)
   if expected.strays(normal).first() is some(stray) {
     fail InvalidRules { message: "{owner}: \"{text}\" isn't {expected.title}: {stray.describe()}" }
@@ -76,17 +85,26 @@ fn read_replacements(owner: Str, written: Map<Text, Text>) -> Replacements {
       fail InvalidRules { message: "{owner}: \"{cyrillic}\" is there twice" }
     }
 
+    replacement = read_text_in(:latin, owner, latin)
+    if not is_latin_in_either_case(replacement) {
+      fail InvalidRules { message: "{owner}: \"{latin}\" isn't Latin in capitals" }
+    }
+
     longest = max(longest, run.size)
-    latin_for[run] = read_text_in(:latin, owner, latin)
+    latin_for[run] = replacement
   }
 
   Replacements { latin_for, longest }
 }
 
 fn read_capitals(owner: Str, written: Map<Text, Text>) -> Map<Char, Char> {
-  Map.of_pairs(
-    written.map((small, capital) => (read_letter(owner, small), read_letter(owner, capital)))
-  )
+  var capitals = Map<Char, Char>()
+  for small, capital in written {
+    letter = read_letter(owner, small)
+    capitals[letter] = read_letter(owner, capital)
+  }
+
+  capitals
 }
 
 fn read_letter(owner: Str, text: Str) -> Char {
@@ -98,6 +116,22 @@ fn read_letter(owner: Str, text: Str) -> Char {
 // Returns the name's Latin spelling, in NFC, or none if the table lacks one of its letters. A Latin
 // letter is never copied through, since it may be a look-alike that was typed by mistake.
 pub fn Table.spell(self, name: Str) -> Text? {
+  claim if result is some(latin) {
+    Alphabet.cyrillic.writes(name) and Alphabet.latin.writes(latin)
+  }
+
+  if not Alphabet.cyrillic.writes(name) { return none }
+  latin = try @spell_words(name)
+  normal = unicode.nfc(latin)
+
+  // NFC can join two signs into a letter of another script, as it does U+00A8 and U+0342.
+  if normal != latin and not Alphabet.latin.writes(normal) { return none }
+  normal
+}
+
+fn Table.spell_words(self, name: Str) -> Text? {
+  claim if result is some(latin) { Alphabet.latin.writes(latin) }
+
   var latin = ""
   for run in name.char_list().chunks_by(c => alphabet.ends_word(c)) {
     if alphabet.ends_word(run[0]) {
@@ -107,7 +141,7 @@ pub fn Table.spell(self, name: Str) -> Text? {
     }
   }
 
-  unicode.nfc(latin)
+  latin
 }
 
 // Converts the Cyrillic letters that are left in a Latin name, and copies the rest. There's no
@@ -187,12 +221,16 @@ fn Table.complete(self, name: [Char], seams: [Size]) -> Text? {
 }
 
 fn Table.spell_letters(self, run: [Char], starts_word: Bool) -> Text? {
+  claim if result is some(latin) { Alphabet.latin.writes(latin) }
+
   small = run.map(c => unicode.lower_char(c))
   is_all_capitals = run.all(c => unicode.is_upper(c) or alphabet.is_accent(c))
     and run.count(c => unicode.is_upper(c)) > 1
 
   var latin = "", at = 0, is_opening = starts_word
   while at < run.size {
+    invariant Alphabet.latin.writes(latin)
+
     opening = if is_opening { @word_start.longest_match(small[at..]) } else { none }
     (size, replacement) = (opening else @letters.longest_match(small[at..])) else {
       if not alphabet.is_accent(run[at]) { return none }
@@ -202,7 +240,10 @@ fn Table.spell_letters(self, run: [Char], starts_word: Bool) -> Text? {
     }
 
     var is_capital = unicode.is_upper(run[at])
+    prove is_latin_in_either_case(replacement)
     for c in replacement.chars {
+      invariant Alphabet.latin.writes(latin) and is_latin_in_either_case(_rest)
+
       latin.push_char(if is_capital { @capitals.get(c) else unicode.upper_char(c) } else { c })
       is_capital = is_all_capitals
     }
@@ -216,6 +257,8 @@ fn Table.spell_letters(self, run: [Char], starts_word: Bool) -> Text? {
 
 // Finds the longest run that `letters` begins with, and returns its size and its Latin text.
 fn Replacements.longest_match(self, letters: [Char]) -> (Int, Str)? {
+  claim if result is some((_, latin)) { is_latin_in_either_case(latin) }
+
   for size in reverse 1..=min(@longest, letters.size) {
     if @latin_for.get(letters[..size]) is some(latin) { return (size, latin[..]) }
   }

@@ -73,6 +73,7 @@ fn refusal(fields: Str) -> Text? {
 test refusal {
   `"letters": {"\u0061": "a"}`              => `table t: "a" isn't Cyrillic: character 1 is latin a (U+0061)`
   `"letters": {"а": "\u0430"}`              => `table t: "а" isn't Latin: character 1 is cyrillic а (U+0430)`
+  `"letters": {"м": "\u00b5"}`              => `table t: "µ" isn't Latin in capitals`
   `"letters": {"": "a"}`                    => `table t: "" must be one or more small letters`
   `"letters": {"Б": "b"}`                   => `table t: "Б" must be one or more small letters`
   `"letters": {"б": "B"}`                   => `table t: "B" must have no capitals`
@@ -84,4 +85,10 @@ test "a spelling is wholly Latin, and comes from a name that's wholly Cyrillic" 
   if spelled(name) is some(latin) {
     expect Alphabet.latin.strays(latin).is_empty() and Alphabet.cyrillic.strays(name).is_empty()
   }
+}
+
+test "there's no spelling where NFC would make a Greek letter of it" {
+  marked = table_of(`"letters": {"л": "l", "ь": "\u00a8"}`)
+  expect marked.spell("ль") == "l\u{a8}"
+  expect marked.spell("ль\u{342}") is none
 }

@@ -2,6 +2,7 @@
 //
 // Under each pair of parents there's a round for each source of spellings, in order of priority. A
 // round pairs two entries only if neither has a rival in it.
+import ./alphabet { Alphabet }
 import ./register { Place, Register }
 import ./rulebook { Rulebook, Source }
 
@@ -90,9 +91,21 @@ spec fn is_explained(pairing: Pairing, inputs: Inputs) -> Bool {
   }
 }
 
+// A Latin name with a look-alike, or that's half-converted, is never paired. Only an exception,
+// which gives the name letter for letter, pairs a Cyrillic name with a letter of another alphabet.
+spec fn keeps_alphabets_apart(pairing: Pairing, inputs: Inputs) -> Bool {
+  every at, partner in pairing.of_cyrillic {
+    inputs.cyrillic.places.get(at) is some(cyrillic)
+      and inputs.latin.places.get(partner.at) is some(latin)
+      and Alphabet.latin.writes(latin.name)
+      and (partner.source is :exception or Alphabet.cyrillic.writes(cyrillic.name))
+  }
+}
+
 pub fn pair(inputs: Inputs) -> Pairing {
   claim follows_parents(result, inputs)
   claim is_explained(result, inputs)
+  claim keeps_alphabets_apart(result, inputs)
 
   slots = index_slots(inputs.latin)
   var pairing = Pairing { of_cyrillic: Map(), of_latin: Map() }

@@ -1,6 +1,7 @@
 // All that the ministry supplies: the current table, the older ones and the exceptions.
 import json { Json }
 import unicode
+import ./alphabet { Alphabet }
 import ./conversion { InvalidRules, Table, TableFile, read_text_in }
 import ./register { Place }
 
@@ -17,6 +18,7 @@ data ExceptionEntry { cyrillic: Text, id: Text?, latin: Text, approved: Bool }
 pub data Subject { name: Text, id: Text? }
 
 pub type Rulebook { current: Table, older: List<Table>, approved: Map<Subject, Text> }
+  claim every _, latin in @approved { Alphabet.latin.writes(latin) }
 
 // Where a spelling comes from.
 pub type Source = exception | current | older(Size)
@@ -99,6 +101,10 @@ pub fn Rulebook.subjects_absent_from(self, places: [Place]) -> List<Subject> {
 }
 
 pub fn Rulebook.spell(self, place: Place, source: Source) -> Text? {
+  claim if result is some(latin) {
+    Alphabet.latin.writes(latin) and (source is :exception or Alphabet.cyrillic.writes(place.name))
+  }
+
   match source {
     :exception => @exception(place)
     :current => @current.spell(place.name)
