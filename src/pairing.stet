@@ -2,6 +2,8 @@
 //
 // Under each pair of parents there's a round for each source of spellings, in order of priority. A
 // round pairs two entries only if neither has a rival in it.
+part proofs/pairing
+
 import ./alphabet { Alphabet }
 import ./register { Place, Register }
 import ./rulebook { Rulebook, Source }
@@ -15,17 +17,20 @@ pub fn slot_of(place: Place) -> Slot {
   Slot { parent: place.parent, kind: place.kind, name: place.name }
 }
 
-// Returns the Latin entries that are in each slot.
-fn index_slots(latin: Register) -> Map<Slot, List<Size>> {
-  claim indexes(result, latin)
+// The first and the last Latin entry in a slot. They differ if it holds namesakes.
+data Occupants { first: Size, last: Size }
 
-  latin.positions().group_by(at => slot_of(latin.places[at]))
-}
+fn index_slots(latin: Register) -> Map<Slot, Occupants> {
+  claim indexes(result, latin.places)
 
-spec fn indexes(slots: Map<Slot, List<Size>>, latin: Register) -> Bool {
-  every slot, entries in slots {
-    every at in entries { at < latin.places.size and slot_of(latin.places[at]) == slot }
+  var slots = Map<Slot, Occupants>()
+  for at, place in latin.places {
+    invariant indexes(slots, latin.places[..at])
+
+    slots.get_or_insert(slot_of(place), Occupants { first: at, last: at }).last = at
   }
+
+  slots
 }
 
 // A Cyrillic entry's partner, and the source that explains the partner's name.
@@ -35,19 +40,21 @@ pub type Pairing {
   pub readonly of_cyrillic: Map<Size, Partner>,
   pub readonly of_latin: Map<Size, Size>,
 
-  // The Cyrillic entries that met a tie, and the slots that they met it in. A later round can't
-  // settle a tie, since it has weaker evidence.
-  tied_for: Map<Size, Slot> = Map(),
-  contested: Set<Slot> = Set(),
+  // The Cyrillic entries that met a tie, and the first Latin entry of each slot that they met one
+  // in. A later round can't settle a tie, since it has weaker evidence.
+  pub readonly tied_for: Map<Size, Partner> = Map(),
+  contested: Set<Size> = Set(),
 }
   // Each entry is its partner's only partner.
   claim every cyrillic, partner in @of_cyrillic { @of_latin.get(partner.at) == cyrillic }
   claim every latin, cyrillic in @of_latin { @of_cyrillic.get(cyrillic)?.at == latin }
 
+// Returns the Latin entry that this Cyrillic one is paired with, or else is tied for.
+pub fn Pairing.pick(self, at: Size) -> Partner? { @of_cyrillic.get(at) else @tied_for.get(at) }
+
 // Returns the name that the Latin register has for this Cyrillic entry, even if it's shared.
 pub fn Pairing.found_name(self, at: Size, latin: Register) -> Text? {
-  if @of_cyrillic.get(at) is some(partner) { return latin.places[partner.at].name }
-  @tied_for.get(at)?.name
+  latin.places[(try @pick(at)).at].name
 }
 
 // Whether this Cyrillic place is at the top, or has a parent with a partner.
@@ -69,50 +76,125 @@ pub fn Pairing.slot_for(self, place: Place, source: Source, rules: Rulebook) -> 
   Slot { parent: @latin_parent(place), kind: place.kind, name: try rules.spell(place, source) }
 }
 
-// Partners are of one kind, and either both are at the top or their parents are partners.
-spec fn follows_parents(pairing: Pairing, inputs: Inputs) -> Bool {
-  every at, partner in pairing.of_cyrillic {
-    inputs.cyrillic.places.get(at) is some(cyrillic)
-      and inputs.latin.places.get(partner.at) is some(latin)
-      and cyrillic.kind == latin.kind
-      and match cyrillic.parent {
-        none => latin.parent is none
-        some(parent) => pairing.of_cyrillic.get(parent) is some(above) and latin.parent == above.at
-      }
+// Two entries fit by a source if they're of one kind, both are at the top or their parents are
+// partners, and the Latin name is, character for character, what that source gives.
+pub spec fn Pairing.fits(self, inputs: Inputs, c: Size, l: Size, source: Source) -> Bool {
+  inputs.cyrillic.places.get(c) is some(cyrillic)
+    and inputs.latin.places.get(l) is some(latin)
+    and source.rank() < inputs.rules.source_count()
+    and cyrillic.kind == latin.kind
+    and inputs.rules.spell(cyrillic, source) == latin.name
+    and match cyrillic.parent {
+      none => latin.parent is none
+      some(parent) => @of_cyrillic.get(parent) is some(above) and latin.parent == above.at
+    }
+}
+
+// Whether the entry got its pick from the source of this rank, or from a better one.
+pub spec fn Pairing.has_picked_by(self, c: Size, rank: Int) -> Bool {
+  @pick(c) is some(picked) and picked.source.rank() <= rank
+}
+
+// An entry passes over a Latin one that fits it only if a better source has paired that one.
+pub spec fn Pairing.has_had_turn(self, inputs: Inputs, c: Size, source: Source) -> Bool {
+  every l: Size {
+    if @fits(inputs, c, l, source) {
+      @has_picked_by(c, source.rank())
+        or (@of_latin.get(l) is some(holder)
+          and @of_cyrillic.get(holder) is some(won)
+          and won.source.rank() < source.rank())
+    }
   }
 }
 
-// Each partner's name is, character for character, what its source gives.
-spec fn is_explained(pairing: Pairing, inputs: Inputs) -> Bool {
-  every at, partner in pairing.of_cyrillic {
-    inputs.cyrillic.places.get(at) is some(cyrillic)
-      and inputs.latin.places.get(partner.at) is some(latin)
-      and inputs.rules.spell(cyrillic, partner.source) == latin.name
-  }
-}
-
-// A Latin name with a look-alike, or that's half-converted, is never paired. Only an exception,
-// which gives the name letter for letter, pairs a Cyrillic name with a letter of another alphabet.
-spec fn keeps_alphabets_apart(pairing: Pairing, inputs: Inputs) -> Bool {
-  every at, partner in pairing.of_cyrillic {
-    inputs.cyrillic.places.get(at) is some(cyrillic)
-      and inputs.latin.places.get(partner.at) is some(latin)
-      and Alphabet.latin.writes(latin.name)
-      and (partner.source is :exception or Alphabet.cyrillic.writes(cyrillic.name))
+// Whether either entry also fits some other one, by this source or a better one.
+pub spec fn Pairing.has_rival(self, inputs: Inputs, c: Size, l: Size, source: Source) -> Bool {
+  any other: Size, better: Source {
+    better.rank() <= source.rank()
+      and ((other != l and @fits(inputs, c, other, better))
+        or (other != c and @fits(inputs, other, l, better)))
   }
 }
 
 pub fn pair(inputs: Inputs) -> Pairing {
-  claim follows_parents(result, inputs)
-  claim is_explained(result, inputs)
-  claim keeps_alphabets_apart(result, inputs)
+  // Partners fit.
+  claim every c, partner in result.of_cyrillic {
+    result.fits(inputs, c, partner.at, partner.source)
+  }
+
+  // A Latin name with a look-alike, or that's half-converted, is never paired. Only an exception,
+  // which gives the name letter for letter, pairs a Cyrillic name that has another alphabet in it.
+  claim every c, partner in result.of_cyrillic {
+    Alphabet.latin.writes(inputs.latin.places[partner.at].name)
+      and (partner.source is :exception or Alphabet.cyrillic.writes(inputs.cyrillic.places[c].name))
+  }
+
+  // Entries that fit and have no rival are paired.
+  claim every c: Size, l: Size, source: Source {
+    if result.fits(inputs, c, l, source) and not result.has_rival(inputs, c, l, source) {
+      result.of_latin.get(l) == c
+    }
+  }
+
+  // So are any others that fit, unless one has a better pick or they're in a real tie: the Latin
+  // entry has a namesake, or another place has picked it by a source that's at least as good.
+  claim every c: Size, source: Source { result.has_had_turn(inputs, c, source) }
+  claim every c, tie in result.tied_for {
+    result.fits(inputs, c, tie.at, tie.source)
+      and not result.of_cyrillic.has(c)
+      and not result.of_latin.has(tie.at)
+  }
+
+  claim every c, tie in result.tied_for {
+    (any l: Size { l != tie.at and result.fits(inputs, c, l, tie.source) })
+      or any other, rival in result.tied_for {
+        other != c and rival.at == tie.at and rival.source.rank() <= tie.source.rank()
+      }
+  }
+
+  // No tie is guessed. A partner has no namesake, and any other place that fits it as well or
+  // better had already picked another name.
+  claim every c, partner in result.of_cyrillic {
+    every l: Size {
+      if result.fits(inputs, c, l, partner.source) { l == partner.at }
+    }
+  }
+
+  claim every c, partner in result.of_cyrillic {
+    every other: Size, source: Source {
+      if other != c
+          and source.rank() <= partner.source.rank()
+          and result.fits(inputs, other, partner.at, source) {
+        result.has_picked_by(other, source.rank() - 1)
+      }
+    }
+  }
+
+  // Where a place's approved spelling is in the Latin register, no table pairs either entry.
+  claim every c: Size, l: Size {
+    if result.fits(inputs, c, l, :exception) {
+      result.of_cyrillic.get(c) == Partner { at: l, source: :exception }
+        or not (result.of_cyrillic.has(c) or result.of_latin.has(l))
+    }
+  }
 
   slots = index_slots(inputs.latin)
+  families = inputs.cyrillic.families()
   var pairing = Pairing { of_cyrillic: Map(), of_latin: Map() }
 
-  // A parent comes before its children, so its family does too.
-  for _, siblings in inputs.cyrillic.families() {
-    for source in inputs.rules.sources() { pairing.run_round(siblings, source, slots, inputs) }
+  // The places at the top come first, and then each place's children. A parent comes before its
+  // children, so by then it has the partner that it will keep.
+  for number in 0..inputs.cyrillic.places.size {
+    invariant pairing.is_sound(inputs, slots, number, 0)
+    invariant pairing.is_complete(inputs, number, 0)
+
+    siblings = families.get(Size.of(number - 1)) else continue
+    for rank, source in inputs.rules.sources() {
+      invariant pairing.is_sound(inputs, slots, number, rank)
+      invariant pairing.is_complete(inputs, number, rank)
+
+      pairing.run_round(siblings, source, slots, inputs, proof_only(number))
+    }
   }
 
   pairing
@@ -122,36 +204,71 @@ fn Pairing.run_round(
   edit self,
   siblings: [Size],
   source: Source,
-  slots: Map<Slot, List<Size>>,
+  slots: Map<Slot, Occupants>,
   inputs: Inputs,
+  family: ProofOnly<Int>,
 ) {
-  proved require indexes(slots, inputs.latin)
-  proved require follows_parents(self, inputs) and is_explained(self, inputs)
-  claim follows_parents(self, inputs) and is_explained(self, inputs)
-
-  var demand = Map<Slot, Int>()
-  for at in siblings {
-    if @wanted_slot(at, source, inputs) is some(slot) { demand.increment(slot) }
+  proved require indexes(slots, inputs.latin.places)
+  proved require source.rank() < inputs.rules.source_count()
+  proved require every c in siblings {
+    c < inputs.cyrillic.places.size and family_of(inputs, c) == family
   }
 
-  for at in siblings {
-    slot = @wanted_slot(at, source, inputs) else continue
-    candidates = slots.get(slot) else continue
-    if @of_latin.has(candidates[0]) { continue }
+  proved require every c: Size {
+    if c < inputs.cyrillic.places.size and family_of(inputs, c) == family { siblings.has(c) }
+  }
 
-    if demand[slot] == 1 and candidates.size == 1 and not @contested.has(slot) {
-      @join(at, Partner { at: candidates[0], source })
-    } else {
-      @tied_for[at] = slot
-      @contested.add(slot)
-    }
+  proved require @is_sound(inputs, slots, family, source.rank())
+  proved require @is_complete(inputs, family, source.rank())
+  claim @is_sound(inputs, slots, family, source.rank())
+  claim @is_complete(inputs, family, source.rank() + 1)
+
+  for done, at in siblings {
+    invariant @is_sound(inputs, slots, family, source.rank())
+    invariant @is_complete(inputs, family, source.rank())
+    invariant every c in siblings[..done] { @has_had_turn(inputs, c, source) }
+
+    @take_turn(at, source, slots, inputs)
   }
 }
 
-// Returns none if the entry takes no part in this round.
-fn Pairing.wanted_slot(self, at: Size, source: Source, inputs: Inputs) -> Slot? {
-  if @of_cyrillic.has(at) or @tied_for.has(at) { return none }
-  @slot_for(inputs.cyrillic.places[at], source, inputs.rules)
+fn Pairing.take_turn(
+  edit self,
+  at: Size,
+  source: Source,
+  slots: Map<Slot, Occupants>,
+  inputs: Inputs,
+) {
+  spec family = family_of(inputs, at)
+  proved require indexes(slots, inputs.latin.places)
+  proved require at < inputs.cyrillic.places.size and source.rank() < inputs.rules.source_count()
+  proved require @is_sound(inputs, slots, family, source.rank())
+  claim @is_sound(inputs, slots, family, source.rank())
+  claim @has_had_turn(inputs, at, source)
+  claim every c: Size, earlier: Source {
+    if is_by(inputs, c, earlier, family, source.rank())
+        and (old self).has_had_turn(inputs, c, earlier) {
+      @has_had_turn(inputs, c, earlier)
+    }
+  }
+
+  if @pick(at) is not none { return }
+  slot = @slot_for(inputs.cyrillic.places[at], source, inputs.rules) else return
+  occupants = slots.get(slot) else return
+  wanted = Partner { at: occupants.first, source }
+
+  if @of_latin.get(wanted.at) is some(holder) {
+    // A better source has won it, unless it was taken in this same round.
+    if @of_cyrillic[holder].source != source { return }
+
+    @separate(holder)
+    @tie(holder, wanted)
+    @tie(at, wanted)
+  } else if occupants.first != occupants.last or @contested.has(wanted.at) {
+    @tie(at, wanted)
+  } else {
+    @join(at, wanted)
+  }
 }
 
 fn Pairing.join(edit self, at: Size, partner: Partner) {
@@ -159,4 +276,13 @@ fn Pairing.join(edit self, at: Size, partner: Partner) {
 
   @of_cyrillic[at] = partner
   @of_latin[partner.at] = at
+}
+
+fn Pairing.separate(edit self, at: Size) {
+  if @of_cyrillic.swap_remove(at) is some(partner) { _ = @of_latin.swap_remove(partner.at) }
+}
+
+fn Pairing.tie(edit self, at: Size, wanted: Partner) {
+  @tied_for[at] = wanted
+  @contested.add(wanted.at)
 }

@@ -45,7 +45,12 @@ pub fn Register.descendant_counts(self) -> List<Int> {
 
 pub fn Register.positions(self) -> List<Size> { List.filled_by(@places.size, at => Size(at)) }
 
-// Returns the children of each parent, in the order of the first child.
+// Returns the children of each parent.
 pub fn Register.families(self) -> Map<Size?, List<Size>> {
+  claim every at, place in @places { result.get(place.parent) is some(family) and family.has(at) }
+  claim every parent, family in result {
+    every at in family { at < @places.size and @places[at].parent == parent }
+  }
+
   @positions().group_by(at => @places[at].parent)
 }

@@ -23,6 +23,17 @@ pub type Rulebook { current: Table, older: List<Table>, approved: Map<Subject, T
 // Where a spelling comes from.
 pub type Source = exception | current | older(Size)
 
+// The better a source, the lower its rank.
+pub spec fn Source.rank(self) -> Int {
+  match self {
+    :exception => 0
+    :current => 1
+    :older(at) => 2 + at
+  }
+}
+
+pub spec fn Rulebook.source_count(self) -> Int { 2 + @older.size }
+
 pub fn Rulebook.parse(text: Str) -> Rulebook {
   file = json.decode_strict<RulesFile>(text) catch e { fail InvalidRules { message: "{e}" } }
 
@@ -66,6 +77,9 @@ fn read_approved(entries: [ExceptionEntry]) -> Map<Subject, Text> {
 
 // Lists the sources in order of priority.
 pub fn Rulebook.sources(self) -> List<Source> {
+  claim result.size == @source_count()
+  claim every at, source in result { source.rank() == at }
+
   var sources: List<Source> = [:exception, :current]
   for at in 0..@older.size { sources.push(:older(at)) }
   sources
