@@ -1,7 +1,7 @@
 // Says what became of each entry.
 import ./alphabet { Alphabet }
 import ./pairing { Inputs, Pairing, Partner, Slot, slot_of }
-import ./register { Register }
+import ./register { Place, Register }
 import ./resemblance { Reading }
 
 // In the order of the report. Each entry has one kind of outcome, and may have other findings too.
@@ -30,23 +30,101 @@ pub data Finding {
   notes: List<Text> = [],
 }
 
+// Whether the finding's entries are in the registers, and are what its kind says of them.
+pub spec fn Finding.is_true(self, inputs: Inputs, pairs: Pairing) -> Bool {
+  (cyrillic, latin) = (inputs.cyrillic.places[..], inputs.latin.places[..])
+  if (any c in @cyrillic { c >= cyrillic.size }) or any l in @latin { l >= latin.size } {
+    return false
+  }
+
+  are_unpaired = (every c in @cyrillic { not pairs.of_cyrillic.has(c) })
+    and every l in @latin { not pairs.of_latin.has(l) }
+  match @kind {
+    :correct | :outdated | :exception_ignored => @cyrillic is [c]
+      and @latin is [l]
+      and pairs.of_cyrillic.get(c)?.at == l
+      and (@kind is :correct) == (inputs.rules.required(cyrillic[c]) == latin[l].name)
+      and (@kind is :correct
+        or (@kind is :outdated) == (inputs.rules.exception(cyrillic[c]) is none))
+    :missing | :unconvertible => are_unpaired
+      and @cyrillic is [c]
+      and @latin is []
+      and pairs.is_compared(cyrillic[c])
+      and @expected == inputs.rules.required(cyrillic[c])
+      and (@kind is :missing) == (@expected is not none)
+    :extra => are_unpaired and @cyrillic is [] and @latin is [l] and not is_cut_off(latin[l], pairs)
+    :not_compared => are_unpaired
+      and (every c in @cyrillic { not pairs.is_compared(cyrillic[c]) })
+      and every l in @latin { is_cut_off(latin[l], pairs) }
+    :ambiguous | :near_miss => are_unpaired
+    :mixed_alphabets => (every c in @cyrillic { not Alphabet.cyrillic.writes(cyrillic[c].name) })
+      and every l in @latin { not Alphabet.latin.writes(latin[l].name) }
+    :collision | :unused_exception => true
+  }
+}
+
+spec fn is_cut_off(latin: Place, pairs: Pairing) -> Bool {
+  latin.parent is some(parent) and not pairs.of_latin.has(parent)
+}
+
 pub fn find(inputs: Inputs) -> List<Finding> {
+  claim every finding in result { finding.is_true(inputs, pairing.pair(inputs)) }
+
+  // No entry drops out.
+  claim every c, _ in inputs.cyrillic.places {
+    any finding in result { finding.kind.is_outcome and finding.cyrillic.has(c) }
+  }
+
+  claim every l, _ in inputs.latin.places {
+    any finding in result { finding.kind.is_outcome and finding.latin.has(l) }
+  }
+
+  // Nor does any letter of another alphabet go unreported.
+  claim every c, place in inputs.cyrillic.places {
+    Alphabet.cyrillic.writes(place.name)
+      or any finding in result { finding.kind is :mixed_alphabets and finding.cyrillic.has(c) }
+  }
+
+  claim every l, place in inputs.latin.places {
+    Alphabet.latin.writes(place.name)
+      or any finding in result { finding.kind is :mixed_alphabets and finding.latin.has(l) }
+  }
+
   pairs = pairing.pair(inputs)
   var findings = pairs.of_cyrillic.map((at, partner) => judge_pair(inputs, at, partner))
+  prove every finding in findings { finding.is_true(inputs, pairs) }
+  prove every c, partner in pairs.of_cyrillic {
+    any finding in findings {
+      finding.kind.is_outcome and finding.cyrillic.has(c) and finding.latin.has(partner.at)
+    }
+  }
 
   var left = Leftovers {
     cyrillic: inputs.cyrillic.positions().filter(at => not pairs.of_cyrillic.has(at)),
     latin: inputs.latin.positions().filter(at => not pairs.of_latin.has(at)),
   }
 
+  prove left.accounts_for_rest(findings, inputs, pairs)
   findings += left.take_ties(inputs, pairs)
-  findings += collisions(inputs, pairs)
+  prove left.accounts_for_rest(findings, inputs, pairs)
   findings += left.take_near_misses(inputs, pairs)
+  prove left.accounts_for_rest(findings, inputs, pairs)
   findings += left.cyrillic.map(at => lone_cyrillic(inputs, pairs, at))
   findings += left.latin.map(at => lone_latin(inputs, pairs, at))
+  prove every finding in findings { finding.is_true(inputs, pairs) }
+  prove every c, _ in inputs.cyrillic.places {
+    any finding in findings { finding.kind.is_outcome and finding.cyrillic.has(c) }
+  }
+
+  prove every l, _ in inputs.latin.places {
+    any finding in findings { finding.kind.is_outcome and finding.latin.has(l) }
+  }
+
+  findings += collisions(inputs, pairs)
   findings += mixed_alphabets(inputs.cyrillic, :cyrillic)
   findings += mixed_alphabets(inputs.latin, :latin)
   findings += unused_exceptions(inputs)
+  prove every finding in findings { finding.is_true(inputs, pairs) }
 
   findings.sort_by(finding => (Int(finding.kind), finding.cyrillic[..], finding.latin[..]))
   findings
@@ -75,8 +153,47 @@ fn judge_pair(inputs: Inputs, at: Size, partner: Partner) -> Finding {
 // The entries that have no partner, and aren't yet in a finding.
 type Leftovers { cyrillic: List<Size>, latin: List<Size> }
 
+spec fn Leftovers.accounts_for_rest(
+  self,
+  findings: [Finding],
+  inputs: Inputs,
+  pairs: Pairing,
+) -> Bool {
+  (every finding in findings { finding.is_true(inputs, pairs) })
+    and (every c in @cyrillic {
+      c < inputs.cyrillic.places.size and not pairs.of_cyrillic.has(c)
+    })
+    and (every l in @latin { l < inputs.latin.places.size and not pairs.of_latin.has(l) })
+    and (every c, _ in inputs.cyrillic.places {
+      @cyrillic.has(c)
+        or any finding in findings { finding.kind.is_outcome and finding.cyrillic.has(c) }
+    })
+    and (every l, _ in inputs.latin.places {
+      @latin.has(l) or any finding in findings { finding.kind.is_outcome and finding.latin.has(l) }
+    })
+}
+
+// Whether these are the entries of `before` that aren't in the findings, which are all of one kind.
+spec fn Leftovers.is_left_by(self, before: Leftovers, findings: [Finding], kind: Kind) -> Bool {
+  (every finding in findings {
+    finding.kind == kind
+      and (every c in finding.cyrillic { before.cyrillic.has(c) and not @cyrillic.has(c) })
+      and every l in finding.latin { before.latin.has(l) and not @latin.has(l) }
+  })
+    and (every c in @cyrillic { before.cyrillic.has(c) })
+    and (every l in @latin { before.latin.has(l) })
+    and (every c in before.cyrillic {
+      @cyrillic.has(c) or any finding in findings { finding.cyrillic.has(c) }
+    })
+    and every l in before.latin {
+      @latin.has(l) or any finding in findings { finding.latin.has(l) }
+    }
+}
+
 // A source links these entries, but names alone can't say which is which.
 fn Leftovers.take_ties(edit self, inputs: Inputs, pairs: Pairing) -> List<Finding> {
+  claim @is_left_by(old self, result, :ambiguous)
+
   sources = inputs.rules.sources()
   @take_groups(
     :ambiguous,
@@ -90,6 +207,8 @@ fn Leftovers.take_ties(edit self, inputs: Inputs, pairs: Pairing) -> List<Findin
 // No source links these entries, but they look too much alike to be an omission and an addition.
 // Their kinds may differ.
 fn Leftovers.take_near_misses(edit self, inputs: Inputs, pairs: Pairing) -> List<Finding> {
+  claim @is_left_by(old self, result, :near_miss)
+
   var findings = @take_groups(
     :near_miss,
     at => {
@@ -116,23 +235,72 @@ fn Leftovers.take_groups<K: Key + Copy + Owned>(
   cyrillic_keys: fn(Size) -> List<K>,
   latin_keys: fn(Size) -> List<K>,
 ) -> List<Finding> {
+  claim @is_left_by(old self, result, kind)
+
   // Each of the Latin entries' keys gets a number, and the set of Cyrillic entries that have it.
-  var numbers = Map<K, Size>()
-  numbered =
-    @latin.map(at => (at, latin_keys(at).map(key => numbers.get_or_insert(key, numbers.size))))
+  var numbers = Map<K, Size>(), numbered = List<(Size, List<Size>)>()
+  for at in @latin {
+    invariant every entry in numbered { @latin.has(entry.0) }
+
+    keys = latin_keys(at).map(key => numbers.get_or_insert(key, numbers.size))
+    numbered.push((at, keys))
+  }
+
   var holders = List.filled(numbers.size, Set<Size>())
   for at in @cyrillic {
+    invariant every holder in holders {
+      every c in holder { @cyrillic.has(c) }
+    }
+
     for key in cyrillic_keys(at) {
+      invariant every holder in holders {
+        every c in holder { @cyrillic.has(c) }
+      }
+
       if numbers.get(key) is some(number) { holders[number].add(at) }
     }
+  }
+
+  findings = meetings(kind, holders, numbered)
+  grouped_cyrillic = Set.of(findings.flat_map(finding => finding.cyrillic))
+  grouped_latin = Set.of(findings.flat_map(finding => finding.latin))
+  @cyrillic.retain(at => not grouped_cyrillic.has(at))
+  @latin.retain(at => not grouped_latin.has(at))
+  findings
+}
+
+// `holders` has the Cyrillic entries that have each key, and `numbered` each Latin entry's keys.
+fn meetings(kind: Kind, holders: [Set<Size>], numbered: [(Size, List<Size>)]) -> List<Finding> {
+  claim every finding in result {
+    finding.kind == kind
+      and (every c in finding.cyrillic {
+        any holder in holders { holder.has(c) }
+      })
+      and every l in finding.latin {
+        any entry in numbered { entry.0 == l }
+      }
   }
 
   // Latin entries that come to a key after the same earlier ones meet the same Cyrillic entries
   // there. They share a finding, or the report would grow with the square of the namesakes.
   var groups = Map<(Size, List<Size>), List<Size>>()
   for (at, keys) in numbered {
+    invariant every _, group in groups {
+      every l in group {
+        any entry in numbered { entry.0 == l }
+      }
+    }
+
     held = keys.filter(key => not holders[key].is_empty())
-    for rank, key in held { groups.get_or_insert((key, copy held[..rank]), []).push(at) }
+    for rank, key in held {
+      invariant every _, group in groups {
+        every l in group {
+          any entry in numbered { entry.0 == l }
+        }
+      }
+
+      groups.get_or_insert((key, copy held[..rank]), []).push(at)
+    }
   }
 
   var findings = List<Finding>()
@@ -141,14 +309,13 @@ fn Leftovers.take_groups<K: Key + Copy + Owned>(
     if not cyrillic.is_empty() { findings.push(Finding { kind, cyrillic, latin }) }
   }
 
-  grouped_cyrillic = Set.of(findings.flat_map(finding => finding.cyrillic))
-  grouped_latin = Set.of(findings.flat_map(finding => finding.latin))
-  @cyrillic.retain(at => not grouped_cyrillic.has(at))
-  @latin.retain(at => not grouped_latin.has(at))
   findings
 }
 
 fn lone_cyrillic(inputs: Inputs, pairs: Pairing, at: Size) -> Finding {
+  claim result.kind.is_outcome and result.is_about(:cyrillic, at)
+  claim pairs.of_cyrillic.has(at) or result.is_true(inputs, pairs)
+
   place = inputs.cyrillic.places[at]
   if not pairs.is_compared(place) { return Finding { kind: :not_compared, cyrillic: [at] } }
 
@@ -163,12 +330,33 @@ fn lone_cyrillic(inputs: Inputs, pairs: Pairing, at: Size) -> Finding {
 }
 
 fn lone_latin(inputs: Inputs, pairs: Pairing, at: Size) -> Finding {
-  is_cut_off = inputs.latin.places[at].parent is some(parent) and not pairs.of_latin.has(parent)
-  Finding { kind: if is_cut_off { :not_compared } else { :extra }, latin: [at] }
+  claim result.kind.is_outcome and result.is_about(:latin, at)
+  claim pairs.of_latin.has(at) or result.is_true(inputs, pairs)
+
+  is_parent_unpaired =
+    inputs.latin.places[at].parent is some(parent) and not pairs.of_latin.has(parent)
+  Finding { kind: if is_parent_unpaired { :not_compared } else { :extra }, latin: [at] }
+}
+
+spec fn Finding.is_about(self, side: Alphabet, at: Int) -> Bool {
+  match side {
+    :cyrillic => @cyrillic is [c] and c == at and @latin is []
+    :latin => @latin is [l] and l == at and @cyrillic is []
+  }
 }
 
 // Looks at every entry, whether or not it was compared.
 fn mixed_alphabets(entries: Register, side: Alphabet) -> List<Finding> {
+  claim every finding in result {
+    finding.kind is :mixed_alphabets and any at, place in entries.places {
+      finding.is_about(side, at) and not side.writes(place.name)
+    }
+  }
+
+  claim every at, place in entries.places {
+    side.writes(place.name) or any finding in result { finding.is_about(side, at) }
+  }
+
   var findings = List<Finding>()
   for at, place in entries.places {
     notes = side.strays(place.name).map(stray => stray.describe())
@@ -186,10 +374,22 @@ fn mixed_alphabets(entries: Register, side: Alphabet) -> List<Finding> {
 // Finds distinct names under one parent that share a Latin spelling: either the one that the rules
 // require, or one that the Latin register has for them.
 fn collisions(inputs: Inputs, pairs: Pairing) -> List<Finding> {
+  claim every finding in result {
+    finding.kind is :collision and finding.is_true(inputs, pairs)
+  }
+
   places = inputs.cyrillic.places
   var sharers = Map<(Size?, Text), Set<Size>>()
   for at, place in places {
+    invariant every _, group in sharers {
+      every c in group { c < places.size }
+    }
+
     for candidate in [inputs.rules.required(place), pairs.found_name(at, inputs.latin)] {
+      invariant every _, group in sharers {
+        every c in group { c < places.size }
+      }
+
       spelling = candidate else continue
       sharers.get_or_insert((place.parent, spelling), Set()).add(at)
     }
@@ -197,6 +397,10 @@ fn collisions(inputs: Inputs, pairs: Pairing) -> List<Finding> {
 
   var findings = List<Finding>()
   for (_, spelling), group in sharers {
+    invariant every finding in findings {
+      finding.kind is :collision and finding.is_true(inputs, pairs)
+    }
+
     cyrillic = group.keys().sorted()
     if cyrillic.any(at => places[at].name != places[cyrillic[0]].name) {
       findings.push(Finding { kind: :collision, cyrillic, notes: ["each becomes {spelling}"] })
@@ -208,6 +412,10 @@ fn collisions(inputs: Inputs, pairs: Pairing) -> List<Finding> {
 
 // A slip in an exception, such as a look-alike, would otherwise let a table win without a word.
 fn unused_exceptions(inputs: Inputs) -> List<Finding> {
+  claim every finding in result {
+    finding.kind is :unused_exception and finding.cyrillic is [] and finding.latin is []
+  }
+
   inputs.rules.subjects_absent_from(inputs.cyrillic.places).map(subject => {
     place = if subject.id is some(id) { "place with the id {id}" } else { "place" }
     strays = Alphabet.cyrillic.strays(subject.name).map(stray => stray.describe())
