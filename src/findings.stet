@@ -1,8 +1,11 @@
 // Says what became of each entry.
+part proofs/findings
+
 import ./alphabet { Alphabet }
 import ./pairing { Inputs, Pairing, Partner, Slot, slot_of }
 import ./register { Place, Register }
 import ./resemblance { Reading }
+import ./rulebook { Source }
 
 // In the order of the report. Each entry has one kind of outcome, and may have other findings too.
 pub table Kind      | is_problem: Bool | is_outcome: Bool {
@@ -67,8 +70,26 @@ spec fn is_cut_off(latin: Place, pairs: Pairing) -> Bool {
   latin.parent is some(parent) and not pairs.of_latin.has(parent)
 }
 
+// Whether each entry that these fit, by any source, has a partner already.
+spec fn fit_nothing(cyrillic: [Size], latin: [Size], inputs: Inputs, pairs: Pairing) -> Bool {
+  every c: Size, l: Size, source: Source {
+    if pairs.fits(inputs, c, l, source) {
+      (not cyrillic.has(c) or pairs.of_latin.has(l))
+        and (not latin.has(l) or pairs.of_cyrillic.has(c))
+    }
+  }
+}
+
 pub fn find(inputs: Inputs) -> List<Finding> {
   claim every finding in result { finding.is_true(inputs, pairing.pair(inputs)) }
+
+  // Where an unpaired entry fits another, neither is called missing, extra or anything but
+  // ambiguous.
+  claim every finding in result {
+    if finding.kind is :missing | :unconvertible | :extra | :near_miss {
+      fit_nothing(finding.cyrillic, finding.latin, inputs, pairing.pair(inputs))
+    }
+  }
 
   // No entry drops out.
   claim every c, _ in inputs.cyrillic.places {
@@ -105,7 +126,14 @@ pub fn find(inputs: Inputs) -> List<Finding> {
   }
 
   prove left.accounts_for_rest(findings, inputs, pairs)
+  prove every c, _ in inputs.cyrillic.places { pairs.of_cyrillic.has(c) or left.cyrillic.has(c) }
+  prove every l, _ in inputs.latin.places { pairs.of_latin.has(l) or left.latin.has(l) }
   findings += left.take_ties(inputs, pairs)
+  prove fit_nothing(left.cyrillic, left.latin, inputs, pairs)
+  prove every finding in findings {
+    finding.kind is not :missing | :unconvertible | :extra | :near_miss
+  }
+
   prove left.accounts_for_rest(findings, inputs, pairs)
   findings += left.take_near_misses(inputs, pairs)
   prove left.accounts_for_rest(findings, inputs, pairs)
@@ -118,6 +146,12 @@ pub fn find(inputs: Inputs) -> List<Finding> {
 
   prove every l, _ in inputs.latin.places {
     any finding in findings { finding.kind.is_outcome and finding.latin.has(l) }
+  }
+
+  prove every finding in findings {
+    if finding.kind is :missing | :unconvertible | :extra | :near_miss {
+      fit_nothing(finding.cyrillic, finding.latin, inputs, pairs)
+    }
   }
 
   findings += collisions(inputs, pairs)
@@ -153,55 +187,55 @@ fn judge_pair(inputs: Inputs, at: Size, partner: Partner) -> Finding {
 // The entries that have no partner, and aren't yet in a finding.
 type Leftovers { cyrillic: List<Size>, latin: List<Size> }
 
-spec fn Leftovers.accounts_for_rest(
-  self,
-  findings: [Finding],
-  inputs: Inputs,
-  pairs: Pairing,
-) -> Bool {
-  (every finding in findings { finding.is_true(inputs, pairs) })
-    and (every c in @cyrillic {
-      c < inputs.cyrillic.places.size and not pairs.of_cyrillic.has(c)
-    })
-    and (every l in @latin { l < inputs.latin.places.size and not pairs.of_latin.has(l) })
-    and (every c, _ in inputs.cyrillic.places {
-      @cyrillic.has(c)
-        or any finding in findings { finding.kind.is_outcome and finding.cyrillic.has(c) }
-    })
-    and (every l, _ in inputs.latin.places {
-      @latin.has(l) or any finding in findings { finding.kind.is_outcome and finding.latin.has(l) }
-    })
-}
-
-// Whether these are the entries of `before` that aren't in the findings, which are all of one kind.
-spec fn Leftovers.is_left_by(self, before: Leftovers, findings: [Finding], kind: Kind) -> Bool {
-  (every finding in findings {
-    finding.kind == kind
-      and (every c in finding.cyrillic { before.cyrillic.has(c) and not @cyrillic.has(c) })
-      and every l in finding.latin { before.latin.has(l) and not @latin.has(l) }
-  })
-    and (every c in @cyrillic { before.cyrillic.has(c) })
-    and (every l in @latin { before.latin.has(l) })
-    and (every c in before.cyrillic {
-      @cyrillic.has(c) or any finding in findings { finding.cyrillic.has(c) }
-    })
-    and every l in before.latin {
-      @latin.has(l) or any finding in findings { finding.latin.has(l) }
-    }
-}
-
 // A source links these entries, but names alone can't say which is which.
 fn Leftovers.take_ties(edit self, inputs: Inputs, pairs: Pairing) -> List<Finding> {
+  proved require every l in @latin { l < inputs.latin.places.size }
   claim @is_left_by(old self, result, :ambiguous)
+  claim every c in old @cyrillic {
+    every l in old @latin {
+      every source: Source {
+        if pairs.fits(inputs, c, l, source) { not @cyrillic.has(c) and not @latin.has(l) }
+      }
+    }
+  }
 
   sources = inputs.rules.sources()
-  @take_groups(
+  spec before = self
+  findings = @take_groups(
     :ambiguous,
-    at => sources.filter_map(
-      source => pairs.slot_for(inputs.cyrillic.places[at], source, inputs.rules)
-    ),
+    at => slots_for(inputs, pairs, sources, at),
     at => [slot_of(inputs.latin.places[at])],
   )
+  prove every c in before.cyrillic { slots_for(inputs, pairs, sources, c) returns _ }
+  prove every c in before.cyrillic {
+    every l in before.latin {
+      if slots_for(inputs, pairs, sources, c).has(slot_of(inputs.latin.places[l])) {
+        not @cyrillic.has(c) and not @latin.has(l)
+      }
+    }
+  }
+
+  prove every c in before.cyrillic {
+    every l in before.latin {
+      every source: Source {
+        if pairs.fits(inputs, c, l, source) {
+          slots_for(inputs, pairs, sources, c).has(slot_of(inputs.latin.places[l]))
+        }
+      }
+    }
+  }
+
+  findings
+}
+
+fn slots_for(inputs: Inputs, pairs: Pairing, sources: [Source], at: Size) -> List<Slot> {
+  claim every source in sources {
+    every l: Size {
+      if pairs.fits(inputs, at, l, source) { result.has(slot_of(inputs.latin.places[l])) }
+    }
+  }
+
+  sources.filter_map(source => pairs.slot_for(inputs.cyrillic.places[at], source, inputs.rules))
 }
 
 // No source links these entries, but they look too much alike to be an omission and an addition.
@@ -236,26 +270,53 @@ fn Leftovers.take_groups<K: Key + Copy + Owned>(
   latin_keys: fn(Size) -> List<K>,
 ) -> List<Finding> {
   claim @is_left_by(old self, result, kind)
+  claim every c in old @cyrillic {
+    every l in old @latin {
+      if any key in cyrillic_keys(c) { latin_keys(l).has(key) } {
+        not @cyrillic.has(c) and not @latin.has(l)
+      }
+    }
+  }
 
   // Each of the Latin entries' keys gets a number, and the set of Cyrillic entries that have it.
   var numbers = Map<K, Size>(), numbered = List<(Size, List<Size>)>()
-  for at in @latin {
-    invariant every entry in numbered { @latin.has(entry.0) }
+  for done, at in @latin {
+    invariant numbered.size == done
+    invariant every i, entry in numbered {
+      entry.0 == @latin[i] and are_numbered(numbers, latin_keys(entry.0), entry.1)
+    }
 
-    keys = latin_keys(at).map(key => numbers.get_or_insert(key, numbers.size))
-    numbered.push((at, keys))
+    keys = latin_keys(at)
+    var own = List<Size>()
+    for count, key in keys {
+      invariant every i, entry in numbered {
+        entry.0 == @latin[i] and are_numbered(numbers, latin_keys(entry.0), entry.1)
+      }
+
+      invariant are_numbered(numbers, keys[..count], own)
+
+      own.push(numbers.get_or_insert(key, numbers.size))
+    }
+
+    numbered.push((at, own))
   }
 
   var holders = List.filled(numbers.size, Set<Size>())
-  for at in @cyrillic {
+  for done, at in @cyrillic {
     invariant every holder in holders {
       every c in holder { @cyrillic.has(c) }
     }
 
-    for key in cyrillic_keys(at) {
+    invariant every c in @cyrillic[..done] { are_held(numbers, holders, cyrillic_keys(c), c) }
+
+    keys = cyrillic_keys(at)
+    for count, key in keys {
       invariant every holder in holders {
         every c in holder { @cyrillic.has(c) }
       }
+
+      invariant every c in @cyrillic[..done] { are_held(numbers, holders, cyrillic_keys(c), c) }
+      invariant are_held(numbers, holders, keys[..count], at)
 
       if numbers.get(key) is some(number) { holders[number].add(at) }
     }
@@ -281,10 +342,19 @@ fn meetings(kind: Kind, holders: [Set<Size>], numbered: [(Size, List<Size>)]) ->
       }
   }
 
+  claim every entry in numbered {
+    every c: Size {
+      if holds_any(holders, entry.1, c) {
+        any finding in result { finding.cyrillic.has(c) and finding.latin.has(entry.0) }
+      }
+    }
+  }
+
   // Latin entries that come to a key after the same earlier ones meet the same Cyrillic entries
   // there. They share a finding, or the report would grow with the square of the namesakes.
   var groups = Map<(Size, List<Size>), List<Size>>()
-  for (at, keys) in numbered {
+  for done, (at, keys) in numbered {
+    invariant every entry in numbered[..done] { is_filed(groups, holders, entry.0, entry.1) }
     invariant every _, group in groups {
       every l in group {
         any entry in numbered { entry.0 == l }
@@ -293,6 +363,8 @@ fn meetings(kind: Kind, holders: [Set<Size>], numbered: [(Size, List<Size>)]) ->
 
     held = keys.filter(key => not holders[key].is_empty())
     for rank, key in held {
+      invariant every entry in numbered[..done] { is_filed(groups, holders, entry.0, entry.1) }
+      invariant is_filed(groups, holders, at, held[..rank])
       invariant every _, group in groups {
         every l in group {
           any entry in numbered { entry.0 == l }
@@ -305,6 +377,17 @@ fn meetings(kind: Kind, holders: [Set<Size>], numbered: [(Size, List<Size>)]) ->
 
   var findings = List<Finding>()
   for (key, earlier), latin in groups {
+    invariant every name, group in groups {
+      every c: Size {
+        if not _rest.has(name)
+            and holders.get(name.0) is some(holder)
+            and holder.has(c)
+            and not holds_any(holders, name.1, c) {
+          any finding in findings { finding.cyrillic.has(c) and finding.latin == group }
+        }
+      }
+    }
+
     cyrillic = holders[key].keys().filter(at => not earlier.any(other => holders[other].has(at)))
     if not cyrillic.is_empty() { findings.push(Finding { kind, cyrillic, latin }) }
   }
@@ -336,13 +419,6 @@ fn lone_latin(inputs: Inputs, pairs: Pairing, at: Size) -> Finding {
   is_parent_unpaired =
     inputs.latin.places[at].parent is some(parent) and not pairs.of_latin.has(parent)
   Finding { kind: if is_parent_unpaired { :not_compared } else { :extra }, latin: [at] }
-}
-
-spec fn Finding.is_about(self, side: Alphabet, at: Int) -> Bool {
-  match side {
-    :cyrillic => @cyrillic is [c] and c == at and @latin is []
-    :latin => @latin is [l] and l == at and @cyrillic is []
-  }
 }
 
 // Looks at every entry, whether or not it was compared.

@@ -79,6 +79,9 @@ fn read_approved(entries: [ExceptionEntry]) -> Map<Subject, Text> {
 pub fn Rulebook.sources(self) -> List<Source> {
   claim result.size == @source_count()
   claim every at, source in result { source.rank() == at }
+  claim every source: Source {
+    source.rank() >= result.size or result[source.rank()] == source
+  }
 
   var sources: List<Source> = [:exception, :current]
   for at in 0..@older.size { sources.push(:older(at)) }

@@ -1,0 +1,87 @@
+// The terms that the proofs of findings.stet use along the way.
+part of findings
+
+// The findings so far are true, and each entry has an outcome in them or is one of these.
+spec fn Leftovers.accounts_for_rest(
+  self,
+  findings: [Finding],
+  inputs: Inputs,
+  pairs: Pairing,
+) -> Bool {
+  (every finding in findings { finding.is_true(inputs, pairs) })
+    and (every c in @cyrillic {
+      c < inputs.cyrillic.places.size and not pairs.of_cyrillic.has(c)
+    })
+    and (every l in @latin { l < inputs.latin.places.size and not pairs.of_latin.has(l) })
+    and (every c, _ in inputs.cyrillic.places {
+      @cyrillic.has(c)
+        or any finding in findings { finding.kind.is_outcome and finding.cyrillic.has(c) }
+    })
+    and (every l, _ in inputs.latin.places {
+      @latin.has(l) or any finding in findings { finding.kind.is_outcome and finding.latin.has(l) }
+    })
+}
+
+// Whether these are the entries of `before` that aren't in the findings, which are all of one kind.
+spec fn Leftovers.is_left_by(self, before: Leftovers, findings: [Finding], kind: Kind) -> Bool {
+  (every finding in findings {
+    finding.kind == kind
+      and (every c in finding.cyrillic { before.cyrillic.has(c) and not @cyrillic.has(c) })
+      and every l in finding.latin { before.latin.has(l) and not @latin.has(l) }
+  })
+    and (every c in @cyrillic { before.cyrillic.has(c) })
+    and (every l in @latin { before.latin.has(l) })
+    and (every c in before.cyrillic {
+      @cyrillic.has(c) or any finding in findings { finding.cyrillic.has(c) }
+    })
+    and every l in before.latin {
+      @latin.has(l) or any finding in findings { finding.latin.has(l) }
+    }
+}
+
+// `own` has the number of each of these keys.
+spec fn are_numbered<K: Key + Copy + Owned>(numbers: Map<K, Size>, keys: [K], own: [Size]) -> Bool {
+  every key in keys { numbers.get(key) is some(number) and own.has(number) }
+}
+
+// The Cyrillic entry `c` is a holder of each of these keys that has a number.
+spec fn are_held<K: Key + Copy + Owned>(
+  numbers: Map<K, Size>,
+  holders: [Set<Size>],
+  keys: [K],
+  c: Size,
+) -> Bool {
+  every key in keys {
+    if numbers.get(key) is some(number) { holders.get(number) is some(holder) and holder.has(c) }
+  }
+}
+
+spec fn holds_any(holders: [Set<Size>], keys: [Size], c: Size) -> Bool {
+  any key in keys { holders.get(key) is some(holder) and holder.has(c) }
+}
+
+// Each Cyrillic entry that has one of these keys is in some group with the Latin entry `l`.
+spec fn is_filed(
+  groups: Map<(Size, List<Size>), List<Size>>,
+  holders: [Set<Size>],
+  l: Size,
+  keys: [Size],
+) -> Bool {
+  every c: Size {
+    if holds_any(holders, keys, c) {
+      any name, latin in groups {
+        latin.has(l)
+          and holders.get(name.0) is some(holder)
+          and holder.has(c)
+          and not holds_any(holders, name.1, c)
+      }
+    }
+  }
+}
+
+spec fn Finding.is_about(self, side: Alphabet, at: Int) -> Bool {
+  match side {
+    :cyrillic => @cyrillic is [c] and c == at and @latin is []
+    :latin => @latin is [l] and l == at and @cyrillic is []
+  }
+}
