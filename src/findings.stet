@@ -35,6 +35,8 @@ pub data Finding {
 
 // Whether the finding's entries are in the registers, and are what its kind says of them.
 pub spec fn Finding.is_true(self, inputs: Inputs, pairs: Pairing) -> Bool {
+  opaque
+
   (cyrillic, latin) = (inputs.cyrillic.places[..], inputs.latin.places[..])
   if (any c in @cyrillic { c >= cyrillic.size }) or any l in @latin { l >= latin.size } {
     return false
@@ -62,7 +64,30 @@ pub spec fn Finding.is_true(self, inputs: Inputs, pairs: Pairing) -> Bool {
     :ambiguous | :near_miss => are_unpaired
     :mixed_alphabets => (every c in @cyrillic { not Alphabet.cyrillic.writes(cyrillic[c].name) })
       and every l in @latin { not Alphabet.latin.writes(latin[l].name) }
-    :collision | :unused_exception => true
+    :collision => @latin is []
+      and (any a in @cyrillic {
+        any b in @cyrillic { cyrillic[a].name != cyrillic[b].name }
+      })
+      and any common: (Size?, Text) {
+        every c in @cyrillic { becomes(inputs, pairs, c, common) }
+      }
+    :unused_exception => @cyrillic is [] and @latin is []
+  }
+}
+
+// Whether the place is under this parent, and has or ought to have this Latin spelling.
+spec fn becomes(inputs: Inputs, pairs: Pairing, c: Size, common: (Size?, Text)) -> Bool {
+  inputs.cyrillic.places.get(c) is some(place)
+    and place.parent == common.0
+    and (inputs.rules.required(place) == common.1 or pairs.found_name(c, inputs.latin) == common.1)
+}
+
+// Whether these are distinct names under one parent that share a Latin spelling.
+spec fn collide(inputs: Inputs, pairs: Pairing, a: Size, b: Size) -> Bool {
+  any common: (Size?, Text) {
+    becomes(inputs, pairs, a, common)
+      and becomes(inputs, pairs, b, common)
+      and inputs.cyrillic.places[a].name != inputs.cyrillic.places[b].name
   }
 }
 
@@ -80,25 +105,29 @@ spec fn fit_nothing(cyrillic: [Size], latin: [Size], inputs: Inputs, pairs: Pair
   }
 }
 
+// Unpaired entries that fit each other are never called missing, extra or a near miss.
+spec fn Finding.hides_no_fit(self, inputs: Inputs, pairs: Pairing) -> Bool {
+  @kind is not :missing | :unconvertible | :extra | :near_miss
+    or fit_nothing(@cyrillic, @latin, inputs, pairs)
+}
+
+// Whether each entry of both registers has an outcome.
+pub spec fn covers_all(findings: [Finding], inputs: Inputs) -> Bool {
+  (every c, _ in inputs.cyrillic.places {
+    any finding in findings { finding.kind.is_outcome and finding.cyrillic.has(c) }
+  })
+    and every l, _ in inputs.latin.places {
+      any finding in findings { finding.kind.is_outcome and finding.latin.has(l) }
+    }
+}
+
 pub fn find(inputs: Inputs) -> List<Finding> {
   claim every finding in result { finding.is_true(inputs, pairing.pair(inputs)) }
 
-  // Where an unpaired entry fits another, neither is called missing, extra or anything but
-  // ambiguous.
-  claim every finding in result {
-    if finding.kind is :missing | :unconvertible | :extra | :near_miss {
-      fit_nothing(finding.cyrillic, finding.latin, inputs, pairing.pair(inputs))
-    }
-  }
+  claim every finding in result { finding.hides_no_fit(inputs, pairing.pair(inputs)) }
 
   // No entry drops out.
-  claim every c, _ in inputs.cyrillic.places {
-    any finding in result { finding.kind.is_outcome and finding.cyrillic.has(c) }
-  }
-
-  claim every l, _ in inputs.latin.places {
-    any finding in result { finding.kind.is_outcome and finding.latin.has(l) }
-  }
+  claim covers_all(result, inputs)
 
   // Nor does any letter of another alphabet go unreported.
   claim every c, place in inputs.cyrillic.places {
@@ -111,7 +140,44 @@ pub fn find(inputs: Inputs) -> List<Finding> {
       or any finding in result { finding.kind is :mixed_alphabets and finding.latin.has(l) }
   }
 
+  // Nor any collision.
+  claim every a: Size, b: Size {
+    if collide(inputs, pairing.pair(inputs), a, b) {
+      any finding in result {
+        finding.kind is :collision and finding.cyrillic.has(a) and finding.cyrillic.has(b)
+      }
+    }
+  }
+
   pairs = pairing.pair(inputs)
+  var findings = outcomes_of(inputs, pairs)
+  findings += collisions(inputs, pairs)
+  findings += mixed_alphabets(inputs.cyrillic, :cyrillic)
+  findings += mixed_alphabets(inputs.latin, :latin)
+  findings += unused_exceptions(inputs)
+  prove every finding in findings { finding.is_true(inputs, pairs) }
+
+  in_report_order(findings)
+}
+
+fn in_report_order(take findings: List<Finding>) -> List<Finding> {
+  claim is_permutation(result, old findings)
+
+  findings.sort_by(finding => (Int(finding.kind), finding.cyrillic[..], finding.latin[..]))
+  findings
+}
+
+fn outcomes_of(inputs: Inputs, pairs: Pairing) -> List<Finding> {
+  proved require every c, partner in pairs.of_cyrillic {
+    pairs.fits(inputs, c, partner.at, partner.source)
+  }
+
+  claim every finding in result {
+    finding.is_true(inputs, pairs) and finding.hides_no_fit(inputs, pairs)
+  }
+
+  claim covers_all(result, inputs)
+
   var findings = pairs.of_cyrillic.map((at, partner) => judge_pair(inputs, at, partner))
   prove every finding in findings { finding.is_true(inputs, pairs) }
   prove every c, partner in pairs.of_cyrillic {
@@ -148,19 +214,8 @@ pub fn find(inputs: Inputs) -> List<Finding> {
     any finding in findings { finding.kind.is_outcome and finding.latin.has(l) }
   }
 
-  prove every finding in findings {
-    if finding.kind is :missing | :unconvertible | :extra | :near_miss {
-      fit_nothing(finding.cyrillic, finding.latin, inputs, pairs)
-    }
-  }
+  prove every finding in findings { finding.hides_no_fit(inputs, pairs) }
 
-  findings += collisions(inputs, pairs)
-  findings += mixed_alphabets(inputs.cyrillic, :cyrillic)
-  findings += mixed_alphabets(inputs.latin, :latin)
-  findings += unused_exceptions(inputs)
-  prove every finding in findings { finding.is_true(inputs, pairs) }
-
-  findings.sort_by(finding => (Int(finding.kind), finding.cyrillic[..], finding.latin[..]))
   findings
 }
 
@@ -454,36 +509,58 @@ fn collisions(inputs: Inputs, pairs: Pairing) -> List<Finding> {
     finding.kind is :collision and finding.is_true(inputs, pairs)
   }
 
-  places = inputs.cyrillic.places
-  var sharers = Map<(Size?, Text), Set<Size>>()
-  for at, place in places {
-    invariant every _, group in sharers {
-      every c in group { c < places.size }
-    }
-
-    for candidate in [inputs.rules.required(place), pairs.found_name(at, inputs.latin)] {
-      invariant every _, group in sharers {
-        every c in group { c < places.size }
-      }
-
-      spelling = candidate else continue
-      sharers.get_or_insert((place.parent, spelling), Set()).add(at)
+  claim every a: Size, b: Size {
+    if collide(inputs, pairs, a, b) {
+      any finding in result { finding.cyrillic.has(a) and finding.cyrillic.has(b) }
     }
   }
 
+  places = inputs.cyrillic.places
+  sharers = group_by_spelling(inputs, pairs)
   var findings = List<Finding>()
-  for (_, spelling), group in sharers {
+  for common, group in sharers {
     invariant every finding in findings {
       finding.kind is :collision and finding.is_true(inputs, pairs)
     }
 
+    invariant every key, members in sharers {
+      every a in members {
+        every b in members {
+          _rest.has(key)
+            or places[a].name == places[b].name
+            or any finding in findings { finding.cyrillic.has(a) and finding.cyrillic.has(b) }
+        }
+      }
+    }
+
     cyrillic = group.keys().sorted()
+    prove every c in cyrillic { becomes(inputs, pairs, c, common) }
+    prove every c in group { cyrillic.has(c) }
     if cyrillic.any(at => places[at].name != places[cyrillic[0]].name) {
-      findings.push(Finding { kind: :collision, cyrillic, notes: ["each becomes {spelling}"] })
+      findings.push(Finding { kind: :collision, cyrillic, notes: ["each becomes {common.1}"] })
     }
   }
 
   findings
+}
+
+fn group_by_spelling(inputs: Inputs, pairs: Pairing) -> Map<(Size?, Text), Set<Size>> {
+  claim are_sharers(result, inputs, pairs, inputs.cyrillic.places.size)
+
+  var sharers = Map<(Size?, Text), Set<Size>>()
+  for at, place in inputs.cyrillic.places {
+    invariant are_sharers(sharers, inputs, pairs, at)
+
+    if inputs.rules.required(place) is some(spelling) {
+      sharers.get_or_insert((place.parent, spelling), Set()).add(at)
+    }
+
+    if pairs.found_name(at, inputs.latin) is some(spelling) {
+      sharers.get_or_insert((place.parent, spelling), Set()).add(at)
+    }
+  }
+
+  sharers
 }
 
 // A slip in an exception, such as a look-alike, would otherwise let a table win without a word.

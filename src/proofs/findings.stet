@@ -85,3 +85,16 @@ spec fn Finding.is_about(self, side: Alphabet, at: Int) -> Bool {
     :latin => @latin is [l] and l == at and @cyrillic is []
   }
 }
+
+// Of the first `count` places, each group has just those that become its key.
+spec fn are_sharers(
+  sharers: Map<(Size?, Text), Set<Size>>,
+  inputs: Inputs,
+  pairs: Pairing,
+  count: Int,
+) -> Bool {
+  every c: Size, key: (Size?, Text) {
+    (sharers.get(key) is some(group) and group.has(c))
+      == (c < count and becomes(inputs, pairs, c, key))
+  }
+}
