@@ -121,6 +121,16 @@ pub spec fn covers_all(findings: [Finding], inputs: Inputs) -> Bool {
     }
 }
 
+// Whether each place has a partner with the name that the rules require, and no Latin entry is
+// left.
+pub spec fn registers_agree(inputs: Inputs, pairs: Pairing) -> Bool {
+  (every c, place in inputs.cyrillic.places {
+    pairs.of_cyrillic.get(c) is some(partner)
+      and inputs.latin.places.get(partner.at) is some(latin)
+      and inputs.rules.required(place) == latin.name
+  }) and every l, _ in inputs.latin.places { pairs.of_latin.has(l) }
+}
+
 pub fn find(inputs: Inputs) -> List<Finding> {
   claim every finding in result { finding.is_true(inputs, pairing.pair(inputs)) }
 
@@ -129,7 +139,14 @@ pub fn find(inputs: Inputs) -> List<Finding> {
   // No entry drops out.
   claim covers_all(result, inputs)
 
-  // Nor does any letter of another alphabet go unreported.
+  // So no fault hides behind "not compared", which isn't a problem in itself.
+  claim if every finding in result { not finding.kind.is_problem } {
+    registers_agree(inputs, pairing.pair(inputs))
+  } by {
+    no_problem_hides(result, inputs, pairing.pair(inputs))
+  }
+
+  // No letter of another alphabet goes unreported.
   claim every c, place in inputs.cyrillic.places {
     Alphabet.cyrillic.writes(place.name)
       or any finding in result { finding.kind is :mixed_alphabets and finding.cyrillic.has(c) }
@@ -140,7 +157,7 @@ pub fn find(inputs: Inputs) -> List<Finding> {
       or any finding in result { finding.kind is :mixed_alphabets and finding.latin.has(l) }
   }
 
-  // Nor any collision.
+  // Nor does any collision.
   claim every a: Size, b: Size {
     if collide(inputs, pairing.pair(inputs), a, b) {
       any finding in result {

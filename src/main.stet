@@ -11,7 +11,7 @@ import tasks
 import web
 import ./alphabet { Alphabet }
 import ./api { Server }
-import ./findings
+
 import ./pairing { Inputs }
 import ./register { Register }
 import ./report { Report }
@@ -78,7 +78,7 @@ fn run(options: Options) -> u8 {
   (cyrillic, latin) = tasks.all(() => fetch(:cyrillic, servers.0), () => fetch(:latin, servers.1))
 
   inputs = Inputs { cyrillic, latin, rules }
-  outcome = Report(inputs, findings.find(inputs), options.all)
+  outcome = Report(inputs, options.all)
   io.write_stdout(if options.json { outcome.as_json() } else { outcome.as_text() }) catch e {
     fail Failure { trouble: :lost_output, message: "the report is incomplete: {e}" }
   }

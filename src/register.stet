@@ -24,8 +24,12 @@ pub fn Register.add(edit self, place: Place) {
 
 // Returns the names from the top down to this place.
 pub fn Register.path(self, at: Size) -> List<Text> {
+  claim result.last() == @places[at].name
+
   var names = List<Text>(), next: Size? = at
   while next is some(current) {
+    invariant if names.is_empty() { next == at } else { names[0] == @places[at].name }
+
     names.push(@places[current].name)
     next = @places[current].parent
   }

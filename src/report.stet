@@ -2,8 +2,8 @@
 import json { Json }
 import unicode
 import ./alphabet
-import ./findings { Finding, Kind }
-import ./pairing { Inputs }
+import ./findings { Finding, Kind, find, registers_agree }
+import ./pairing { Inputs, pair }
 import ./register { Register }
 
 pub type Report {
@@ -28,8 +28,34 @@ data Item {
 
 data Entry { id: Text, kind: Text, path: List<Text> }
 
-// Every finding is counted, but only the problems are listed unless `lists_all` is set.
-pub fn Report.new(inputs: Inputs, found: [Finding], lists_all: Bool) -> Report {
+spec fn Item.shows(self, finding: Finding, inputs: Inputs) -> Bool {
+  @kind == finding.kind
+    and are_shown(@cyrillic, finding.cyrillic, inputs.cyrillic)
+    and are_shown(@latin, finding.latin, inputs.latin)
+    and @explained_by == finding.explained_by
+    and @expected == finding.expected
+    and @notes == finding.notes
+}
+
+spec fn are_shown(entries: [Entry], positions: [Size], source: Register) -> Bool {
+  entries.size == positions.size and every i, entry in entries {
+    source.places.get(positions[i]) is some(place)
+      and entry.id == place.id
+      and entry.kind == place.kind
+      and entry.path.last() == place.name
+  }
+}
+
+// Compares the registers. Every finding is counted, but only the problems are listed unless
+// `lists_all` is set.
+pub fn Report.new(inputs: Inputs, lists_all: Bool) -> Report {
+  spec listed = find(inputs).filter(finding => lists_all or finding.kind.is_problem)
+  claim result.findings.size == listed.size
+    and every i, item in result.findings { item.shows(listed[i], inputs) }
+  claim result.problems == find(inputs).count(finding => finding.kind.is_problem)
+  claim if result.problems == 0 { registers_agree(inputs, pair(inputs)) }
+
+  found = find(inputs)
   Report {
     problems: found.count(finding => finding.kind.is_problem),
     cyrillic_entries: inputs.cyrillic.places.size,
@@ -45,6 +71,8 @@ pub fn Report.new(inputs: Inputs, found: [Finding], lists_all: Bool) -> Report {
 }
 
 fn item_of(inputs: Inputs, finding: Finding) -> Item {
+  claim result.shows(finding, inputs)
+
   Item {
     kind: finding.kind,
     cyrillic: finding.cyrillic.map(at => entry_of(inputs.cyrillic, at)),

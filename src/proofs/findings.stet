@@ -98,3 +98,47 @@ spec fn are_sharers(
       == (c < count and becomes(inputs, pairs, c, key))
   }
 }
+
+// An entry that isn't compared has an unpaired ancestor that is, and that one is a problem.
+proof fn no_problem_hides(findings: [Finding], inputs: Inputs, pairs: Pairing) {
+  require covers_all(findings, inputs)
+  require every finding in findings {
+    finding.is_true(inputs, pairs) and not finding.kind.is_problem
+  }
+
+  claim registers_agree(inputs, pairs)
+
+  prove every c, place in inputs.cyrillic.places {
+    pairs.of_cyrillic.has(c) or not pairs.is_compared(place)
+  }
+
+  prove every l, place in inputs.latin.places { pairs.of_latin.has(l) or is_cut_off(place, pairs) }
+
+  all_paired(inputs, pairs, inputs.cyrillic.places.size + inputs.latin.places.size)
+}
+
+proof fn all_paired(inputs: Inputs, pairs: Pairing, count: Int) {
+  require every c, place in inputs.cyrillic.places {
+    pairs.of_cyrillic.has(c) or not pairs.is_compared(place)
+  }
+
+  require every l, place in inputs.latin.places {
+    pairs.of_latin.has(l) or is_cut_off(place, pairs)
+  }
+
+  decreases max(count, 0)
+  claim every c: Size {
+    c >= min(count, inputs.cyrillic.places.size) or pairs.of_cyrillic.has(c)
+  }
+
+  claim every l: Size {
+    l >= min(count, inputs.latin.places.size) or pairs.of_latin.has(l)
+  }
+
+  if count > 0 {
+    all_paired(inputs, pairs, count - 1)
+    if count <= inputs.latin.places.size {
+      prove if inputs.latin.places[count - 1].parent is some(parent) { pairs.of_latin.has(parent) }
+    }
+  }
+}
