@@ -27,6 +27,8 @@ pub fn Server.new(url: Url, take auth: web.Auth?) -> Server {
 // Walks down a level at a time. It fails unless it reads everything, since a gap would be reported
 // as missing places.
 pub fn Server.read_register(self) -> Register {
+  claim if succeeds { Server.page never failed }
+
   var found = Register()
   var parents: List<Size?> = [none]
   while not parents.is_empty() {
@@ -76,6 +78,8 @@ fn Server.children(self, parent: Text?) -> List<Item> {
 }
 
 fn Server.page(self, parent: Text?, cursor: Text?) -> Page {
+  claim if succeeds { web.Client.get_json<Page> returned _ }
+
   match (parent, cursor) {
     (none, none) => @client.get_json<Page>("/places")
     (none, some(page)) => @client.get_json<Page>("/places?page={page}")

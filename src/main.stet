@@ -60,6 +60,10 @@ fn latin_server() -> Server {
 }
 
 fn fetch(side: Alphabet, server: Server) -> Register {
+  claim if succeeds {
+    any Server.read_register(_) returned whole { identical(whole, result) }
+  }
+
   server.read_register() catch e {
     fail Failure {
       trouble: :unreadable_register,
@@ -70,6 +74,27 @@ fn fetch(side: Alphabet, server: Server) -> Register {
 
 // Returns the exit code.
 fn run(options: Options) -> u8 {
+  // The registers are compared only if both were read, and each is on its own side.
+  claim before Report.new(inputs, _) {
+    (any fetch(side, _) returned whole { side is :cyrillic and identical(whole, inputs.cyrillic) })
+      and any fetch(side, _) returned whole { side is :latin and identical(whole, inputs.latin) }
+  }
+
+  // What's printed is that report, and the exit code is 0 just if it has no problems.
+  claim before io.write_stdout(text) {
+    any Report.new(_, lists_all) returned report {
+      lists_all == options.all
+        and text == (if options.json { report.as_json() } else { report.as_text() }).bytes
+    }
+  }
+
+  claim if succeeds {
+    io.write_stdout returned _
+      and any Report.new(_, _) returned report {
+        result == if report.problems == 0 { 0 } else { 1 }
+      }
+  }
+
   rules = read_rules(options.rules)
   servers = (cyrillic_server(), latin_server()) catch e {
     fail Failure { trouble: :bad_setup, message: "{e}" }
