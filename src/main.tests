@@ -111,6 +111,35 @@ test "a half-converted name is printed beside its place"
   })
 }
 
+test "a finding shows each of its entries, and spells out what a reader couldn't see"
+    with Peers = registers("Абай, >Хан, >Һан", "Abai, >Han, >Han, >Mir\u{a0}") {
+  expected = """
+    extra
+      Latin: Abai / Mir<U+00A0> (village l4)
+
+    collision
+      Cyrillic: Абай / Хан (village c2)
+      Cyrillic: Абай / Һан (village c3)
+      each becomes Han
+
+    ambiguous
+      Cyrillic: Абай / Хан (village c2)
+      Cyrillic: Абай / Һан (village c3)
+      Latin: Abai / Han (village l2)
+      Latin: Abai / Han (village l3)
+
+    3 problems in 3 Cyrillic and 4 Latin entries
+      extra: 1
+      collision: 1
+      ambiguous: 1
+      correct: 1
+
+    """
+  with_tool(() => {
+    expect run_command("rules.json") == CommandResult { exit_code: 1, stdout: expected }
+  })
+}
+
 test "the report can be JSON" with Peers = registers("Шу", "Shu") {
   with_tool(() => {
     ended = run_command("rules.json --json")
