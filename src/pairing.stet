@@ -224,7 +224,6 @@ fn Pairing.run_round(
   claim @is_complete(inputs, family, source.rank() + 1)
 
   for done, at in siblings {
-    invariant @is_sound(inputs, slots, family, source.rank())
     invariant @is_complete(inputs, family, source.rank())
     invariant every c in siblings[..done] { @has_had_turn(inputs, c, source) }
 

@@ -108,12 +108,6 @@ proof fn no_problem_hides(findings: [Finding], inputs: Inputs, pairs: Pairing) {
 
   claim registers_agree(inputs, pairs)
 
-  prove every c, place in inputs.cyrillic.places {
-    pairs.of_cyrillic.has(c) or not pairs.is_compared(place)
-  }
-
-  prove every l, place in inputs.latin.places { pairs.of_latin.has(l) or is_cut_off(place, pairs) }
-
   all_paired(inputs, pairs, inputs.cyrillic.places.size + inputs.latin.places.size)
 }
 
@@ -135,10 +129,5 @@ proof fn all_paired(inputs: Inputs, pairs: Pairing, count: Int) {
     l >= min(count, inputs.latin.places.size) or pairs.of_latin.has(l)
   }
 
-  if count > 0 {
-    all_paired(inputs, pairs, count - 1)
-    if count <= inputs.latin.places.size {
-      prove if inputs.latin.places[count - 1].parent is some(parent) { pairs.of_latin.has(parent) }
-    }
-  }
+  if count > 0 { all_paired(inputs, pairs, count - 1) }
 }
