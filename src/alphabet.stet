@@ -29,14 +29,10 @@ claim every c: Char {
 
 // Whether the text is wholly in this alphabet.
 pub fn Alphabet.writes(self, text: Str) -> Bool {
-  // However alike two letters look, one of the other script never passes.
-  claim if result {
-    every c in text.chars {
-      unicode.script(c) != match self {
-        :cyrillic => unicode.Script.latin
-        :latin => unicode.Script.cyrillic
-      }
-    }
+  // Only a letter's script counts, however much it looks like one of the other alphabet.
+  spec own = if self is :cyrillic { unicode.Script.cyrillic } else { unicode.Script.latin }
+  claim result == every c in text.chars {
+    unicode.script(c) == own or unicode.script(c) is :common | :inherited
   }
 
   text.chars.all(c => @allows(c))

@@ -23,6 +23,8 @@ pub table Kind      | is_problem: Bool | is_outcome: Bool {
   correct           | false            | true
 }
 
+claim every kind: Kind { kind.is_problem == (kind is not :correct | :not_compared) }
+
 // `cyrillic` and `latin` are the positions of the entries that it's about.
 pub data Finding {
   kind: Kind,
@@ -47,7 +49,10 @@ pub spec fn Finding.is_true(self, inputs: Inputs, pairs: Pairing) -> Bool {
   match @kind {
     :correct | :outdated | :exception_ignored => @cyrillic is [c]
       and @latin is [l]
-      and pairs.of_cyrillic.get(c)?.at == l
+      and pairs.of_cyrillic.get(c) is some(partner)
+      and partner.at == l
+      and @explained_by == inputs.rules.title(partner.source)
+      and (@kind is :correct or @expected == inputs.rules.required(cyrillic[c]))
       and (@kind is :correct) == (inputs.rules.required(cyrillic[c]) == latin[l].name)
       and (@kind is :correct
         or (@kind is :outdated) == (inputs.rules.exception(cyrillic[c]) is none))
@@ -79,7 +84,8 @@ pub spec fn Finding.is_true(self, inputs: Inputs, pairs: Pairing) -> Bool {
 spec fn becomes(inputs: Inputs, pairs: Pairing, c: Size, common: (Size?, Text)) -> Bool {
   inputs.cyrillic.places.get(c) is some(place)
     and place.parent == common.0
-    and (inputs.rules.required(place) == common.1 or pairs.found_name(c, inputs.latin) == common.1)
+    and (inputs.rules.required(place) == common.1
+      or (pairs.pick(c) is some(picked) and inputs.latin.places.get(picked.at)?.name == common.1))
 }
 
 // Whether these are distinct names under one parent that share a Latin spelling.
