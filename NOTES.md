@@ -41,8 +41,10 @@
 - A word of two or more letters that's all capitals stays so (ШУ is SHU). Otherwise a capital gives
   one capital (Шу is Shu). Digits and punctuation are copied, and end a word. A stress accent is
   copied too, and doesn't.
-- The rules are refused if a table or an approved Latin name has a letter of the wrong alphabet, two
-  approved exceptions disagree, two tables share a name, or a field is unknown.
+- The rules are refused if a table or an approved Latin name has a letter of the wrong alphabet, a table
+  writes a sign whose capital is one (µ), two approved exceptions disagree, two tables share a name, or
+  a field is unknown.
+- A table gives no spelling that NFC would turn into one with a letter of another alphabet.
 - A place that has moved is missing under one parent and extra under the other.
 - An unpaired Cyrillic entry is listed once for each Latin name that fits it, or else that nearly does.
 - A Latin name is shown beside each place that it nearly fits, and no two entries are set side by

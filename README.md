@@ -40,7 +40,7 @@ a bearer token, set `CYRILLIC_TOKEN` or `LATIN_TOKEN`. A token is sent only over
 A Latin name that still has Cyrillic letters is a near miss of a place if converting them by one table,
 current or older, gives that table's spelling of the place, as with `Aqtөbe` and Ақтөбе. A name that
 needs one letter read by its shape and another by a table isn't found, so its place is called missing.
-An example is `Рavloдar`, with a Cyrillic Р, for Павлодар.
+An example is `Рavloдar`, with a Cyrillic Р, for Павлодар. NOTES.md has a few rarer limits.
 
 The exit code is 0 for no problems, 1 for problems, 2 for bad arguments, settings or rules, 3 if a
 register couldn't be read in full (there's no report then), and 4 if the report couldn't be written.
@@ -64,19 +64,51 @@ Unless `next` is missing or null, the call is repeated with `page=abc`. A `kind`
 `street` has nothing below it.
 
 ## How far it's checked
-Proved of the pairing, for all registers and rules:
-- No entry has more than one partner.
-- Partners are of the same kind, and either both are at the top or their parents are partners.
-- A partner's name is, character for character, what the table or exception that explains it gives.
-- A pair is judged correct exactly when it has the approved exception's spelling, or the current
-  table's if there's no such exception.
+Two entries *fit* if they're of the same kind, both are at the top or their parents are partners, and the
+Latin name is, character for character, what an exception or a table gives for the place. An exception
+is the best source of a name, then the current table, then each older one. All of the following is
+proved for any registers and rules, in runs that finish.
+
+The pairing:
+- No entry has more than one partner, and partners fit.
+- Entries that fit are paired if neither fits another by a source that's as good. An unpaired place
+  that fits an unpaired name is always in a real tie, with a namesake or a rival.
+- No tie is guessed. A partner has no namesake of its kind under its parent, and any other place that
+  fits it as well had already picked another name, by a better source.
+- Where a place fits a Latin entry by its approved exception, no table pairs either of them.
+
+The alphabets:
+- A table spells only a name that's wholly Cyrillic, and its spelling is wholly Latin, as an approved
+  name is. Where NFC changes a spelling, that last step is checked on every call, and not proved.
+- So a Latin name with a look-alike, or that's half-converted, is never paired. Only an exception can
+  pair a Cyrillic name that has a Latin letter.
+- Exactly the names with a letter of another alphabet are reported as mixed alphabets.
+
+The findings and the report:
+- Every entry of both registers has an outcome.
+- Each pair is reported with the source that explains it. It's correct exactly when it has the approved
+  exception's spelling, or the current table's if there's no such exception.
+- An entry that's called missing, extra or unconvertible has no partner, is at the top or under a paired
+  parent, and fits no unpaired entry. One that's not compared has a parent with no partner.
+- Two distinct names under one parent are in a collision exactly when they have, or ought to have, the
+  same Latin spelling.
+- The report lists every problem, with its entries' ids and names. If it has none, then every entry is
+  paired, and has the name that the rules require.
+- The registers are compared only if every page that was asked for was read. A run that has printed
+  its report exits with 0 if that has no problems, and otherwise with 1.
+
+The proofs take as given which script Unicode says a character has, which exceptions were read from the
+rules, and which Latin letters a table gives for a name. They'd hold of a table that spelled nothing.
+They end at the report's contents, before it's turned into text or JSON.
 
 Only tested:
-- How the rules are read and how a table spells a name. The proofs take both as given.
-- That look-alikes are never converted, and are reported.
-- That all the right pairs are found and that ties are left alone, against a plain model.
-- That a half-converted name is a near miss, and that two entries are set side by side only once.
-- That every entry is accounted for, the other findings, and how the report is printed.
-- That a failing server leads to the right report or none, on a simulated network.
+- How the rules are read, and how a table spells a name, against a plain model on drawn tables.
+- Whether an unpaired entry is ambiguous, a near miss, or else missing or extra, and that it's only one
+  of those, against a plain model on drawn registers. The proofs would let any be called ambiguous.
+- That a look-alike or a half-converted name is a near miss, the latter on drawn tables with runs,
+  apostrophes and silent letters, and that two entries are set side by side only once.
+- Unused exceptions, the findings' notes and order, the counts of each kind, and how the report is printed.
+- That the walk asks for every page, and that a failing server leads to the right report or none, on a
+  simulated network.
 
 Two registers of over 200,000 entries each take about 3 seconds and 350 MB, with local servers.
