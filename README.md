@@ -74,7 +74,7 @@ The pairing:
 - Entries that fit are paired if neither fits another by a source that's as good. An unpaired place
   that fits an unpaired name is always in a real tie, with a namesake or a rival.
 - No tie is guessed. A partner has no namesake of its kind under its parent, and any other place that
-  fits it as well had already picked another name, by a better source.
+  fits it at least as well had already picked another name, by a better source.
 - Where a place fits a Latin entry by its approved exception, no table pairs either of them.
 
 The alphabets:
@@ -86,7 +86,7 @@ The alphabets:
 
 The findings and the report:
 - Every entry of both registers has an outcome.
-- Each pair is reported with the source that explains it. It's correct exactly when it has the approved
+- Each pair's finding names the source that explains it. It's correct exactly when it has the approved
   exception's spelling, or the current table's if there's no such exception.
 - An entry that's called missing, extra or unconvertible has no partner, is at the top or under a paired
   parent, and fits no unpaired entry. One that's not compared has a parent with no partner.
