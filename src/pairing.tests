@@ -41,6 +41,18 @@ test "a better source wins a spelling, and the loser may still find its own" {
     == "c1=l2 table passport, c2=l1 exception"
 }
 
+test "a place that may lose its tie is still a rival for an older spelling" {
+  // Only one Шу can be Şu, so Shu may as well be the other as be Шү.
+  expect pairs("Шу, Шу, Шү", "Şu, Shu") == ""
+  expect pairs("Шү, Шу, Шу, Шу", "Şu, Şu, Shu") == ""
+}
+
+test "a tie with a name for each of its places leaves their other spellings free" {
+  exception = `{"cyrillic": "Хан", "latin": "Khan", "approved": true}`
+  expect describe_pairs(inputs_of("Хан, Хан, Һан", "Khan, Khan, Han", [exception]))
+    == "c3=l3 table 2021"
+}
+
 // The plain way: compare every entry with every other, and then descend into each pair.
 fn model(inputs: Inputs, cyrillic_parent: Size?, latin_parent: Size?) -> List<(Size, Partner)> {
   (cyrillic, latin) = (inputs.cyrillic.places[..], inputs.latin.places[..])
