@@ -170,6 +170,18 @@ pub fn pair(inputs: Inputs) -> Pairing {
     }
   }
 
+  // Nor is such a place passed over when all it has is a share in a single Latin entry.
+  claim every _, partner in result.of_cyrillic {
+    every other, tie in result.tied_for {
+      every source: Source {
+        if source.rank() <= partner.source.rank()
+            and result.fits(inputs, other, partner.at, source) {
+          any l: Size { l != tie.at and result.fits(inputs, other, l, tie.source) }
+        }
+      }
+    }
+  }
+
   // Where a place's approved spelling is in the Latin register, no table pairs either entry.
   claim every c: Size, l: Size {
     if result.fits(inputs, c, l, :exception) {

@@ -72,7 +72,13 @@ fn model(inputs: Inputs, cyrillic_parent: Size?, latin_parent: Size?) -> List<(S
     }
 
     for (c, l) in links[earlier..] {
-      waiting.retain(other => other != c)
+      // A place goes on looking if the first name that it fits has too few entries to go around.
+      suitors = Set.of(links.filter(link => link.1 == l)).size
+      if not links[..earlier].any(link => link.0 == c)
+          and suitors <= links.count(link => link.0 == c) {
+        waiting.retain(other => other != c)
+      }
+
       if links.count(link => link.0 == c or link.1 == l) == 1 {
         free.retain(other => other != l)
         found.push((c, Partner { at: l, source }))
@@ -98,5 +104,13 @@ test "matches the model in every small family" {
     "Şu, >{each(latin)}, >{each(latin)}, >>Abai",
     [exception],
   )
+  expect pair(inputs).of_cyrillic == Map.of_pairs(model(inputs, none, none))
+}
+
+test "matches the model however many places and entries share each name" {
+  exception = `{"cyrillic": "Шү", "latin": "Şu", "approved": true}`
+  cyrillic = "Шұ, ".repeat(each(0..2)) + "Шу, ".repeat(each(0..4)) + "Шү, ".repeat(each(0..3))
+  latin = "Şu, ".repeat(each(0..3)) + "Şü, ".repeat(each(0..2)) + "Shu, ".repeat(each(0..3))
+  inputs = inputs_of("{cyrillic}Абай", "{latin}Abai", [exception][..each(0..2)])
   expect pair(inputs).of_cyrillic == Map.of_pairs(model(inputs, none, none))
 }
