@@ -35,6 +35,8 @@
 - Siblings with the same kind and Latin name stay ambiguous, and nothing below them is compared.
 - Under each pair of parents, exceptions get the first pick of the Latin names, then the current
   table, then each older one. A tie is never settled by a later table.
+- If a tie has more places than Latin entries, each place is still a rival for its other spellings.
+  So with Шу, Шу and Шү against `Şu` and `Shu`, nothing is paired.
 - If several tables give the same spelling, the newest is said to explain it.
 - An exception with an id beats one without, and lapses if the place's Cyrillic name changes.
 - Names are compared in NFC, and otherwise exactly: case, spaces and the kind of apostrophe all count.

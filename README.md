@@ -74,7 +74,8 @@ The pairing:
 - Entries that fit are paired if neither fits another by a source that's as good. An unpaired place
   that fits an unpaired name is always in a real tie, with a namesake or a rival.
 - No tie is guessed. A partner has no namesake of its kind under its parent, and any other place that
-  fits it at least as well had already picked another name, by a better source.
+  fits it at least as well has a partner by a better source, or is tied by one for two or more Latin
+  namesakes. That such a tie has a namesake for every place in it is only tested.
 - Where a place fits a Latin entry by its approved exception, no table pairs either of them.
 
 The alphabets:

@@ -1,7 +1,8 @@
 // Pairs the two registers' entries, from the top down. Entries are named by their positions.
 //
 // Under each pair of parents there's a round for each source of spellings, in order of priority. A
-// round pairs two entries only if neither has a rival in it.
+// round pairs two entries only if neither has a rival in it. A place that may lose its tie is still
+// a rival in the later rounds.
 part proofs/pairing
 
 import ./alphabet { Alphabet }
@@ -18,7 +19,7 @@ pub fn slot_of(place: Place) -> Slot {
 }
 
 // The first and the last Latin entry in a slot. They differ if it holds namesakes.
-data Occupants { first: Size, last: Size }
+data Occupants { first: Size, last: Size, count: Int }
 
 fn index_slots(latin: Register) -> Map<Slot, Occupants> {
   claim indexes(result, latin.places)
@@ -27,7 +28,10 @@ fn index_slots(latin: Register) -> Map<Slot, Occupants> {
   for at, place in latin.places {
     invariant indexes(slots, latin.places[..at])
 
-    slots.get_or_insert(slot_of(place), Occupants { first: at, last: at }).last = at
+    edit occupants =
+      slots.get_or_insert(slot_of(place), Occupants { first: at, last: at, count: 0 })
+    occupants.last = at
+    occupants.count += 1
   }
 
   slots
@@ -40,10 +44,13 @@ pub type Pairing {
   pub readonly of_cyrillic: Map<Size, Partner>,
   pub readonly of_latin: Map<Size, Size>,
 
-  // The Cyrillic entries that met a tie, and the first Latin entry of each slot that they met one
-  // in. A later round can't settle a tie, since it has weaker evidence.
+  // The first tie that each Cyrillic entry met, which is named by the first Latin entry of its
+  // slot. A later round can't settle a tie, since it has weaker evidence.
   pub readonly tied_for: Map<Size, Partner> = Map(),
-  contested: Set<Size> = Set(),
+
+  // The Cyrillic entries that contest each slot, and the ties that have more of those than room.
+  suitors: Map<Size, Set<Size>> = Map(),
+  crowded: Set<Partner> = Set(),
 }
   // Each entry is its partner's only partner.
   claim every cyrillic, partner in @of_cyrillic { @of_latin.get(partner.at) == cyrillic }
@@ -55,6 +62,12 @@ pub fn Pairing.pick(self, at: Size) -> Partner? { @of_cyrillic.get(at) else @tie
 // Returns the name that the Latin register has for this Cyrillic entry, even if it's shared.
 pub fn Pairing.found_name(self, at: Size, latin: Register) -> Text? {
   latin.places[(try @pick(at)).at].name
+}
+
+// Whether this Cyrillic entry's tie has too few Latin entries to go around, so that its own may be
+// spelled another way.
+pub fn Pairing.may_lose_tie(self, at: Size) -> Bool {
+  @tied_for.get(at) is some(tie) and @crowded.has(tie)
 }
 
 // Whether this Cyrillic place is at the top, or has a parent with a partner.
@@ -116,6 +129,18 @@ pub spec fn Pairing.has_rival(self, inputs: Inputs, c: Size, l: Size, source: So
   }
 }
 
+// Whether another place is tied for this Latin entry, or may lose its own tie and fits this one, by
+// a source that's at least as good.
+pub spec fn Pairing.is_contested(self, inputs: Inputs, c: Size, tie: Partner) -> Bool {
+  any other: Size, source: Source {
+    other != c and source.rank() <= tie.source.rank() and @contests(inputs, other, tie.at, source)
+  }
+}
+
+pub spec fn Pairing.contests(self, inputs: Inputs, c: Size, l: Size, source: Source) -> Bool {
+  @fits(inputs, c, l, source) and (@tied_for.get(c)?.at == l or @may_lose_tie(c))
+}
+
 pub fn pair(inputs: Inputs) -> Pairing {
   // Partners fit.
   claim every c, partner in result.of_cyrillic {
@@ -137,7 +162,7 @@ pub fn pair(inputs: Inputs) -> Pairing {
   }
 
   // So are any others that fit, unless one has a better pick or they're in a real tie: the Latin
-  // entry has a namesake, or another place has picked it by a source that's at least as good.
+  // entry has a namesake, or another place contests it by a source that's at least as good.
   claim every c: Size, source: Source { result.has_had_turn(inputs, c, source) }
   claim every c, tie in result.tied_for {
     result.fits(inputs, c, tie.at, tie.source)
@@ -147,13 +172,11 @@ pub fn pair(inputs: Inputs) -> Pairing {
 
   claim every c, tie in result.tied_for {
     (any l: Size { l != tie.at and result.fits(inputs, c, l, tie.source) })
-      or any other, rival in result.tied_for {
-        other != c and rival.at == tie.at and rival.source.rank() <= tie.source.rank()
-      }
+      or result.is_contested(inputs, c, tie)
   }
 
   // No tie is guessed. A partner has no namesake, and any other place that fits it as well or
-  // better had already picked another name.
+  // better had already picked another name, which it can't lose.
   claim every c, partner in result.of_cyrillic {
     every l: Size {
       if result.fits(inputs, c, l, partner.source) { l == partner.at }
@@ -165,7 +188,7 @@ pub fn pair(inputs: Inputs) -> Pairing {
       if other != c
           and source.rank() <= partner.source.rank()
           and result.fits(inputs, other, partner.at, source) {
-        result.has_picked_by(other, source.rank() - 1)
+        result.has_picked_by(other, source.rank() - 1) and not result.may_lose_tie(other)
       }
     }
   }
@@ -198,12 +221,12 @@ pub fn pair(inputs: Inputs) -> Pairing {
   // children, so by then it has the partner that it will keep.
   for number in 0..inputs.cyrillic.places.size {
     invariant pairing.is_sound(inputs, slots, number, 0)
-    invariant pairing.is_complete(inputs, number, 0)
+    invariant pairing.is_complete(inputs, slots, number, 0)
 
     siblings = families.get(Size.of(number - 1)) else continue
     for rank, source in inputs.rules.sources() {
       invariant pairing.is_sound(inputs, slots, number, rank)
-      invariant pairing.is_complete(inputs, number, rank)
+      invariant pairing.is_complete(inputs, slots, number, rank)
 
       pairing.run_round(siblings, source, slots, inputs, proof_only(number))
     }
@@ -231,13 +254,15 @@ fn Pairing.run_round(
   }
 
   proved require @is_sound(inputs, slots, family, source.rank())
-  proved require @is_complete(inputs, family, source.rank())
+  proved require @is_complete(inputs, slots, family, source.rank())
   claim @is_sound(inputs, slots, family, source.rank())
-  claim @is_complete(inputs, family, source.rank() + 1)
+  claim @is_complete(inputs, slots, family, source.rank() + 1)
 
   for done, at in siblings {
-    invariant @is_complete(inputs, family, source.rank())
-    invariant every c in siblings[..done] { @has_had_turn(inputs, c, source) }
+    invariant @is_complete(inputs, slots, family, source.rank())
+    invariant every c in siblings[..done] {
+      @has_had_turn(inputs, c, source) and @stays_rival(inputs, slots, c, source)
+    }
 
     @take_turn(at, source, slots, inputs)
   }
@@ -263,20 +288,47 @@ fn Pairing.take_turn(
     }
   }
 
-  if @pick(at) is not none { return }
+  claim @stays_rival(inputs, slots, at, source)
+  claim every c: Size, earlier: Source {
+    if is_by(inputs, c, earlier, family, source.rank())
+        and (old self).stays_rival(inputs, slots, c, earlier) {
+      @stays_rival(inputs, slots, c, earlier)
+    }
+  }
+
+  if @pick(at) is not none and not @may_lose_tie(at) { return }
   slot = @slot_for(inputs.cyrillic.places[at], source, inputs.rules) else return
   occupants = slots.get(slot) else return
   wanted = Partner { at: occupants.first, source }
 
-  if @of_latin.get(wanted.at) is some(holder) {
-    // A better source has won it, unless it was taken in this same round.
-    if @of_cyrillic[holder].source != source { return }
+  // A better source has won it, unless it was taken in this same round.
+  if @of_latin.get(wanted.at) is some(holder) and @of_cyrillic[holder].source != source { return }
 
+  spec before = self
+  prove @fits(inputs, at, wanted.at, source)
+  prove has_namesake(inputs, slots, wanted.at) == (occupants.count > 1)
+  prove every l: Size {
+    if @fits(inputs, at, l, source) { l == wanted.at or has_namesake(inputs, slots, l) }
+  }
+
+  @bid(at, wanted, occupants.count)
+  prove @fits_as(before, inputs, family)
+  proof bid_is_sound(before, self, inputs, slots, at, wanted, occupants.count)
+  proof bid_undoes_no_turn(before, self, inputs, slots, at, wanted, occupants.count)
+}
+
+// Pairs the entry with the Latin one that it wants, unless that's a tie. `room` counts the Latin
+// entries in that one's slot.
+fn Pairing.bid(edit self, at: Size, wanted: Partner, room: Int) {
+  proved require @may_bid(at, wanted)
+  claim @follows_bid(old self, at, wanted, room)
+
+  if @of_latin.get(wanted.at) is some(holder) {
     @separate(holder)
-    @tie(holder, wanted)
-    @tie(at, wanted)
-  } else if occupants.first != occupants.last or @contested.has(wanted.at) {
-    @tie(at, wanted)
+    @tie(holder, wanted, room)
+    @tie(at, wanted, room)
+  } else if room > 1 or @suitors.has(wanted.at) or @tied_for.has(at) {
+    @tie(at, wanted, room)
   } else {
     @join(at, wanted)
   }
@@ -293,7 +345,16 @@ fn Pairing.separate(edit self, at: Size) {
   if @of_cyrillic.swap_remove(at) is some(partner) { _ = @of_latin.swap_remove(partner.at) }
 }
 
-fn Pairing.tie(edit self, at: Size, wanted: Partner) {
-  @tied_for[at] = wanted
-  @contested.add(wanted.at)
+fn Pairing.tie(edit self, at: Size, wanted: Partner, room: Int) {
+  claim if room == 1
+      and (old @suitors).get(wanted.at) is some(earlier)
+      and any other in earlier { other != at } {
+    @crowded.has(wanted)
+  }
+
+  if not @tied_for.has(at) { @tied_for[at] = wanted }
+
+  edit rivals = @suitors.get_or_insert(wanted.at, Set())
+  rivals.add(at)
+  if rivals.size > room { @crowded.add(wanted) }
 }

@@ -4,6 +4,8 @@ part of pairing
 spec fn indexes(slots: Map<Slot, Occupants>, places: [Place]) -> Bool {
   (every slot, occupants in slots {
     occupants.first <= occupants.last < places.size
+      and occupants.count >= 1
+      and (occupants.count == 1) == (occupants.first == occupants.last)
       and slot_of(places[occupants.first]) == slot
       and slot_of(places[occupants.last]) == slot
   })
@@ -35,30 +37,267 @@ spec fn Pairing.is_sound(
   family: Int,
   rank: Int,
 ) -> Bool {
+  @do_picks_fit(inputs, slots, family, rank)
+    and @are_ties_real(inputs, slots)
+    and @are_suitors_real(inputs, family, rank)
+}
+
+spec fn Pairing.do_picks_fit(
+  self,
+  inputs: Inputs,
+  slots: Map<Slot, Occupants>,
+  family: Int,
+  rank: Int,
+) -> Bool {
   (every c, partner in @of_cyrillic {
     @fits(inputs, c, partner.at, partner.source)
       and is_by(inputs, c, partner.source, family, rank)
       and not has_namesake(inputs, slots, partner.at)
-      and not @contested.has(partner.at)
+      and not @suitors.has(partner.at)
       and not @tied_for.has(c)
   })
     and (every c, tie in @tied_for {
       @fits(inputs, c, tie.at, tie.source)
         and is_by(inputs, c, tie.source, family, rank)
-        and @contested.has(tie.at)
+        and @is_suitor(c, tie.at)
     })
-    and (every c, tie in @tied_for {
-      has_namesake(inputs, slots, tie.at) or any other, rival in @tied_for {
-        other != c and rival.at == tie.at and rival.source.rank() <= tie.source.rank()
-      }
-    })
-    and every l in @contested {
-      any _, tie in @tied_for { tie.at == l }
+}
+
+spec fn Pairing.are_ties_real(self, inputs: Inputs, slots: Map<Slot, Occupants>) -> Bool {
+  every c, tie in @tied_for {
+    has_namesake(inputs, slots, tie.at) or (@crowded.has(tie) and @is_contested(inputs, c, tie))
+  }
+}
+
+spec fn Pairing.are_suitors_real(self, inputs: Inputs, family: Int, rank: Int) -> Bool {
+  every l, _ in @suitors {
+    any c: Size, source: Source {
+      @is_suitor(c, l)
+        and @contests(inputs, c, l, source)
+        and is_by(inputs, c, source, family, rank)
+    }
+  }
+}
+
+// An entry that may lose an earlier tie lets no other take a Latin one that it fits by this source.
+spec fn Pairing.stays_rival(
+  self,
+  inputs: Inputs,
+  slots: Map<Slot, Occupants>,
+  c: Size,
+  source: Source,
+) -> Bool {
+  every l: Size {
+    if @fits(inputs, c, l, source) and @may_lose_tie(c) and @has_picked_by(c, source.rank() - 1) {
+      has_namesake(inputs, slots, l)
+        or @suitors.has(l)
+        or (@of_latin.get(l) is some(holder)
+          and @of_cyrillic.get(holder) is some(won)
+          and won.source.rank() < source.rank())
+    }
+  }
+}
+
+spec fn Pairing.is_complete(
+  self,
+  inputs: Inputs,
+  slots: Map<Slot, Occupants>,
+  family: Int,
+  rank: Int,
+) -> Bool {
+  every c: Size, source: Source {
+    if is_by(inputs, c, source, family, rank - 1) {
+      @has_had_turn(inputs, c, source) and @stays_rival(inputs, slots, c, source)
+    }
+  }
+}
+
+spec fn Pairing.may_bid(self, at: Size, wanted: Partner) -> Bool {
+  not @of_cyrillic.has(at)
+    and (not @tied_for.has(at) or @may_lose_tie(at))
+    and match @of_latin.get(wanted.at) {
+      none => true
+      some(holder) => @of_cyrillic.get(holder) == wanted and not @tied_for.has(holder)
     }
 }
 
-spec fn Pairing.is_complete(self, inputs: Inputs, family: Int, rank: Int) -> Bool {
-  every c: Size, source: Source {
-    if is_by(inputs, c, source, family, rank - 1) { @has_had_turn(inputs, c, source) }
+spec fn Pairing.is_suitor(self, c: Size, l: Size) -> Bool {
+  @suitors.get(l) is some(rivals) and rivals.has(c)
+}
+
+// A bid changes nothing but who has, or is tied for, the entry that's wanted.
+spec fn Pairing.follows_bid(self, before: Pairing, at: Size, wanted: Partner, room: Int) -> Bool {
+  @pick(at) == (before.pick(at) else wanted)
+    and (every c: Size { c == at or @pick(c) == before.pick(c) })
+    and (every c: Size {
+      c == at
+        or before.of_latin.get(wanted.at) == c
+        or (@of_cyrillic.get(c) == before.of_cyrillic.get(c)
+          and @tied_for.get(c) == before.tied_for.get(c))
+    })
+    and (every l: Size {
+      l == wanted.at
+        or (@of_latin.get(l) == before.of_latin.get(l) and @suitors.has(l) == before.suitors.has(l))
+    })
+    and (every c, tie in before.tied_for { @tied_for.get(c) == tie })
+    and (every c, tie in @tied_for { before.tied_for.has(c) or tie == wanted })
+    and (every tie in before.crowded { @crowded.has(tie) })
+    and (every tie in @crowded { tie == wanted or before.crowded.has(tie) })
+    and (every c: Size, l: Size {
+      if before.is_suitor(c, l) { @is_suitor(c, l) }
+    })
+    and @tied_for.has(at)
+      == (room > 1
+        or before.of_latin.has(wanted.at)
+        or before.suitors.has(wanted.at)
+        or before.tied_for.has(at))
+    and @tied_for.has(at) != @of_cyrillic.has(at)
+    and @tied_for.has(at) == @suitors.has(wanted.at)
+    and @tied_for.has(at) == @is_suitor(at, wanted.at)
+    and every c: Size {
+      (before.of_latin.get(wanted.at) != c
+          or (not @of_cyrillic.has(c) and @is_suitor(c, wanted.at)))
+        and (room != 1
+          or c == at
+          or not (before.of_latin.get(wanted.at) == c or before.is_suitor(c, wanted.at))
+          or @crowded.has(wanted))
+    }
+}
+
+spec fn Pairing.fits_as(self, before: Pairing, inputs: Inputs, family: Int) -> Bool {
+  every c: Size, l: Size, source: Source {
+    if family_of(inputs, c) <= family {
+      @fits(inputs, c, l, source) == before.fits(inputs, c, l, source)
+    }
+  }
+}
+
+proof fn bid_is_sound(
+  before: Pairing,
+  after: Pairing,
+  inputs: Inputs,
+  slots: Map<Slot, Occupants>,
+  at: Size,
+  wanted: Partner,
+  room: Int,
+) {
+  require before.may_bid(at, wanted) and after.follows_bid(before, at, wanted, room)
+  require before.fits(inputs, at, wanted.at, wanted.source)
+  require after.fits_as(before, inputs, family_of(inputs, at))
+  require room >= 1 and has_namesake(inputs, slots, wanted.at) == (room > 1)
+  require before.is_sound(inputs, slots, family_of(inputs, at), wanted.source.rank())
+  claim after.do_picks_fit(inputs, slots, family_of(inputs, at), wanted.source.rank())
+  claim after.are_ties_real(inputs, slots)
+  claim after.are_suitors_real(inputs, family_of(inputs, at), wanted.source.rank())
+
+  prove every c: Size, l: Size, source: Source {
+    if family_of(inputs, c) <= family_of(inputs, at) and before.contests(inputs, c, l, source) {
+      after.contests(inputs, c, l, source)
+    }
+  }
+
+  rivals_are_siblings(before, inputs)
+  prove every c, tie in before.tied_for {
+    if before.is_contested(inputs, c, tie) { after.is_contested(inputs, c, tie) }
+  }
+
+  prove if after.tied_for.has(at) { after.contests(inputs, at, wanted.at, wanted.source) }
+  prove every c, tie in after.tied_for {
+    before.tied_for.get(c) == tie
+      or (tie == wanted and (c == at or before.of_latin.get(wanted.at) == c))
+  }
+
+  prove every c, tie in after.tied_for {
+    if before.tied_for.has(c) and not has_namesake(inputs, slots, tie.at) {
+      after.crowded.has(tie) and after.is_contested(inputs, c, tie)
+    }
+  }
+
+  prove every l, _ in before.suitors {
+    any c: Size, source: Source {
+      after.is_suitor(c, l)
+        and after.contests(inputs, c, l, source)
+        and is_by(inputs, c, source, family_of(inputs, at), wanted.source.rank())
+    }
+  }
+
+  prove every l, _ in after.suitors {
+    before.suitors.has(l) or (l == wanted.at and after.tied_for.has(at))
+  }
+
+  prove if after.tied_for.has(at) {
+    after.is_suitor(at, wanted.at)
+      and is_by(inputs, at, wanted.source, family_of(inputs, at), wanted.source.rank())
+  }
+
+  prove after.are_suitors_real(inputs, family_of(inputs, at), wanted.source.rank())
+  prove every c, partner in after.of_cyrillic {
+    if c == at { partner == wanted } else { before.of_latin.get(wanted.at) != c }
+  }
+
+  prove every c, partner in after.of_cyrillic {
+    c == at or (before.of_cyrillic.get(c) == partner and partner.at != wanted.at)
+  }
+
+  prove every c, partner in after.of_cyrillic { after.fits(inputs, c, partner.at, partner.source) }
+  prove every c, partner in after.of_cyrillic {
+    not after.suitors.has(partner.at) and not after.tied_for.has(c)
+  }
+
+  prove after.do_picks_fit(inputs, slots, family_of(inputs, at), wanted.source.rank())
+  if before.of_latin.get(wanted.at) is some(holder) {
+    prove holder != at and after.crowded.has(wanted)
+    prove after.contests(inputs, holder, wanted.at, wanted.source)
+    prove after.is_contested(inputs, at, wanted)
+    prove after.is_contested(inputs, holder, wanted)
+  } else if before.suitors.has(wanted.at) and not before.tied_for.has(at) and room == 1 {
+    prove before.is_contested(inputs, at, wanted)
+    prove after.crowded.has(wanted)
+    prove after.is_contested(inputs, at, wanted)
+  }
+}
+
+proof fn bid_undoes_no_turn(
+  before: Pairing,
+  after: Pairing,
+  inputs: Inputs,
+  slots: Map<Slot, Occupants>,
+  at: Size,
+  wanted: Partner,
+  room: Int,
+) {
+  require before.may_bid(at, wanted) and after.follows_bid(before, at, wanted, room)
+  require before.fits(inputs, at, wanted.at, wanted.source)
+  require after.fits_as(before, inputs, family_of(inputs, at))
+  require before.do_picks_fit(inputs, slots, family_of(inputs, at), wanted.source.rank())
+  claim every c: Size, source: Source {
+    if is_by(inputs, c, source, family_of(inputs, at), wanted.source.rank())
+        and before.has_had_turn(inputs, c, source) {
+      after.has_had_turn(inputs, c, source)
+    }
+  }
+
+  claim every c: Size, source: Source {
+    if is_by(inputs, c, source, family_of(inputs, at), wanted.source.rank())
+        and before.stays_rival(inputs, slots, c, source) {
+      after.stays_rival(inputs, slots, c, source)
+    }
+  }
+
+  rivals_are_siblings(before, inputs)
+  prove every c: Size, source: Source {
+    if is_by(inputs, c, source, family_of(inputs, at), wanted.source.rank())
+        and after.may_lose_tie(c)
+        and after.has_picked_by(c, source.rank() - 1) {
+      before.may_lose_tie(c) and before.has_picked_by(c, source.rank() - 1)
+    }
+  }
+}
+
+proof fn rivals_are_siblings(pairs: Pairing, inputs: Inputs) {
+  claim every a: Size, b: Size, l: Size, one: Source, other: Source {
+    if pairs.fits(inputs, a, l, one) and pairs.fits(inputs, b, l, other) {
+      family_of(inputs, a) == family_of(inputs, b)
+    }
   }
 }
