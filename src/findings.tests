@@ -144,6 +144,12 @@ test "a place is shown beside each name that nearly fits it" {
   expect found("Хан", "HAN, KHAN") == "near_miss c1 l1, near_miss c1 l2"
 }
 
+test "nothing is missing or extra just because the entry that it nearly fits is in a tie" {
+  expect found("Ақтөбе, Ақтобе", "Aqtobe, Aqtobe") == "near_miss c1 l1 l2, ambiguous c2 l1 l2"
+  expect found("Ақтөбе, Ақтөбе", "Aqtöbe, Aqtөbe")
+    == "near_miss c1 c2 l2, mixed_alphabets l2, ambiguous c1 c2 l1"
+}
+
 test "an approved exception that fits no place is reported" {
   exceptions: [Str] = [
     `{"cyrillic": "Ш\u0079", "latin": "Chu", "approved": true}`,
