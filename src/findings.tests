@@ -46,18 +46,24 @@ test "namesakes are ambiguous, and not missing or extra" {
   expect found("Шу", "Şu, Şu, Shu") == "ambiguous c1 l1 l2, ambiguous c1 l3"
 }
 
+// Leaves out the near misses that a tied entry is in, since those are other entries' outcomes.
+fn own_kinds(outcomes: [Finding]) -> List<Kind> {
+  kinds = outcomes.map(finding => finding.kind)
+  kinds.filter(kind => kind is not :near_miss or not kinds.has(:ambiguous))
+}
+
 test "every entry has exactly one kind of outcome" (world: World) {
   inputs = world.inputs()
   outcomes = find(inputs).filter(finding => finding.kind.is_outcome)
   for at in inputs.latin.positions() {
-    kinds = outcomes.filter(finding => finding.latin.has(at)).map(finding => finding.kind)
+    kinds = own_kinds(outcomes.filter(finding => finding.latin.has(at)))
     expect Set.of(kinds).size == 1
     expect kinds.size == 1 or kinds[0] is :near_miss
     expect kinds.size == 1 or not Alphabet.latin.strays(inputs.latin.places[at].name).is_empty()
   }
 
   for at in inputs.cyrillic.positions() {
-    kinds = outcomes.filter(finding => finding.cyrillic.has(at)).map(finding => finding.kind)
+    kinds = own_kinds(outcomes.filter(finding => finding.cyrillic.has(at)))
     expect Set.of(kinds).size == 1
     expect kinds.size == 1 or kinds[0] is :ambiguous | :near_miss
   }
@@ -330,13 +336,13 @@ test "leftovers are set side by side once if they nearly fit, and otherwise neve
   inputs = world.inputs()
   pairs = pairing.pair(inputs)
   outcomes = find(inputs)
-  settled = outcomes.filter(
-    finding => finding.kind is :correct | :outdated | :exception_ignored | :ambiguous
-  )
+  settled = outcomes.filter(finding => finding.kind is :correct | :outdated | :exception_ignored)
+  ties = outcomes.filter(finding => finding.kind is :ambiguous)
 
   for c, place in inputs.cyrillic.places {
     for l, entry in inputs.latin.places {
       is_near = not settled.any(finding => finding.cyrillic.has(c) or finding.latin.has(l))
+        and not (ties.any(tie => tie.cyrillic.has(c)) and ties.any(tie => tie.latin.has(l)))
         and pairs.is_compared(place)
         and pairs.latin_parent(place) == entry.parent
         and (names_near(entry.name).has(place.name) or is_near_exception(inputs, place, entry.name))
@@ -388,8 +394,7 @@ fn Model.is_near(self, c: Size, l: Size) -> Bool {
   (place, name) = (@inputs.cyrillic.places[c], @inputs.latin.places[l].name[..])
   @are_left_together(c, l)
     and (names_near(name).has(place.name) or is_near_exception(@inputs, place, name))
-    and @tied_with(c).is_empty()
-    and not @is_contested(l)
+    and (@tied_with(c).is_empty() or not @is_contested(l))
 }
 
 fn Model.required(self, c: Size) -> Text? {
@@ -457,12 +462,16 @@ fn expect_as_modeled(inputs: Inputs) {
   outcomes = all.filter(finding => finding.kind.is_outcome)
   for c in inputs.cyrillic.positions() {
     kinds = outcomes.filter(finding => finding.cyrillic.has(c)).map(finding => finding.kind)
-    expect Set.of(kinds).keys() == [model.cyrillic_outcome(c)]
+    var expected = Set.of([model.cyrillic_outcome(c)])
+    if inputs.latin.positions().any(l => model.is_near(c, l)) { expected.add(:near_miss) }
+    expect Set.of(kinds) == expected
   }
 
   for l in inputs.latin.positions() {
     kinds = outcomes.filter(finding => finding.latin.has(l)).map(finding => finding.kind)
-    expect Set.of(kinds).keys() == [model.latin_outcome(l)]
+    var expected = Set.of([model.latin_outcome(l)])
+    if inputs.cyrillic.positions().any(c => model.is_near(c, l)) { expected.add(:near_miss) }
+    expect Set.of(kinds) == expected
   }
 
   collided = all
