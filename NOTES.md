@@ -1,8 +1,6 @@
 # Notes
 
 ## Open questions
-- **Is a half-converted name a near miss of a place that's ambiguous?** It's extra, as any other near
-  name is there, so that the place has one kind of outcome. The place isn't called missing.
 - **Should a half-converted form of an exception's spelling be found?** It isn't, since only a table's
   spelling counts. Байқоңыр is a near miss of `Baiқoңyr`, but missing beside `Baikoңur`.
 - **Should a name that stops in the middle of a table's run be found?** Only if the letters that are
@@ -48,9 +46,11 @@
   a field is unknown.
 - A table gives no spelling that NFC would turn into one with a letter of another alphabet.
 - A place that has moved is missing under one parent and extra under the other.
-- An unpaired Cyrillic entry is listed once for each Latin name that fits it, or else that nearly does.
+- An unpaired Cyrillic entry is listed once for each Latin name that fits it, or that nearly does.
 - A Latin name is shown beside each place that it nearly fits, and no two entries are set side by
   side twice.
+- An ambiguous entry is also shown in the near miss of any entry that nearly fits it, unless that one
+  is ambiguous too.
 - Mixed alphabets and collisions come on top of an entry's outcome, even if it wasn't compared.
 - The text report writes invisible and control characters as code points, such as `<U+00A0>`.
 - Each server gets at most 8 calls at once. A call has 30 seconds, and is tried up to 4 times.

@@ -8,6 +8,7 @@ import ./resemblance { Reading }
 import ./rulebook { Source }
 
 // In the order of the report. Each entry has one kind of outcome, and may have other findings too.
+// An ambiguous one may also be shown in another entry's near miss.
 pub table Kind      | is_problem: Bool | is_outcome: Bool {
   missing           | true             | true
   extra             | true             | true
@@ -113,8 +114,12 @@ spec fn fit_nothing(cyrillic: [Size], latin: [Size], inputs: Inputs, pairs: Pair
 
 // Unpaired entries that fit each other are never called missing, extra or a near miss.
 spec fn Finding.hides_no_fit(self, inputs: Inputs, pairs: Pairing) -> Bool {
-  @kind is not :missing | :unconvertible | :extra | :near_miss
-    or fit_nothing(@cyrillic, @latin, inputs, pairs)
+  match @kind {
+    :missing | :unconvertible | :extra => fit_nothing(@cyrillic, @latin, inputs, pairs)
+    :near_miss =>
+      fit_nothing(@cyrillic, [], inputs, pairs) or fit_nothing([], @latin, inputs, pairs)
+    else => true
+  }
 }
 
 // Whether each entry of both registers has an outcome.
@@ -217,6 +222,7 @@ fn outcomes_of(inputs: Inputs, pairs: Pairing) -> List<Finding> {
   prove left.accounts_for_rest(findings, inputs, pairs)
   prove every c, _ in inputs.cyrillic.places { pairs.of_cyrillic.has(c) or left.cyrillic.has(c) }
   prove every l, _ in inputs.latin.places { pairs.of_latin.has(l) or left.latin.has(l) }
+  unpaired = left
   findings += left.take_ties(inputs, pairs)
   prove fit_nothing(left.cyrillic, left.latin, inputs, pairs)
   prove every finding in findings {
@@ -224,7 +230,7 @@ fn outcomes_of(inputs: Inputs, pairs: Pairing) -> List<Finding> {
   }
 
   prove left.accounts_for_rest(findings, inputs, pairs)
-  findings += left.take_near_misses(inputs, pairs)
+  findings += left.take_near_misses(unpaired, inputs, pairs)
   prove left.accounts_for_rest(findings, inputs, pairs)
   findings += left.cyrillic.map(at => lone_cyrillic(inputs, pairs, at))
   findings += left.latin.map(at => lone_latin(inputs, pairs, at))

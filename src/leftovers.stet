@@ -56,11 +56,21 @@ fn slots_for(inputs: Inputs, pairs: Pairing, sources: [Source], at: Size) -> Lis
 }
 
 // No source links these entries, but they look too much alike to be an omission and an addition.
-// Their kinds may differ.
-fn Leftovers.take_near_misses(edit self, inputs: Inputs, pairs: Pairing) -> List<Finding> {
-  claim @is_left_by(old self, result, :near_miss)
+// Their kinds may differ. `unpaired` has the tied entries too, since one may be a leftover's own.
+fn Leftovers.take_near_misses(
+  edit self,
+  take unpaired: Leftovers,
+  inputs: Inputs,
+  pairs: Pairing,
+) -> List<Finding> {
+  claim @is_rest_of(old self, result)
+  claim every finding in result {
+    finding.kind is :near_miss
+      and (old unpaired).has_all(finding)
+      and (old self).has_side_of(finding)
+  }
 
-  var findings = @take_groups(
+  groups = unpaired.take_groups(
     :near_miss,
     at => {
       place = inputs.cyrillic.places[at]
@@ -69,13 +79,48 @@ fn Leftovers.take_near_misses(edit self, inputs: Inputs, pairs: Pairing) -> List
     },
     at => resemblance.readings_of(inputs.latin.places[at], inputs.rules),
   )
+  var findings = @parts_with_leftovers(groups)
   for edit finding in findings {
     if finding.cyrillic is [at] {
       finding.expected = inputs.rules.required(inputs.cyrillic.places[at])
     }
   }
 
+  @remove(findings)
   findings
+}
+
+// Splits each group so that it sets no tied entry beside another.
+fn Leftovers.parts_with_leftovers(self, groups: [Finding]) -> List<Finding> {
+  claim every part in result {
+    @has_side_of(part) and any group in groups { part.is_part_of(group) }
+  }
+
+  (cyrillic, latin) = (Set.of(@cyrillic), Set.of(@latin))
+  var parts = List<Finding>()
+  for group in groups {
+    invariant every part in parts {
+      @has_side_of(part) and any whole in groups { part.is_part_of(whole) }
+    }
+
+    parts.push(Finding { ..group, latin: group.latin.filter(at => latin.has(at)) })
+    parts.push(Finding {
+      ..group,
+      cyrillic: group.cyrillic.filter(at => cyrillic.has(at)),
+      latin: group.latin.filter(at => not latin.has(at)),
+    })
+  }
+
+  parts.filter(part => not part.cyrillic.is_empty() and not part.latin.is_empty())
+}
+
+fn Leftovers.remove(edit self, findings: [Finding]) {
+  claim @is_rest_of(old self, findings)
+
+  cyrillic = Set.of(findings.flat_map(finding => finding.cyrillic))
+  latin = Set.of(findings.flat_map(finding => finding.latin))
+  @cyrillic.retain(at => not cyrillic.has(at))
+  @latin.retain(at => not latin.has(at))
 }
 
 // Sets side by side the two registers' leftovers that share a key, and removes them. Two entries
@@ -140,10 +185,7 @@ fn Leftovers.take_groups<K: Key + Copy + Owned>(
   }
 
   findings = meetings(kind, holders, numbered)
-  grouped_cyrillic = Set.of(findings.flat_map(finding => finding.cyrillic))
-  grouped_latin = Set.of(findings.flat_map(finding => finding.latin))
-  @cyrillic.retain(at => not grouped_cyrillic.has(at))
-  @latin.retain(at => not grouped_latin.has(at))
+  @remove(findings)
   findings
 }
 

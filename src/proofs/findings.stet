@@ -22,12 +22,31 @@ spec fn Leftovers.accounts_for_rest(
     })
 }
 
-// Whether these are the entries of `before` that aren't in the findings, which are all of one kind.
+// Whether the findings are all of one kind and were taken from `before`, which left these.
 spec fn Leftovers.is_left_by(self, before: Leftovers, findings: [Finding], kind: Kind) -> Bool {
+  @is_rest_of(before, findings)
+    and every finding in findings { finding.kind == kind and before.has_all(finding) }
+}
+
+spec fn Leftovers.has_all(self, finding: Finding) -> Bool {
+  (every c in finding.cyrillic { @cyrillic.has(c) }) and every l in finding.latin { @latin.has(l) }
+}
+
+spec fn Leftovers.has_side_of(self, finding: Finding) -> Bool {
+  (every c in finding.cyrillic { @cyrillic.has(c) }) or every l in finding.latin { @latin.has(l) }
+}
+
+spec fn Finding.is_part_of(self, whole: Finding) -> Bool {
+  @kind == whole.kind
+    and (every c in @cyrillic { whole.cyrillic.has(c) })
+    and every l in @latin { whole.latin.has(l) }
+}
+
+// Whether these are the entries of `before` that aren't in the findings.
+spec fn Leftovers.is_rest_of(self, before: Leftovers, findings: [Finding]) -> Bool {
   (every finding in findings {
-    finding.kind == kind
-      and (every c in finding.cyrillic { before.cyrillic.has(c) and not @cyrillic.has(c) })
-      and every l in finding.latin { before.latin.has(l) and not @latin.has(l) }
+    (every c in finding.cyrillic { not @cyrillic.has(c) })
+      and every l in finding.latin { not @latin.has(l) }
   })
     and (every c in @cyrillic { before.cyrillic.has(c) })
     and (every l in @latin { before.latin.has(l) })
