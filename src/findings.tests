@@ -112,6 +112,17 @@ test "a Cyrillic Ј is a look-alike of J" {
     == "near_miss c1 l1 Jambyl, mixed_alphabets l1 (character 1)"
 }
 
+test "a look-alike is found even if it has an accent, or has two twins" {
+  expect found("Ақтөбе", "Aqt\u{4e7}be") == "near_miss c1 l1, mixed_alphabets l1"
+  expect found("Қызыл", "Q\u{4af}zyl") == "near_miss c1 l1, mixed_alphabets l1"
+  expect found("Байқоңыр", "Bai\u{43a}onur", [baikonur]) == "near_miss c1 l1, mixed_alphabets l1"
+  expect found("Ал\u{e1}тау", "Alatau") == "near_miss c1 l1, mixed_alphabets c1"
+  expect found("ША\u{48}А\u{48}", "ŞAHAN") == "near_miss c1 l1, mixed_alphabets c1"
+
+  of_2018 = json.decode<WrittenTables>(example_rules).older[0]
+  expect found_by(of_2018, "\u{59}штөбе", "Úshtóbe") == "near_miss c1 l1, mixed_alphabets c1"
+}
+
 // Each is a Cyrillic letter, and then the Latin one that it looks like.
 const look_alikes = "АA аa ӘƏ әə ВB ЕE еe ЁË ёë ІI іi КK МM НH ОO оo РP рp СC сc ТT УY уy ҮY ХX хx "
   + "ҺH һh ЈJ јj ЅS ѕs ԚQ ԛq"
