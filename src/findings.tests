@@ -1,6 +1,6 @@
 import json { Json }
 import unicode
-import ./conversion { TableFile }
+import ./conversion { Table, TableFile }
 import ./drawn_tables { DrawnTable, name_of, pieces_of }
 import ./register { Place }
 import ./rulebook { Rulebook }
@@ -125,7 +125,7 @@ test "a look-alike is found even if it has an accent, or has two twins" {
 
 // Each is a Cyrillic letter, and then the Latin one that it looks like.
 const look_alikes = "АA аa ӘƏ әə ВB ЕE еe ЁË ёë ІI іi КK МM НH ОO оo РP рp СC сc ТT УY уy ҮY ХX хx "
-  + "ҺH һh ЈJ јj ЅS ѕs ԚQ ԛq"
+  + "үy ҺH һh ЈJ јj ЅS ѕs ԚQ ԛq"
 
 test "every look-alike makes a near miss, in either register" {
   [cyrillic, latin] =
@@ -138,6 +138,43 @@ test "every look-alike makes a near miss, in either register" {
   place = Place { id: "c1", name: "Д{cyrillic}", kind: "region", parent: none }
   if rules_with([]).required(place) is some(spelling) {
     expect found("Д{latin}", spelling) == "near_miss c1 l1, mixed_alphabets c1"
+  }
+}
+
+const accents: List<Text> = ["", "\u{300}", "\u{301}", "\u{304}", "\u{306}", "\u{308}"]
+
+test "every look-alike in a Latin name makes a near miss, with any accent and in either case" {
+  exception = `{"cyrillic": "Шу", "latin": "D_", "approved": true}`
+  for twins in look_alikes.words() {
+    [cyrillic, latin] = twins.char_list() else panic("each has two letters")
+    for accent in accents {
+      name = "D{cyrillic}{accent}"
+      for typed in [unicode.lower(name), unicode.upper(name)] {
+        expect (typed, found("Шу", typed, [exception.replace("_", "{latin}{accent}")]))
+          == (typed, "near_miss c1 l1, mixed_alphabets l1")
+      }
+    }
+  }
+}
+
+data DrawnTwin { choice: u8, accent: u8 }
+type FewTwins = List<DrawnTwin> where 1 <= it.size <= 3
+
+test "any look-alikes in a Cyrillic name make a near miss, by each table alone" (drawn: FewTwins) {
+  twins = look_alikes.words().map(word => word.char_list())
+  var meant = "д", typed = "д"
+  for draw in drawn {
+    [cyrillic, latin] = twins[Int(draw.choice) % twins.size] else panic("each has two letters")
+    accent = accents[Int(draw.accent) % accents.size]
+    meant.add("{cyrillic}{accent}")
+    typed.add("{latin}{accent}")
+  }
+
+  tables = json.decode<WrittenTables>(example_rules)
+  for written in [tables.current] + tables.older {
+    for spelling in [meant, unicode.nfc(meant)].filter_map(name => Table(written).spell(name)) {
+      expect found_by(written, typed, spelling) == "near_miss c1 l1, mixed_alphabets c1"
+    }
   }
 }
 
