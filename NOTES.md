@@ -24,8 +24,9 @@
 - Both registers use the same words for kinds of place.
 - A name with a look-alike is never paired by its spelling, so the places below it aren't compared
   until it's mended.
-- Look-alikes include Һ for H, and Ј, ј, Ѕ, ѕ, Ԛ and ԛ from other Cyrillic alphabets. In a Cyrillic
-  name, Latin H's are read either all as Н or all as Һ.
+- Look-alikes include Һ for H, Ү for Y, and Ј, Ѕ and Ԛ from other Cyrillic alphabets, with any accent.
+  In a Latin name, a small letter counts if its capital does. In a Cyrillic name, a Latin H is tried as
+  both Н and Һ, and a Y as both У and Ү, up to 64 readings of the name.
 - Where a half-converted name doesn't show what became of a letter, each reading is tried: an
   apostrophe as a letter's or as punctuation, and `нг` as a run or as what's left of ньг. If a name has
   more than six such spots, its runs are read whole, and its apostrophes all in the same way.

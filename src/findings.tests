@@ -367,17 +367,18 @@ fn names_near(latin: Str) -> List<Text> {
     "Kara" | "Қara" | "Ka\u{440}a" => ["Қара", "Кара"]
     "Han" | "\u{425}an" => ["Хан", "Һан"]
     "Khan" => ["Хан"]
-    "Şu" | "Shu" => ["Шу", "Шү", "Ш\u{79}"]
-    "Шү" => ["Шу", "Шү"]
+    "Şu" | "Shu" | "Шү" => ["Шу", "Шү", "Ш\u{79}"]
     else => panic("no World has this name")
   }
 }
 
 // Whether an exception links a World's two names, once their look-alikes are mended.
 fn is_near_exception(inputs: Inputs, place: Place, latin: Str) -> Bool {
-  mended = Place { ..place, name: place.name.replace("\u{79}", "\u{443}") }
-  approved = inputs.rules.exception(place) else inputs.rules.exception(mended)
-  approved == latin.replace("\u{430}", "a")
+  ["\u{443}", "\u{4af}"].any(twin => {
+    mended = Place { ..place, name: place.name.replace("\u{79}", twin) }
+    approved = inputs.rules.exception(place) else inputs.rules.exception(mended)
+    approved == latin.replace("\u{430}", "a")
+  })
 }
 
 test "leftovers are set side by side once if they nearly fit, and otherwise never" (world: World) {

@@ -6,38 +6,53 @@ import ./register { Place }
 import ./rulebook { Rulebook, Source }
 
 // Each letter looks like the one at the same position in the other list.
-const cyrillic_twins: List<Char> = "АВЕЁКМНОРСТУҮХІӘаеёорсухіһәҺЈјЅѕԚԛ".char_list()
-const latin_twins: List<Char> = "ABEËKMHOPCTYYXIƏaeëopcyxihəHJjSsQq".char_list()
+const cyrillic_twins: List<Char> = "АВЕКМНОРСТУҮХІӘаеорсуүхіһәҺЈјЅѕԚԛ".char_list()
+const latin_twins: List<Char> = "ABEKMHOPCTYYXIƏaeopcyyxihəHJjSsQq".char_list()
 
-// Replaces the other alphabet's look-alikes with this one's.
-fn read_as(side: Alphabet, name: Str) -> Text {
-  (foreign, own) = match side {
-    :cyrillic => (latin_twins[..], cyrillic_twins[..])
-    :latin => (cyrillic_twins[..], latin_twins[..])
-  }
+// Each letter with two readings doubles a name's mendings. A real name has one or two at most.
+const max_mendings = 64
 
-  var mended = ""
+// Returns what a Cyrillic name with Latin look-alikes may have been meant as.
+fn mendings(name: Str) -> List<Text> {
+  if Alphabet.cyrillic.writes(name) { return [] }
+
+  var mended: List<Text> = [""]
   for c in name.chars {
-    mended.push_char(if foreign.find(c) is some(at) { own[at] } else { c })
+    letters = cyrillic_readings(c)
+    first = letters.first() else return []
+    if letters.size > 1 and mended.size * letters.size <= max_mendings {
+      mended = mended.flat_map(start => letters.map(letter => start + letter))
+    } else {
+      for edit start in mended { start.add(first) }
+    }
   }
 
   mended
 }
 
-// Returns what a Cyrillic name with Latin look-alikes may have been meant as. An H is the twin of
-// both Н and Һ, which are spelled quite differently.
-fn mendings(name: Str) -> List<Text> {
-  if name.chars.all(c => Alphabet.cyrillic.allows(c)) { return [] }
-  [read_as(:cyrillic, name), read_as(:cyrillic, name.replace("H", "Һ"))]
+// An H is the twin of both Н and Һ, which are spelled quite differently. An accent may make a
+// letter of its own, as in ё, or just mark the stress.
+fn cyrillic_readings(c: Char) -> List<Text> {
+  if Alphabet.cyrillic.allows(c) { return ["{c}"] }
+
+  parts = unicode.nfd("{c}")
+  var readings = Set<Text>()
+  for at, twin in latin_twins {
+    accents = parts.strip_prefix("{twin}") else continue
+    apart = "{cyrillic_twins[at]}{accents}"
+    readings.extend([unicode.nfc(apart), apart])
+  }
+
+  readings.keys()
 }
 
 // Returns what's left of a Latin name without its look-alikes, case, accents, spaces and
-// punctuation.
+// punctuation. It's in capitals, since some letters only look alike as those.
 fn skeleton(name: Str) -> Text {
   var kept = ""
-  for c in unicode.lower(unicode.nfd(read_as(:latin, name))).chars {
-    if unicode.is_lower(c) or unicode.is_digit(c) {
-      kept.push_char(if c == 'ı' { 'i' } else { c })
+  for c in unicode.upper(unicode.nfd(name)).chars {
+    if unicode.is_upper(c) or unicode.is_digit(c) {
+      kept.push_char(if cyrillic_twins.find(c) is some(at) { latin_twins[at] } else { c })
     }
   }
 
@@ -96,6 +111,6 @@ test "the twins line up, and each is in its own alphabet" {
 }
 
 test skeleton {
-  "\u{410}qsý-2" => "aqsy2"
-  "İle  Bı'"     => "ilebi"
+  "\u{410}qsý-2" => "AQSY2"
+  "İle  Bı'"     => "ILEBI"
 }
