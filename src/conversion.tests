@@ -34,6 +34,13 @@ test "a stress accent doesn't end a word" {
   expect completed("\u{430}\u{301}еli") == ["a\u{301}eli"]
 }
 
+test "a capital isn't lost on an apostrophe, or with a silent letter" {
+  marked = table_of(`"letters": {"а": "a", "н": "n", "ғ": "'g", "һ": ""}`)
+  expect marked.spell("Ған") == "'Gan"
+  expect marked.spell("Һан") == "An"
+  expect marked.spell("Һ ан") == " an"
+}
+
 test "a drawn table spells a name as a plain model does" (
   drawn: DrawnTable,
   letters: List<DrawnLetter>,
