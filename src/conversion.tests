@@ -50,6 +50,20 @@ test "a drawn table spells a name as a plain model does" (
   expect Table(written).spell(name) == unicode.nfc(expected)
 }
 
+test "a word that begins with a capital still does, by any drawn table" (
+  drawn: DrawnTable,
+  letters: List<DrawnLetter>,
+) {
+  by_drawn = Table(drawn.written())
+  for word in name_of(letters).char_list().chunks_by(c => unicode.is_letter(c)) {
+    latin = by_drawn.spell(word.map(c => "{c}").join("")) else panic("it has every letter")
+    if unicode.is_upper(word[0])
+        and latin.chars.first_where(c => unicode.is_letter(c)) is some(first) {
+      expect unicode.is_upper(first)
+    }
+  }
+}
+
 fn completed(name: Str) -> List<Text> { small_table().completions(name) }
 
 test completed {

@@ -74,12 +74,17 @@ pub fn pieces_of(name: Str, written: TableFile) -> List<Piece> {
     word = part.map(c => "{c}").join("")
     is_all_capitals = part.count(c => c != accent) > 1 and word == unicode.upper(word)
 
-    var rest = copy word
+    var rest = copy word, owes_capital = false
     while not rest.is_empty() {
       opening = if rest == word { longest_rule(written.word_start, rest) } else { none }
       var piece = opening else longest_rule(written.letters, rest) else first_copied(rest)
       if piece.cyrillic.char_list().first() is some(first) and unicode.is_upper(first) {
+        owes_capital = true
+      }
+
+      if owes_capital and piece.latin.chars.any(c => unicode.is_letter(c)) {
         piece.latin = capitalized(piece.latin, is_all_capitals, written)
+        owes_capital = false
       }
 
       rest = copy rest[piece.cyrillic.size..]
@@ -102,9 +107,10 @@ fn first_copied(text: Str) -> Piece {
 
 fn capitalized(latin: Str, is_all_capitals: Bool, written: TableFile) -> Text {
   var text = ""
-  for at, c in latin.char_list() {
+  for c in latin.chars {
+    is_first = not text.chars.any(earlier => unicode.is_letter(earlier))
     capital = written.capitals.get("{c}") else unicode.upper("{c}")
-    text.add(if at == 0 or is_all_capitals { capital } else { "{c}" })
+    text.add(if is_first or is_all_capitals { capital } else { "{c}" })
   }
 
   text
