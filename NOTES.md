@@ -40,8 +40,8 @@
 - An exception with an id beats one without, and lapses if the place's Cyrillic name changes.
 - Names are compared in NFC, and otherwise exactly: case, spaces and the kind of apostrophe all count.
 - A word of two or more letters that's all capitals stays so (ШУ is SHU). Otherwise a capital gives
-  one capital (Шу is Shu). Digits and punctuation are copied, and end a word. A stress accent is
-  copied too, and doesn't.
+  one capital (Шу is Shu), which goes to the word's next Latin letter if its own gives none.
+- Digits and punctuation are copied, and end a word. A stress accent is copied too, and doesn't.
 - The rules are refused if a table or an approved Latin name has a letter of the wrong alphabet, a table
   writes a sign whose capital is one (µ), two approved exceptions disagree, two tables share a name, or
   a field is unknown.

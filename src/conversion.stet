@@ -227,7 +227,7 @@ fn Table.spell_letters(self, run: [Char], starts_word: Bool) -> Text? {
   is_all_capitals = run.all(c => unicode.is_upper(c) or alphabet.is_accent(c))
     and run.count(c => unicode.is_upper(c)) > 1
 
-  var latin = "", at = 0, is_opening = starts_word
+  var latin = "", at = 0, is_opening = starts_word, is_capital = false
   while at < run.size {
     invariant Alphabet.latin.writes(latin)
 
@@ -239,13 +239,14 @@ fn Table.spell_letters(self, run: [Char], starts_word: Bool) -> Text? {
       continue
     }
 
-    var is_capital = unicode.is_upper(run[at])
+    // A capital waits for the next letter, since a run may give an apostrophe first, or nothing.
+    if unicode.is_upper(run[at]) { is_capital = true }
     prove is_latin_in_either_case(replacement)
     for c in replacement.chars {
       invariant Alphabet.latin.writes(latin) and is_latin_in_either_case(_rest)
 
       latin.push_char(if is_capital { @capitals.get(c) else unicode.upper_char(c) } else { c })
-      is_capital = is_all_capitals
+      if not alphabet.is_neutral(c) { is_capital = is_all_capitals }
     }
 
     at += size
