@@ -34,6 +34,8 @@ test "a stress accent doesn't end a word" {
   expect completed("\u{430}\u{301}еli") == ["a\u{301}eli"]
 }
 
+test "a soft hyphen doesn't end a word" { expect spelled("Ала\u{ad}ели") == "Ala\u{ad}eli" }
+
 test "a capital isn't lost on an apostrophe, or with a silent letter" {
   marked = table_of(`"letters": {"а": "a", "н": "n", "ғ": "'g", "һ": ""}`)
   expect marked.spell("Ған") == "'Gan"
