@@ -36,6 +36,15 @@ test "a stress accent doesn't end a word" {
 
 test "a soft hyphen doesn't end a word" { expect spelled("Ала\u{ad}ели") == "Ala\u{ad}eli" }
 
+test "no invisible formatting character ends a word, apart from the zero-width space" {
+  for code in 0..0x10000 {
+    c = Char.of(u32(code)) else continue
+    if unicode.category(c).label != "Cf" or not alphabet.is_neutral(c) { continue }
+
+    expect spelled("ла{c}ел") == if c == '\u{200b}' { "la{c}yel" } else { "la{c}el" }
+  }
+}
+
 test "a capital isn't lost on an apostrophe, or with a silent letter" {
   marked = table_of(`"letters": {"а": "a", "н": "n", "ғ": "'g", "һ": ""}`)
   expect marked.spell("Ған") == "'Gan"
