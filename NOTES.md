@@ -41,7 +41,8 @@
 - Names are compared in NFC, and otherwise exactly: case, spaces and the kind of apostrophe all count.
 - A word of two or more letters that's all capitals stays so (ШУ is SHU). Otherwise a capital gives
   one capital (Шу is Shu), which goes to the word's next Latin letter if its own gives none.
-- Digits and punctuation are copied, and end a word. A stress accent is copied too, and doesn't.
+- Digits and punctuation are copied, and end a word. A stress accent, or an invisible sign such as a
+  soft hyphen, is copied too, and doesn't.
 - The rules are refused if a table or an approved Latin name has a letter of the wrong alphabet, a table
   writes a sign whose capital is one (µ), two approved exceptions disagree, two tables share a name, or
   a field is unknown.
