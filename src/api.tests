@@ -34,6 +34,10 @@ test "pages that never end are refused" {
     == "the top places: the pages go in a circle"
 }
 
+test "a server that sends the same page with a new cursor each time is refused" {
+  expect refusal(List.filled_by(50, n => page_of(mir, "\"{n}\""))) == "the id 2 is listed twice"
+}
+
 test "an error sent with status 200 isn't an empty list" {
   expect refusal([page_of(abai), `{"error": "busy"}`])
     == "the places under a&b: places: the response isn't the expected JSON: is needed"
