@@ -38,6 +38,22 @@ test "a server that sends the same page with a new cursor each time is refused" 
   expect refusal(List.filled_by(50, n => page_of(mir, "\"{n}\""))) == "the id 2 is listed twice"
 }
 
+test "a listing ends at the first page that repeats one of its ids, or one from a level above" {
+  (depth, streets) = (each(0..4), each(1..4))
+  repeated = each(0..depth + streets)
+  var pages = List<Text>()
+  for at in 0..=depth + streets {
+    id = if at < depth + streets { at } else { repeated }
+    place = Item { id: "{id}", name: "Шу", kind: if at < depth { "region" } else { street } }
+    pages.push(json.encode(Page { places: [place], next: if at < depth { none } else { "{at}" } }))
+  }
+
+  var http = answering(pages)
+  expect read_from(edit http) fails Unreadable { .. }
+  expect http.sent.size == pages.size
+  expect refusal(pages) == "the id {repeated} is listed twice"
+}
+
 test "an error sent with status 200 isn't an empty list" {
   expect refusal([page_of(abai), `{"error": "busy"}`])
     == "the places under a&b: places: the response isn't the expected JSON: is needed"
