@@ -16,6 +16,8 @@ pub type Id = Text where not it.is_empty(), "can't be empty"
 
 pub data Unreadable { message: Text }
 
+fn listed_twice(id: Str) -> Unreadable { Unreadable { message: "the id {id} is listed twice" } }
+
 pub type Server { client: web.Client }
 
 // Reading changes nothing, so a call that fails can be made again.
@@ -33,21 +35,20 @@ pub fn Server.read_register(self) -> Register {
   var parents: List<Size?> = [none]
   while not parents.is_empty() {
     ids = parents.map(parent => parent.map(at => found.places[at].id))
-    families = tasks.map(ids, max_tasks: max_calls_at_once, id => @children(id))
+    families = tasks.map(ids, max_tasks: max_calls_at_once, id => @children(id, found))
 
     var next_parents = List<Size?>()
     for at, family in families {
       for item in family {
         if item.kind != street { next_parents.push(found.places.size) }
 
-        // This also ends a walk that a cycle of parents would keep going.
         found.add(Place {
           id: item.id,
           name: item.name,
           kind: item.kind,
           parent: parents[at],
         }) catch e {
-          fail Unreadable { message: "the id {e.id} is listed twice" }
+          fail listed_twice(e.id)
         }
       }
     }
@@ -58,15 +59,19 @@ pub fn Server.read_register(self) -> Register {
   found
 }
 
-fn Server.children(self, parent: Text?) -> List<Item> {
+// Stops at a repeated id, since a server that ignores `page` or `parent` might go on without end.
+fn Server.children(self, parent: Text?, above: Register) -> List<Item> {
   listing = if parent is some(id) { "the places under {id}" } else { "the top places" }
-  var items = List<Item>(), cursor: Text? = none, cursors_seen = Set<Text>()
+  var items = List<Item>(), cursor: Text? = none, cursors_seen = Set<Text>(), ids = Set<Text>()
   loop {
     page = @page(parent, cursor) catch e {
       fail Unreadable { message: "{listing}: {e.operator_message()}" }
     }
 
-    items.extend(page.places)
+    for item in page.places {
+      if above.has_id(item.id) or not ids.add(item.id) { fail listed_twice(item.id) }
+      items.push(item)
+    }
 
     next = page.next else return items
     if not cursors_seen.add(next) {

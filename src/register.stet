@@ -22,6 +22,8 @@ pub fn Register.add(edit self, place: Place) {
   @places.push(Place { ..place, name: unicode.nfc(place.name) })
 }
 
+pub fn Register.has_id(self, id: Str) -> Bool { @ids.has(id) }
+
 // Returns the names from the top down to this place.
 pub fn Register.path(self, at: Size) -> List<Text> {
   claim result.last() == @places[at].name
