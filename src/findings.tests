@@ -41,6 +41,15 @@ test "a name that the rules can't spell isn't called missing" {
     == [Finding { kind: :unconvertible, cyrillic: [0], notes: ["no rule for ї (U+0457)"] }]
 }
 
+test "an unconvertible name's notes give just the letters that stop the table" {
+  rules = Rulebook.parse(
+    `{"current": {"name": "t", "letters": {"л": "l", "ия": "ia"}, "word_start": {"е": "ye"}}}`
+  )
+  expect find(Inputs { ..inputs_of("Ле, Лияю", ""), rules })
+      .map(finding => finding.notes.join(", "))
+    == ["no rule for е (U+0435)", "no rule for ю (U+044E)"]
+}
+
 test "namesakes are ambiguous, and not missing or extra" {
   expect found("Шу, Шу", "Şu") == "ambiguous c1 c2 l1"
   expect found("Шу", "Şu, Şu, Shu") == "ambiguous c1 l1 l2, ambiguous c1 l3"
