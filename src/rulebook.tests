@@ -1,3 +1,4 @@
+import ./drawn_tables { DrawnLetter, DrawnTable, name_of, pieces_of }
 import ./samples { baikonur, example_rules, rules_with }
 
 fn village(id: Str, name: Str) -> Place { Place { id, name, kind: "village", parent: none } }
@@ -36,6 +37,22 @@ test "an exception for one place beats one for its name, and lapses if the place
   expect rules.required(village("c1", "Шу")) == "Chu"
   expect rules.required(village("c2", "Шу")) == "Shoo"
   expect rules.required(village("c2", "Ақсу")) == "Aqsu"
+}
+
+test "the letters that are lacking are those that no rule reaches, in a drawn table with gaps" (
+  drawn: DrawnTable,
+  letters: List<DrawnLetter>,
+) {
+  var written = drawn.written()
+  _ = written.letters.swap_remove(each("е", "и", "я", "ь"))
+  name = name_of(letters)
+
+  // The model copies a letter that it has no rule for.
+  copied = pieces_of(name, written).filter(piece => not Alphabet.latin.writes(piece.latin))
+  rules = Rulebook.parse(json.encode(RulesFile { current: written }))
+  expect rules.letters_lacking(name)
+    == Set.of(copied.flat_map(piece => piece.cyrillic.char_list())).keys()
+  expect copied.is_empty() == (rules.required(village("c1", name)) is not none)
 }
 
 // Returns why the example's rules are refused after one edit.
