@@ -144,6 +144,21 @@ fn Table.spell_words(self, name: Str) -> Text? {
   latin
 }
 
+// Returns the name's letters that no rule covers where they stand.
+pub fn Table.letters_lacking(self, name: Str) -> List<Char> {
+  chars = name.char_list()
+  small = chars.map(c => unicode.lower_char(c))
+  var lacking = Set<Char>(), at = 0, starts_word = true
+  while at < chars.size {
+    rule = @rule_for(small[at..], starts_word)
+    if rule is none and not alphabet.is_neutral(chars[at]) { lacking.add(chars[at]) }
+    if not alphabet.is_accent(chars[at]) { starts_word = alphabet.ends_word(chars[at]) }
+    at += if rule is some((size, _)) { size } else { 1 }
+  }
+
+  lacking.keys()
+}
+
 // Converts the Cyrillic letters that are left in a Latin name, and copies the rest. There's no
 // result if the table lacks one of them. There can be several, since the name doesn't show where
 // each converted letter ended: a mark may be part of a letter or end a word, and a silent letter
@@ -231,8 +246,7 @@ fn Table.spell_letters(self, run: [Char], starts_word: Bool) -> Text? {
   while at < run.size {
     invariant Alphabet.latin.writes(latin)
 
-    opening = if is_opening { @word_start.longest_match(small[at..]) } else { none }
-    (size, replacement) = (opening else @letters.longest_match(small[at..])) else {
+    (size, replacement) = @rule_for(small[at..], is_opening) else {
       if not alphabet.is_accent(run[at]) { return none }
       latin.push_char(run[at])
       at += 1
@@ -254,6 +268,12 @@ fn Table.spell_letters(self, run: [Char], starts_word: Bool) -> Text? {
   }
 
   latin
+}
+
+// Returns the size and the Latin text of the run that these small letters begin with.
+fn Table.rule_for(self, small: [Char], starts_word: Bool) -> (Int, Str)? {
+  opening = if starts_word { @word_start.longest_match(small) } else { none }
+  opening else @letters.longest_match(small)
 }
 
 // Finds the longest run that `letters` begins with, and returns its size and its Latin text.

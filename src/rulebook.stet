@@ -143,10 +143,8 @@ pub fn Rulebook.required(self, place: Place) -> Text? {
   @exception(place) else @current.spell(place.name)
 }
 
-// Returns the name's letters that the current table can't spell by themselves.
-pub fn Rulebook.letters_lacking(self, name: Str) -> List<Char> {
-  Set.of(name.char_list()).keys().filter(letter => @current.spell("{letter}") is none)
-}
+// Returns the name's letters that keep the current table from spelling it.
+pub fn Rulebook.letters_lacking(self, name: Str) -> List<Char> { @current.letters_lacking(name) }
 
 pub type Verdict = correct | outdated | exception_ignored
 
