@@ -110,6 +110,7 @@ test refusal {
   `"letters": {"Б": "b"}`                   => `table t: "Б" must be one or more small letters`
   `"letters": {"б": "B"}`                   => `table t: "B" must have no capitals`
   `"letters": {"и\u0306": "i", "й": "y"}`   => `table t: "й" is there twice`
+  `"letters": {}, "capitals": {"İ": "i"}`   => `table t: "İ" must be a small letter`
   `"letters": {}, "capitals": {"sh": "SH"}` => `table t: "sh" must be one letter`
 }
 
