@@ -114,6 +114,14 @@ test refusal {
   `"letters": {}, "capitals": {"sh": "SH"}` => `table t: "sh" must be one letter`
 }
 
+test "a table's capitals are accepted just if each gives one small letter one capital" {
+  letters: [Str] = ["i", "ı", "a\u{301}", "I", "İ", "'"]
+  (small, capital) = (each(letters), each(letters))
+  is_valid = (small is "i" | "ı") and (capital is "I" | "İ")
+  capitals = `{"á": "Á", "small": "capital"}`.replace("small", small).replace("capital", capital)
+  expect (refusal(`"letters": {}, "capitals": ` + capitals) is none) == is_valid
+}
+
 test "a spelling is wholly Latin, and comes from a name that's wholly Cyrillic" (name: Text) {
   if spelled(name) is some(latin) {
     expect Alphabet.latin.strays(latin).is_empty() and Alphabet.cyrillic.strays(name).is_empty()
