@@ -44,8 +44,8 @@
 - Digits and punctuation are copied, and end a word. A stress accent, or an invisible sign such as a
   soft hyphen, is copied too, and doesn't.
 - The rules are refused if a table or an approved Latin name has a letter of the wrong alphabet, a table
-  writes a sign whose capital is one (µ), two approved exceptions disagree, two tables share a name, or
-  a field is unknown.
+  writes a sign whose capital is one (µ), two approved exceptions disagree, two tables share a name, a
+  field is unknown, or `capitals` has anything but one capital for each of some small letters.
 - A table gives no spelling that NFC would turn into one with a letter of another alphabet.
 - A place that has moved is missing under one parent and extra under the other.
 - An unpaired Cyrillic entry is listed once for each Latin name that fits it, or that nearly does.

@@ -100,8 +100,20 @@ fn read_replacements(owner: Str, written: Map<Text, Text>) -> Replacements {
 fn read_capitals(owner: Str, written: Map<Text, Text>) -> Map<Char, Char> {
   var capitals = Map<Char, Char>()
   for small, capital in written {
-    letter = read_letter(owner, small)
-    capitals[letter] = read_letter(owner, capital)
+    (letter, upper) = (read_letter(owner, small), read_letter(owner, capital))
+    if not unicode.is_lower(letter) {
+      fail InvalidRules { message: "{owner}: \"{small}\" must be a small letter" }
+    }
+
+    if not unicode.is_upper(upper) {
+      fail InvalidRules { message: "{owner}: \"{capital}\" must be a capital" }
+    }
+
+    if capitals.has(letter) {
+      fail InvalidRules { message: "{owner}: \"{small}\" is there twice" }
+    }
+
+    capitals[letter] = upper
   }
 
   capitals
