@@ -39,16 +39,6 @@ pub fn Register.path(self, at: Size) -> List<Text> {
   names.reversed()
 }
 
-// Returns how many places lie below each place, at any depth.
-pub fn Register.descendant_counts(self) -> List<Int> {
-  var counts = List.filled(@places.size, 0)
-  for at, place in reverse @places {
-    if place.parent is some(parent) { counts[parent] += counts[at] + 1 }
-  }
-
-  counts
-}
-
 pub fn Register.positions(self) -> List<Size> { List.filled_by(@places.size, at => Size(at)) }
 
 // Returns the children of each parent.

@@ -1,9 +1,8 @@
 import ./samples { register_of }
 
-test "a place knows what's above and below it" {
+test "a place knows what's above it" {
   places = register_of("c", "Абай, >Ақсу, >>Мир, >Шу, Ұлытау")
   expect places.path(2) == ["Абай", "Ақсу", "Мир"]
-  expect places.descendant_counts() == [3, 1, 0, 0, 0]
 }
 
 test "an id can't be used twice" {
