@@ -7,6 +7,19 @@
   left give the spelling by themselves. Where both ия and я are `ia`, `Aliя` doesn't fit Алия.
 - **Can a word begin with ъ or ь?** It's taken that none does. If one has lost that letter, its next
   is read as the word's first, so by the passport table `Еш` doesn't fit Ьеш.
+- **Should Latin letters that were copied from a Cyrillic name make a near miss?** They don't. Абай IV
+  is unconvertible, and `Abai IV` is extra, until an exception pairs them.
+- **Which other look-alikes should make a near miss?** Greek letters don't, nor do F for Ғ, ɵ for ө and
+  ǝ (U+01DD) for ә. They're reported as mixed alphabets, but the Latin entry is also called extra.
+- **Does a place with an exception still compete for its table's spelling?** It does. If Хан is approved
+  as `Kan`, and the Latin register has only `Han`, then Хан and Һан are ambiguous and collide. The
+  alternative is to pair Һан, and call Хан missing.
+- **Is a blank name, or an empty register, a problem?** Not in itself. Two blank names are a correct
+  pair, and two empty registers exit with 0.
+- **How many pages can a listing have?** There's no limit, so a server that sends a new cursor for ever,
+  and repeats no id, keeps the run going.
+- **Can a table write a letter that has no single capital, such as ǰ?** It's taken that none does. Such
+  a letter stays small.
 
 ## Rules that must always hold
 1. No entry, in either register, has more than one partner.

@@ -30,7 +30,7 @@ a bearer token, set `CYRILLIC_TOKEN` or `LATIN_TOKEN`. A token is sent only over
 | mixed alphabets | A name in either register has letters of another alphabet. |
 | unconvertible | Not paired: the current table lacks one of the name's letters. |
 | collision | Distinct names under one parent have, or ought to have, the same Latin spelling. |
-| ambiguous | Not paired: the spelling fits, but so does a rival's. |
+| ambiguous | Not paired: the spelling fits, but so does a rival's. Such an entry may be shown in a near miss too. |
 | exception ignored | Paired by a table, where an approved exception says otherwise. |
 | outdated | Paired by an older table. |
 | unused exception | An approved exception fits no place. |
@@ -72,10 +72,10 @@ proved for any registers and rules, in runs that finish.
 The pairing:
 - No entry has more than one partner, and partners fit.
 - Entries that fit are paired if neither fits another by a source that's as good. An unpaired place
-  that fits an unpaired name is always in a real tie, with a namesake or a rival.
+  that fits an unpaired name is always in a tie, with a namesake or an unpaired rival.
 - No tie is guessed. A partner has no namesake of its kind under its parent, and any other place that
   fits it at least as well has a partner by a better source, or is tied by one for two or more Latin
-  namesakes. That such a tie has a namesake for every place in it is only tested.
+  namesakes. Counting whether such a tie has a namesake for every place in it is only tested.
 - Where a place fits a Latin entry by its approved exception, no table pairs either of them.
 
 The alphabets:
@@ -92,7 +92,7 @@ The findings and the report:
 - An entry that's called missing, extra or unconvertible has no partner, is at the top or under a paired
   parent, and fits no unpaired entry. One that's not compared has a parent with no partner.
 - Two distinct names under one parent are in a collision exactly when they have, or ought to have, the
-  same Latin spelling.
+  same Latin spelling. A place has the spelling of its partner or of its first tie, and not of a near miss.
 - The report lists every problem, with its entries' ids and names. If it has none, then every entry is
   paired, and has the name that the rules require.
 - The registers are compared only if every page that was asked for was read. A run that has printed
@@ -104,12 +104,12 @@ They end at the report's contents, before it's turned into text or JSON.
 
 Only tested:
 - How the rules are read, and how a table spells a name, against a plain model on drawn tables.
-- Whether an unpaired entry is ambiguous, a near miss, or else missing or extra, and that it's only one
-  of those, against a plain model on drawn registers. The proofs would let any be called ambiguous.
+- Whether an unpaired entry is ambiguous, a near miss, or else missing or extra, against a plain model
+  on drawn registers. The proofs would let any be called ambiguous.
 - That a look-alike or a half-converted name is a near miss, the latter on drawn tables with runs,
   apostrophes and silent letters, and that two entries are set side by side only once.
 - Unused exceptions, the findings' notes and order, the counts of each kind, and how the report is printed.
-- That the walk asks for every page, and that a failing server leads to the right report or none, on a
-  simulated network.
+- That each register is read from its own server, that the walk asks for every page and stops at a
+  repeated id, and that a failing server leads to the right report or none, on a simulated network.
 
 Two registers of over 200,000 entries each take about 3 seconds and 350 MB, with local servers.

@@ -74,7 +74,7 @@ fn fetch(side: Alphabet, server: Server) -> Register {
 
 // Returns the exit code.
 fn run(options: Options) -> u8 {
-  // The registers are compared only if both were read, and each is on its own side.
+  // The registers are compared only if both were read, and each is on the side it was read for.
   claim before Report.new(inputs, _) {
     (any fetch(side, _) returned whole { side is :cyrillic and identical(whole, inputs.cyrillic) })
       and any fetch(side, _) returned whole { side is :latin and identical(whole, inputs.latin) }
