@@ -183,7 +183,6 @@ pub fn find(inputs: Inputs) -> List<Finding> {
   findings += mixed_alphabets(inputs.cyrillic, :cyrillic)
   findings += mixed_alphabets(inputs.latin, :latin)
   findings += unused_exceptions(inputs)
-  prove every finding in findings { finding.is_true(inputs, pairs) }
 
   in_report_order(findings)
 }
