@@ -63,6 +63,7 @@ spec fn Pairing.do_picks_fit(
     })
 }
 
+// A tie for a single Latin entry has a rival, so either may lose it.
 spec fn Pairing.are_ties_real(self, inputs: Inputs, slots: Map<Slot, Occupants>) -> Bool {
   every c, tie in @tied_for {
     has_namesake(inputs, slots, tie.at) or (@crowded.has(tie) and @is_contested(inputs, c, tie))
@@ -164,6 +165,7 @@ spec fn Pairing.follows_bid(self, before: Pairing, at: Size, wanted: Partner, ro
     }
 }
 
+// What fits a place depends only on its parent's partner, which its own family's turns leave alone.
 spec fn Pairing.fits_as(self, before: Pairing, inputs: Inputs, family: Int) -> Bool {
   every c: Size, l: Size, source: Source {
     if family_of(inputs, c) <= family {
@@ -190,6 +192,7 @@ proof fn bid_is_sound(
   claim after.are_ties_real(inputs, slots)
   claim after.are_suitors_real(inputs, family_of(inputs, at), wanted.source.rank())
 
+  // The earlier ties keep their rivals.
   prove every c: Size, l: Size, source: Source {
     if family_of(inputs, c) <= family_of(inputs, at) and before.contests(inputs, c, l, source) {
       after.contests(inputs, c, l, source)
@@ -213,6 +216,7 @@ proof fn bid_is_sound(
     }
   }
 
+  // Each contested entry keeps its suitors, and a new one has the bidder.
   prove every l, _ in before.suitors {
     any c: Size, source: Source {
       after.is_suitor(c, l)
@@ -231,6 +235,8 @@ proof fn bid_is_sound(
   }
 
   prove after.are_suitors_real(inputs, family_of(inputs, at), wanted.source.rank())
+
+  // Each pair is the bidder's, or one that the bid didn't touch.
   prove every c, partner in after.of_cyrillic {
     if c == at { partner == wanted } else { before.of_latin.get(wanted.at) != c }
   }
@@ -245,6 +251,8 @@ proof fn bid_is_sound(
   }
 
   prove after.do_picks_fit(inputs, slots, family_of(inputs, at), wanted.source.rank())
+
+  // A new tie's rival is the entry's last holder, or an earlier suitor.
   if before.of_latin.get(wanted.at) is some(holder) {
     prove holder != at and after.crowded.has(wanted)
     prove after.contests(inputs, holder, wanted.at, wanted.source)
