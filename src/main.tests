@@ -8,17 +8,24 @@ import ./samples { register_of, rules_text }
 
 with scenarios
 
-shared type Registers { cyrillic: Register, latin: Register }
+// `bodies` has what to send in place of the true listing, by the parent's id.
+shared type Registers { cyrillic: Register, latin: Register, bodies: Map<Text, Text> = Map() }
 
 fn registers(cyrillic: Str, latin: Str) -> Registers {
   Registers { cyrillic: register_of("c", cyrillic), latin: register_of("l", latin) }
 }
+
+fn Registers.answer_under(edit self, id: Str, body: Str) { @bodies[id] = body }
 
 Registers is Peers {
   fn respond(edit self, request: PeerRequest) -> FakeResponse {
     // Nothing is ever written, and neither server sees the other's token.
     expect request.route == ["GET", "places"]
     expect request.header("authorization") == "Bearer {request.peer}-placeholder"
+    if request.query.get("parent") is some(id) and @bodies.get(id) is some(body) {
+      return FakeResponse { body }
+    }
+
     if request.peer == "cyrillic" { page_of(@cyrillic, request) } else { page_of(@latin, request) }
   }
 }
@@ -175,6 +182,36 @@ test "a server that refuses, or whose reply is cut off, isn't an empty register"
     ended = run_command("rules.json")
     expect ended.exit_code == 3 and ended.stdout.is_empty()
     expect ended.stderr.contains("can't read the Latin register: the top places")
+  })
+}
+
+test "a listing that's unfinished or partial isn't believed" with Peers = registers("Абай", "") {
+  with_tool(() => {
+    status = each(202, 206)
+    set_peer_behavior("latin", Behavior { response: :status(status), body: `{"places": []}` })
+    expect run_command("rules.json") == CommandResult {
+      exit_code: 3,
+      stderr: "place-names: can't read the Latin register: the top places: "
+        + "the status is {status}, and not 200\n",
+    }
+
+    set_peer_behavior("latin", Behavior { response: :status(200), body: `{"places": []}` })
+    ended = run_command("rules.json")
+    expect ended.exit_code == 1 and ended.stdout.starts_with("missing\n  Cyrillic: Абай")
+  })
+}
+
+test "a listing that has an error isn't believed" with Peers = registers("Абай", "Abai") {
+  with_tool(() => {
+    Peers.answer_under("c1", `{"places": [], "error": "database is down"}`)
+    expect run_command("rules.json") == CommandResult {
+      exit_code: 3,
+      stderr: "place-names: can't read the Cyrillic register: the places under c1: "
+        + "the server reports an error: database is down\n",
+    }
+
+    Peers.answer_under("c1", `{"places": [], "error": null}`)
+    expect run_command("rules.json").exit_code == 0
   })
 }
 
