@@ -14,6 +14,17 @@ pub data Page is Json { places: List<Item>, next: Text? }
 pub data Item { id: Id, name: Text, kind: Text }
 pub type Id = Text where not it.is_empty(), "can't be empty"
 
+// Any JSON value but null is an error, and it may come with or without a page.
+data Notice is Json { error: json.RawJson? }
+
+// Whether the server gave this response as a success, finished and whole.
+spec fn is_vouched_for(response: web.Response) -> Bool {
+  response.status == 200
+    and (response.body.strip_prefix("\u{feff}") else response.body).utf8() is some(text)
+    and json.try_decode<Notice>(text) is some(notice)
+    and (notice.error is none or notice.error?.text() == "null")
+}
+
 pub data Unreadable { message: Text }
 
 fn listed_twice(id: Str) -> Unreadable { Unreadable { message: "the id {id} is listed twice" } }
@@ -30,6 +41,9 @@ pub fn Server.new(url: Url, take auth: web.Auth?) -> Server {
 // as missing places.
 pub fn Server.read_register(self) -> Register {
   claim if succeeds { Server.page never failed }
+  claim if succeeds {
+    every web.Client.request(_, _, _) returned response { is_vouched_for(response) }
+  }
 
   var found = Register()
   var parents: List<Size?> = [none]

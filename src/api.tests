@@ -58,3 +58,56 @@ test "an error sent with status 200 isn't an empty list" {
   expect refusal([page_of(abai), `{"error": "busy"}`])
     == "the places under a&b: places: the response isn't the expected JSON: is needed"
 }
+
+// Two pages of top places, and two of the places under one.
+fn four_pages() -> List<Text> {
+  [page_of("", `"p"`), page_of(abai), page_of(mir, `"p"`), page_of("")]
+}
+
+// Says why the register is unreadable, if this reply comes in place of one of those pages.
+fn refusal_of(reply: web.SendResult, at: Int) -> Text? {
+  var http = answering(four_pages())
+  http.replies[at] = reply
+  _ = read_from(edit http) catch Unreadable(e) {
+    (listing, reason) = e.message.cut_text(": ")
+    expect listing == if at < 2 { "the top places" } else { "the places under a&b" }
+    return reason
+  }
+
+  none
+}
+
+const retried: List<u16> = [408, 429, 500, 502, 503, 504]
+
+test "no page counts unless its status is 200" {
+  for at, body in four_pages() {
+    expect refusal_of(web.reply(200, body), at) is none
+    for status in 201..600 {
+      if retried.has(u16(status)) { continue }  // The next test has these.
+
+      reason = refusal_of(web.reply(u16(status), body), at) else "it's believed"
+      expect (status, reason.contains("{status}")) == (status, true)
+    }
+  }
+}
+
+test "any page is tried up to four times, if its failure may pass" {
+  (at, status, failures) = (each(0..4), each(retried), each(3, 4))
+  var http = answering(four_pages())
+  for _ in 0..failures { http.replies.insert(at, web.reply(status, page_of(""))) }
+
+  if failures < 4 {
+    expect read_from(edit http).path(1) == ["Абай", "Мир"]
+  } else {
+    expect read_from(edit http) fails Unreadable { .. }
+  }
+}
+
+test "no page counts if it has an error of any type, however little that says" {
+  at = each(0..4)
+  value = each("null", `"down"`, `""`, `"null"`, "true", "false", "0", "[]", `{}`, `{"code":7}`)
+  fields = four_pages()[at].trim_prefix(`{`).trim_suffix(`}`)
+  body = each("\{\"error\": {value} , {fields}\}", "\{{fields}, \"error\":{value}\}")
+  expect refusal_of(web.reply(200, body), at)
+    == if value == "null" { none } else { "the server reports an error: {value.trim_chars("\"")}" }
+}
