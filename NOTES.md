@@ -28,7 +28,8 @@
 4. Where the ministry has approved an exception, no other spelling is called correct.
 5. The table that's said to explain a spelling gives exactly that spelling.
 6. No place drops out of the report, and where names can't tell places apart, nothing is guessed.
-7. No place is called missing because a server failed.
+7. No place is called missing or extra because a server failed, or on the strength of a page that it
+   marked as failed, unfinished or partial.
 8. No place is called missing when an unpaired entry under its parent's partner has its name, partly
    converted by one table.
 9. A half-converted name is never paired, and is reported as mixed alphabets.
@@ -68,6 +69,8 @@
   is ambiguous too.
 - Mixed alphabets and collisions come on top of an entry's outcome, even if it wasn't compared.
 - The text report writes invisible and control characters as code points, such as `<U+00A0>`.
-- Each server gets at most 8 calls at once. A call has 30 seconds, and is tried up to 4 times.
+- Each server gets at most 8 calls at once. A call has 30 seconds, and is tried up to 4 times if it's
+  lost, late or cut off, or its status is 408, 429, 500, 502, 503 or 504.
+- Any `error` but null fails a page, even `false` or an empty text.
 - A register that lists an id twice, or whose pages go in a circle, counts as unreadable.
 - The registers shouldn't be edited during a run, since the API has no snapshots.

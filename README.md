@@ -63,6 +63,12 @@ See [example/rules.json](example/rules.json). Its tables are illustrations, and 
 Unless `next` is missing or null, the call is repeated with `page=abc`. A `kind` can be any word, and a
 `street` has nothing below it.
 
+A *listing* is the top places, or those under one parent. A register is unreadable, so that the exit code
+is 3 and there's no report, if it breaks one of these rules:
+
+- Each page has status 200, and its `error` field is absent or null. Otherwise the message names the
+  register, the listing, and the status or the error.
+
 ## How far it's checked
 Two entries *fit* if they're of the same kind, both are at the top or their parents are partners, and the
 Latin name is, character for character, what an exception or a table gives for the place. An exception

@@ -1,4 +1,5 @@
 // Reads a whole register from its server. README.md describes the API.
+import error
 import json { Json }
 import tasks
 import web
@@ -15,14 +16,14 @@ pub data Item { id: Id, name: Text, kind: Text }
 pub type Id = Text where not it.is_empty(), "can't be empty"
 
 // Any JSON value but null is an error, and it may come with or without a page.
-data Notice is Json { error: json.RawJson? }
+data Notice is Json { error: json.Tree = :null }
 
 // Whether the server gave this response as a success, finished and whole.
 spec fn is_vouched_for(response: web.Response) -> Bool {
   response.status == 200
     and (response.body.strip_prefix("\u{feff}") else response.body).utf8() is some(text)
     and json.try_decode<Notice>(text) is some(notice)
-    and (notice.error is none or notice.error?.text() == "null")
+    and notice.error is :null
 }
 
 pub data Unreadable { message: Text }
@@ -79,7 +80,12 @@ fn Server.children(self, parent: Text?, above: Register) -> List<Item> {
   var items = List<Item>(), cursor: Text? = none, cursors_seen = Set<Text>(), ids = Set<Text>()
   loop {
     page = @page(parent, cursor) catch e {
-      fail Unreadable { message: "{listing}: {e.operator_message()}" }
+      reason = match e {
+        error.Error(failure) => failure.operator_message()
+        Unreadable(refusal) => refusal.message
+      }
+
+      fail Unreadable { message: "{listing}: {reason}" }
     }
 
     for item in page.places {
@@ -97,12 +103,37 @@ fn Server.children(self, parent: Text?, above: Register) -> List<Item> {
 }
 
 fn Server.page(self, parent: Text?, cursor: Text?) -> Page {
-  claim if succeeds { web.Client.get_json<Page> returned _ }
-
-  match (parent, cursor) {
-    (none, none) => @client.get_json<Page>("/places")
-    (none, some(page)) => @client.get_json<Page>("/places?page={page}")
-    (some(id), none) => @client.get_json<Page>("/places?parent={id}")
-    (some(id), some(page)) => @client.get_json<Page>("/places?parent={id}&page={page}")
+  claim if succeeds {
+    web.Client.request returned _ and web.Response.parse_json<Page> returned _
   }
+
+  claim if succeeds {
+    every web.Client.request(_, _, _) returned response { is_vouched_for(response) }
+  }
+
+  // A body needs no length, since JSON that was cut off doesn't parse.
+  call = web.Request {
+    headers: [("accept", "application/json")],
+    decompress: true,
+    allow_close_delimited: true,
+  }
+
+  response = match (parent, cursor) {
+    (none, none) => @client.request("/places", call)
+    (none, some(page)) => @client.request("/places?page={page}", call)
+    (some(id), none) => @client.request("/places?parent={id}", call)
+    (some(id), some(page)) => @client.request("/places?parent={id}&page={page}", call)
+  }
+
+  if response.status != 200 {
+    fail Unreadable { message: "the status is {response.status}, and not 200" }
+  }
+
+  reported = response.parse_json<Notice>().error
+  if reported is not :null {
+    words: Text = reported.as_text() else reported.json()
+    fail Unreadable { message: "the server reports an error: {words}" }
+  }
+
+  response.parse_json<Page>()
 }

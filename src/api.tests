@@ -55,7 +55,9 @@ test "a listing ends at the first page that repeats one of its ids, or one from 
 }
 
 test "an error sent with status 200 isn't an empty list" {
-  expect refusal([page_of(abai), `{"error": "busy"}`])
+  expect refusal([page_of(abai), each(`{"error": "busy"}`, `{"places": null, "error": "busy"}`)])
+    == "the places under a&b: the server reports an error: busy"
+  expect refusal([page_of(abai), `{"message": "busy"}`])
     == "the places under a&b: places: the response isn't the expected JSON: is needed"
 }
 
