@@ -215,6 +215,24 @@ test "a listing that has an error isn't believed" with Peers = registers("Аба
   })
 }
 
+fn Registers.serve(edit self, cyrillic: Str, latin: Str) {
+  (@cyrillic, @latin) = (register_of("c", cyrillic), register_of("l", latin))
+}
+
+test "an empty Cyrillic register is unreadable, and an empty Latin one is compared" {
+  with_tool(() => {
+    Peers.serve("", each("", "Abai"))
+    expect run_command("rules.json") == CommandResult {
+      exit_code: 3,
+      stderr: "place-names: can't read the Cyrillic register: it's empty\n",
+    }
+
+    Peers.serve("Абай", "")
+    ended = run_command("rules.json")
+    expect ended.exit_code == 1 and ended.stdout.starts_with("missing\n  Cyrillic: Абай")
+  })
+}
+
 test "rules that can't be used end the run with 2" {
   with_tool(() => {
     expect run_command("x")
