@@ -80,6 +80,9 @@ fn run(options: Options) -> u8 {
       and any fetch(side, _) returned whole { side is :latin and identical(whole, inputs.latin) }
   }
 
+  // No report passes the move, or calls an entry extra, without a place to check it against.
+  claim before Report.new(inputs, _) { inputs.cyrillic.places.any(place => place.parent is none) }
+
   // What's printed is that report, and the exit code is 0 just if it has no problems.
   claim before io.write_stdout(text) {
     any Report.new(_, lists_all) returned report {
