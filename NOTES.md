@@ -14,8 +14,6 @@
 - **Does a place with an exception still compete for its table's spelling?** It does. If Хан is approved
   as `Kan`, and the Latin register has only `Han`, then Хан and Һан are ambiguous and collide. The
   alternative is to pair Һан, and call Хан missing.
-- **Is a blank name, or an empty register, a problem?** Not in itself. Two blank names are a correct
-  pair, and two empty registers exit with 0.
 - **How many pages can a listing have?** There's no limit, so a server that sends a new cursor for ever,
   and repeats no id, keeps the run going.
 - **Can a table write a letter that has no single capital, such as ǰ?** It's taken that none does. Such
@@ -53,6 +51,7 @@
 - If several tables give the same spelling, the newest is said to explain it.
 - An exception with an id beats one without, and lapses if the place's Cyrillic name changes.
 - Names are compared in NFC, and otherwise exactly: case, spaces and the kind of apostrophe all count.
+- A blank name is treated like any other, so two blank names can be a correct pair.
 - A word of two or more letters that's all capitals stays so (ШУ is SHU). Otherwise a capital gives
   one capital (Шу is Shu), which goes to the word's next Latin letter if its own gives none.
 - Digits and punctuation are copied, and end a word. A stress accent, or an invisible sign such as a

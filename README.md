@@ -43,7 +43,7 @@ needs one letter read by its shape and another by a table isn't found, so its pl
 An example is `Рavloдar`, with a Cyrillic Р, for Павлодар. NOTES.md has a few rarer limits.
 
 The exit code is 0 for no problems, 1 for problems, 2 for bad arguments, settings or rules, 3 if a
-register couldn't be read in full (there's no report then), and 4 if the report couldn't be written.
+register is unreadable (there's no report then), and 4 if the report couldn't be written.
 
 ## The rules
 See [example/rules.json](example/rules.json). Its tables are illustrations, and aren't official.
@@ -68,6 +68,7 @@ is 3 and there's no report, if it breaks one of these rules:
 
 - Each page has status 200, and its `error` field is absent or null. Otherwise the message names the
   register, the listing, and the status or the error.
+- The Cyrillic register has a top place. An empty Latin one is compared, since the work may not have begun.
 
 ## How far it's checked
 Two entries *fit* if they're of the same kind, both are at the top or their parents are partners, and the

@@ -64,11 +64,17 @@ fn fetch(side: Alphabet, server: Server) -> Register {
     any Server.read_register(_) returned whole { identical(whole, result) }
   }
 
-  server.read_register() catch e {
-    fail Failure {
-      trouble: :unreadable_register,
-      message: "can't read the {side.title} register: {e.message}",
-    }
+  found = server.read_register() catch e { fail unreadable(side, e.message) }
+
+  // The Latin register may be empty, since the work may not have begun.
+  if side is :cyrillic and found.places.is_empty() { fail unreadable(side, "it's empty") }
+  found
+}
+
+fn unreadable(side: Alphabet, reason: Str) -> Failure {
+  Failure {
+    trouble: :unreadable_register,
+    message: "can't read the {side.title} register: {reason}",
   }
 }
 
