@@ -233,6 +233,41 @@ test "an empty Cyrillic register is unreadable, and an empty Latin one is compar
   })
 }
 
+// The Latin top listing has its one place on page 5,000, and every page before `last` has a `next`.
+shared type LongListing { last: Int, pages_asked: Int = 0 }
+
+LongListing is Peers {
+  fn respond(edit self, request: PeerRequest) -> FakeResponse {
+    if request.peer == "cyrillic" { return page_of(register_of("c", "Абай"), request) }
+    if request.query.has("parent") { return FakeResponse { body: `{"places": []}` } }
+
+    @pages_asked += 1
+    number = request.query.get("page")?.to_int() else 1
+    var page = api.Page { places: [], next: if number < @last { "{number + 1}" } else { none } }
+    if number == 5000 {
+      page.places.push(api.Item { id: "l1", name: "Abai", kind: "region" })
+    }
+
+    FakeResponse { body: json.encode(page) }
+  }
+}
+
+test "a listing of 5,000 pages is read" with Peers = LongListing { last: 5000 } {
+  with_tool(() => { expect run_command("rules.json").exit_code == 0 })
+}
+
+test "a listing is given up after 5,000 pages" with Peers = LongListing { last: 5001 } {
+  with_tool(() => {
+    expect run_command("rules.json") == CommandResult {
+      exit_code: 3,
+      stderr: "place-names: can't read the Latin register: the top places: "
+        + "there are more than 5,000 pages\n",
+    }
+
+    expect Peers.pages_asked == 5000
+  })
+}
+
 test "rules that can't be used end the run with 2" {
   with_tool(() => {
     expect run_command("x")
