@@ -76,6 +76,8 @@ pub fn Server.read_register(self) -> Register {
 
 // Stops at a repeated id, since a server that ignores `page` or `parent` might go on without end.
 fn Server.children(self, parent: Text?, above: Register) -> List<Item> {
+  claim Server.page.calls.size <= 5000
+
   listing = if parent is some(id) { "the places under {id}" } else { "the top places" }
   var items = List<Item>(), cursor: Text? = none, cursors_seen = Set<Text>(), ids = Set<Text>()
   loop {

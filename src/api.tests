@@ -34,6 +34,27 @@ test "pages that never end are refused" {
     == "the top places: the pages go in a circle"
 }
 
+test "each listing has 5,000 pages of its own, whether or not they're empty" {
+  (has_places, last_next) = (each(false, true), each("null", `"fresh"`, `"top0"`))
+  var pages = List<Text>()
+  for listing in ["top", "under"] {
+    for n in 0..4999 {
+      id = "{listing}{n}"
+      var page = Page { places: [], next: id }
+      if has_places { page.places.push(Item { id, name: "Мир", kind: street }) }
+      pages.push(json.encode(page))
+    }
+
+    pages.push(if listing == "top" { page_of(abai) } else { page_of(mir, last_next) })
+  }
+
+  if last_next == "null" {
+    expect refusal(pages) is none
+  } else {
+    expect refusal(pages) == "the places under a&b: there are more than 5,000 pages"
+  }
+}
+
 test "a server that sends the same page with a new cursor each time is refused" {
   expect refusal(List.filled_by(50, n => page_of(mir, "\"{n}\""))) == "the id 2 is listed twice"
 }
