@@ -14,8 +14,6 @@
 - **Does a place with an exception still compete for its table's spelling?** It does. If Хан is approved
   as `Kan`, and the Latin register has only `Han`, then Хан and Һан are ambiguous and collide. The
   alternative is to pair Һан, and call Хан missing.
-- **How many pages can a listing have?** There's no limit, so a server that sends a new cursor for ever,
-  and repeats no id, keeps the run going.
 - **Can a table write a letter that has no single capital, such as ǰ?** It's taken that none does. Such
   a letter stays small.
 
@@ -31,6 +29,7 @@
 8. No place is called missing when an unpaired entry under its parent's partner has its name, partly
    converted by one table.
 9. A half-converted name is never paired, and is reported as mixed alphabets.
+10. No listing is asked for more than 5,000 pages.
 
 ## Other rules
 - Both registers use the same words for kinds of place.

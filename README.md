@@ -68,6 +68,7 @@ is 3 and there's no report, if it breaks one of these rules:
 
 - Each page has status 200, and its `error` field is absent or null. Otherwise the message names the
   register, the listing, and the status or the error.
+- A listing has at most 5,000 pages, empty or not. If page 5,000 has a `next`, no more are asked for.
 - The Cyrillic register has a top place. An empty Latin one is compared, since the work may not have begun.
 
 ## How far it's checked

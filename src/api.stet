@@ -6,6 +6,7 @@ import web
 import ./register { Place, Register }
 
 const max_calls_at_once = 8
+const max_pages = 5000  // in one listing
 
 // The one kind of place that has nothing below it.
 const street = "street"
@@ -80,7 +81,10 @@ fn Server.children(self, parent: Text?, above: Register) -> List<Item> {
 
   listing = if parent is some(id) { "the places under {id}" } else { "the top places" }
   var items = List<Item>(), cursor: Text? = none, cursors_seen = Set<Text>(), ids = Set<Text>()
+  var pages = 0
   loop {
+    invariant Server.page.calls.size == pages and pages < max_pages
+
     page = @page(parent, cursor) catch e {
       reason = match e {
         error.Error(failure) => failure.operator_message()
@@ -96,6 +100,11 @@ fn Server.children(self, parent: Text?, above: Register) -> List<Item> {
     }
 
     next = page.next else return items
+    pages += 1
+    if pages == max_pages {
+      fail Unreadable { message: "{listing}: there are more than {max_pages.with_commas()} pages" }
+    }
+
     if not cursors_seen.add(next) {
       fail Unreadable { message: "{listing}: the pages go in a circle" }
     }
