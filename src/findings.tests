@@ -369,6 +369,22 @@ test "a word is never taken to have lost a ь from its start" {
   expect found_by(passport, "Ьеш", "\u{415}ш") == "missing c1, extra l1, mixed_alphabets l1"
 }
 
+test "a name whose Latin letters were copied is a near miss" {
+  expect found("Абай IV, Абай VI, XX партсъезд, Шу V", "Abai IV, Abai VII, XX partsezd, SHU-V")
+    == "extra l2, near_miss c1 l1, near_miss c3 l3, near_miss c4 l4, mixed_alphabets c1, "
+      + "mixed_alphabets c2, mixed_alphabets c3, mixed_alphabets c4, unconvertible c2"
+}
+
+test "only an exception pairs a name whose Latin letters were copied" {
+  (cyrillic, latin) = ("Абай IV, >Достық", "Abai IV, >Dostyq")
+  expect found(cyrillic, latin)
+    == "near_miss c1 l1, mixed_alphabets c1, not_compared l2, not_compared c2"
+
+  exception = `{"cyrillic": "Абай IV", "latin": "Abai IV", "approved": true}`
+  expect find(inputs_of(cyrillic, latin, [exception])).map(finding => outline(finding))
+    == ["mixed_alphabets c1", "correct c1 l1", "correct c2 l2"]
+}
+
 // The Cyrillic names that each of a World's Latin names nearly fits, worked out by hand.
 fn names_near(latin: Str) -> List<Text> {
   match latin {
