@@ -385,6 +385,63 @@ test "only an exception pairs a name whose Latin letters were copied" {
     == ["mixed_alphabets c1", "correct c1 l1", "correct c2 l2"]
 }
 
+const nearly_fits = "near_miss c1 l1, mixed_alphabets c1"
+
+test "any Latin letter may have been copied, beside a name that any table has converted" {
+  spelling = each("Şuşa", "Shýsha", "Shusha")
+  for code in 0..0x250 {
+    letter = Char.of(u32(code)) else panic("surrogates come later")
+    if Alphabet.cyrillic.allows(letter) { continue }
+
+    expect (letter, found("Шуша {letter}", "{spelling} {letter}")) == (letter, nearly_fits)
+  }
+}
+
+// Leaves out a name's case, accents, spaces and punctuation.
+fn bare(name: Str) -> List<Char> {
+  unicode.upper(unicode.nfd(name)).char_list().filter(c => unicode.is_letter(c) or c.is_digit())
+}
+
+test "a name with copied letters nearly fits just what a drawn table makes of it" (
+  drawn: DrawnTable,
+  before: ShortName,
+  after: ShortName,
+) {
+  written = drawn.written()
+  for copied in ["V", "z", "XIV", " Lé "] {
+    name = name_of(before) + copied + name_of(after)
+    spelling = pieces_of(name, written).map(piece => piece.latin).join("")
+
+    // These take a word to end at the copied letters, leave them out, or break one of the runs.
+    others = ["-{copied}-", ""].map(middle => {
+      pieces_of(name_of(before) + middle + name_of(after), written)
+        .map(piece => piece.latin)
+        .join("")
+    }) + Table(written).completions(name)
+
+    // Any name nearly fits its own look-alikes too.
+    shape =
+      unicode.upper(name).replace("\u{410}", "A").replace("\u{415}", "E").replace("\u{41d}", "H")
+    for latin in [spelling] + others {
+      expect (name, latin, found_by(written, name, latin) == nearly_fits)
+        == (name, latin, [bare(spelling), bare(shape)].has(bare(latin)))
+    }
+  }
+}
+
+test "a name with copied letters follows the other rules for near misses" {
+  // The entry has a look-alike, is half-converted or is unconverted.
+  latin = each("Abai \u{406}V", "Abaй IV", "Абай IV")
+  exception = `{"cyrillic": "Абай IV", "latin": "Abai 4", "approved": true}`
+  expected = "near_miss c1 l1, mixed_alphabets l1, mixed_alphabets c1"
+  expect found("Абай IV", latin) == expected
+  expect found("Абай IV", latin, [exception]) == expected
+
+  expect found("\u{43}емей", "Semei, Cemei")
+    == "near_miss c1 l1, near_miss c1 l2, mixed_alphabets c1"
+  expect found("Шу, >Абай IV", "Şu, Abai IV") == "extra l2, mixed_alphabets c2, unconvertible c2"
+}
+
 // The Cyrillic names that each of a World's Latin names nearly fits, worked out by hand.
 fn names_near(latin: Str) -> List<Text> {
   match latin {
