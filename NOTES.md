@@ -7,8 +7,6 @@
   left give the spelling by themselves. Where both ия and я are `ia`, `Aliя` doesn't fit Алия.
 - **Can a word begin with ъ or ь?** It's taken that none does. If one has lost that letter, its next
   is read as the word's first, so by the passport table `Еш` doesn't fit Ьеш.
-- **Should Latin letters that were copied from a Cyrillic name make a near miss?** They don't. Абай IV
-  is unconvertible, and `Abai IV` is extra, until an exception pairs them.
 - **Which other look-alikes should make a near miss?** Greek letters don't, nor do F for Ғ, ɵ for ө and
   ǝ (U+01DD) for ә. They're reported as mixed alphabets, but the Latin entry is also called extra.
 - **Does a place with an exception still compete for its table's spelling?** It does. If Хан is approved
@@ -30,6 +28,7 @@
    converted by one table.
 9. A half-converted name is never paired, and is reported as mixed alphabets.
 10. No listing is asked for more than 5,000 pages.
+11. Only an approved exception pairs a Cyrillic name that has a Latin letter.
 
 ## Other rules
 - Both registers use the same words for kinds of place.
@@ -42,6 +41,7 @@
   apostrophe as a letter's or as punctuation, and `нг` as a run or as what's left of ньг. If a name has
   more than six such spots, its runs are read whole, and its apostrophes all in the same way.
 - Roman numerals in a Cyrillic name are reported as mixed alphabets, even if an exception pairs it.
+- A name whose Latin letters were copied may be half-converted too, so `Abaй IV` nearly fits Абай IV.
 - Siblings with the same kind and Latin name stay ambiguous, and nothing below them is compared.
 - Under each pair of parents, exceptions get the first pick of the Latin names, then the current
   table, then each older one. A tie is never settled by a later table.

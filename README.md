@@ -26,7 +26,7 @@ a bearer token, set `CYRILLIC_TOKEN` or `LATIN_TOKEN`. A token is sent only over
 |-|-|
 | missing | A Cyrillic place has nothing like it under its parent's partner. |
 | extra | The same, for a Latin place. |
-| near miss | Not paired: they'd match but for look-alikes, case, accents, spacing, punctuation or their kind, or the name is unconverted or half-converted. |
+| near miss | Not paired: they'd match but for look-alikes, case, accents, spacing, punctuation or their kind, or the name is unconverted or half-converted, or its Latin letters were copied. |
 | mixed alphabets | A name in either register has letters of another alphabet. |
 | unconvertible | Not paired: the current table lacks one of the name's letters. |
 | collision | Distinct names under one parent have, or ought to have, the same Latin spelling. |
@@ -41,6 +41,10 @@ A Latin name that still has Cyrillic letters is a near miss of a place if conver
 current or older, gives that table's spelling of the place, as with `Aqtөbe` and Ақтөбе. A name that
 needs one letter read by its shape and another by a table isn't found, so its place is called missing.
 An example is `Рavloдar`, with a Cyrillic Р, for Павлодар. NOTES.md has a few rarer limits.
+
+A Cyrillic name that has Latin letters is a near miss of an entry if they're look-alikes, or if copying
+them all and converting the rest by one table gives the entry's name, or nearly does, as with Абай IV and
+`Abai IV`. A copied letter is a letter of its word. To pair such a name, approve an exception for it.
 
 The exit code is 0 for no problems, 1 for problems, 2 for bad arguments, settings or rules, 3 if a
 register is unreadable (there's no report then), and 4 if the report couldn't be written.

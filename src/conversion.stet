@@ -156,6 +156,10 @@ fn Table.spell_words(self, name: Str) -> Text? {
   latin
 }
 
+// Converts a Cyrillic name as someone would who copied its Latin letters. None of its letters has
+// been converted yet, so it has no seams. The result is only fit for finding near misses.
+pub fn Table.spell_copying_latin(self, name: Str) -> Text? { @complete(name.char_list(), []) }
+
 // Returns the name's letters that no rule covers where they stand.
 pub fn Table.letters_lacking(self, name: Str) -> List<Char> {
   chars = name.char_list()

@@ -90,15 +90,17 @@ pub fn readings_for(place: Place, parent: Size?, rules: Rulebook) -> List<Readin
     Reading { parent, method: :by_shape, skeleton: skeleton(place.name) },
   ]
   for source in rules.sources() {
-    if rules.spell(place, source) is some(spelling) {
-      bare = skeleton(spelling)
-      readings.push(Reading { parent, method: :by_shape, skeleton: bare })
-      readings.push(Reading { parent, method: :by_table(source), skeleton: bare })
-    } else {
+    exact = rules.spell(place, source)
+    if exact is none {
       for spelling in mended.filter_map(meant => rules.spell(meant, source)) {
         readings.push(Reading { parent, method: :by_shape, skeleton: skeleton(spelling) })
       }
     }
+
+    spelling = exact else rules.spell_copying_latin(place.name, source) else continue
+    bare = skeleton(spelling)
+    readings.push(Reading { parent, method: :by_shape, skeleton: bare })
+    readings.push(Reading { parent, method: :by_table(source), skeleton: bare })
   }
 
   readings

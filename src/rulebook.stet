@@ -138,6 +138,15 @@ pub fn Rulebook.completions(self, name: Str, source: Source) -> List<Text> {
   }
 }
 
+// Converts a Cyrillic name, and copies its Latin letters. Only a table can.
+pub fn Rulebook.spell_copying_latin(self, name: Str, source: Source) -> Text? {
+  match source {
+    :exception => none
+    :current => @current.spell_copying_latin(name)
+    :older(at) => @older[at].spell_copying_latin(name)
+  }
+}
+
 // Returns the Latin name that this place ought to have, or none if the rules don't give one.
 pub fn Rulebook.required(self, place: Place) -> Text? {
   @exception(place) else @current.spell(place.name)
