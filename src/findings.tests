@@ -132,6 +132,13 @@ test "a look-alike is found even if it has an accent, or has two twins" {
   expect found_by(of_2018, "\u{59}штөбе", "Úshtóbe") == "near_miss c1 l1, mixed_alphabets c1"
 }
 
+test "a stand-in for a Kazakh letter makes a near miss" {
+  cyrillic = "Ақт\u{275}бе, \u{19f}скемен, С\u{1dd}тбаев, Fабит"
+  expect found(cyrillic, "Aqtöbe, Öskemen, Sätbaev, Ğabit")
+    == "near_miss c1 l1, near_miss c2 l2, near_miss c3 l3, near_miss c4 l4, "
+      + "mixed_alphabets c1, mixed_alphabets c2, mixed_alphabets c3, mixed_alphabets c4"
+}
+
 // Each is a Cyrillic letter, and then the Latin one that it looks like.
 const look_alikes = "АA аa ӘƏ әə ВB ЕE еe ЁË ёë ІI іi КK МM НH ОO оo РP рp СC сc ТT УY уy ҮY ХX хx "
   + "үy ҺH һh ЈJ јj ЅS ѕs ԚQ ԛq"
