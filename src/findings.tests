@@ -143,6 +143,9 @@ test "a stand-in for a Kazakh letter makes a near miss" {
 const look_alikes = "АA аa ӘƏ әə ВB ЕE еe ЁË ёë ІI іi КK МM НH ОO оo РP рp СC сc ТT УY уy ҮY ХX хx "
   + "үy ҺH һh ЈJ јj ЅS ѕs ԚQ ԛq"
 
+// The same, for those that only count in a Cyrillic name.
+const stand_ins = "ө\u{275} Ө\u{19f} ә\u{1dd} ҒF"
+
 test "every look-alike makes a near miss, in either register" {
   [cyrillic, latin] =
     each(look_alikes.words().list()).char_list() else panic("each has two letters")
@@ -173,11 +176,32 @@ test "every look-alike in a Latin name makes a near miss, with any accent and in
   }
 }
 
+test "every look-alike in a Cyrillic name is found beside an unconverted or an approved name" {
+  for twins in "{look_alikes} {stand_ins}".words() {
+    [cyrillic, latin] = twins.char_list() else panic("each has two letters")
+    for accent in ["", "\u{307}"] {
+      (meant, typed) = ("Д{cyrillic}{accent}", "Д{latin}{accent}")
+      exception = `{"cyrillic": "_", "latin": "Chu", "approved": true}`.replace("_", meant)
+      expect (typed, found(typed, meant))
+        == (typed, "near_miss c1 l1, mixed_alphabets l1, mixed_alphabets c1")
+      expect (typed, found(typed, "Chu", [exception]))
+        == (typed, "near_miss c1 l1, mixed_alphabets c1, unused_exception ")
+    }
+  }
+}
+
+test "a stand-in isn't a look-alike in a Latin name" {
+  [cyrillic, latin] = each(stand_ins.words().list()).char_list() else panic("each has two letters")
+  exception = `{"cyrillic": "Шу", "latin": "D_", "approved": true}`.replace("_", "{latin}")
+  expect found("Шу", "D{cyrillic}", [exception]) == "missing c1, extra l1, mixed_alphabets l1"
+  expect found("Д{cyrillic}", "Д{latin}") == "missing c1, extra l1, mixed_alphabets l1"
+}
+
 data DrawnTwin { choice: u8, accent: u8 }
 type FewTwins = List<DrawnTwin> where 1 <= it.size <= 3
 
 test "any look-alikes in a Cyrillic name make a near miss, by each table alone" (drawn: FewTwins) {
-  twins = look_alikes.words().map(word => word.char_list())
+  twins = "{look_alikes} {stand_ins}".words().map(word => word.char_list())
   var meant = "д", typed = "д"
   for draw in drawn {
     [cyrillic, latin] = twins[Int(draw.choice) % twins.size] else panic("each has two letters")
