@@ -7,8 +7,6 @@
   left give the spelling by themselves. Where both ия and я are `ia`, `Aliя` doesn't fit Алия.
 - **Can a word begin with ъ or ь?** It's taken that none does. If one has lost that letter, its next
   is read as the word's first, so by the passport table `Еш` doesn't fit Ьеш.
-- **Which other look-alikes should make a near miss?** Greek letters don't, nor do F for Ғ, ɵ for ө and
-  ǝ (U+01DD) for ә. They're reported as mixed alphabets, but the Latin entry is also called extra.
 - **Does a place with an exception still compete for its table's spelling?** It does. If Хан is approved
   as `Kan`, and the Latin register has only `Han`, then Хан and Һан are ambiguous and collide. The
   alternative is to pair Һан, and call Хан missing.
@@ -37,6 +35,8 @@
 - Look-alikes include Һ for H, Ү for Y, and Ј, Ѕ and Ԛ from other Cyrillic alphabets, with any accent.
   In a Latin name, a small letter counts if its capital does. In a Cyrillic name, a Latin H is tried as
   both Н and Һ, and a Y as both У and Ү, up to 64 readings of the name.
+- In a Cyrillic name only, these are look-alikes too: ɵ (U+0275) for ө, Ɵ (U+019F) for Ө, ǝ (U+01DD)
+  for ә, and F for Ғ.
 - Where a half-converted name doesn't show what became of a letter, each reading is tried: an
   apostrophe as a letter's or as punctuation, and `нг` as a run or as what's left of ньг. If a name has
   more than six such spots, its runs are read whole, and its apostrophes all in the same way.

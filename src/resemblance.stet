@@ -9,6 +9,12 @@ import ./rulebook { Rulebook, Source }
 const cyrillic_twins: List<Char> = "АВЕКМНОРСТУҮХІӘаеорсуүхіһәҺЈјЅѕԚԛ".char_list()
 const latin_twins: List<Char> = "ABEKMHOPCTYYXIƏaeopcyyxihəHJjSsQq".char_list()
 
+// Puts back the Kazakh letters that these Latin ones are typed for. Unlike the twins, they only
+// count in a Cyrillic name.
+fn without_stand_ins(text: Str) -> Text {
+  text.replace("\u{275}", "ө").replace("\u{19f}", "Ө").replace("\u{1dd}", "ә").replace("F", "Ғ")
+}
+
 // Each letter with two readings doubles a name's mendings. A real name has one or two at most.
 const max_mendings = 64
 
@@ -36,6 +42,9 @@ fn cyrillic_readings(c: Char) -> List<Text> {
   if Alphabet.cyrillic.allows(c) { return ["{c}"] }
 
   parts = unicode.nfd("{c}")
+  kazakh = without_stand_ins(parts)
+  if kazakh != parts { return [kazakh] }
+
   var readings = Set<Text>()
   for at, twin in latin_twins {
     accents = parts.strip_prefix("{twin}") else continue
@@ -89,6 +98,11 @@ pub fn readings_for(place: Place, parent: Size?, rules: Rulebook) -> List<Readin
   var readings: List<Reading> = [
     Reading { parent, method: :by_shape, skeleton: skeleton(place.name) },
   ]
+  if not Alphabet.cyrillic.writes(place.name) {
+    kazakh = without_stand_ins(unicode.nfd(place.name))
+    readings.push(Reading { parent, method: :by_shape, skeleton: skeleton(kazakh) })
+  }
+
   for source in rules.sources() {
     exact = rules.spell(place, source)
     if exact is none {
