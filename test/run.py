@@ -1,10 +1,13 @@
 #!/usr/bin/env python3
 # Runs the built program over real sockets: on the example, and on registers of a country's size.
+import gzip
+import http.server
 import json
 import os
 import pathlib
 import subprocess
 import sys
+import threading
 
 EXAMPLE = pathlib.Path(__file__).resolve().parent.parent / "example"
 sys.dont_write_bytecode = True
@@ -14,15 +17,19 @@ import serve
 PORT = int(os.environ["PORT"])
 
 
-def expect_counts(port, cyrillic, latin, **expected):
-    serve.start(port, cyrillic, latin)
+def run_program(port):
     url = f"http://127.0.0.1:{port}"
-    run = subprocess.run(
+    return subprocess.run(
         [os.environ["PROGRAM"], EXAMPLE / "rules.json", "--json", "--all"],
         env={**os.environ, "CYRILLIC_URL": f"{url}/cyrillic", "LATIN_URL": f"{url}/latin"},
         capture_output=True,
         timeout=120,
     )
+
+
+def expect_counts(port, cyrillic, latin, **expected):
+    serve.start(port, cyrillic, latin)
+    run = run_program(port)
     assert run.returncode == 1, (run.returncode, run.stderr)
     report = json.loads(run.stdout)
     counts = {kind: count for kind, count in report["counts"].items() if count}
@@ -101,7 +108,42 @@ def test_half_converted_crowd():
     expect_counts(PORT + 3, cyrillic, latin, near_miss=20001, mixed_alphabets=40000, correct=1)
 
 
+def test_copied_crowd():
+    """Nor when their Latin letters were copied, or stand in for Kazakh ones."""
+    cyrillic, latin = only_baikonur()
+    for n in range(20000):
+        for at, name in enumerate(["Абай IV", f"Шу V {n}", f"Ақт\u0275бе {n}"]):
+            cyrillic.append((f"{n}-{at}", None, "street", name))
+        for at, name in enumerate(["Abai IV", f"Şu V {n}", f"Aqtöbe {n}"]):
+            latin.append((f"{n}-{at}", None, "street", name))
+
+    expect_counts(PORT + 4, cyrillic, latin, near_miss=40001, mixed_alphabets=60000, correct=1)
+
+
+def test_compressed_pages():
+    """A page may come in gzip and with no length, from a server that has to be asked for JSON."""
+
+    class Handler(http.server.BaseHTTPRequestHandler):
+        def do_GET(self):
+            name = "Baikonur" if self.path.startswith("/latin") else "Байқоңыр"
+            page = {"places": [{"id": "1", "name": name, "kind": "street"}]}
+            self.send_response(200 if self.headers["Accept"] == "application/json" else 406)
+            self.send_header("Content-Encoding", "gzip")
+            self.end_headers()
+            self.wfile.write(gzip.compress(json.dumps(page).encode()))
+
+        def log_message(self, *_):
+            pass
+
+    server = http.server.ThreadingHTTPServer(("127.0.0.1", PORT + 5), Handler)
+    threading.Thread(target=server.serve_forever, daemon=True).start()
+    run = run_program(PORT + 5)
+    assert run.returncode == 0, (run.returncode, run.stderr)
+
+
 test_example()
 test_country()
 test_crowded_parent()
 test_half_converted_crowd()
+test_copied_crowd()
+test_compressed_pages()
