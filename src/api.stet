@@ -47,6 +47,8 @@ pub fn Server.read_register(self) -> Register {
     every web.Client.request(_, _, _) returned response { is_vouched_for(response) }
   }
 
+  claim never uses web.Http except [web.Client.request]
+
   var found = Register()
   var parents: List<Size?> = [none]
   while not parents.is_empty() {
