@@ -1,17 +1,7 @@
 # Notes
 
 ## Open questions
-- **Should a half-converted form of an exception's spelling be found?** It isn't, since only a table's
-  spelling counts. Байқоңыр is a near miss of `Baiқoңyr`, but missing beside `Baikoңur`.
-- **Should a name that stops in the middle of a table's run be found?** Only if the letters that are
-  left give the spelling by themselves. Where both ия and я are `ia`, `Aliя` doesn't fit Алия.
-- **Can a word begin with ъ or ь?** It's taken that none does. If one has lost that letter, its next
-  is read as the word's first, so by the passport table `Еш` doesn't fit Ьеш.
-- **Does a place with an exception still compete for its table's spelling?** It does. If Хан is approved
-  as `Kan`, and the Latin register has only `Han`, then Хан and Һан are ambiguous and collide. The
-  alternative is to pair Һан, and call Хан missing.
-- **Can a table write a letter that has no single capital, such as ǰ?** It's taken that none does. Such
-  a letter stays small.
+None.
 
 ## Rules that must always hold
 1. No entry, in either register, has more than one partner.
@@ -47,6 +37,8 @@
   table, then each older one. A tie is never settled by a later table.
 - If a tie has more places than Latin entries, each place is still a rival for its other spellings.
   So with Шу, Шу and Шү against `Şu` and `Shu`, nothing is paired.
+- A place with an exception still competes for its table's spelling. If Хан is approved as `Kan`, and
+  the Latin register has only `Han`, then Хан and Һан are ambiguous and collide.
 - If several tables give the same spelling, the newest is said to explain it.
 - An exception with an id beats one without, and lapses if the place's Cyrillic name changes.
 - Names are compared in NFC, and otherwise exactly: case, spaces and the kind of apostrophe all count.

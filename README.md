@@ -38,9 +38,7 @@ a bearer token, set `CYRILLIC_TOKEN` or `LATIN_TOKEN`. A token is sent only over
 | correct | Paired by its approved exception, or by the current table if it has none. |
 
 A Latin name that still has Cyrillic letters is a near miss of a place if converting them by one table,
-current or older, gives that table's spelling of the place, as with `Aqtөbe` and Ақтөбе. A name that
-needs one letter read by its shape and another by a table isn't found, so its place is called missing.
-An example is `Рavloдar`, with a Cyrillic Р, for Павлодар. NOTES.md has a few rarer limits.
+current or older, gives that table's spelling of the place, as with `Aqtөbe` and Ақтөбе.
 
 A Cyrillic name that has Latin letters is a near miss of an entry if they're look-alikes, or if copying
 them all and converting the rest by one table gives the entry's name, or nearly does, as with Абай IV and
@@ -48,6 +46,21 @@ them all and converting the rest by one table gives the entry's name, or nearly 
 
 The exit code is 0 for no problems, 1 for problems, 2 for bad arguments, settings or rules, 3 if a
 register is unreadable (there's no report then), and 4 if the report couldn't be written.
+
+## Limits
+Where a near miss isn't found, its place is called missing or unconvertible, and its Latin entry extra.
+
+- A name that needs one letter read by its shape and another by a table isn't found, such as `Рavloдar`,
+  with a Cyrillic Р, for Павлодар. Nor is one that needs one Latin letter read as a look-alike and
+  another copied, such as `Aqtöbe IV` for Ақтɵбе IV, with a Latin ɵ.
+- A half-converted form of an exception's spelling isn't found. Байқоңыр is a near miss of `Baiқoңyr`,
+  but missing beside `Baikoңur`.
+- A name that stops inside a table's run may not be found. Where both ия and я are `ia`, `Aliя` isn't
+  a near miss of Алия.
+- No word is taken to begin with ъ or ь, so by the passport table `Еш` isn't a near miss of Ьеш.
+- Greek look-alikes make no near miss, though they're reported as mixed alphabets.
+- A name with more than six doubtful spots may not be found. NOTES.md says which readings are tried.
+- A letter with no single capital, such as a table's ǰ, stays small.
 
 ## The rules
 See [example/rules.json](example/rules.json). Its tables are illustrations, and aren't official.
@@ -81,6 +94,12 @@ Latin name is, character for character, what an exception or a table gives for t
 is the best source of a name, then the current table, then each older one. All of the following is
 proved for any registers and rules, in runs that finish.
 
+The reading:
+- The registers are compared only if every page that was asked for was read, with status 200 and no
+  `error` but null, and the Cyrillic register has a top place. Finding that field in the JSON is only tested.
+- Reading a listing asks for at most 5,000 pages, where a page that's tried again counts once. That each
+  listing is read just once, and that one of 5,000 pages is accepted, is only tested.
+
 The pairing:
 - No entry has more than one partner, and partners fit.
 - Entries that fit are paired if neither fits another by a source that's as good. An unpaired place
@@ -107,8 +126,7 @@ The findings and the report:
   same Latin spelling. A place has the spelling of its partner or of its first tie, and not of a near miss.
 - The report lists every problem, with its entries' ids and names. If it has none, then every entry is
   paired, and has the name that the rules require.
-- The registers are compared only if every page that was asked for was read. A run that has printed
-  its report exits with 0 if that has no problems, and otherwise with 1.
+- A run that has printed its report exits with 0 if that has no problems, and otherwise with 1.
 
 The proofs take as given which script Unicode says a character has, which exceptions were read from the
 rules, and which Latin letters a table gives for a name. They'd hold of a table that spelled nothing.
@@ -118,10 +136,11 @@ Only tested:
 - How the rules are read, and how a table spells a name, against a plain model on drawn tables.
 - Whether an unpaired entry is ambiguous, a near miss, or else missing or extra, against a plain model
   on drawn registers. The proofs would let any be called ambiguous.
-- That a look-alike or a half-converted name is a near miss, the latter on drawn tables with runs,
-  apostrophes and silent letters, and that two entries are set side by side only once.
+- That a look-alike, a half-converted name or one with copied Latin letters is a near miss, the last two on
+  drawn tables with runs, apostrophes and silent letters, and that two entries are set side by side only once.
 - Unused exceptions, the findings' notes and order, the counts of each kind, and how the report is printed.
 - That each register is read from its own server, that the walk asks for every page and stops at a
   repeated id, and that a failing server leads to the right report or none, on a simulated network.
+- Which failures are tried again, and the messages for an unreadable register.
 
 Two registers of over 200,000 entries each take about 3 seconds and 350 MB, with local servers.
