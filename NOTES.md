@@ -5,7 +5,7 @@ None.
 
 ## Rules that must always hold
 1. No entry, in either register, has more than one partner.
-2. Two places are partners only if their parents are partners, or both are at the top.
+2. Only a link pairs two places, unless their parents are partners or both are at the top.
 3. A Cyrillic letter is never taken for the Latin one that it looks like, or the other way around.
 4. Where the ministry has approved an exception, no other spelling is called correct.
 5. The table that's said to explain a spelling gives exactly that spelling.
@@ -14,14 +14,17 @@ None.
    marked as failed, unfinished or partial.
 8. No place is called missing when an unpaired entry under its parent's partner has its name, partly
    converted by one table.
-9. A half-converted name is never paired, and is reported as mixed alphabets.
+9. Only a link pairs a Latin name that has a Cyrillic letter, and it's still reported as mixed alphabets.
 10. No listing is asked for more than 5,000 pages.
-11. Only an approved exception pairs a Cyrillic name that has a Latin letter.
+11. Only a link or an approved exception pairs a Cyrillic name that has a Latin letter.
+12. An approved link whose ids both exist always pairs those two entries.
+13. A link never makes a spelling right. A pair is correct only if its kinds agree, and its Latin name is
+    exactly its approved exception's, or the current table's if it has none.
 
 ## Other rules
 - Both registers use the same words for kinds of place.
 - A name with a look-alike is never paired by its spelling, so the places below it aren't compared
-  until it's mended.
+  until it's mended or linked.
 - Look-alikes include Һ for H, Ү for Y, and Ј, Ѕ and Ԛ from other Cyrillic alphabets, with any accent.
   In a Latin name, a small letter counts if its capital does. In a Cyrillic name, a Latin H is tried as
   both Н and Һ, and a Y as both У and Ү, up to 64 readings of the name.
@@ -32,7 +35,7 @@ None.
   more than six such spots, its runs are read whole, and its apostrophes all in the same way.
 - Roman numerals in a Cyrillic name are reported as mixed alphabets, even if an exception pairs it.
 - A name whose Latin letters were copied may be half-converted too, so `Abaй IV` nearly fits Абай IV.
-- Siblings with the same kind and Latin name stay ambiguous, and nothing below them is compared.
+- Unlinked siblings with the same kind and Latin name stay ambiguous, and hide what's below them.
 - Under each pair of parents, exceptions get the first pick of the Latin names, then the current
   table, then each older one. A tie is never settled by a later table.
 - If a tie has more places than Latin entries, each place is still a rival for its other spellings.
@@ -51,7 +54,13 @@ None.
   writes a sign whose capital is one (µ), two approved exceptions disagree, two tables share a name, a
   field is unknown, or `capitals` has anything but one capital for each of some small letters.
 - A table gives no spelling that NFC would turn into one with a letter of another alphabet.
-- A place that has moved is missing under one parent and extra under the other.
+- A place that has moved is missing under one parent and extra under the other, until it's linked.
+- A link's ids are compared exactly. Even a link that isn't approved needs all its fields, and no empty id.
+- Approved links that disagree are refused even if a register lacks their ids.
+- A repeated link stands in the rules' order where it's first approved.
+- An entry whose link is unused counts as unlinked, so it's paired by name, or hidden by its parent.
+- A linked pair has moved if just one of its parents has a partner. A move has no note.
+- An entry's `hides` is the same in every finding that shows it, even if it's hidden itself.
 - An unpaired Cyrillic entry is listed once for each Latin name that fits it, or that nearly does.
 - A Latin name is shown beside each place that it nearly fits, and no two entries are set side by
   side twice.
