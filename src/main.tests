@@ -75,7 +75,7 @@ test "problems are listed, and the exit code is 1"
     with Peers = registers("Абай, >Шу, >>Мир, >Ақсу", "Abai, >Aqsý") {
   expected = """
     missing
-      Cyrillic: Абай / Шу (village c2)
+      Cyrillic: Абай / Шу (village c2), hides 1
       expected: Şu
 
     outdated
@@ -153,8 +153,8 @@ test "the report can be JSON" with Peers = registers("Шу", "Shu") {
     printed = json.parse(ended.stdout)
     expect ended.exit_code == 1 and printed.at("counts").at("outdated").int() == 1
     expect printed.at("findings").json()
-      == `[{"kind":"outdated","cyrillic":[{"id":"c1","kind":"region","path":["Шу"]}],`
-        + `"latin":[{"id":"l1","kind":"region","path":["Shu"]}],`
+      == `[{"kind":"outdated","cyrillic":[{"id":"c1","kind":"region","path":["Шу"],"hides":0}],`
+        + `"latin":[{"id":"l1","kind":"region","path":["Shu"],"hides":0}],`
         + `"explained_by":"table passport","expected":"Şu","notes":[]}]`
   })
 }

@@ -50,3 +50,15 @@ pub fn Register.families(self) -> Map<Size?, List<Size>> {
 
   @positions().group_by(at => @places[at].parent)
 }
+
+// Counts, for each place, its children that are `hidden`, and all that those hide in turn.
+pub fn Register.count_hidden(self, hidden: Set<Size>) -> List<Int> {
+  var counts = List.filled(@places.size, 0)
+
+  // Children come after their parent, so a count is complete before it's passed up.
+  for at, place in reverse @places {
+    if place.parent is some(parent) and hidden.has(at) { counts[parent] += 1 + counts[at] }
+  }
+
+  counts
+}

@@ -26,7 +26,19 @@ data Item {
   notes: List<Text>,
 }
 
-data Entry { id: Text, kind: Text, path: List<Text> }
+data Entry { id: Text, kind: Text, path: List<Text>, hides: Int }
+
+// How many entries each one hides, by its position.
+data Hides { cyrillic: List<Int>, latin: List<Int> }
+
+// The entries that are hidden are just those that weren't compared.
+fn Hides.new(inputs: Inputs, found: [Finding]) -> Hides {
+  hidden = found.filter(finding => finding.kind is :not_compared)
+  Hides {
+    cyrillic: inputs.cyrillic.count_hidden(Set.of(hidden.flat_map(finding => finding.cyrillic))),
+    latin: inputs.latin.count_hidden(Set.of(hidden.flat_map(finding => finding.latin))),
+  }
+}
 
 spec fn Item.shows(self, finding: Finding, inputs: Inputs) -> Bool {
   @kind == finding.kind
@@ -56,6 +68,7 @@ pub fn Report.new(inputs: Inputs, lists_all: Bool) -> Report {
   claim if result.problems == 0 { registers_agree(inputs, pair(inputs)) }
 
   found = find(inputs)
+  hides = Hides(inputs, found)
   Report {
     problems: found.count(finding => finding.kind.is_problem),
     cyrillic_entries: inputs.cyrillic.places.size,
@@ -66,25 +79,25 @@ pub fn Report.new(inputs: Inputs, lists_all: Bool) -> Report {
     ),
     findings: found
       .filter(finding => lists_all or finding.kind.is_problem)
-      .map(finding => item_of(inputs, finding)),
+      .map(finding => item_of(inputs, hides, finding)),
   }
 }
 
-fn item_of(inputs: Inputs, finding: Finding) -> Item {
+fn item_of(inputs: Inputs, hides: Hides, finding: Finding) -> Item {
   claim result.shows(finding, inputs)
 
   Item {
     kind: finding.kind,
-    cyrillic: finding.cyrillic.map(at => entry_of(inputs.cyrillic, at)),
-    latin: finding.latin.map(at => entry_of(inputs.latin, at)),
+    cyrillic: finding.cyrillic.map(at => entry_of(inputs.cyrillic, at, hides.cyrillic[at])),
+    latin: finding.latin.map(at => entry_of(inputs.latin, at, hides.latin[at])),
     explained_by: finding.explained_by,
     expected: finding.expected,
     notes: finding.notes,
   }
 }
 
-fn entry_of(source: Register, at: Size) -> Entry {
-  Entry { id: source.places[at].id, kind: source.places[at].kind, path: source.path(at) }
+fn entry_of(source: Register, at: Size, hides: Int) -> Entry {
+  Entry { id: source.places[at].id, kind: source.places[at].kind, path: source.path(at), hides }
 }
 
 pub fn Report.as_json(self) -> Text { "{json.encode(self)}\n" }
@@ -113,7 +126,8 @@ fn Item.as_text(self) -> Text {
 }
 
 fn Entry.as_text(self) -> Text {
-  "{@path.map(name => visible(name)).join(" / ")} ({visible(@kind)} {visible(@id)})"
+  line = "{@path.map(name => visible(name)).join(" / ")} ({visible(@kind)} {visible(@id)})"
+  if @hides == 0 { line } else { "{line}, hides {@hides}" }
 }
 
 fn in_words(case_name: Str) -> Text { case_name.replace("_", " ") }

@@ -1,6 +1,47 @@
+import ./samples { World, inputs_of }
+
 test visible {
   "Töle bi"       => "Töle bi"
   "Töle\u{a0}bi " => "Töle<U+00A0>bi<U+0020>"
   "Ş\u{200b}u"    => "Ş<U+200B>u"
   "a\n\u{1b}[2J"  => "a<U+000A><U+001B>[2J"
+}
+
+// Lists the report's lines that say what an entry hides.
+fn hiding_lines(inputs: Inputs) -> List<Text> {
+  text = Report(inputs, true).as_text()
+  text.lines().filter(line => line.contains("hides")).map(line => copy line)
+}
+
+test "an unpaired entry hides all that's below it" {
+  expect hiding_lines(inputs_of("Ақмола, >Шу, >>Абай", "Astana, >Shý, >>Abai")) == [
+    "  Cyrillic: Ақмола (region c1), hides 2",
+    "  Latin: Astana (region l1), hides 2",
+    "  Latin: Astana / Shý (village l2), hides 1",
+    "  Cyrillic: Ақмола / Шу (village c2), hides 1",
+  ]
+}
+
+// The plain way: from the top down, by the pairs and not by the findings.
+fn modeled_hides(source: Register, id: Str, paired: [Size]) -> Int {
+  at = source.places.find_where(place => place.id == id) else panic("the entry is in its register")
+  if paired.has(at) { return 0 }
+
+  source.positions()
+    .filter(child => source.places[child].parent == at)
+    .sum(child => 1 + modeled_hides(source, source.places[child].id, paired))
+}
+
+test "every entry in the report hides what a plain model says" (world: World) {
+  inputs = world.inputs()
+  pairs = pair(inputs)
+  for item in Report(inputs, true).findings {
+    for entry in item.cyrillic {
+      expect entry.hides == modeled_hides(inputs.cyrillic, entry.id, pairs.of_cyrillic.keys())
+    }
+
+    for entry in item.latin {
+      expect entry.hides == modeled_hides(inputs.latin, entry.id, pairs.of_latin.keys())
+    }
+  }
 }
