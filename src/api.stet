@@ -3,7 +3,7 @@ import error
 import json { Json }
 import tasks
 import web
-import ./register { Place, Register }
+import ./register { Id, Place, Register }
 
 const max_calls_at_once = 8
 const max_pages = 5000  // in one listing
@@ -14,7 +14,6 @@ const street = "street"
 // `places` has no default, so that an error sent with status 200 isn't taken for an empty list.
 pub data Page is Json { places: List<Item>, next: Text? }
 pub data Item { id: Id, name: Text, kind: Text }
-pub type Id = Text where not it.is_empty(), "can't be empty"
 
 // Any JSON value but null is an error, and it may come with or without a page.
 data Notice is Json { error: json.Tree = :null }

@@ -1,6 +1,8 @@
 // One register, held in memory: a tree of places, from regions down to streets.
 import unicode
 
+pub type Id = Text where not it.is_empty(), "can't be empty"
+
 // `parent` is a position in the register's `places`, and is none for a place at the top.
 pub data Place { id: Text, name: Text, kind: Text, parent: Size? }
 

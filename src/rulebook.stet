@@ -1,14 +1,16 @@
-// All that the ministry supplies: the current table, the older ones and the exceptions.
+// All that the ministry supplies: the current table, the older ones, the exceptions and the links.
 import json { Json }
 import unicode
 import ./alphabet { Alphabet }
 import ./conversion { InvalidRules, Table, TableFile, read_text_in }
+import ./links { LinkEntry, Links }
 import ./register { Place }
 
 data RulesFile is Json {
   current: TableFile,
   older: List<TableFile> = [],  // newest first
   exceptions: List<ExceptionEntry> = [],
+  links: List<LinkEntry> = [],
 }
 
 // `approved` has no default, so that a proposal can't take effect by an oversight.
@@ -17,7 +19,12 @@ data ExceptionEntry { cyrillic: Text, id: Text?, latin: Text, approved: Bool }
 // What an exception applies to: every place with this Cyrillic name, or just the one with this id.
 pub data Subject { name: Text, id: Text? }
 
-pub type Rulebook { current: Table, older: List<Table>, approved: Map<Subject, Text> }
+pub type Rulebook {
+  current: Table,
+  older: List<Table>,
+  approved: Map<Subject, Text>,
+  pub readonly links: Links,
+}
   claim every _, latin in @approved { Alphabet.latin.writes(latin) }
 
 // Where a spelling comes from.
@@ -48,6 +55,7 @@ pub fn Rulebook.parse(text: Str) -> Rulebook {
     current: Table(file.current),
     older: file.older.map(written => Table(written)),
     approved: read_approved(file.exceptions),
+    links: Links(file.links),
   }
 }
 

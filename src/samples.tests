@@ -8,13 +8,26 @@ pub const example_rules: Str = embed "../example/rules.json"
 
 pub const baikonur = `{"cyrillic": "Байқоңыр", "latin": "Baikonur", "approved": true}`
 
-// The example's tables, with these exceptions in place of its own.
-pub fn rules_text(exceptions: [Str]) -> Text {
+// The example's tables, with these exceptions and links in place of its own. The links are written
+// as in "c1-l1 c2-l3?", where a ? marks one that isn't approved.
+pub fn rules_text(exceptions: [Str], links: Str = "") -> Text {
   (tables, _) = example_rules.cut_text(`"exceptions"`)
-  "{tables}\"exceptions\": [{exceptions.join(",")}]\}"
+  items = links.words().map(link => link_text(link))
+  "{tables}\"exceptions\": [{exceptions.join(",")}], \"links\": [{items.join(",")}]\}"
 }
 
-pub fn rules_with(exceptions: [Str]) -> Rulebook { Rulebook.parse(rules_text(exceptions)) }
+fn link_text(link: Str) -> Text {
+  (cyrillic, some(latin)) = link.trim_suffix("?").cut('-') else panic("a link has two ids")
+  json.object()
+    .put("cyrillic_id", cyrillic)
+    .put("latin_id", latin)
+    .put("approved", not link.ends_with("?"))
+    .finish()
+}
+
+pub fn rules_with(exceptions: [Str], links: Str = "") -> Rulebook {
+  Rulebook.parse(rules_text(exceptions, links))
+}
 
 const kinds: List<Text> = ["region", "village", "street"]
 
