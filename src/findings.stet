@@ -13,6 +13,7 @@ pub table Kind      | is_problem: Bool | is_outcome: Bool {
   missing           | true             | true
   extra             | true             | true
   near_miss         | true             | true
+  mismatch          | true             | true
   mixed_alphabets   | true             | false
   unconvertible     | true             | true
   collision         | true             | false
@@ -52,11 +53,23 @@ pub spec fn Finding.is_true(self, inputs: Inputs, pairs: Pairing) -> Bool {
       and @latin is [l]
       and pairs.of_cyrillic.get(c) is some(partner)
       and partner.at == l
-      and @explained_by == inputs.rules.title(partner.source)
+      and cyrillic[c].kind == latin[l].kind
+      and (any source: Source {
+        inputs.rules.gives(cyrillic[c], source, latin[l].name)
+          and (partner.basis is :link or partner.basis == :spelling(source))
+          and @explained_by == inputs.rules.title(source)
+      })
       and (@kind is :correct or @expected == inputs.rules.required(cyrillic[c]))
       and (@kind is :correct) == (inputs.rules.required(cyrillic[c]) == latin[l].name)
       and (@kind is :correct
         or (@kind is :outdated) == (inputs.rules.exception(cyrillic[c]) is none))
+    :mismatch => @cyrillic is [c]
+      and @latin is [l]
+      and inputs.are_linked(c, l)
+      and @explained_by is none
+      and @expected == inputs.rules.required(cyrillic[c])
+      and (cyrillic[c].kind != latin[l].kind
+        or every source: Source { not inputs.rules.gives(cyrillic[c], source, latin[l].name) })
     :missing | :unconvertible => are_unpaired
       and @cyrillic is [c]
       and @latin is []
@@ -196,7 +209,7 @@ fn in_report_order(take findings: List<Finding>) -> List<Finding> {
 
 fn outcomes_of(inputs: Inputs, pairs: Pairing) -> List<Finding> {
   proved require every c, partner in pairs.of_cyrillic {
-    pairs.fits(inputs, c, partner.at, partner.source)
+    pairs.supports(inputs, c, partner.at, partner.basis)
   }
 
   claim every finding in result {
@@ -249,21 +262,36 @@ fn outcomes_of(inputs: Inputs, pairs: Pairing) -> List<Finding> {
 
 fn judge_pair(inputs: Inputs, at: Size, partner: Partner) -> Finding {
   claim (result.kind is :correct)
-    == (inputs.rules.required(inputs.cyrillic.places[at]) == inputs.latin.places[partner.at].name)
+    == (inputs.rules.required(inputs.cyrillic.places[at]) == inputs.latin.places[partner.at].name
+      and (partner.basis is :spelling(_)
+        or inputs.cyrillic.places[at].kind == inputs.latin.places[partner.at].kind))
 
   place = inputs.cyrillic.places[at]
-  kind: Kind = match inputs.rules.judge(place, inputs.latin.places[partner.at].name) {
+  latin = inputs.latin.places[partner.at]
+  source: Source? = match partner.basis {
+    :spelling(paired_by) => paired_by
+    :link if place.kind == latin.kind => inputs.rules.source_of(place, latin.name)
+    :link => none
+  }
+
+  kind: Kind = match inputs.rules.judge(place, latin.name) {
+    _ if source is none => :mismatch
     :correct => :correct
     :outdated => :outdated
     :exception_ignored => :exception_ignored
   }
 
+  var notes = List<Text>()
+  if partner.basis is :link { notes.push("linked") }
+  if place.kind != latin.kind { notes.push("the kinds differ") }
+
   Finding {
     kind,
     cyrillic: [at],
     latin: [partner.at],
-    explained_by: inputs.rules.title(partner.source),
+    explained_by: source.map(found => inputs.rules.title(found)),
     expected: if kind is :correct { none } else { inputs.rules.required(place) },
+    notes,
   }
 }
 

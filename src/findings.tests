@@ -473,6 +473,96 @@ test "a name with copied letters follows the other rules for near misses" {
   expect found("Шу, >Абай IV", "Şu, Abai IV") == "extra l2, mixed_alphabets c2, unconvertible c2"
 }
 
+// Lists every finding, with all that it says.
+fn linked(cyrillic: Str, latin: Str, links: Str, exceptions: [Str] = []) -> List<Text> {
+  find(inputs_of(cyrillic, latin, exceptions, links)).map(finding => {
+    var text = outline(finding)
+    if finding.explained_by is some(source) { text.add(" by {source}") }
+    if finding.expected is some(name) { text.add(" expects {name}") }
+    for note in finding.notes { text.add(" ({note})") }
+    text
+  })
+}
+
+test "a link pairs a renamed region, and then what's below it is compared" {
+  (cyrillic, latin) = ("Ақмола, >Шу, >>Абай", "Astana, >Shý, >>Abai")
+  expect linked(cyrillic, latin, each("", "c1-l1?")) == [
+    "missing c1 expects Aqmola",
+    "extra l1",
+    "not_compared l2",
+    "not_compared l3",
+    "not_compared c2",
+    "not_compared c3",
+  ]
+
+  (villages, streets) = ("outdated c2 l2 by table 2018 expects Şu", "correct c3 l3 by table 2021")
+  expect linked(cyrillic, latin, "c1-l1")
+    == ["mismatch c1 l1 expects Aqmola (linked)", villages, streets]
+
+  exception = `{"cyrillic": "Ақмола", "latin": "Astana", "approved": true}`
+  expect linked(cyrillic, latin, "c1-l1", [exception])
+    == [villages, "correct c1 l1 by exception (linked)", streets]
+}
+
+test "linking one of two namesakes leaves the other to be paired by name" {
+  cyrillic = "Абай:village, >Достық:street, Абай:village, >Жастар:street"
+  latin = "Abai:village, >Jastar:street, Abai:village, >Dostyq:street"
+  expect linked(cyrillic, latin, "")[0] == "ambiguous c1 c3 l1 l3"
+  expect linked(cyrillic, latin, "c1-l3") == [
+    "correct c1 l3 by table 2021 (linked)",
+    "correct c2 l4 by table 2021",
+    "correct c3 l1 by table 2021",
+    "correct c4 l2 by table 2021",
+  ]
+}
+
+test "a linked pair's spelling is still judged" {
+  cyrillic = "Шиелі:village, Байқоңыр:village, Ақтөбе:village, Шу:village, Абай IV:village"
+  latin = "Shıeli:village, Baiqoñyr:village, Aqtөbe:village, Şu:city, Abai IV:village, "
+    + "Baikonur:village"
+  expect linked(cyrillic, latin, "c1-l1 c2-l2 c3-l3 c4-l4 c5-l5", [baikonur]) == [
+    "extra l6",
+    "mismatch c3 l3 expects Aqtöbe (linked)",
+    "mismatch c4 l4 expects Şu (linked) (the kinds differ)",
+    "mismatch c5 l5 (linked)",
+    "mixed_alphabets l3 (character 4 is cyrillic ө (U+04E9))",
+    "mixed_alphabets c5 (character 6 is latin I (U+0049)) (character 7 is latin V (U+0056))",
+    "exception_ignored c2 l2 by table 2021 expects Baikonur (linked)",
+    "outdated c1 l1 by table 2018 expects Şielı (linked)",
+  ]
+}
+
+test "a link pairs places below unpaired parents" {
+  expect linked("Ақмола, >Шу, >>Абай, >Қапал", "Astana, >Şu, >>Abai", "c2-l2") == [
+    "missing c1 expects Aqmola",
+    "extra l1",
+    "not_compared c4",
+    "correct c2 l2 by table 2021 (linked)",
+    "correct c3 l3 by table 2021",
+  ]
+}
+
+test "a linked entry is in no near miss" {
+  expect linked("Ақтөбе, Ақтобе", "Aqtobe", "c1-l1") == [
+    "missing c2 expects Aqtobe",
+    "mismatch c1 l1 expects Aqtöbe (linked)",
+    "collision c1 c2 (each becomes Aqtobe)",
+  ]
+}
+
+test "a linked place collides by its partner's spelling, even in a mismatch" {
+  expect linked("Хан:village, Һан:village", "Han:village, Han:village", "c1-l2") == [
+    "collision c1 c2 (each becomes Han)",
+    "correct c1 l2 by table 2021 (linked)",
+    "correct c2 l1 by table 2021",
+  ]
+  expect linked("Абай, Шу", "Şu, Şu", "c1-l1") == [
+    "mismatch c1 l1 expects Abai (linked)",
+    "collision c1 c2 (each becomes Şu)",
+    "correct c2 l2 by table 2021",
+  ]
+}
+
 // The Cyrillic names that each of a World's Latin names nearly fits, worked out by hand.
 fn names_near(latin: Str) -> List<Text> {
   match latin {

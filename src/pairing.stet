@@ -1,8 +1,9 @@
 // Pairs the two registers' entries, from the top down. Entries are named by their positions.
 //
-// Under each pair of parents there's a round for each source of spellings, in order of priority. A
-// round pairs two entries only if neither has a rival in it. A place that may lose its tie is still
-// a rival in the later rounds.
+// The linked entries are paired first, and take no further part. Then, under each pair of parents,
+// there's a round for each source of spellings, in order of priority. A round pairs two entries
+// only if neither has a rival in it. A place that may lose its tie is still a rival in later
+// rounds.
 part proofs/pairing
 
 import ./alphabet { Alphabet }
@@ -11,6 +12,22 @@ import ./rulebook { Rulebook, Source }
 
 pub data Inputs { cyrillic: Register, latin: Register, rules: Rulebook }
 
+// Whether an approved link has the ids of these two entries.
+pub spec fn Inputs.are_linked(self, c: Size, l: Size) -> Bool {
+  @cyrillic.places.get(c) is some(cyrillic)
+    and @latin.places.get(l) is some(latin)
+    and @rules.links.of_cyrillic.get(cyrillic.id) == latin.id
+}
+
+// Returns the Latin entry that this Cyrillic one is linked to. An unused link gives none.
+pub fn Inputs.link_of_cyrillic(self, at: Size) -> Size? {
+  @latin.position_of(try @rules.links.of_cyrillic.get(@cyrillic.places[at].id))
+}
+
+pub fn Inputs.link_of_latin(self, at: Size) -> Size? {
+  @cyrillic.position_of(try @rules.links.of_latin.get(@latin.places[at].id))
+}
+
 // All that can tell one Latin entry from another, since the ids mean nothing across the registers.
 pub data Slot { parent: Size?, kind: Text, name: Text }
 
@@ -18,15 +35,17 @@ pub fn slot_of(place: Place) -> Slot {
   Slot { parent: place.parent, kind: place.kind, name: place.name }
 }
 
-// The first and the last Latin entry in a slot. They differ if it holds namesakes.
+// The first and the last unlinked Latin entry in a slot. They differ if it holds namesakes.
 data Occupants { first: Size, last: Size, count: Int }
 
-fn index_slots(latin: Register) -> Map<Slot, Occupants> {
-  claim indexes(result, latin.places)
+fn index_slots(inputs: Inputs) -> Map<Slot, Occupants> {
+  claim indexes(result, inputs, inputs.latin.places.size)
 
   var slots = Map<Slot, Occupants>()
-  for at, place in latin.places {
-    invariant indexes(slots, latin.places[..at])
+  for at, place in inputs.latin.places {
+    invariant indexes(slots, inputs, at)
+
+    if inputs.link_of_latin(at) is not none { continue }
 
     edit occupants =
       slots.get_or_insert(slot_of(place), Occupants { first: at, last: at, count: 0 })
@@ -37,8 +56,19 @@ fn index_slots(latin: Register) -> Map<Slot, Occupants> {
   slots
 }
 
-// A Cyrillic entry's partner, and the source that explains the partner's name.
-pub data Partner { at: Size, source: Source }
+// Why two entries belong together: the ministry says so, or a source gives the Latin one's name.
+pub type Basis = link | spelling(Source)
+
+// A link comes before every source.
+pub spec fn Basis.rank(self) -> Int {
+  match self {
+    :link => -1
+    :spelling(source) => source.rank()
+  }
+}
+
+// A Cyrillic entry's partner.
+pub data Partner { at: Size, basis: Basis }
 
 pub type Pairing {
   pub readonly of_cyrillic: Map<Size, Partner>,
@@ -89,11 +119,13 @@ pub fn Pairing.slot_for(self, place: Place, source: Source, rules: Rulebook) -> 
   Slot { parent: @latin_parent(place), kind: place.kind, name: try rules.spell(place, source) }
 }
 
-// Two entries fit by a source if they're of one kind, both are at the top or their parents are
-// partners, and the Latin name is, character for character, what that source gives.
+// Two unlinked entries fit by a source if they're of one kind, both are at the top or their parents
+// are partners, and the Latin name is, character for character, what that source gives.
 pub spec fn Pairing.fits(self, inputs: Inputs, c: Size, l: Size, source: Source) -> Bool {
   inputs.cyrillic.places.get(c) is some(cyrillic)
     and inputs.latin.places.get(l) is some(latin)
+    and inputs.link_of_cyrillic(c) is none
+    and inputs.link_of_latin(l) is none
     and source.rank() < inputs.rules.source_count()
     and cyrillic.kind == latin.kind
     and inputs.rules.spell(cyrillic, source) == latin.name
@@ -103,9 +135,17 @@ pub spec fn Pairing.fits(self, inputs: Inputs, c: Size, l: Size, source: Source)
     }
 }
 
+// Whether the entries are linked, or fit, as this basis says.
+pub spec fn Pairing.supports(self, inputs: Inputs, c: Size, l: Size, basis: Basis) -> Bool {
+  match basis {
+    :link => inputs.are_linked(c, l)
+    :spelling(source) => @fits(inputs, c, l, source)
+  }
+}
+
 // Whether the entry got its pick from the source of this rank, or from a better one.
 pub spec fn Pairing.has_picked_by(self, c: Size, rank: Int) -> Bool {
-  @pick(c) is some(picked) and picked.source.rank() <= rank
+  @pick(c) is some(picked) and picked.basis.rank() <= rank
 }
 
 // An entry passes over a Latin one that fits it only if a better source has paired that one.
@@ -115,7 +155,7 @@ pub spec fn Pairing.has_had_turn(self, inputs: Inputs, c: Size, source: Source) 
       @has_picked_by(c, source.rank())
         or (@of_latin.get(l) is some(holder)
           and @of_cyrillic.get(holder) is some(won)
-          and won.source.rank() < source.rank())
+          and won.basis.rank() < source.rank())
     }
   }
 }
@@ -132,26 +172,34 @@ pub spec fn Pairing.has_rival(self, inputs: Inputs, c: Size, l: Size, source: So
 // Whether another place is tied for this Latin entry, or may lose its own tie and fits this one, by
 // a source that's at least as good.
 pub spec fn Pairing.is_contested(self, inputs: Inputs, c: Size, tie: Partner) -> Bool {
-  any other: Size, source: Source {
-    other != c and source.rank() <= tie.source.rank() and @contests(inputs, other, tie.at, source)
+  any other: Size, basis: Basis {
+    other != c and basis.rank() <= tie.basis.rank() and @contests(inputs, other, tie.at, basis)
   }
 }
 
-pub spec fn Pairing.contests(self, inputs: Inputs, c: Size, l: Size, source: Source) -> Bool {
-  @fits(inputs, c, l, source) and (@tied_for.get(c)?.at == l or @may_lose_tie(c))
+pub spec fn Pairing.contests(self, inputs: Inputs, c: Size, l: Size, basis: Basis) -> Bool {
+  @supports(inputs, c, l, basis) and (@tied_for.get(c)?.at == l or @may_lose_tie(c))
 }
 
 pub fn pair(inputs: Inputs) -> Pairing {
-  // Partners fit.
-  claim every c, partner in result.of_cyrillic {
-    result.fits(inputs, c, partner.at, partner.source)
+  // An approved link whose ids both exist always pairs those two entries.
+  claim every c: Size, l: Size {
+    if inputs.are_linked(c, l) { result.of_cyrillic.get(c) == Partner { at: l, basis: :link } }
   }
 
-  // A Latin name with a look-alike, or that's half-converted, is never paired. Only an exception,
-  // which gives the name letter for letter, pairs a Cyrillic name that has another alphabet in it.
+  // Partners are linked, or else they fit.
   claim every c, partner in result.of_cyrillic {
-    Alphabet.latin.writes(inputs.latin.places[partner.at].name)
-      and (partner.source is :exception or Alphabet.cyrillic.writes(inputs.cyrillic.places[c].name))
+    result.supports(inputs, c, partner.at, partner.basis)
+  }
+
+  // Only a link pairs a Latin name that has a look-alike, or is half-converted. Only a link or an
+  // exception pairs a Cyrillic name that has another alphabet in it.
+  claim every c, partner in result.of_cyrillic {
+    if not inputs.are_linked(c, partner.at) {
+      Alphabet.latin.writes(inputs.latin.places[partner.at].name)
+        and (partner.basis is :spelling(:exception)
+          or Alphabet.cyrillic.writes(inputs.cyrillic.places[c].name))
+    }
   }
 
   // Entries that fit and have no rival are paired.
@@ -165,13 +213,13 @@ pub fn pair(inputs: Inputs) -> Pairing {
   // entry has a namesake, or another place contests it by a source that's at least as good.
   claim every c: Size, source: Source { result.has_had_turn(inputs, c, source) }
   claim every c, tie in result.tied_for {
-    result.fits(inputs, c, tie.at, tie.source)
+    result.supports(inputs, c, tie.at, tie.basis)
       and not result.of_cyrillic.has(c)
       and not result.of_latin.has(tie.at)
   }
 
   claim every c, tie in result.tied_for {
-    (any l: Size { l != tie.at and result.fits(inputs, c, l, tie.source) })
+    (any l: Size { l != tie.at and result.supports(inputs, c, l, tie.basis) })
       or result.is_contested(inputs, c, tie)
   }
 
@@ -179,14 +227,14 @@ pub fn pair(inputs: Inputs) -> Pairing {
   // better had already picked another name, which it can't lose.
   claim every c, partner in result.of_cyrillic {
     every l: Size {
-      if result.fits(inputs, c, l, partner.source) { l == partner.at }
+      if result.supports(inputs, c, l, partner.basis) { l == partner.at }
     }
   }
 
   claim every c, partner in result.of_cyrillic {
     every other: Size, source: Source {
       if other != c
-          and source.rank() <= partner.source.rank()
+          and source.rank() <= partner.basis.rank()
           and result.fits(inputs, other, partner.at, source) {
         result.has_picked_by(other, source.rank() - 1) and not result.may_lose_tie(other)
       }
@@ -197,9 +245,9 @@ pub fn pair(inputs: Inputs) -> Pairing {
   claim every _, partner in result.of_cyrillic {
     every other, tie in result.tied_for {
       every source: Source {
-        if source.rank() <= partner.source.rank()
+        if source.rank() <= partner.basis.rank()
             and result.fits(inputs, other, partner.at, source) {
-          any l: Size { l != tie.at and result.fits(inputs, other, l, tie.source) }
+          any l: Size { l != tie.at and result.supports(inputs, other, l, tie.basis) }
         }
       }
     }
@@ -208,14 +256,14 @@ pub fn pair(inputs: Inputs) -> Pairing {
   // Where a place's approved spelling is in the Latin register, no table pairs either entry.
   claim every c: Size, l: Size {
     if result.fits(inputs, c, l, :exception) {
-      result.of_cyrillic.get(c) == Partner { at: l, source: :exception }
+      result.of_cyrillic.get(c) == Partner { at: l, basis: :spelling(:exception) }
         or not (result.of_cyrillic.has(c) or result.of_latin.has(l))
     }
   }
 
-  slots = index_slots(inputs.latin)
+  slots = index_slots(inputs)
   families = inputs.cyrillic.families()
-  var pairing = Pairing { of_cyrillic: Map(), of_latin: Map() }
+  var pairing = pair_linked(inputs)
 
   // The places at the top come first, and then each place's children. A parent comes before its
   // children, so by then it has the partner that it will keep.
@@ -235,6 +283,17 @@ pub fn pair(inputs: Inputs) -> Pairing {
   pairing
 }
 
+fn pair_linked(inputs: Inputs) -> Pairing {
+  var pairing = Pairing { of_cyrillic: Map(), of_latin: Map() }
+  for at in 0..inputs.cyrillic.places.size {
+    if inputs.link_of_cyrillic(at) is some(latin) {
+      pairing.join(at, Partner { at: latin, basis: :link })
+    }
+  }
+
+  pairing
+}
+
 fn Pairing.run_round(
   edit self,
   siblings: [Size],
@@ -243,7 +302,7 @@ fn Pairing.run_round(
   inputs: Inputs,
   family: ProofOnly<Int>,
 ) {
-  proved require indexes(slots, inputs.latin.places)
+  proved require indexes(slots, inputs, inputs.latin.places.size)
   proved require source.rank() < inputs.rules.source_count()
   proved require every c in siblings {
     c < inputs.cyrillic.places.size and family_of(inputs, c) == family
@@ -276,13 +335,13 @@ fn Pairing.take_turn(
   inputs: Inputs,
 ) {
   spec family = family_of(inputs, at)
-  proved require indexes(slots, inputs.latin.places)
+  proved require indexes(slots, inputs, inputs.latin.places.size)
   proved require at < inputs.cyrillic.places.size and source.rank() < inputs.rules.source_count()
   proved require @is_sound(inputs, slots, family, source.rank())
   claim @is_sound(inputs, slots, family, source.rank())
   claim @has_had_turn(inputs, at, source)
   claim every c: Size, earlier: Source {
-    if is_by(inputs, c, earlier, family, source.rank())
+    if is_by(inputs, c, :spelling(earlier), family, source.rank())
         and (old self).has_had_turn(inputs, c, earlier) {
       @has_had_turn(inputs, c, earlier)
     }
@@ -290,7 +349,7 @@ fn Pairing.take_turn(
 
   claim @stays_rival(inputs, slots, at, source)
   claim every c: Size, earlier: Source {
-    if is_by(inputs, c, earlier, family, source.rank())
+    if is_by(inputs, c, :spelling(earlier), family, source.rank())
         and (old self).stays_rival(inputs, slots, c, earlier) {
       @stays_rival(inputs, slots, c, earlier)
     }
@@ -299,10 +358,12 @@ fn Pairing.take_turn(
   if @pick(at) is not none and not @may_lose_tie(at) { return }
   slot = @slot_for(inputs.cyrillic.places[at], source, inputs.rules) else return
   occupants = slots.get(slot) else return
-  wanted = Partner { at: occupants.first, source }
+  wanted = Partner { at: occupants.first, basis: :spelling(source) }
 
   // A better source has won it, unless it was taken in this same round.
-  if @of_latin.get(wanted.at) is some(holder) and @of_cyrillic[holder].source != source { return }
+  if @of_latin.get(wanted.at) is some(holder) and @of_cyrillic[holder].basis != wanted.basis {
+    return
+  }
 
   spec before = self
   prove @fits(inputs, at, wanted.at, source)

@@ -1,8 +1,12 @@
 import ./samples { World, baikonur, inputs_of }
 
+fn title(inputs: Inputs, basis: Basis) -> Text {
+  if basis is :spelling(source) { inputs.rules.title(source) } else { "link" }
+}
+
 fn describe_pairs(inputs: Inputs) -> Text {
   pair(inputs).of_cyrillic
-    .map((at, partner) => "c{at + 1}=l{partner.at + 1} {inputs.rules.title(partner.source)}")
+    .map((at, partner) => "c{at + 1}=l{partner.at + 1} {title(inputs, partner.basis)}")
     .sorted()
     .join(", ")
 }
@@ -53,6 +57,13 @@ test "a tie with a name for each of its places leaves their other spellings free
     == "c3=l3 table 2021"
 }
 
+test "a link comes before an exception, and leaves its entries' names to their siblings" {
+  expect describe_pairs(inputs_of("Байқоңыр, Шу", "Baikonur, Şu, Şu", [baikonur], "c1-l2"))
+    == "c1=l2 link, c2=l3 table 2021"
+  expect describe_pairs(inputs_of("Байқоңыр, Шу", "Baikonur, Baiqoñyr", [baikonur], "c2-l1"))
+    == "c1=l2 table 2021, c2=l1 link"
+}
+
 // The plain way: compare every entry with every other, and then descend into each pair.
 fn model(inputs: Inputs, cyrillic_parent: Size?, latin_parent: Size?) -> List<(Size, Partner)> {
   (cyrillic, latin) = (inputs.cyrillic.places[..], inputs.latin.places[..])
@@ -81,7 +92,7 @@ fn model(inputs: Inputs, cyrillic_parent: Size?, latin_parent: Size?) -> List<(S
 
       if links.count(link => link.0 == c or link.1 == l) == 1 {
         free.retain(other => other != l)
-        found.push((c, Partner { at: l, source }))
+        found.push((c, Partner { at: l, basis: :spelling(source) }))
         found.append(model(inputs, c, l))
       }
     }

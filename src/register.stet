@@ -6,25 +6,32 @@ pub type Id = Text where not it.is_empty(), "can't be empty"
 // `parent` is a position in the register's `places`, and is none for a place at the top.
 pub data Place { id: Text, name: Text, kind: Text, parent: Size? }
 
-pub type Register { pub readonly places: List<Place>, ids: Set<Text> }
+pub type Register { pub readonly places: List<Place>, by_id: Map<Text, Size> }
   // A parent comes before its children, so the places form a tree.
   claim every at, place in @places {
     if place.parent is some(parent) { parent < at }
   }
 
+  // An id names just one place.
+  claim every at, place in @places { @by_id.get(place.id) == at }
+  claim every id, at in @by_id { at < @places.size and @places[at].id == id }
+
 pub data RepeatedId { id: Text }
 
-pub fn Register.new() -> Register { Register { places: [], ids: Set() } }
+pub fn Register.new() -> Register { Register { places: [], by_id: Map() } }
 
 // Names are kept in NFC, so й is the same letter whether it was typed as one character or two.
 pub fn Register.add(edit self, place: Place) {
   require if place.parent is some(parent) { parent < @places.size }
 
-  if not @ids.add(place.id) { fail RepeatedId { id: place.id } }
+  if @has_id(place.id) { fail RepeatedId { id: place.id } }
+  @by_id[place.id] = @places.size
   @places.push(Place { ..place, name: unicode.nfc(place.name) })
 }
 
-pub fn Register.has_id(self, id: Str) -> Bool { @ids.has(id) }
+pub fn Register.has_id(self, id: Str) -> Bool { @by_id.has(id) }
+
+pub fn Register.position_of(self, id: Str) -> Size? { @by_id.get(id) }
 
 // Returns the names from the top down to this place.
 pub fn Register.path(self, at: Size) -> List<Text> {

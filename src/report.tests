@@ -22,6 +22,25 @@ test "an unpaired entry hides all that's below it" {
   ]
 }
 
+test "an ambiguous entry hides its children" {
+  expect hiding_lines(inputs_of("Абай, >Достық, Абай, >Жастар", "Abai, >Jastar, Abai, >Dostyq"))
+    == [
+      "  Cyrillic: Абай (region c1), hides 1",
+      "  Cyrillic: Абай (region c3), hides 1",
+      "  Latin: Abai (region l1), hides 1",
+      "  Latin: Abai (region l3), hides 1",
+    ]
+}
+
+test "a linked entry hides nothing and isn't hidden, unless its link is unused" {
+  (cyrillic, latin) = ("Ақмола, >Шу, >>Абай, >Қапал", "Astana, >Şu, >>Abai")
+  expect hiding_lines(inputs_of(cyrillic, latin, links: "c1-l1")).is_empty()
+  expect hiding_lines(inputs_of(cyrillic, latin, links: "c2-l2"))
+    == ["  Cyrillic: Ақмола (region c1), hides 1"]
+  expect hiding_lines(inputs_of(cyrillic, latin, links: "c2-l9 c9-l2"))
+    == hiding_lines(inputs_of(cyrillic, latin))
+}
+
 // The plain way: from the top down, by the pairs and not by the findings.
 fn modeled_hides(source: Register, id: Str, paired: [Size]) -> Int {
   at = source.places.find_where(place => place.id == id) else panic("the entry is in its register")

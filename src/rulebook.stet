@@ -137,6 +137,15 @@ pub fn Rulebook.spell(self, place: Place, source: Source) -> Text? {
   }
 }
 
+pub spec fn Rulebook.gives(self, place: Place, source: Source, latin: Str) -> Bool {
+  source.rank() < @source_count() and @spell(place, source) == latin
+}
+
+// Returns the best source that gives exactly this Latin name for the place.
+pub fn Rulebook.source_of(self, place: Place, latin: Str) -> Source? {
+  @sources().first_where(source => @spell(place, source) == latin)
+}
+
 // Converts the Cyrillic letters that are left in a Latin name. Only a table can.
 pub fn Rulebook.completions(self, name: Str, source: Source) -> List<Text> {
   match source {

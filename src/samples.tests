@@ -32,7 +32,8 @@ pub fn rules_with(exceptions: [Str], links: Str = "") -> Rulebook {
 const kinds: List<Text> = ["region", "village", "street"]
 
 // Reads an outline such as "Абай, >Ақсу, >>Мир, Ұлытау", where each > is a level down: regions,
-// then villages, then streets. The ids are the prefix and 1, 2, 3 and so on.
+// then villages, then streets, unless a kind is given, as in "Шу:city". The ids are the prefix and
+// 1, 2, 3 and so on.
 pub fn register_of(id_prefix: Str, outline: Str) -> Register {
   var built = Register(), ancestors = List<Size>()
   if outline.is_empty() { return built }
@@ -40,10 +41,11 @@ pub fn register_of(id_prefix: Str, outline: Str) -> Register {
   for at, item in outline.split_text(", ").list() {
     depth = item.count(">")
     ancestors.truncate(depth)
+    (name, kind) = item[depth..].cut(':')
     place = Place {
       id: "{id_prefix}{at + 1}",
-      name: item[depth..],
-      kind: kinds[depth],
+      name,
+      kind: kind else kinds[depth],
       parent: ancestors.last(),
     }
 
@@ -54,11 +56,11 @@ pub fn register_of(id_prefix: Str, outline: Str) -> Register {
   built
 }
 
-pub fn inputs_of(cyrillic: Str, latin: Str, exceptions: [Str] = []) -> Inputs {
+pub fn inputs_of(cyrillic: Str, latin: Str, exceptions: [Str] = [], links: Str = "") -> Inputs {
   Inputs {
     cyrillic: register_of("c", cyrillic),
     latin: register_of("l", latin),
-    rules: rules_with(exceptions),
+    rules: rules_with(exceptions, links),
   }
 }
 

@@ -1,16 +1,23 @@
 // What holds between one turn of the pairing and the next.
 part of pairing
 
-spec fn indexes(slots: Map<Slot, Occupants>, places: [Place]) -> Bool {
+// Whether the slots hold just the unlinked ones among the first `count` Latin entries.
+spec fn indexes(slots: Map<Slot, Occupants>, inputs: Inputs, count: Int) -> Bool {
+  places = inputs.latin.places[..]
   (every slot, occupants in slots {
-    occupants.first <= occupants.last < places.size
+    occupants.first <= occupants.last < count <= places.size
       and occupants.count >= 1
       and (occupants.count == 1) == (occupants.first == occupants.last)
       and slot_of(places[occupants.first]) == slot
       and slot_of(places[occupants.last]) == slot
+      and inputs.link_of_latin(occupants.first) is none
+      and inputs.link_of_latin(occupants.last) is none
   })
     and every at, place in places {
-      slots.get(slot_of(place)) is some(occupants) and occupants.first <= at <= occupants.last
+      at >= count
+        or inputs.link_of_latin(at) is not none
+        or (slots.get(slot_of(place)) is some(occupants)
+          and occupants.first <= at <= occupants.last)
     }
 }
 
@@ -19,9 +26,9 @@ spec fn family_of(inputs: Inputs, c: Size) -> Int {
   if inputs.cyrillic.places.get(c)?.parent is some(parent) { parent + 1 } else { 0 }
 }
 
-// Whether this entry's turn with this source comes in the given round, or before it.
-spec fn is_by(inputs: Inputs, c: Size, source: Source, family: Int, rank: Int) -> Bool {
-  family_of(inputs, c) < family or (family_of(inputs, c) == family and source.rank() <= rank)
+// Whether this entry's turn on this basis comes in the given round, or before it.
+spec fn is_by(inputs: Inputs, c: Size, basis: Basis, family: Int, rank: Int) -> Bool {
+  family_of(inputs, c) < family or (family_of(inputs, c) == family and basis.rank() <= rank)
 }
 
 spec fn has_namesake(inputs: Inputs, slots: Map<Slot, Occupants>, l: Size) -> Bool {
@@ -50,15 +57,15 @@ spec fn Pairing.do_picks_fit(
   rank: Int,
 ) -> Bool {
   (every c, partner in @of_cyrillic {
-    @fits(inputs, c, partner.at, partner.source)
-      and is_by(inputs, c, partner.source, family, rank)
+    @supports(inputs, c, partner.at, partner.basis)
+      and is_by(inputs, c, partner.basis, family, rank)
       and not has_namesake(inputs, slots, partner.at)
       and not @suitors.has(partner.at)
       and not @tied_for.has(c)
   })
     and (every c, tie in @tied_for {
-      @fits(inputs, c, tie.at, tie.source)
-        and is_by(inputs, c, tie.source, family, rank)
+      @supports(inputs, c, tie.at, tie.basis)
+        and is_by(inputs, c, tie.basis, family, rank)
         and @is_suitor(c, tie.at)
     })
 }
@@ -72,10 +79,8 @@ spec fn Pairing.are_ties_real(self, inputs: Inputs, slots: Map<Slot, Occupants>)
 
 spec fn Pairing.are_suitors_real(self, inputs: Inputs, family: Int, rank: Int) -> Bool {
   every l, _ in @suitors {
-    any c: Size, source: Source {
-      @is_suitor(c, l)
-        and @contests(inputs, c, l, source)
-        and is_by(inputs, c, source, family, rank)
+    any c: Size, basis: Basis {
+      @is_suitor(c, l) and @contests(inputs, c, l, basis) and is_by(inputs, c, basis, family, rank)
     }
   }
 }
@@ -94,7 +99,7 @@ spec fn Pairing.stays_rival(
         or @suitors.has(l)
         or (@of_latin.get(l) is some(holder)
           and @of_cyrillic.get(holder) is some(won)
-          and won.source.rank() < source.rank())
+          and won.basis.rank() < source.rank())
     }
   }
 }
@@ -107,7 +112,7 @@ spec fn Pairing.is_complete(
   rank: Int,
 ) -> Bool {
   every c: Size, source: Source {
-    if is_by(inputs, c, source, family, rank - 1) {
+    if is_by(inputs, c, :spelling(source), family, rank - 1) {
       @has_had_turn(inputs, c, source) and @stays_rival(inputs, slots, c, source)
     }
   }
@@ -184,18 +189,18 @@ proof fn bid_is_sound(
   room: Int,
 ) {
   require before.may_bid(at, wanted) and after.follows_bid(before, at, wanted, room)
-  require before.fits(inputs, at, wanted.at, wanted.source)
+  require before.supports(inputs, at, wanted.at, wanted.basis)
   require after.fits_as(before, inputs, family_of(inputs, at))
   require room >= 1 and has_namesake(inputs, slots, wanted.at) == (room > 1)
-  require before.is_sound(inputs, slots, family_of(inputs, at), wanted.source.rank())
-  claim after.do_picks_fit(inputs, slots, family_of(inputs, at), wanted.source.rank())
+  require before.is_sound(inputs, slots, family_of(inputs, at), wanted.basis.rank())
+  claim after.do_picks_fit(inputs, slots, family_of(inputs, at), wanted.basis.rank())
   claim after.are_ties_real(inputs, slots)
-  claim after.are_suitors_real(inputs, family_of(inputs, at), wanted.source.rank())
+  claim after.are_suitors_real(inputs, family_of(inputs, at), wanted.basis.rank())
 
   // The earlier ties keep their rivals.
-  prove every c: Size, l: Size, source: Source {
-    if family_of(inputs, c) <= family_of(inputs, at) and before.contests(inputs, c, l, source) {
-      after.contests(inputs, c, l, source)
+  prove every c: Size, l: Size, basis: Basis {
+    if family_of(inputs, c) <= family_of(inputs, at) and before.contests(inputs, c, l, basis) {
+      after.contests(inputs, c, l, basis)
     }
   }
 
@@ -204,7 +209,7 @@ proof fn bid_is_sound(
     if before.is_contested(inputs, c, tie) { after.is_contested(inputs, c, tie) }
   }
 
-  prove if after.tied_for.has(at) { after.contests(inputs, at, wanted.at, wanted.source) }
+  prove if after.tied_for.has(at) { after.contests(inputs, at, wanted.at, wanted.basis) }
   prove every c, tie in after.tied_for {
     before.tied_for.get(c) == tie
       or (tie == wanted and (c == at or before.of_latin.get(wanted.at) == c))
@@ -218,10 +223,10 @@ proof fn bid_is_sound(
 
   // Each contested entry keeps its suitors, and a new one has the bidder.
   prove every l, _ in before.suitors {
-    any c: Size, source: Source {
+    any c: Size, basis: Basis {
       after.is_suitor(c, l)
-        and after.contests(inputs, c, l, source)
-        and is_by(inputs, c, source, family_of(inputs, at), wanted.source.rank())
+        and after.contests(inputs, c, l, basis)
+        and is_by(inputs, c, basis, family_of(inputs, at), wanted.basis.rank())
     }
   }
 
@@ -231,10 +236,10 @@ proof fn bid_is_sound(
 
   prove if after.tied_for.has(at) {
     after.is_suitor(at, wanted.at)
-      and is_by(inputs, at, wanted.source, family_of(inputs, at), wanted.source.rank())
+      and is_by(inputs, at, wanted.basis, family_of(inputs, at), wanted.basis.rank())
   }
 
-  prove after.are_suitors_real(inputs, family_of(inputs, at), wanted.source.rank())
+  prove after.are_suitors_real(inputs, family_of(inputs, at), wanted.basis.rank())
 
   // Each pair is the bidder's, or one that the bid didn't touch.
   prove every c, partner in after.of_cyrillic {
@@ -245,17 +250,20 @@ proof fn bid_is_sound(
     c == at or (before.of_cyrillic.get(c) == partner and partner.at != wanted.at)
   }
 
-  prove every c, partner in after.of_cyrillic { after.fits(inputs, c, partner.at, partner.source) }
+  prove every c, partner in after.of_cyrillic {
+    after.supports(inputs, c, partner.at, partner.basis)
+  }
+
   prove every c, partner in after.of_cyrillic {
     not after.suitors.has(partner.at) and not after.tied_for.has(c)
   }
 
-  prove after.do_picks_fit(inputs, slots, family_of(inputs, at), wanted.source.rank())
+  prove after.do_picks_fit(inputs, slots, family_of(inputs, at), wanted.basis.rank())
 
   // A new tie's rival is the entry's last holder, or an earlier suitor.
   if before.of_latin.get(wanted.at) is some(holder) {
     prove holder != at and after.crowded.has(wanted)
-    prove after.contests(inputs, holder, wanted.at, wanted.source)
+    prove after.contests(inputs, holder, wanted.at, wanted.basis)
     prove after.is_contested(inputs, at, wanted)
     prove after.is_contested(inputs, holder, wanted)
   } else if before.suitors.has(wanted.at) and not before.tied_for.has(at) and room == 1 {
@@ -275,18 +283,18 @@ proof fn bid_undoes_no_turn(
   room: Int,
 ) {
   require before.may_bid(at, wanted) and after.follows_bid(before, at, wanted, room)
-  require before.fits(inputs, at, wanted.at, wanted.source)
+  require before.supports(inputs, at, wanted.at, wanted.basis)
   require after.fits_as(before, inputs, family_of(inputs, at))
-  require before.do_picks_fit(inputs, slots, family_of(inputs, at), wanted.source.rank())
+  require before.do_picks_fit(inputs, slots, family_of(inputs, at), wanted.basis.rank())
   claim every c: Size, source: Source {
-    if is_by(inputs, c, source, family_of(inputs, at), wanted.source.rank())
+    if is_by(inputs, c, :spelling(source), family_of(inputs, at), wanted.basis.rank())
         and before.has_had_turn(inputs, c, source) {
       after.has_had_turn(inputs, c, source)
     }
   }
 
   claim every c: Size, source: Source {
-    if is_by(inputs, c, source, family_of(inputs, at), wanted.source.rank())
+    if is_by(inputs, c, :spelling(source), family_of(inputs, at), wanted.basis.rank())
         and before.stays_rival(inputs, slots, c, source) {
       after.stays_rival(inputs, slots, c, source)
     }
@@ -294,7 +302,7 @@ proof fn bid_undoes_no_turn(
 
   rivals_are_siblings(before, inputs)
   prove every c: Size, source: Source {
-    if is_by(inputs, c, source, family_of(inputs, at), wanted.source.rank())
+    if is_by(inputs, c, :spelling(source), family_of(inputs, at), wanted.basis.rank())
         and after.may_lose_tie(c)
         and after.has_picked_by(c, source.rank() - 1) {
       before.may_lose_tie(c) and before.has_picked_by(c, source.rank() - 1)
