@@ -14,6 +14,7 @@ pub table Kind      | is_problem: Bool | is_outcome: Bool {
   extra             | true             | true
   near_miss         | true             | true
   mismatch          | true             | true
+  moved             | true             | false
   mixed_alphabets   | true             | false
   unconvertible     | true             | true
   collision         | true             | false
@@ -70,6 +71,10 @@ pub spec fn Finding.is_true(self, inputs: Inputs, pairs: Pairing) -> Bool {
       and @expected == inputs.rules.required(cyrillic[c])
       and (cyrillic[c].kind != latin[l].kind
         or every source: Source { not inputs.rules.gives(cyrillic[c], source, latin[l].name) })
+    :moved => @cyrillic is [c]
+      and @latin is [l]
+      and inputs.are_linked(c, l)
+      and parents_disagree(cyrillic[c], latin[l], pairs)
     :missing | :unconvertible => are_unpaired
       and @cyrillic is [c]
       and @latin is []
@@ -92,6 +97,17 @@ pub spec fn Finding.is_true(self, inputs: Inputs, pairs: Pairing) -> Bool {
       }
     :unused_exception => @cyrillic is [] and @latin is []
   }
+}
+
+// Whether both are at the top, or their parents are partners.
+spec fn parents_agree(cyrillic: Place, latin: Place, pairs: Pairing) -> Bool {
+  pairs.is_compared(cyrillic) and pairs.latin_parent(cyrillic) == latin.parent
+}
+
+// Two unpaired parents may yet turn out to be partners, so they neither agree nor disagree.
+spec fn parents_disagree(cyrillic: Place, latin: Place, pairs: Pairing) -> Bool {
+  not parents_agree(cyrillic, latin, pairs)
+    and (pairs.is_compared(cyrillic) or not is_cut_off(latin, pairs))
 }
 
 // Whether the place is under this parent, and has or ought to have this Latin spelling.
@@ -192,6 +208,7 @@ pub fn find(inputs: Inputs) -> List<Finding> {
 
   pairs = pairing.pair(inputs)
   var findings = outcomes_of(inputs, pairs)
+  findings += moves(inputs, pairs)
   findings += collisions(inputs, pairs)
   findings += mixed_alphabets(inputs.cyrillic, :cyrillic)
   findings += mixed_alphabets(inputs.latin, :latin)
@@ -319,6 +336,27 @@ fn lone_latin(inputs: Inputs, pairs: Pairing, at: Size) -> Finding {
   is_parent_unpaired =
     inputs.latin.places[at].parent is some(parent) and not pairs.of_latin.has(parent)
   Finding { kind: if is_parent_unpaired { :not_compared } else { :extra }, latin: [at] }
+}
+
+fn moves(inputs: Inputs, pairs: Pairing) -> List<Finding> {
+  pairs.of_cyrillic.filter_map((at, partner) => {
+    if not has_moved(inputs.cyrillic.places[at], inputs.latin.places[partner.at], pairs) {
+      return none
+    }
+
+    Finding { kind: :moved, cyrillic: [at], latin: [partner.at] }
+  })
+}
+
+fn has_moved(cyrillic: Place, latin: Place, pairs: Pairing) -> Bool {
+  match (cyrillic.parent, latin.parent) {
+    (none, none) => false
+    (some(parent), some(latin_parent)) => match pairs.of_cyrillic.get(parent) {
+      some(partner) => partner.at != latin_parent
+      none => pairs.of_latin.has(latin_parent)
+    }
+    else => true
+  }
 }
 
 // Looks at every entry, whether or not it was compared.

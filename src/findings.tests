@@ -542,6 +542,35 @@ test "a link pairs places below unpaired parents" {
   ]
 }
 
+test "a move comes on top of a linked pair's outcome" {
+  cyrillic = "Алматы, >Ақсу:district, >>Қапал:village, Жетісу"
+  latin = "Jetısu, >Aqsu:district, >>Qapal:village, Almaty"
+  expected: List<Text> = [
+    "moved c2 l2",
+    "correct c1 l4 by table 2021",
+    "correct c2 l2 by table 2021 (linked)",
+    "correct c3 l3 by table 2021",
+    "correct c4 l1 by table 2021",
+  ]
+  expect linked(cyrillic, latin, "c2-l2") == expected
+  expect linked(cyrillic, "{latin}, >Aqsu:district", "c2-l2") == ["extra l5"] + expected
+}
+
+fn moves_among(cyrillic: Str, latin: Str, links: Str) -> Text {
+  linked(cyrillic, latin, links).filter(line => line.starts_with("moved")).join(", ")
+}
+
+test moves_among {
+  "Шу", "Astana", "c1-l1"                   => ""
+  "Шу", "Astana, >Şu", "c1-l2"              => "moved c1 l2"
+  "Ақмола, >Шу", "Şu", "c2-l1"              => "moved c2 l1"
+  "Абай, >Шу", "Astana, >Şu", "c2-l2"       => ""
+  "Абай, >Шу", "Astana, >Şu", "c2-l2 c1-l1" => ""
+  "Абай, >Шу", "Astana, >Şu, Abai", "c2-l2" => "moved c2 l2"
+  "Ақмола, >Шу, Абай", "Abai, >Şu", "c2-l2" => "moved c2 l2"
+  "Абай, >Шу", "Şu, >Abai", "c1-l2 c2-l1"   => "moved c1 l2, moved c2 l1"
+}
+
 test "a linked entry is in no near miss" {
   expect linked("Ақтөбе, Ақтобе", "Aqtobe", "c1-l1") == [
     "missing c2 expects Aqtobe",
