@@ -22,6 +22,7 @@ pub table Kind      | is_problem: Bool | is_outcome: Bool {
   exception_ignored | true             | true
   outdated          | true             | true
   unused_exception  | true             | false
+  unused_link       | true             | false
   not_compared      | false            | true
   correct           | false            | true
 }
@@ -95,7 +96,7 @@ pub spec fn Finding.is_true(self, inputs: Inputs, pairs: Pairing) -> Bool {
       and any common: (Size?, Text) {
         every c in @cyrillic { becomes(inputs, pairs, c, common) }
       }
-    :unused_exception => @cyrillic is [] and @latin is []
+    :unused_exception | :unused_link => @cyrillic is [] and @latin is []
   }
 }
 
@@ -213,10 +214,12 @@ pub fn find(inputs: Inputs) -> List<Finding> {
   findings += mixed_alphabets(inputs.cyrillic, :cyrillic)
   findings += mixed_alphabets(inputs.latin, :latin)
   findings += unused_exceptions(inputs)
+  findings += unused_links(inputs)
 
   in_report_order(findings)
 }
 
+// The sort is stable, so findings that show no entry stay in the rules' order.
 fn in_report_order(take findings: List<Finding>) -> List<Finding> {
   claim is_permutation(result, old findings)
 
@@ -457,4 +460,23 @@ fn unused_exceptions(inputs: Inputs) -> List<Finding> {
     strays = Alphabet.cyrillic.strays(subject.name).map(stray => stray.describe())
     Finding { kind: :unused_exception, notes: ["no {place} is named {subject.name}"] + strays }
   })
+}
+
+fn unused_links(inputs: Inputs) -> List<Finding> {
+  claim every finding in result {
+    finding.kind is :unused_link and finding.cyrillic is [] and finding.latin is []
+  }
+
+  var findings = List<Finding>()
+  for cyrillic, latin in inputs.rules.links.of_cyrillic {
+    var notes = List<Text>()
+    if not inputs.cyrillic.has_id(cyrillic) {
+      notes.push("no Cyrillic entry has the id {cyrillic}")
+    }
+
+    if not inputs.latin.has_id(latin) { notes.push("no Latin entry has the id {latin}") }
+    if not notes.is_empty() { findings.push(Finding { kind: :unused_link, notes }) }
+  }
+
+  findings
 }

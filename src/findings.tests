@@ -592,6 +592,22 @@ test "a linked place collides by its partner's spelling, even in a mismatch" {
   ]
 }
 
+test "a link with an id that its register lacks is reported once, and affects no entry" {
+  expect linked("Абай:village", "Abai:village", "c1-l9 c8-l8 c1-l9") == [
+    "unused_link  (no Latin entry has the id l9)",
+    "unused_link  (no Cyrillic entry has the id c8) (no Latin entry has the id l8)",
+    "correct c1 l1 by table 2021",
+  ]
+}
+
+test "unused links are in the rules' order, and each register has its own ids" {
+  expect linked("Абай", "Abai", "l1-l1 c7-l7? c1-c1") == [
+    "unused_link  (no Cyrillic entry has the id l1)",
+    "unused_link  (no Latin entry has the id c1)",
+    "correct c1 l1 by table 2021",
+  ]
+}
+
 // The Cyrillic names that each of a World's Latin names nearly fits, worked out by hand.
 fn names_near(latin: Str) -> List<Text> {
   match latin {

@@ -147,6 +147,46 @@ test "a finding shows each of its entries, and spells out what a reader couldn't
   })
 }
 
+test "a mismatch, a move and an unused link are printed"
+    with Peers = registers("Ақмола, >Шу, >>Абай, >Қапал", "Şu:city, >Abai:street") {
+  expected = """
+    missing
+      Cyrillic: Ақмола (region c1), hides 1
+      expected: Aqmola
+
+    mismatch
+      Cyrillic: Ақмола / Шу (village c2)
+      Latin: Şu (city l1)
+      expected: Şu
+      linked
+      the kinds differ
+
+    moved
+      Cyrillic: Ақмола / Шу (village c2)
+      Latin: Şu (city l1)
+
+    unused link
+      no Latin entry has the id l9
+
+    4 problems in 4 Cyrillic and 2 Latin entries
+      missing: 1
+      mismatch: 1
+      moved: 1
+      unused link: 1
+      not compared: 1
+      correct: 1
+
+    """
+  with_tool(() => {
+    write_file("x", rules_text([], "c2-l1 c4-l9"))
+    expect run_command("x") == CommandResult { exit_code: 1, stdout: expected }
+    expect json.parse(run_command("x --json").stdout).at("counts").json()
+      == `{"missing":1,"extra":0,"near_miss":0,"mismatch":1,"moved":1,"mixed_alphabets":0,`
+        + `"unconvertible":0,"collision":0,"ambiguous":0,"exception_ignored":0,"outdated":0,`
+        + `"unused_exception":0,"unused_link":1,"not_compared":1,"correct":1}`
+  })
+}
+
 test "the report can be JSON" with Peers = registers("Шу", "Shu") {
   with_tool(() => {
     ended = run_command("rules.json --json")
@@ -277,6 +317,33 @@ test "rules that can't be used end the run with 2" {
     expect run_command("x") == CommandResult {
       exit_code: 2,
       stderr: "place-names: in the rules: two tables are named 2021\n",
+    }
+  })
+}
+
+fn villages_from_41(names: [Str]) -> Register {
+  var built = Register()
+  for at, name in names {
+    built.add(register.Place { id: "{41 + at}", name, kind: "village", parent: none })
+  }
+
+  built
+}
+
+test "links that disagree end the run with 2"
+    with Peers = Registers {
+      cyrillic: villages_from_41(["Абай", "Шу"]),
+      latin: villages_from_41(["Şu", "Abai"]),
+    } {
+  with_tool(() => {
+    write_file("x", rules_text([], each("41-42 42-41", "41-42 42-42?")))
+    expect run_command("x").exit_code == 0
+
+    write_file("x", rules_text([], "41-42 42-42"))
+    expect run_command("x") == CommandResult {
+      exit_code: 2,
+      stderr: `place-names: in the rules: link 2: the Latin id "42" is already linked to "41"`
+        + "\n",
     }
   })
 }
