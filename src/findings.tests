@@ -4,7 +4,9 @@ import ./conversion { Table, TableFile }
 import ./drawn_tables { DrawnTable, name_of, pieces_of }
 import ./register { Place }
 import ./rulebook { Rulebook }
-import ./samples { World, baikonur, example_rules, inputs_of, register_of, rules_with }
+import ./samples {
+  DrawnLinks, World, baikonur, example_rules, inputs_of, linked_entries, register_of, rules_with,
+}
 
 // Lists every finding but the correct ones, each as its kind and its entries' ids.
 fn found(cyrillic: Str, latin: Str, exceptions: [Str] = []) -> Text {
@@ -620,7 +622,7 @@ fn names_near(latin: Str) -> List<Text> {
   }
 }
 
-// Whether an exception links a World's two names, once their look-alikes are mended.
+// Whether an exception joins a World's two names, once their look-alikes are mended.
 fn is_near_exception(inputs: Inputs, place: Place, latin: Str) -> Bool {
   ["\u{443}", "\u{4af}"].any(twin => {
     mended = Place { ..place, name: place.name.replace("\u{79}", twin) }
@@ -702,7 +704,11 @@ fn Model.required(self, c: Size) -> Text? {
 fn Model.cyrillic_outcome(self, c: Size) -> Kind {
   place = @inputs.cyrillic.places[c]
   if @partners.get(c) is some(l) {
-    if @required(c) == @inputs.latin.places[l].name { return :correct }
+    latin = @inputs.latin.places[l]
+    is_spelled =
+      @inputs.rules.sources().any(source => @inputs.rules.spell(place, source) == latin.name)
+    if place.kind != latin.kind or not is_spelled { return :mismatch }
+    if @required(c) == latin.name { return :correct }
     return if @inputs.rules.spell(place, :exception) is none {
       :outdated
     } else {
@@ -729,6 +735,12 @@ fn Model.latin_outcome(self, l: Size) -> Kind {
   if @inputs.cyrillic.positions().any(c => @is_near(c, l)) { :near_miss } else { :extra }
 }
 
+fn Model.has_moved(self, c: Size, l: Size) -> Bool {
+  (parent, latin_parent) = (@inputs.cyrillic.places[c].parent, @inputs.latin.places[l].parent)
+  (parent is none) != (latin_parent is none)
+    or @partners.any((above, latin_above) => (parent == above) != (latin_parent == latin_above))
+}
+
 // The Latin names that this place ought to have, and that it has.
 fn Model.spellings(self, c: Size) -> List<Text> {
   found_at = @partners.get(c) else @tied_with(c).first()
@@ -753,6 +765,10 @@ fn Model.collisions(self) -> Set<(List<Size>, List<Text>)> {
   all
 }
 
+fn pairs_in(findings: [Finding]) -> List<(Size, Size)> {
+  findings.map(finding => (finding.cyrillic[0], finding.latin[0])).sorted()
+}
+
 fn expect_as_modeled(inputs: Inputs) {
   model = Model(inputs)
   all = find(inputs)
@@ -775,6 +791,11 @@ fn expect_as_modeled(inputs: Inputs) {
     .filter(finding => finding.kind is :collision)
     .map(finding => (finding.cyrillic, finding.notes))
   expect collided.sorted() == model.collisions().keys().sorted()
+
+  links = linked_entries(inputs)
+  expect pairs_in(all.filter(finding => finding.notes.has("linked"))) == links
+  expect pairs_in(all.filter(finding => finding.kind is :moved))
+    == links.filter(((c, l)) => model.has_moved(c, l))
 }
 
 test "each entry's outcome and each collision is as a plain model says" (world: World) {
@@ -788,6 +809,23 @@ test "they're as the model says in every small family, and in the one below it" 
     inputs_of(
       "Хан, >{each(cyrillic)}, >{each(cyrillic)}, >>Шу, >>Шү, >>Шї",
       "Han, >{each(latin)}, >{each(latin)}, >>Shu, >>Qara",
+    )
+  )
+}
+
+test "they're as the model says with any links, and so are the moves" (
+  world: World,
+  links: DrawnLinks,
+) {
+  expect_as_modeled(world.inputs(links))
+}
+
+test "they're as the model says whichever two entries are linked" {
+  expect_as_modeled(
+    inputs_of(
+      "Хан, >Шу, >>Қара, >Шү, Кара, >Шу, >>Шї",
+      "Han, >Shu, >>Қara, >Шү, Qara, >Şu, >>Kara",
+      links: "c{each(1..=8)}-l{each(1..=8)}",
     )
   )
 }

@@ -4,7 +4,7 @@ part of findings
 // The entries that have no partner, and aren't yet in a finding.
 type Leftovers { cyrillic: List<Size>, latin: List<Size> }
 
-// A source links these entries, but names alone can't say which is which.
+// These entries fit, but names alone can't say which is which.
 fn Leftovers.take_ties(edit self, inputs: Inputs, pairs: Pairing) -> List<Finding> {
   proved require every l in @latin { l < inputs.latin.places.size }
   claim @is_left_by(old self, result, :ambiguous)
@@ -55,7 +55,7 @@ fn slots_for(inputs: Inputs, pairs: Pairing, sources: [Source], at: Size) -> Lis
   sources.filter_map(source => pairs.slot_for(inputs.cyrillic.places[at], source, inputs.rules))
 }
 
-// No source links these entries, but they look too much alike to be an omission and an addition.
+// These entries don't fit, but they look too much alike to be an omission and an addition.
 // Their kinds may differ. `unpaired` has the tied entries too, since one may be a leftover's own.
 fn Leftovers.take_near_misses(
   edit self,

@@ -1,4 +1,4 @@
-import ./samples { World, baikonur, inputs_of }
+import ./samples { DrawnLinks, World, baikonur, inputs_of, linked_entries }
 
 fn title(inputs: Inputs, basis: Basis) -> Text {
   if basis is :spelling(source) { inputs.rules.title(source) } else { "link" }
@@ -69,28 +69,31 @@ fn model(inputs: Inputs, cyrillic_parent: Size?, latin_parent: Size?) -> List<(S
   (cyrillic, latin) = (inputs.cyrillic.places[..], inputs.latin.places[..])
   var waiting = inputs.cyrillic.positions().filter(c => cyrillic[c].parent == cyrillic_parent)
   var free = inputs.latin.positions().filter(l => latin[l].parent == latin_parent)
-  var links = List<(Size, Size)>(), found = List<(Size, Partner)>()
+  var fits = List<(Size, Size)>(), found = List<(Size, Partner)>()
+  for (c, l) in linked_entries(inputs) {
+    waiting.retain(other => other != c)
+    free.retain(other => other != l)
+  }
 
   for source in inputs.rules.sources() {
-    earlier = links.size
+    earlier = fits.size
     for c in waiting {
       for l in free {
         if cyrillic[c].kind == latin[l].kind
             and inputs.rules.spell(cyrillic[c], source) == latin[l].name {
-          links.push((c, l))
+          fits.push((c, l))
         }
       }
     }
 
-    for (c, l) in links[earlier..] {
+    for (c, l) in fits[earlier..] {
       // A place goes on looking if the first name that it fits has too few entries to go around.
-      suitors = Set.of(links.filter(link => link.1 == l)).size
-      if not links[..earlier].any(link => link.0 == c)
-          and suitors <= links.count(link => link.0 == c) {
+      suitors = Set.of(fits.filter(fit => fit.1 == l)).size
+      if not fits[..earlier].any(fit => fit.0 == c) and suitors <= fits.count(fit => fit.0 == c) {
         waiting.retain(other => other != c)
       }
 
-      if links.count(link => link.0 == c or link.1 == l) == 1 {
+      if fits.count(fit => fit.0 == c or fit.1 == l) == 1 {
         free.retain(other => other != l)
         found.push((c, Partner { at: l, basis: :spelling(source) }))
         found.append(model(inputs, c, l))
@@ -124,4 +127,28 @@ test "matches the model however many places and entries share each name" {
   latin = "Şu, ".repeat(each(0..3)) + "Şü, ".repeat(each(0..2)) + "Shu, ".repeat(each(0..3))
   inputs = inputs_of("{cyrillic}Абай", "{latin}Abai", [exception][..each(0..2)])
   expect pair(inputs).of_cyrillic == Map.of_pairs(model(inputs, none, none))
+}
+
+fn model_with_links(inputs: Inputs) -> Map<Size, Partner> {
+  var found = model(inputs, none, none)
+  for (c, l) in linked_entries(inputs) {
+    found.push((c, Partner { at: l, basis: :link }))
+    found.append(model(inputs, c, l))
+  }
+
+  Map.of_pairs(found)
+}
+
+test "matches the model with any links" (world: World, links: DrawnLinks) {
+  inputs = world.inputs(links)
+  expect pair(inputs).of_cyrillic == model_with_links(inputs)
+}
+
+test "matches the model whichever two entries of a crowded family are linked" {
+  inputs = inputs_of(
+    "Шу, >Хан, >Һан, Шу, >Хан, Шү",
+    "Şu, >Han, Shu, >Han, >Khan, {each("Şu", "Shu", "Şü")}",
+    links: "c{each(1..=7)}-l{each(1..=7)}",
+  )
+  expect pair(inputs).of_cyrillic == model_with_links(inputs)
 }

@@ -1,4 +1,4 @@
-import ./samples { World, inputs_of }
+import ./samples { DrawnLinks, World, inputs_of, linked_entries }
 
 test visible {
   "Töle bi"       => "Töle bi"
@@ -42,25 +42,35 @@ test "a linked entry hides nothing and isn't hidden, unless its link is unused" 
 }
 
 // The plain way: from the top down, by the pairs and not by the findings.
-fn modeled_hides(source: Register, id: Str, paired: [Size]) -> Int {
+fn modeled_hides(source: Register, id: Str, paired: [Size], linked: [Size]) -> Int {
   at = source.places.find_where(place => place.id == id) else panic("the entry is in its register")
   if paired.has(at) { return 0 }
 
   source.positions()
-    .filter(child => source.places[child].parent == at)
-    .sum(child => 1 + modeled_hides(source, source.places[child].id, paired))
+    .filter(child => source.places[child].parent == at and not linked.has(child))
+    .sum(child => 1 + modeled_hides(source, source.places[child].id, paired, linked))
 }
 
-test "every entry in the report hides what a plain model says" (world: World) {
-  inputs = world.inputs()
-  pairs = pair(inputs)
+test "every entry in the report hides what a plain model says" (world: World, links: DrawnLinks) {
+  expect_hides_as_modeled(world.inputs())
+  expect_hides_as_modeled(world.inputs(links))
+}
+
+fn expect_hides_as_modeled(inputs: Inputs) {
+  (pairs, links) = (pair(inputs), linked_entries(inputs))
   for item in Report(inputs, true).findings {
     for entry in item.cyrillic {
-      expect entry.hides == modeled_hides(inputs.cyrillic, entry.id, pairs.of_cyrillic.keys())
+      expect entry.hides == modeled_hides(
+        inputs.cyrillic,
+        entry.id,
+        pairs.of_cyrillic.keys(),
+        links.map(link => link.0),
+      )
     }
 
     for entry in item.latin {
-      expect entry.hides == modeled_hides(inputs.latin, entry.id, pairs.of_latin.keys())
+      expect entry.hides
+        == modeled_hides(inputs.latin, entry.id, pairs.of_latin.keys(), links.map(link => link.1))
     }
   }
 }

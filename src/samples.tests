@@ -93,7 +93,39 @@ pub data World {
   exception_for_first: NameChoice?,  // a Latin name that's approved just for the first place
 }
 
-pub fn World.inputs(self) -> Inputs {
+pub data DrawnLink { cyrillic: u8, latin: u8 }
+
+// Few, so that there are entries left to pair by name.
+pub type DrawnLinks = List<DrawnLink> where 1 <= it.size <= 4
+
+// An id may be just past its register's last. A link that disagrees with an earlier one would have
+// the rules refused, so it isn't approved.
+fn World.links_text(self, drawn: [DrawnLink]) -> Text {
+  ids = drawn.map(
+    link => (Int(link.cyrillic) % (@cyrillic.size + 1), Int(link.latin) % (@latin.size + 1))
+  )
+  var text = ""
+  for at, (c, l) in ids {
+    disagrees = ids[..at].any(earlier => (earlier.0 == c) != (earlier.1 == l))
+    text.add(if disagrees { "{c}-{l}? " } else { "{c}-{l} " })
+  }
+
+  text
+}
+
+// The plain way to find the linked entries: try every two against the links.
+pub fn linked_entries(inputs: Inputs) -> List<(Size, Size)> {
+  var found = List<(Size, Size)>()
+  for c, cyrillic in inputs.cyrillic.places {
+    for l, latin in inputs.latin.places {
+      if inputs.rules.links.of_cyrillic.get(cyrillic.id) == latin.id { found.push((c, l)) }
+    }
+  }
+
+  found
+}
+
+pub fn World.inputs(self, links: [DrawnLink] = []) -> Inputs {
   cyrillic = drawn_register(@cyrillic, cyrillic_names)
   var exceptions = List<Text>()
 
@@ -109,7 +141,7 @@ pub fn World.inputs(self) -> Inputs {
   Inputs {
     cyrillic,
     latin: drawn_register(@latin, latin_names),
-    rules: rules_with(exceptions.map(entry => entry[..])),
+    rules: rules_with(exceptions.map(entry => entry[..]), @links_text(links)),
   }
 }
 
