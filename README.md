@@ -27,22 +27,25 @@ a bearer token, set `CYRILLIC_TOKEN` or `LATIN_TOKEN`. A token is sent only over
 | missing | A Cyrillic place has nothing like it under its parent's partner. |
 | extra | The same, for a Latin place. |
 | near miss | Not paired: they'd match but for look-alikes, case, accents, spacing, punctuation or their kind, or the name is unconverted or half-converted, or its Latin letters were copied. |
+| mismatch | Paired by a link, but the kinds differ, or no exception or table gives the Latin name. |
+| moved | Just one of a linked pair is at the top, or one's parent has a partner that isn't the other's parent. |
 | mixed alphabets | A name in either register has letters of another alphabet. |
 | unconvertible | Not paired: the current table lacks one of the name's letters. |
 | collision | Distinct names under one parent have, or ought to have, the same Latin spelling. |
 | ambiguous | Not paired: the spelling fits, but so does a rival's. Such an entry may be shown in a near miss too. |
-| exception ignored | Paired by a table, where an approved exception says otherwise. |
-| outdated | Paired by an older table. |
+| exception ignored | Paired, and spelled by a table, where an approved exception says otherwise. |
+| outdated | Paired, and spelled by an older table. |
 | unused exception | An approved exception fits no place. |
-| not compared | The place's parent has no partner. Mend that, and run it again. |
-| correct | Paired by its approved exception, or by the current table if it has none. |
+| unused link | An approved link has an id that its register lacks. It affects no entry. |
+| not compared | The place is unlinked, and its parent has no partner. Mend or link that, and run it again. |
+| correct | Paired, and spelled by its approved exception, or by the current table if it has none. |
 
 A Latin name that still has Cyrillic letters is a near miss of a place if converting them by one table,
 current or older, gives that table's spelling of the place, as with `Aqtөbe` and Ақтөбе.
 
 A Cyrillic name that has Latin letters is a near miss of an entry if they're look-alikes, or if copying
 them all and converting the rest by one table gives the entry's name, or nearly does, as with Абай IV and
-`Abai IV`. A copied letter is a letter of its word. To pair such a name, approve an exception for it.
+`Abai IV`. A copied letter is a letter of its word. To pair such a name, approve an exception or a link.
 
 The exit code is 0 for no problems, 1 for problems, 2 for bad arguments, settings or rules, 3 if a
 register is unreadable (there's no report then), and 4 if the report couldn't be written.
@@ -71,6 +74,35 @@ See [example/rules.json](example/rules.json). Its tables are illustrations, and 
   such as `İ` for `i`.
 - An exception counts only if it's `approved`. It covers every place with exactly that `cyrillic` name,
   or just one of them if it also has that place's `id` in the Cyrillic register.
+- A link counts only if it's `approved`. It pairs the entries with its `cyrillic_id` and `latin_id`. The rules
+  are refused if two links give an id different partners.
+
+## Links
+A renamed, mistyped or moved place, or a namesake, has no partner, so nothing below it is compared. Its
+line in the report says how many entries it *hides*, which is `hides` in JSON. Link those that hide the
+most first. In the example, `Аlmaty` was typed with a Cyrillic А:
+
+    near miss
+      Cyrillic: Алматы (city 75), hides 1
+      Latin: Аlmaty (city e), hides 1
+      expected: Almaty
+
+Approve the link in example/rules.json, and run it again:
+
+    "links": [{"cyrillic_id": "75", "latin_id": "e", "approved": true}]
+
+Now the street below is compared, and is correct. The city's spelling is still a problem:
+
+    mismatch
+      Cyrillic: Алматы (city 75)
+      Latin: Аlmaty (city e)
+      expected: Almaty
+      linked
+
+A link comes before every exception and table, and pairs its entries whatever their names, kinds and
+parents, even below an unpaired parent. Their siblings are compared as if they weren't there. If the kinds
+agree, and its exception or a table gives the Latin name, a linked pair is judged as any other. Linked
+entries are still checked for mixed alphabets and collisions.
 
 ## The registers' API
 `GET URL/places` lists the top places, and `GET URL/places?parent=ID` the places under one:

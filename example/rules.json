@@ -39,5 +39,8 @@
   "exceptions": [
     {"cyrillic": "Байқоңыр", "latin": "Baikonur", "approved": true},
     {"cyrillic": "Семей", "latin": "Semipalatinsk", "approved": false}
+  ],
+  "links": [
+    {"cyrillic_id": "75", "latin_id": "e", "approved": false}
   ]
 }

@@ -17,6 +17,7 @@ CYRILLIC = [
     ("4352-2", "4352", "street", "Шаһ"),
     ("4348", "43", "village", "Тереңөзек"),
     ("75", None, "city", "Алматы"),
+    ("75-1", "75", "street", "Абай"),
 ]
 LATIN = [
     ("a", None, "region", "Qyzylorda"),
@@ -24,6 +25,7 @@ LATIN = [
     ("c", "a", "village", "Shıeli"),
     ("d", "c", "street", "Şah"),
     ("e", None, "city", "\u0410lmaty"),
+    ("f", "e", "street", "Abai"),
 ]
 
 

@@ -7,6 +7,7 @@ import os
 import pathlib
 import subprocess
 import sys
+import tempfile
 import threading
 
 EXAMPLE = pathlib.Path(__file__).resolve().parent.parent / "example"
@@ -17,19 +18,28 @@ import serve
 PORT = int(os.environ["PORT"])
 
 
-def run_program(port):
+def run_program(port, rules=EXAMPLE / "rules.json"):
     url = f"http://127.0.0.1:{port}"
     return subprocess.run(
-        [os.environ["PROGRAM"], EXAMPLE / "rules.json", "--json", "--all"],
+        [os.environ["PROGRAM"], rules, "--json", "--all"],
         env={**os.environ, "CYRILLIC_URL": f"{url}/cyrillic", "LATIN_URL": f"{url}/latin"},
         capture_output=True,
         timeout=120,
     )
 
 
-def expect_counts(port, cyrillic, latin, **expected):
+def run_with_links(port, links):
+    rules = json.loads((EXAMPLE / "rules.json").read_bytes())
+    rules["links"] = [{"cyrillic_id": c, "latin_id": l, "approved": True} for c, l in links]
+    with tempfile.NamedTemporaryFile("w") as file:
+        json.dump(rules, file)
+        file.flush()
+        return run_program(port, file.name)
+
+
+def expect_counts(port, cyrillic, latin, links=(), **expected):
     serve.start(port, cyrillic, latin)
-    run = run_program(port)
+    run = run_with_links(port, links) if links else run_program(port)
     assert run.returncode == 1, (run.returncode, run.stderr)
     report = json.loads(run.stdout)
     counts = {kind: count for kind, count in report["counts"].items() if count}
@@ -46,10 +56,19 @@ def test_example():
     expect_counts(
         PORT, serve.CYRILLIC, serve.LATIN,
         missing=1, near_miss=1, mixed_alphabets=1, collision=1, ambiguous=1, outdated=1, correct=2,
+        not_compared=2,
     )
 
 
-def test_country():
+def test_example_link():
+    """README.md shows this link at work."""
+    expect_counts(
+        PORT + 6, serve.CYRILLIC, serve.LATIN, [("75", "e")],
+        missing=1, mismatch=1, mixed_alphabets=1, collision=1, ambiguous=1, outdated=1, correct=3,
+    )
+
+
+def country():
     """20 regions, 200 districts, 7,000 villages and 210,000 streets, with the same names all over."""
     cyrillic, latin = only_baikonur()
 
@@ -71,12 +90,32 @@ def test_country():
                 for s in range(28):
                     add(village, "street", f"Иманов {s}", f"İmanov {s}")
 
+    return cyrillic, latin
+
+
+def test_country():
+    cyrillic, latin = country()
     findings = expect_counts(
         PORT + 1, cyrillic, latin[::-1], missing=7000, outdated=7000, correct=7221 + 7000 * 28
     )
     for finding in findings:
         if finding["latin"]:
             assert finding["cyrillic"][0]["id"][1:] == finding["latin"][0]["id"][1:], finding
+
+
+def test_linked_country():
+    """Of 21,000 links, a third are right, a third lead to the next village and a third are stale."""
+    cyrillic, latin = country()
+    right, moved, stale = (
+        [row[0][1:] for row in cyrillic if row[3] == name] for name in ["Әуезов", "Иманов 0", "Достық"]
+    )
+    numbers = zip(right + moved + stale[::-1], right + moved[1:] + moved[:1] + stale[::-1])
+    findings = expect_counts(
+        PORT + 7, cyrillic, latin, [(f"c{c}", f"l{l}") for c, l in numbers],
+        missing=7000, moved=7000, outdated=7000, unused_link=7000, correct=7221 + 7000 * 28,
+    )
+    notes = [finding["notes"] for finding in findings if finding["kind"] == "unused_link"]
+    assert notes == [[f"no Latin entry has the id l{n}"] for n in stale[::-1]]
 
 
 def test_crowded_parent():
@@ -142,7 +181,9 @@ def test_compressed_pages():
 
 
 test_example()
+test_example_link()
 test_country()
+test_linked_country()
 test_crowded_parent()
 test_half_converted_crowd()
 test_copied_crowd()
