@@ -288,6 +288,11 @@ fn judge_pair(inputs: Inputs, at: Size, partner: Partner) -> Finding {
 
   place = inputs.cyrillic.places[at]
   latin = inputs.latin.places[partner.at]
+  prove if inputs.rules.required(place) == latin.name {
+    inputs.rules.gives(place, :exception, latin.name)
+      or inputs.rules.gives(place, :current, latin.name)
+  }
+
   source: Source? = match partner.basis {
     :spelling(paired_by) => paired_by
     :link if place.kind == latin.kind => inputs.rules.source_of(place, latin.name)
@@ -342,6 +347,12 @@ fn lone_latin(inputs: Inputs, pairs: Pairing, at: Size) -> Finding {
 }
 
 fn moves(inputs: Inputs, pairs: Pairing) -> List<Finding> {
+  proved require every c, partner in pairs.of_cyrillic {
+    pairs.supports(inputs, c, partner.at, partner.basis)
+  }
+
+  claim every finding in result { finding.kind is :moved and finding.is_true(inputs, pairs) }
+
   pairs.of_cyrillic.filter_map((at, partner) => {
     if not has_moved(inputs.cyrillic.places[at], inputs.latin.places[partner.at], pairs) {
       return none
@@ -352,6 +363,8 @@ fn moves(inputs: Inputs, pairs: Pairing) -> List<Finding> {
 }
 
 fn has_moved(cyrillic: Place, latin: Place, pairs: Pairing) -> Bool {
+  claim result == parents_disagree(cyrillic, latin, pairs)
+
   match (cyrillic.parent, latin.parent) {
     (none, none) => false
     (some(parent), some(latin_parent)) => match pairs.of_cyrillic.get(parent) {

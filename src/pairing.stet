@@ -21,10 +21,14 @@ pub spec fn Inputs.are_linked(self, c: Size, l: Size) -> Bool {
 
 // Returns the Latin entry that this Cyrillic one is linked to. An unused link gives none.
 pub fn Inputs.link_of_cyrillic(self, at: Size) -> Size? {
+  claim every l: Size { (result == l) == @are_linked(at, l) }
+
   @latin.position_of(try @rules.links.of_cyrillic.get(@cyrillic.places[at].id))
 }
 
 pub fn Inputs.link_of_latin(self, at: Size) -> Size? {
+  claim every c: Size { (result == c) == @are_linked(c, at) }
+
   @cyrillic.position_of(try @rules.links.of_latin.get(@latin.places[at].id))
 }
 
@@ -284,8 +288,12 @@ pub fn pair(inputs: Inputs) -> Pairing {
 }
 
 fn pair_linked(inputs: Inputs) -> Pairing {
+  claim result.has_only_links(inputs, inputs.cyrillic.places.size)
+
   var pairing = Pairing { of_cyrillic: Map(), of_latin: Map() }
   for at in 0..inputs.cyrillic.places.size {
+    invariant pairing.has_only_links(inputs, at)
+
     if inputs.link_of_cyrillic(at) is some(latin) {
       pairing.join(at, Partner { at: latin, basis: :link })
     }

@@ -143,6 +143,11 @@ pub spec fn Rulebook.gives(self, place: Place, source: Source, latin: Str) -> Bo
 
 // Returns the best source that gives exactly this Latin name for the place.
 pub fn Rulebook.source_of(self, place: Place, latin: Str) -> Source? {
+  claim if result is some(best) { @gives(place, best, latin) }
+  claim every source: Source {
+    if @gives(place, source, latin) { result is some(best) and best.rank() <= source.rank() }
+  }
+
   @sources().first_where(source => @spell(place, source) == latin)
 }
 

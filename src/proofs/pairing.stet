@@ -37,6 +37,24 @@ spec fn has_namesake(inputs: Inputs, slots: Map<Slot, Occupants>, l: Size) -> Bo
     and occupants.first != occupants.last
 }
 
+// Whether the first `count` places have their linked partners, and nothing else has happened.
+spec fn Pairing.has_only_links(self, inputs: Inputs, count: Int) -> Bool {
+  @tied_for.is_empty()
+    and @suitors.is_empty()
+    and (every c, partner in @of_cyrillic {
+      c < count and partner.basis is :link and inputs.are_linked(c, partner.at)
+    })
+    and @keeps_links(inputs, count)
+}
+
+spec fn Pairing.keeps_links(self, inputs: Inputs, count: Int) -> Bool {
+  every c: Size, l: Size {
+    if c < count and inputs.are_linked(c, l) {
+      @of_cyrillic.get(c) == Partner { at: l, basis: :link }
+    }
+  }
+}
+
 spec fn Pairing.is_sound(
   self,
   inputs: Inputs,
@@ -44,7 +62,8 @@ spec fn Pairing.is_sound(
   family: Int,
   rank: Int,
 ) -> Bool {
-  @do_picks_fit(inputs, slots, family, rank)
+  @keeps_links(inputs, inputs.cyrillic.places.size)
+    and @do_picks_fit(inputs, slots, family, rank)
     and @are_ties_real(inputs, slots)
     and @are_suitors_real(inputs, family, rank)
 }
@@ -58,13 +77,15 @@ spec fn Pairing.do_picks_fit(
 ) -> Bool {
   (every c, partner in @of_cyrillic {
     @supports(inputs, c, partner.at, partner.basis)
-      and is_by(inputs, c, partner.basis, family, rank)
-      and not has_namesake(inputs, slots, partner.at)
+      and (partner.basis is :link
+        or (is_by(inputs, c, partner.basis, family, rank)
+          and not has_namesake(inputs, slots, partner.at)))
       and not @suitors.has(partner.at)
       and not @tied_for.has(c)
   })
     and (every c, tie in @tied_for {
       @supports(inputs, c, tie.at, tie.basis)
+        and tie.basis is not :link
         and is_by(inputs, c, tie.basis, family, rank)
         and @is_suitor(c, tie.at)
     })
@@ -189,10 +210,11 @@ proof fn bid_is_sound(
   room: Int,
 ) {
   require before.may_bid(at, wanted) and after.follows_bid(before, at, wanted, room)
-  require before.supports(inputs, at, wanted.at, wanted.basis)
+  require wanted.basis is not :link and before.supports(inputs, at, wanted.at, wanted.basis)
   require after.fits_as(before, inputs, family_of(inputs, at))
   require room >= 1 and has_namesake(inputs, slots, wanted.at) == (room > 1)
   require before.is_sound(inputs, slots, family_of(inputs, at), wanted.basis.rank())
+  claim after.keeps_links(inputs, inputs.cyrillic.places.size)
   claim after.do_picks_fit(inputs, slots, family_of(inputs, at), wanted.basis.rank())
   claim after.are_ties_real(inputs, slots)
   claim after.are_suitors_real(inputs, family_of(inputs, at), wanted.basis.rank())
@@ -283,7 +305,7 @@ proof fn bid_undoes_no_turn(
   room: Int,
 ) {
   require before.may_bid(at, wanted) and after.follows_bid(before, at, wanted, room)
-  require before.supports(inputs, at, wanted.at, wanted.basis)
+  require wanted.basis is not :link and before.supports(inputs, at, wanted.at, wanted.basis)
   require after.fits_as(before, inputs, family_of(inputs, at))
   require before.do_picks_fit(inputs, slots, family_of(inputs, at), wanted.basis.rank())
   claim every c: Size, source: Source {
@@ -311,8 +333,8 @@ proof fn bid_undoes_no_turn(
 }
 
 proof fn rivals_are_siblings(pairs: Pairing, inputs: Inputs) {
-  claim every a: Size, b: Size, l: Size, one: Source, other: Source {
-    if pairs.fits(inputs, a, l, one) and pairs.fits(inputs, b, l, other) {
+  claim every a: Size, b: Size, l: Size, one: Basis, other: Basis {
+    if pairs.supports(inputs, a, l, one) and pairs.supports(inputs, b, l, other) {
       family_of(inputs, a) == family_of(inputs, b)
     }
   }
