@@ -162,14 +162,26 @@ pub spec fn covers_all(findings: [Finding], inputs: Inputs) -> Bool {
     }
 }
 
-// Whether each place has a partner with the name that the rules require, and no Latin entry is
-// left.
+// Whether each place has a partner of its kind, where it belongs and with the name that the rules
+// require, and no Latin entry is left. A link excuses none of this.
 pub spec fn registers_agree(inputs: Inputs, pairs: Pairing) -> Bool {
   (every c, place in inputs.cyrillic.places {
     pairs.of_cyrillic.get(c) is some(partner)
       and inputs.latin.places.get(partner.at) is some(latin)
+      and place.kind == latin.kind
+      and parents_agree(place, latin, pairs)
       and inputs.rules.required(place) == latin.name
   }) and every l, _ in inputs.latin.places { pairs.of_latin.has(l) }
+}
+
+spec fn has_every_move(findings: [Finding], inputs: Inputs, pairs: Pairing) -> Bool {
+  every c, partner in pairs.of_cyrillic {
+    if inputs.cyrillic.places.get(c) is some(place)
+        and inputs.latin.places.get(partner.at) is some(latin)
+        and parents_disagree(place, latin, pairs) {
+      any finding in findings { finding.kind is :moved and finding.cyrillic.has(c) }
+    }
+  }
 }
 
 pub fn find(inputs: Inputs) -> List<Finding> {
@@ -206,6 +218,9 @@ pub fn find(inputs: Inputs) -> List<Finding> {
       }
     }
   }
+
+  // Nor does any move.
+  claim has_every_move(result, inputs, pairing.pair(inputs))
 
   pairs = pairing.pair(inputs)
   var findings = outcomes_of(inputs, pairs)
@@ -352,6 +367,7 @@ fn moves(inputs: Inputs, pairs: Pairing) -> List<Finding> {
   }
 
   claim every finding in result { finding.kind is :moved and finding.is_true(inputs, pairs) }
+  claim has_every_move(result, inputs, pairs)
 
   pairs.of_cyrillic.filter_map((at, partner) => {
     if not has_moved(inputs.cyrillic.places[at], inputs.latin.places[partner.at], pairs) {

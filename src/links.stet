@@ -12,9 +12,33 @@ pub type Links { pub readonly of_cyrillic: Map<Text, Text>, pub readonly of_lati
   claim every cyrillic, latin in @of_cyrillic { @of_latin.get(latin) == cyrillic }
   claim every latin, cyrillic in @of_latin { @of_cyrillic.get(cyrillic) == latin }
 
+spec fn Links.are_approved_in(self, entries: [LinkEntry]) -> Bool {
+  (every entry in entries {
+    if entry.approved { @of_cyrillic.get(entry.cyrillic_id) == entry.latin_id }
+  })
+    and every cyrillic, latin in @of_cyrillic {
+      any entry in entries {
+        entry.approved and entry.cyrillic_id == cyrillic and entry.latin_id == latin
+      }
+    }
+}
+
+// Whether both are approved, and give one id different partners.
+spec fn disagree(a: LinkEntry, b: LinkEntry) -> Bool {
+  a.approved and b.approved and (a.cyrillic_id == b.cyrillic_id) != (a.latin_id == b.latin_id)
+}
+
 pub fn Links.new(entries: [LinkEntry]) -> Links {
+  // Every approved link counts, and no other does.
+  claim if succeeds { result.are_approved_in(entries) }
+  claim fails == any a in entries {
+    any b in entries { disagree(a, b) }
+  }
+
   var links = Links { of_cyrillic: Map(), of_latin: Map() }
   for at, entry in entries {
+    invariant links.are_approved_in(entries[..at])
+
     if not entry.approved { continue }
 
     if links.of_cyrillic.get(entry.cyrillic_id) is some(earlier) and earlier != entry.latin_id {

@@ -120,7 +120,7 @@ spec fn are_sharers(
 
 // An entry that isn't compared has an unpaired ancestor that is, and that one is a problem.
 proof fn no_problem_hides(findings: [Finding], inputs: Inputs, pairs: Pairing) {
-  require covers_all(findings, inputs)
+  require covers_all(findings, inputs) and has_every_move(findings, inputs, pairs)
   require every finding in findings {
     finding.is_true(inputs, pairs) and not finding.kind.is_problem
   }
