@@ -121,10 +121,10 @@ is 3 and there's no report, if it breaks one of these rules:
 - The Cyrillic register has a top place. An empty Latin one is compared, since the work may not have begun.
 
 ## How far it's checked
-Two entries *fit* if they're of the same kind, both are at the top or their parents are partners, and the
-Latin name is, character for character, what an exception or a table gives for the place. An exception
-is the best source of a name, then the current table, then each older one. All of the following is
-proved for any registers and rules, in runs that finish.
+Two entries *fit* if neither is linked, they're of the same kind, both are at the top or their parents are
+partners, and the Latin name is, character for character, what an exception or a table gives for the place.
+An exception is the best source of a name, then the current table, then each older one. All of the following
+is proved for any registers and rules, in runs that finish.
 
 The reading:
 - The registers are compared only if every page that was asked for was read, with status 200 and no
@@ -133,7 +133,9 @@ The reading:
   listing is read just once, and that one of 5,000 pages is accepted, is only tested.
 
 The pairing:
-- No entry has more than one partner, and partners fit.
+- Just the approved links count, and they're refused exactly when two give an id different partners.
+- An approved link whose ids both exist pairs those two entries.
+- No entry has more than one partner, and partners are linked or else fit.
 - Entries that fit are paired if neither fits another by a source that's as good. An unpaired place
   that fits an unpaired name is always in a tie, with a namesake or an unpaired rival.
 - No tie is guessed. A partner has no namesake of its kind under its parent, and any other place that
@@ -144,35 +146,41 @@ The pairing:
 The alphabets:
 - A table spells only a name that's wholly Cyrillic, and its spelling is wholly Latin, as an approved
   name is. Where NFC changes a spelling, that last step is checked on every call, and not proved.
-- So a Latin name with a look-alike, or that's half-converted, is never paired. Only an exception can
-  pair a Cyrillic name that has a Latin letter.
+- So only a link pairs a Latin name that has a look-alike, or is half-converted. Only a link or an exception
+  pairs a Cyrillic name that has a Latin letter.
 - Exactly the names with a letter of another alphabet are reported as mixed alphabets.
 
 The findings and the report:
 - Every entry of both registers has an outcome.
-- Each pair's finding names the source that explains it. It's correct exactly when it has the approved
-  exception's spelling, or the current table's if there's no such exception.
+- A pair, linked or not, is correct exactly when its kinds agree and it has the approved exception's
+  spelling, or the current table's if there's no such exception.
+- A pair is a mismatch exactly when it's linked, and its kinds differ or no source gives its Latin name.
+  Any other pair's finding names a source that gives that name.
+- Exactly the pairs that have moved are reported so, and they're all linked.
 - An entry that's called missing, extra or unconvertible has no partner, is at the top or under a paired
   parent, and fits no unpaired entry. One that's not compared has a parent with no partner.
 - Two distinct names under one parent are in a collision exactly when they have, or ought to have, the
   same Latin spelling. A place has the spelling of its partner or of its first tie, and not of a near miss.
 - The report lists every problem, with its entries' ids and names. If it has none, then every entry is
-  paired, and has the name that the rules require.
+  paired with one of its kind, at the top or under its parent's partner, and has the name that the rules require.
 - A run that has printed its report exits with 0 if that has no problems, and otherwise with 1.
 
-The proofs take as given which script Unicode says a character has, which exceptions were read from the
-rules, and which Latin letters a table gives for a name. They'd hold of a table that spelled nothing.
+The proofs take as given which script Unicode says a character has, which exceptions and links were read
+from the rules, and which Latin letters a table gives for a name. They'd hold of a table that spelled nothing.
 They end at the report's contents, before it's turned into text or JSON.
 
 Only tested:
 - How the rules are read, and how a table spells a name, against a plain model on drawn tables.
 - Whether an unpaired entry is ambiguous, a near miss, or else missing or extra, against a plain model
-  on drawn registers. The proofs would let any be called ambiguous.
+  on drawn registers and links. The proofs would let any be called ambiguous.
 - That a look-alike, a half-converted name or one with copied Latin letters is a near miss, the last two on
   drawn tables with runs, apostrophes and silent letters, and that two entries are set side by side only once.
-- Unused exceptions, the findings' notes and order, the counts of each kind, and how the report is printed.
+- How many entries each one hides, against a plain model on drawn registers and links.
+- Unused exceptions and links, the findings' notes and order, the counts of each kind, and how the report
+  is printed.
 - That each register is read from its own server, that the walk asks for every page and stops at a
   repeated id, and that a failing server leads to the right report or none, on a simulated network.
 - Which failures are tried again, and the messages for an unreadable register.
 
-Two registers of over 200,000 entries each take about 3 seconds and 350 MB, with local servers.
+Two registers of over 200,000 entries each take 3 to 6 seconds and about 350 MB, with local servers.
+With 20,000 links they take about as long.
