@@ -110,6 +110,7 @@ fn run(options: Options) -> u8 {
   }
 
   (cyrillic, latin) = tasks.all(() => fetch(:cyrillic, servers.0), () => fetch(:latin, servers.1))
+  prove cyrillic.places[0].parent is none
 
   inputs = Inputs { cyrillic, latin, rules }
   outcome = Report(inputs, options.all)

@@ -237,11 +237,7 @@ proof fn bid_is_sound(
       or (tie == wanted and (c == at or before.of_latin.get(wanted.at) == c))
   }
 
-  prove every c, tie in after.tied_for {
-    if before.tied_for.has(c) and not has_namesake(inputs, slots, tie.at) {
-      after.crowded.has(tie) and after.is_contested(inputs, c, tie)
-    }
-  }
+  earlier_ties_stay_real(before, after, inputs, slots)
 
   // Each contested entry keeps its suitors, and a new one has the bidder.
   prove every l, _ in before.suitors {
@@ -292,6 +288,26 @@ proof fn bid_is_sound(
     prove before.is_contested(inputs, at, wanted)
     prove after.crowded.has(wanted)
     prove after.is_contested(inputs, at, wanted)
+  }
+}
+
+proof fn earlier_ties_stay_real(
+  before: Pairing,
+  after: Pairing,
+  inputs: Inputs,
+  slots: Map<Slot, Occupants>,
+) {
+  require before.are_ties_real(inputs, slots)
+  require every tie in before.crowded { after.crowded.has(tie) }
+  require every c, tie in before.tied_for { after.tied_for.get(c) == tie }
+  require every c, tie in before.tied_for {
+    if before.is_contested(inputs, c, tie) { after.is_contested(inputs, c, tie) }
+  }
+
+  claim every c, tie in after.tied_for {
+    if before.tied_for.has(c) and not has_namesake(inputs, slots, tie.at) {
+      after.crowded.has(tie) and after.is_contested(inputs, c, tie)
+    }
   }
 }
 
