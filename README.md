@@ -138,9 +138,10 @@ The pairing:
 - No entry has more than one partner, and partners are linked or else fit.
 - Entries that fit are paired if neither fits another by a source that's as good. An unpaired place
   that fits an unpaired name is always in a tie, with a namesake or an unpaired rival.
-- No tie is guessed. A partner has no namesake of its kind under its parent, and any other place that
-  fits it at least as well has a partner by a better source, or is tied by one for two or more Latin
-  namesakes. Counting whether such a tie has a namesake for every place in it is only tested.
+- No tie is guessed. A Latin entry that's paired by name has no unlinked namesake of its kind under its
+  parent, and any other place that fits it at least as well has a partner by a better source, or is tied by
+  one for two or more Latin namesakes. Counting whether such a tie has a namesake for every place in it is
+  only tested.
 - Where a place fits a Latin entry by its approved exception, no table pairs either of them.
 
 The alphabets:
