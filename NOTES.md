@@ -20,6 +20,9 @@ None.
 12. An approved link whose ids both exist always pairs those two entries.
 13. A link never makes a spelling right. A pair is correct only if its kinds agree, and its Latin name is
     exactly its approved exception's, or the current table's if it has none.
+14. With `--region`, each of the region's entries has an outcome, and every finding that's kept shows one
+    of them.
+15. A region's findings are those of a run of the whole country, even where a link leads out of the region.
 
 ## Other rules
 - Both registers use the same words for kinds of place.
@@ -61,6 +64,12 @@ None.
 - An entry whose link is unused counts as unlinked, so it's paired by name, or hidden by its parent.
 - A linked pair has moved if just one of its parents has a partner. A move has no note.
 - An entry's `hides` is the same in every finding that shows it, even if it's hidden itself.
+- A linked entry's partner in another region is shown, but isn't counted as one of the region's entries.
+  Both regions' reports have that pair.
+- If a link could change a region's findings, and one of its ids hasn't been seen, that id's register is
+  searched a level at a time, until the id turns up or nothing is left. Any Cyrillic top place's link
+  could, since its partner's name may make a collision.
+- With `--region`, a listing that isn't asked for can't make a register unreadable, even by repeating an id.
 - An unpaired Cyrillic entry is listed once for each Latin name that fits it, or that nearly does.
 - A Latin name is shown beside each place that it nearly fits, and no two entries are set side by
   side twice.
