@@ -60,6 +60,16 @@ pub fn Register.families(self) -> Map<Size?, List<Size>> {
   @positions().group_by(at => @places[at].parent)
 }
 
+// Returns these places, and everything below any of them.
+pub fn Register.with_all_below(self, roots: Set<Size>) -> Set<Size> {
+  var found = Set<Size>()
+  for at, place in @places {
+    if roots.has(at) or (place.parent is some(parent) and found.has(parent)) { found.add(at) }
+  }
+
+  found
+}
+
 // Counts, for each place, its children that are `hidden`, and all that those hide in turn.
 pub fn Register.count_hidden(self, hidden: Set<Size>) -> List<Int> {
   var counts = List.filled(@places.size, 0)

@@ -4,6 +4,7 @@ import unicode
 import ./alphabet
 import ./findings { Finding, Kind, find, registers_agree }
 import ./pairing { Inputs, pair }
+import ./region { Region }
 import ./register { Register }
 
 pub type Report {
@@ -59,20 +60,25 @@ spec fn are_shown(entries: [Entry], positions: [Size], source: Register) -> Bool
 }
 
 // Compares the registers. Every finding is counted, but only the problems are listed unless
-// `lists_all` is set.
-pub fn Report.new(inputs: Inputs, lists_all: Bool) -> Report {
+// `lists_all` is set. With a Cyrillic `top` place, there are only the findings of its region.
+pub fn Report.new(inputs: Inputs, lists_all: Bool, top: Size? = none) -> Report {
   spec listed = find(inputs).filter(finding => lists_all or finding.kind.is_problem)
   claim result.findings.size == listed.size
     and every i, item in result.findings { item.shows(listed[i], inputs) }
   claim result.problems == find(inputs).count(finding => finding.kind.is_problem)
   claim if result.problems == 0 { registers_agree(inputs, pair(inputs)) }
 
-  found = find(inputs)
+  var found = find(inputs)
+
+  // This comes first, since a finding that's kept may show an entry of another region.
   hides = Hides(inputs, found)
+  region = top.map(at => Region(inputs, found, at))
+  if region is some(own) { found.retain(finding => own.keeps(finding)) }
+
   Report {
     problems: found.count(finding => finding.kind.is_problem),
-    cyrillic_entries: inputs.cyrillic.places.size,
-    latin_entries: inputs.latin.places.size,
+    cyrillic_entries: region?.cyrillic.size else inputs.cyrillic.places.size,
+    latin_entries: region?.latin.size else inputs.latin.places.size,
     counts: Map.of(
       Kind.all,
       kind => (copy kind.name, found.count(finding => finding.kind == kind)),

@@ -74,3 +74,74 @@ fn expect_hides_as_modeled(inputs: Inputs) {
     }
   }
 }
+
+// Returns the report of the first Cyrillic place's region, with a line for each finding.
+fn first_region(inputs: Inputs) -> List<Text> {
+  report = Report(inputs, true, 0)
+  lines = report.findings.map(item => {
+    "{item.kind.name} {(item.cyrillic + item.latin).map(entry => entry.id).join(" ")}"
+  })
+
+  lines + ["{report.problems} in {report.cyrillic_entries} and {report.latin_entries}"]
+}
+
+test "a region has each Latin entry that's shown beside its top place" {
+  expect first_region(inputs_of("Абай, Шу", "Abai, >Mir, Şu, Abai, ABAI, >Aqsu, Astana")) == [
+    "near_miss c1 l5",
+    "ambiguous c1 l1 l4",
+    "not_compared l2",
+    "not_compared l6",
+    "2 in 1 and 5",
+  ]
+}
+
+test "a pair that a link takes out of the region is shown, and only its own side is counted" {
+  inputs = inputs_of("Абай, >Шу, >>Мир, Ақсу", "Abai, Aqsu, >Şu, >>Mir, >>Han", links: "c2-l3")
+  expect first_region(inputs)
+    == ["moved c2 l3", "correct c1 l1", "correct c2 l3", "correct c3 l4", "1 in 3 and 1"]
+}
+
+test "unused exceptions and links are no region's" {
+  expect first_region(inputs_of("Абай", "Abai", [samples.baikonur], "c1-l9"))
+    == ["correct c1 l1", "0 in 1 and 1"]
+}
+
+// The plain way: from the entry up.
+fn is_at_or_below(source: Register, id: Str, roots: [Text]) -> Bool {
+  place = source.places.first_where(place => place.id == id) else panic("it's in its register")
+  roots.has(place.id)
+    or (place.parent is some(parent) and is_at_or_below(source, source.places[parent].id, roots))
+}
+
+test "a region's report is cut from the country's as a plain model says" (
+  world: World,
+  links: DrawnLinks,
+) {
+  inputs = world.inputs(links)
+  whole = Report(inputs, true).findings
+  for top, place in inputs.cyrillic.places {
+    if place.parent is not none { continue }
+
+    beside = whole
+      .filter(item => item.cyrillic.any(entry => entry.id == place.id))
+      .flat_map(item => item.latin.map(entry => entry.id))
+    cyrillic = inputs.cyrillic.places
+      .map(each => each.id)
+      .filter(id => is_at_or_below(inputs.cyrillic, id, [place.id]))
+    latin = inputs.latin.places
+      .map(each => each.id)
+      .filter(id => is_at_or_below(inputs.latin, id, beside))
+    kept = whole.filter(item => {
+      item.cyrillic.any(entry => cyrillic.has(entry.id))
+        or item.latin.any(entry => latin.has(entry.id))
+    })
+
+    report = Report(inputs, true, top)
+    expect report.findings == kept
+    expect (report.cyrillic_entries, report.latin_entries) == (cyrillic.size, latin.size)
+    expect report.problems == kept.count(item => item.kind.is_problem)
+    for kind in Kind.all {
+      expect report.counts.get(kind.name) == kept.count(item => item.kind == kind)
+    }
+  }
+}
