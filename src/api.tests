@@ -134,3 +134,35 @@ test "no page counts if it has an error of any type, however little that says" {
   expect refusal_of(web.reply(200, body), at)
     == if value == "null" { none } else { "the server reports an error: {value.trim_chars("\"")}" }
 }
+
+fn one_place(id: Str, kind: Str) -> Text {
+  json.object().put("id", id).put("name", "Шу").put("kind", kind).finish()
+}
+
+// Reads the top places, and then each round's listings.
+fn read_in_rounds(bodies: List<Text>, rounds: [List<Size?>]) -> Excerpt {
+  var http = answering(bodies)
+  with Http = edit http {
+    server = Server("https://register.example/v1", none)
+    var known = server.read_more(Excerpt.empty(), [none])
+    for parents in rounds { known = server.read_more(known, parents) }
+    known
+  }
+}
+
+test "an excerpt is in the order of a whole walk, and knows which listings it lacks" {
+  top = page_of(["a", "b", "c"].map(id => one_place(id, "region")).join(","))
+  under = [one_place("b1", "village"), one_place("b2", street), one_place("a1", "village")]
+  known = read_in_rounds([top] + under.map(item => page_of(item)), [[1], [], [3], [0]])
+  expect known.found.places.map(place => place.id).join(" ") == "a b c a1 b1 b2"
+  expect known.found.places[5].parent == 4
+  expect known.unread.keys() == [2, 3]
+}
+
+test "an excerpt is refused if two of its listings have the same id" {
+  top = page_of(["a", "b"].map(id => one_place(id, "region")).join(","))
+  rounds = each<List<List<Size?>>>([[0, 1]], [[0], [1]])
+  expect read_in_rounds([top, page_of(mir), page_of(mir)], rounds) fails Unreadable {
+    message: "the id 2 is listed twice",
+  }
+}
