@@ -6,6 +6,10 @@ pub table Alphabet | title: Str {
   latin            | "Latin"
 }
 
+pub fn Alphabet.other(self) -> Alphabet {
+  if self is :cyrillic { :latin } else { :cyrillic }
+}
+
 // Digits, spaces, punctuation and combining accents are at home in either alphabet.
 pub fn is_neutral(c: Char) -> Bool { unicode.script(c) is :common | :inherited }
 

@@ -1,5 +1,5 @@
 // Finds names that a reader would take for the same. This only puts two unpaired entries side by
-// side in the report. It must never be used to pair them.
+// side in the report, and says what a region's run has to read. It must never be used to pair them.
 import unicode
 import ./alphabet { Alphabet }
 import ./register { Place }
