@@ -102,9 +102,32 @@ test "a link that takes away a rival's spelling is followed" {
   expect listings_for(inputs) == "c1 c2 c3 l1"
 }
 
+test "so is one that sends a rival to the entry that the top place nearly fits" {
+  inputs = inputs_of("КАРА, Қара, Абай, >Ақсу", "Kara, Qara", links: "c4-l2")
+  expect listings_for(inputs) == "c1 c2 c3 l1"
+  expect Report(inputs, false, 0).as_text().starts_with("missing")
+}
+
+test "so is one that leaves another place a spelling of the top place's" {
+  (top, partner) = each(("Кара", "Astana"), ("Мир", "Kara"))
+  inputs = inputs_of("{top}, Қара, Абай, >Ақсу", "{partner}, Qara, Kara", links: "c1-l1 c4-l2")
+  expect listings_for(inputs) == "c1 c2 c3 l1"
+  expect Report(inputs, false, 0).as_text().contains("each becomes Kara")
+}
+
 test "whether a pair has moved may depend on a parent in another region" {
   inputs = inputs_of("Абай, >Шу, Ақсу, >Қапал", "Aqsu, >Qapal, >>Şu:village", links: "c2-l3")
   expect listings_for(inputs) == "c1 c2 c3 l1 l2"
+  expect Report(inputs, false, 0).as_text().contains("moved")
+}
+
+test "that parent is paired from the top down" {
+  inputs = inputs_of(
+    "Абай, >Шу, Ақсу, >Қапал, >>Хан:village",
+    "Aqsu, >Qapal, >>Han:village, >>>Şu:village",
+    links: "c2-l4",
+  )
+  expect listings_for(inputs) == "c1 c2 c3 c4 l1 l2 l3"
   expect Report(inputs, false, 0).as_text().contains("moved")
 }
 
