@@ -1,4 +1,4 @@
-// place-names RULES
+// place-names RULES [--region ID]
 //
 // Reads the rules and both registers, and prints the report. CYRILLIC_URL and LATIN_URL say where
 // the registers are, and CYRILLIC_TOKEN and LATIN_TOKEN are their tokens, if they need any.
@@ -10,21 +10,23 @@ import system
 import tasks
 import web
 import ./alphabet { Alphabet }
-import ./api { Server }
+import ./api { Excerpt, Server }
 
 import ./pairing { Inputs }
 import ./register { Register }
 import ./report { Report }
 import ./rulebook { Rulebook }
+import ./survey { Listings, next_listings }
 
 // Pairs the Cyrillic place register at CYRILLIC_URL with the Latin one at LATIN_URL.
 data Options {
   rules: cli.File,  // the ministry's conversion tables and exceptions, in JSON
   all: Bool,        // also list the correct pairs, and the entries that weren't compared
   json: Bool,       // print the report as JSON
+  region: Text?,    // check only the region of the Cyrillic top place with this id
 }
 
-Options is cli.Cli { rules as "RULES" }
+Options is cli.Cli { rules as "RULES", region as "--region ID" }
 
 table Trouble         | exit_code: u8 {
   bad_setup           | 2
@@ -71,6 +73,36 @@ fn fetch(side: Alphabet, server: Server) -> Register {
   found
 }
 
+fn fetch_more(side: Alphabet, server: Server, known: Excerpt, parents: [Size?]) -> Excerpt {
+  more = server.read_more(known, parents) catch e { fail unreadable(side, e.message) }
+  if side is :cyrillic and more.found.places.is_empty() { fail unreadable(side, "it's empty") }
+  more
+}
+
+// Reads all that the region's findings depend on. Returns that, and its top place's position.
+fn fetch_region(servers: (Server, Server), rules: Rulebook, id: Str) -> (Inputs, Size) {
+  var cyrillic = Excerpt.empty(), latin = Excerpt.empty()
+  var parents: (List<Size?>, List<Size?>) = ([none], [none])
+  loop {
+    (cyrillic, latin) = tasks.all(
+      () => fetch_more(:cyrillic, servers.0, cyrillic, parents.0),
+      () => fetch_more(:latin, servers.1, latin, parents.1),
+    )
+    top = cyrillic.found.places.find_where(place => place.parent is none and place.id == id)
+      else fail Failure {
+        trouble: :bad_setup,
+        message: "no Cyrillic top place has the id \"{id}\"",
+      }
+
+    inputs = Inputs { cyrillic: cyrillic.found, latin: latin.found, rules }
+    unread = Listings { cyrillic: copy cyrillic.unread, latin: copy latin.unread }
+    next = next_listings(inputs, top, unread)
+    if next.is_empty() { return (inputs, top) }
+
+    parents = (next.cyrillic.map(at => some(at)), next.latin.map(at => some(at)))
+  }
+}
+
 fn unreadable(side: Alphabet, reason: Str) -> Failure {
   Failure {
     trouble: :unreadable_register,
@@ -109,11 +141,16 @@ fn run(options: Options) -> u8 {
     fail Failure { trouble: :bad_setup, message: "{e}" }
   }
 
-  (cyrillic, latin) = tasks.all(() => fetch(:cyrillic, servers.0), () => fetch(:latin, servers.1))
-  prove cyrillic.places[0].parent is none
+  outcome = if options.region is some(id) {
+    (inputs, top) = fetch_region(servers, rules, id)
+    Report(inputs, options.all, top)
+  } else {
+    (cyrillic, latin) = tasks.all(() => fetch(:cyrillic, servers.0), () => fetch(:latin, servers.1))
+    prove cyrillic.places[0].parent is none
 
-  inputs = Inputs { cyrillic, latin, rules }
-  outcome = Report(inputs, options.all)
+    Report(Inputs { cyrillic, latin, rules }, options.all)
+  }
+
   io.write_stdout(if options.json { outcome.as_json() } else { outcome.as_text() }) catch e {
     fail Failure { trouble: :lost_output, message: "the report is incomplete: {e}" }
   }

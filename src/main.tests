@@ -4,12 +4,17 @@ import server/scenarios {
   Behavior, CommandResult, FakeResponse, PeerRequest, Peers, peer_address, run_command, set_peer,
   set_peer_behavior, start_command, write_file,
 }
-import ./samples { register_of, rules_text }
+import ./samples { baikonur, register_of, rules_text }
 
 with scenarios
 
-// `bodies` has what to send in place of the true listing, by the parent's id.
-shared type Registers { cyrillic: Register, latin: Register, bodies: Map<Text, Text> = Map() }
+shared type Registers {
+  cyrillic: Register,
+  latin: Register,
+  bodies: Map<Text, Text> = Map(),  // what to send in place of the true listing, by the parent's id
+  lost: Text? = none,  // the id whose listing has status 404
+  asked: List<Text> = [],  // each listing that was begun, by the parent's id or the register's name
+}
 
 fn registers(cyrillic: Str, latin: Str) -> Registers {
   Registers { cyrillic: register_of("c", cyrillic), latin: register_of("l", latin) }
@@ -22,6 +27,10 @@ Registers is Peers {
     // Nothing is ever written, and neither server sees the other's token.
     expect request.route == ["GET", "places"]
     expect request.header("authorization") == "Bearer {request.peer}-placeholder"
+    listing: Text = request.query.get("parent") else request.peer
+    if not request.query.has("page") { @asked.push(listing) }
+    if listing == @lost { return FakeResponse { status: 404 } }
+
     if request.query.get("parent") is some(id) and @bodies.get(id) is some(body) {
       return FakeResponse { body }
     }
@@ -367,5 +376,233 @@ test "a report that can't be written ends the run with 4" {
     process = start_command("rules.json")
     process.close_output()
     expect process.wait_for_exit(1m) == 4
+  })
+}
+
+// Each row is an id, the parent's id or nothing, a kind and a name.
+fn register_from(rows: [(Str, Str, Str, Str)]) -> Register {
+  var built = Register()
+  for (id, parent, kind, name) in rows {
+    built.add(register.Place { id, name, kind, parent: built.position_of(parent) })
+  }
+
+  built
+}
+
+fn two_regions(first: Str = "Almaty", more: [(Str, Str, Str, Str)] = []) -> Registers {
+  Registers {
+    cyrillic: register_from([
+      ("c1", "", "region", "Алматы"),
+      ("c2", "", "region", "Жетісу"),
+      ("c3", "c1", "village", "Шу"),
+      ("c4", "c3", "street", "Абай"),
+      ("c5", "c2", "village", "Қапал"),
+    ]),
+    latin: register_from(
+      [
+        ("l1", "", "region", first),
+        ("l2", "", "region", "Jetısu"),
+        ("l3", "l1", "village", "Shý"),
+        ("l4", "l3", "street", "Abai"),
+        ("l5", "l2", "village", "Qapal"),
+      ] + more
+    ),
+  }
+}
+
+fn Registers.lose(edit self, listing: Str) { @lost = listing }
+
+// Returns the listings that were asked for since the last call.
+fn Registers.take_asked(edit self) -> Text { replace(edit @asked, []).sorted().join(" ") }
+
+const almaty_listings = "c1 c3 cyrillic l1 l3 latin"
+
+const almaty_report = """
+  outdated
+    Cyrillic: Алматы / Шу (village c3)
+    Latin: Almaty / Shý (village l3)
+    explained by: table 2018
+    expected: Şu
+
+  1 problem in 3 Cyrillic and 3 Latin entries
+    outdated: 1
+    correct: 2
+
+  """
+
+test "each region gets its own report, from its own listings" with Peers = two_regions() {
+  with_tool(() => {
+    expect run_command("rules.json --region c1")
+      == CommandResult { exit_code: 1, stdout: almaty_report }
+    expect Peers.take_asked() == almaty_listings
+
+    expect run_command("rules.json --region c2")
+      == CommandResult { stdout: "0 problems in 2 Cyrillic and 2 Latin entries\n  correct: 2\n" }
+    expect Peers.take_asked() == "c2 c5 cyrillic l2 l5 latin"
+  })
+}
+
+test "a region has the extras below it, and not those at the top"
+    with Peers =
+      two_regions(more: [("l6", "l2", "village", "Aqsu"), ("l7", "", "region", "Astana")]) {
+  with_tool(() => {
+    ended = run_command("rules.json --region c2 --json")
+    printed = json.parse(ended.stdout)
+    expect ended.exit_code == 1
+    expect ["problems", "cyrillic_entries", "latin_entries"].map(key => printed.at(key).int())
+      == [1, 2, 3]
+    expect printed.at("findings").json()
+      == `[{"kind":"extra","cyrillic":[],`
+        + `"latin":[{"id":"l6","kind":"village","path":["Jetısu","Aqsu"],"hides":0}],`
+        + `"notes":[]}]`
+  })
+}
+
+test "a mistyped region has the Latin entries that it nearly fits"
+    with Peers = two_regions("\u{410}lmaty") {
+  expected = """
+    near miss
+      Cyrillic: Алматы (region c1), hides 2
+      Latin: \u{410}lmaty (region l1), hides 2
+      expected: Almaty
+
+    mixed alphabets
+      Latin: \u{410}lmaty (region l1), hides 2
+      character 1 is cyrillic А (U+0410)
+
+    not compared
+      Latin: \u{410}lmaty / Shý (village l3), hides 1
+
+    not compared
+      Latin: \u{410}lmaty / Shý / Abai (street l4)
+
+    not compared
+      Cyrillic: Алматы / Шу (village c3), hides 1
+
+    not compared
+      Cyrillic: Алматы / Шу / Абай (street c4)
+
+    2 problems in 3 Cyrillic and 3 Latin entries
+      near miss: 1
+      mixed alphabets: 1
+      not compared: 4
+
+    """
+  with_tool(() => {
+    expect run_command("rules.json --region c1 --all")
+      == CommandResult { exit_code: 1, stdout: expected }
+  })
+}
+
+test "a renamed region has no Latin entries until it's linked" with Peers = two_regions("Astana") {
+  unlinked = """
+    missing
+      Cyrillic: Алматы (region c1), hides 2
+      expected: Almaty
+
+    1 problem in 3 Cyrillic and 0 Latin entries
+      missing: 1
+      not compared: 2
+
+    """
+  with_tool(() => {
+    write_file("x", rules_text([baikonur]))
+    expect run_command("x --region c1") == CommandResult { exit_code: 1, stdout: unlinked }
+    expect Peers.take_asked() == "c1 c3 cyrillic latin"
+
+    write_file("x", rules_text([baikonur], "c1-l1 c8-l8"))
+    ended = run_command("x --region c1")
+    expect ended.exit_code == 1
+      and ended.stdout.ends_with(
+        "\n2 problems in 3 Cyrillic and 3 Latin entries\n  mismatch: 1\n  outdated: 1\n  correct: 1\n"
+      )
+    expect Peers.take_asked() == almaty_listings
+    expect run_command("x").stdout.contains("\n4 problems in 5 Cyrillic and 5 Latin entries\n")
+  })
+}
+
+test "a listing that fails stops just the regions that need it" with Peers = two_regions() {
+  with_tool(() => {
+    Peers.lose("l5")
+    expect run_command("rules.json --region c1")
+      == CommandResult { exit_code: 1, stdout: almaty_report }
+    expect Peers.take_asked() == almaty_listings
+
+    ended = run_command("rules.json --region c2")
+    expect ended.exit_code == 3 and ended.stdout.is_empty()
+    expect ended.stderr.contains("can't read the Latin register: the places under l5")
+
+    // The Latin entry that this links to might be in that listing.
+    write_file("x", rules_text([], "c4-l9"))
+    ended_too = run_command("x --region c1")
+    expect ended_too.exit_code == 3 and ended_too.stdout.is_empty()
+  })
+}
+
+test "an id that's no Cyrillic top place's ends the run with 2" with Peers = two_regions() {
+  with_tool(() => {
+    id = each("c3", "l1", "C1")
+    expect run_command("rules.json --region {id}") == CommandResult {
+      exit_code: 2,
+      stderr: "place-names: no Cyrillic top place has the id \"{id}\"\n",
+    }
+
+    expect Peers.take_asked() == "cyrillic latin"
+  })
+}
+
+test "an unreadable or empty register comes before an unknown region" {
+  with_tool(() => {
+    Peers.serve("", "Abai")
+    expect run_command("rules.json --region c9") == CommandResult {
+      exit_code: 3,
+      stderr: "place-names: can't read the Cyrillic register: it's empty\n",
+    }
+
+    Peers.serve("Абай", "Abai")
+    Peers.lose(each("cyrillic", "latin"))
+    ended = run_command("rules.json --region c9")
+    expect ended.exit_code == 3 and ended.stdout.is_empty()
+  })
+}
+
+test "a finding is whole, even if it shows another region's place"
+    with Peers = registers("Хан, Һан, >Шу", "") {
+  expected = """
+    missing
+      Cyrillic: Хан (region c1)
+      expected: Han
+
+    collision
+      Cyrillic: Хан (region c1)
+      Cyrillic: Һан (region c2), hides 1
+      each becomes Han
+
+    2 problems in 1 Cyrillic and 0 Latin entries
+      missing: 1
+      collision: 1
+
+    """
+  with_tool(() => {
+    expect run_command("rules.json --region c1") == CommandResult { exit_code: 1, stdout: expected }
+  })
+}
+
+test "a street at the top is a region too"
+    with Peers = registers("Мир:street, Шу", "Şu, Mir:street") {
+  with_tool(() => {
+    expect run_command("rules.json --region c1")
+      == CommandResult { stdout: "0 problems in 1 Cyrillic and 1 Latin entries\n  correct: 1\n" }
+    expect Peers.take_asked() == "cyrillic latin"
+  })
+}
+
+test "whatever goes wrong with a region's calls, its report is right or there's none"
+    with Peers = two_regions() {
+  with_tool(() => {
+    set_peer(each("cyrillic", "latin"), :flaky(50))
+    ended = simulate(only: [], () => run_command("rules.json --region c1"))
+    expect (ended.exit_code, ended.stdout) == (1, almaty_report)
+      or (ended.exit_code, ended.stdout) == (3, "")
   })
 }
