@@ -18,28 +18,32 @@ import serve
 PORT = int(os.environ["PORT"])
 
 
-def run_program(port, rules=EXAMPLE / "rules.json"):
+def run_program(port, rules=EXAMPLE / "rules.json", options=()):
     url = f"http://127.0.0.1:{port}"
     return subprocess.run(
-        [os.environ["PROGRAM"], rules, "--json", "--all"],
+        [os.environ["PROGRAM"], rules, "--json", "--all", *options],
         env={**os.environ, "CYRILLIC_URL": f"{url}/cyrillic", "LATIN_URL": f"{url}/latin"},
         capture_output=True,
         timeout=120,
     )
 
 
-def run_with_links(port, links):
+def run_with_links(port, links, options=()):
     rules = json.loads((EXAMPLE / "rules.json").read_bytes())
     rules["links"] = [{"cyrillic_id": c, "latin_id": l, "approved": True} for c, l in links]
     with tempfile.NamedTemporaryFile("w") as file:
         json.dump(rules, file)
         file.flush()
-        return run_program(port, file.name)
+        return run_program(port, file.name, options)
 
 
 def expect_counts(port, cyrillic, latin, links=(), **expected):
     serve.start(port, cyrillic, latin)
     run = run_with_links(port, links) if links else run_program(port)
+    return findings_of(run, **expected)
+
+
+def findings_of(run, **expected):
     assert run.returncode == 1, (run.returncode, run.stderr)
     report = json.loads(run.stdout)
     counts = {kind: count for kind, count in report["counts"].items() if count}
@@ -180,11 +184,12 @@ def test_compressed_pages():
     assert run.returncode == 0, (run.returncode, run.stderr)
 
 
-test_example()
-test_example_link()
-test_country()
-test_linked_country()
-test_crowded_parent()
-test_half_converted_crowd()
-test_copied_crowd()
-test_compressed_pages()
+if __name__ == "__main__":
+    test_example()
+    test_example_link()
+    test_country()
+    test_linked_country()
+    test_crowded_parent()
+    test_half_converted_crowd()
+    test_copied_crowd()
+    test_compressed_pages()
