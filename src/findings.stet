@@ -128,7 +128,7 @@ spec fn collide(inputs: Inputs, pairs: Pairing, a: Size, b: Size) -> Bool {
   }
 }
 
-spec fn is_cut_off(latin: Place, pairs: Pairing) -> Bool {
+pub spec fn is_cut_off(latin: Place, pairs: Pairing) -> Bool {
   latin.parent is some(parent) and not pairs.of_latin.has(parent)
 }
 
@@ -162,19 +162,24 @@ pub spec fn covers_all(findings: [Finding], inputs: Inputs) -> Bool {
     }
 }
 
-// Whether each place has a partner of its kind, where it belongs and with the name that the rules
-// require, and no Latin entry is left. A link excuses none of this.
-pub spec fn registers_agree(inputs: Inputs, pairs: Pairing) -> Bool {
-  (every c, place in inputs.cyrillic.places {
-    pairs.of_cyrillic.get(c) is some(partner)
-      and inputs.latin.places.get(partner.at) is some(latin)
-      and place.kind == latin.kind
-      and parents_agree(place, latin, pairs)
-      and inputs.rules.required(place) == latin.name
-  }) and every l, _ in inputs.latin.places { pairs.of_latin.has(l) }
+// Whether the place has a partner of its kind, where it belongs and with the name that the rules
+// require. A link excuses none of this.
+pub spec fn is_right(inputs: Inputs, pairs: Pairing, c: Size) -> Bool {
+  inputs.cyrillic.places.get(c) is some(place)
+    and pairs.of_cyrillic.get(c) is some(partner)
+    and inputs.latin.places.get(partner.at) is some(latin)
+    and place.kind == latin.kind
+    and parents_agree(place, latin, pairs)
+    and inputs.rules.required(place) == latin.name
 }
 
-spec fn has_every_move(findings: [Finding], inputs: Inputs, pairs: Pairing) -> Bool {
+// Whether each place is right, and no Latin entry is left.
+pub spec fn registers_agree(inputs: Inputs, pairs: Pairing) -> Bool {
+  (every c, _ in inputs.cyrillic.places { is_right(inputs, pairs, c) })
+    and every l, _ in inputs.latin.places { pairs.of_latin.has(l) }
+}
+
+pub spec fn has_every_move(findings: [Finding], inputs: Inputs, pairs: Pairing) -> Bool {
   every c, partner in pairs.of_cyrillic {
     if inputs.cyrillic.places.get(c) is some(place)
         and inputs.latin.places.get(partner.at) is some(latin)

@@ -74,6 +74,10 @@ fn fetch(side: Alphabet, server: Server) -> Register {
 }
 
 fn fetch_more(side: Alphabet, server: Server, known: Excerpt, parents: [Size?]) -> Excerpt {
+  claim if succeeds {
+    any Server.read_more(_, _, _) returned part { identical(part, result) }
+  }
+
   more = server.read_more(known, parents) catch e { fail unreadable(side, e.message) }
   if side is :cyrillic and more.found.places.is_empty() { fail unreadable(side, "it's empty") }
   more
@@ -81,6 +85,30 @@ fn fetch_more(side: Alphabet, server: Server, known: Excerpt, parents: [Size?]) 
 
 // Reads all that the region's findings depend on. Returns that, and its top place's position.
 fn fetch_region(servers: (Server, Server), rules: Rulebook, id: Str) -> (Inputs, Size) {
+  claim if succeeds { Server.read_more never failed }
+  claim if succeeds {
+    result.0.cyrillic.places.get(result.1) is some(place)
+      and place.parent is none
+      and place.id == id
+  }
+
+  // Each excerpt is on the side it was read for, and nothing more is needed of either.
+  claim if succeeds {
+    any next_listings(inputs, top, unread) returned next {
+      next.is_empty()
+        and identical(inputs, result.0)
+        and top == result.1
+        and (any fetch_more(side, _, _, _) returned part {
+          side is :cyrillic
+            and identical(part.found, inputs.cyrillic)
+            and part.unread == unread.cyrillic
+        })
+        and any fetch_more(side, _, _, _) returned part {
+          side is :latin and identical(part.found, inputs.latin) and part.unread == unread.latin
+        }
+    }
+  }
+
   var cyrillic = Excerpt.empty(), latin = Excerpt.empty()
   var parents: (List<Size?>, List<Size?>) = ([none], [none])
   loop {
@@ -113,9 +141,23 @@ fn unreadable(side: Alphabet, reason: Str) -> Failure {
 // Returns the exit code.
 fn run(options: Options) -> u8 {
   // The registers are compared only if both were read, and each is on the side it was read for.
-  claim before Report.new(inputs, _) {
-    (any fetch(side, _) returned whole { side is :cyrillic and identical(whole, inputs.cyrillic) })
-      and any fetch(side, _) returned whole { side is :latin and identical(whole, inputs.latin) }
+  claim before Report.new(inputs, _, top) {
+    if options.region is none {
+      top is none
+        and (any fetch(side, _) returned whole {
+          side is :cyrillic and identical(whole, inputs.cyrillic)
+        })
+        and any fetch(side, _) returned whole { side is :latin and identical(whole, inputs.latin) }
+    }
+  }
+
+  // A region's report is of the place that was asked for, and of what was read for it.
+  claim before Report.new(inputs, _, top) {
+    if options.region is some(asked) {
+      any fetch_region(_, _, id) returned part {
+        id == asked and identical(part.0, inputs) and top == part.1
+      }
+    }
   }
 
   // No report passes the move, or calls an entry extra, without a place to check it against.

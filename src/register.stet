@@ -60,10 +60,23 @@ pub fn Register.families(self) -> Map<Size?, List<Size>> {
   @positions().group_by(at => @places[at].parent)
 }
 
+// Whether this place's parent is one of those.
+pub spec fn Register.is_under(self, at: Size, parents: Set<Size>) -> Bool {
+  @places.get(at) is some(place) and place.parent is some(parent) and parents.has(parent)
+}
+
 // Returns these places, and everything below any of them.
 pub fn Register.with_all_below(self, roots: Set<Size>) -> Set<Size> {
+  claim every at: Size {
+    result.has(at) == (roots.has(at) and at < @places.size or @is_under(at, result))
+  }
+
   var found = Set<Size>()
   for at, place in @places {
+    invariant every done: Size {
+      found.has(done) == (done < at and (roots.has(done) or @is_under(done, found)))
+    }
+
     if roots.has(at) or (place.parent is some(parent) and found.has(parent)) { found.add(at) }
   }
 

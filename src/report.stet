@@ -62,18 +62,24 @@ spec fn are_shown(entries: [Entry], positions: [Size], source: Register) -> Bool
 // Compares the registers. Every finding is counted, but only the problems are listed unless
 // `lists_all` is set. With a Cyrillic `top` place, there are only the findings of its region.
 pub fn Report.new(inputs: Inputs, lists_all: Bool, top: Size? = none) -> Report {
-  spec listed = find(inputs).filter(finding => lists_all or finding.kind.is_problem)
+  spec whole = find(inputs)
+  spec kept = if top is some(at) { Region(inputs, whole, at).select(whole) } else { whole }
+  spec listed = kept.filter(finding => lists_all or finding.kind.is_problem)
   claim result.findings.size == listed.size
     and every i, item in result.findings { item.shows(listed[i], inputs) }
-  claim result.problems == find(inputs).count(finding => finding.kind.is_problem)
-  claim if result.problems == 0 { registers_agree(inputs, pair(inputs)) }
+  claim result.problems == kept.count(finding => finding.kind.is_problem)
+  claim if top is none and result.problems == 0 { registers_agree(inputs, pair(inputs)) }
+  claim if top is some(at) {
+    result.cyrillic_entries == Region(inputs, whole, at).cyrillic.size
+      and result.latin_entries == Region(inputs, whole, at).latin.size
+  }
 
   var found = find(inputs)
 
   // This comes first, since a finding that's kept may show an entry of another region.
   hides = Hides(inputs, found)
   region = top.map(at => Region(inputs, found, at))
-  if region is some(own) { found.retain(finding => own.keeps(finding)) }
+  if region is some(own) { found = own.select(found) }
 
   Report {
     problems: found.count(finding => finding.kind.is_problem),

@@ -17,36 +17,107 @@ pub data Listings { cyrillic: Set<Size>, latin: Set<Size> }
 pub fn Listings.is_empty(self) -> Bool { @cyrillic.is_empty() and @latin.is_empty() }
 
 fn Listings.only(self, is_wanted: fn(Entry) -> Bool) -> Listings {
+  claim every at in @cyrillic {
+    result.cyrillic.has(at) == is_wanted(Entry { side: :cyrillic, at })
+  }
+
+  claim every at in @latin {
+    result.latin.has(at) == is_wanted(Entry { side: :latin, at })
+  }
+
   Listings {
     cyrillic: Set.of(@cyrillic.keys().filter(at => is_wanted(Entry { side: :cyrillic, at }))),
     latin: Set.of(@latin.keys().filter(at => is_wanted(Entry { side: :latin, at }))),
   }
 }
 
+// Whether the entry's listing has been read, and no unread one could have an entry that it's linked
+// to.
+spec fn Entry.is_read_whole(self, inputs: Inputs, unread: Listings) -> Bool {
+  match @side {
+    :cyrillic => not unread.cyrillic.has(@at) and (unread.latin.is_empty() or @knows_link(inputs))
+    :latin => not unread.latin.has(@at) and (unread.cyrillic.is_empty() or @knows_link(inputs))
+  }
+}
+
+// Whether the entry has no approved link, or that link's other id has been seen.
+spec fn Entry.knows_link(self, inputs: Inputs) -> Bool {
+  match @side {
+    :cyrillic => inputs.cyrillic.places.get(@at) is some(place)
+      and if inputs.rules.links.of_cyrillic.get(place.id) is some(id) { inputs.latin.has_id(id) }
+    :latin => inputs.latin.places.get(@at) is some(place)
+      and if inputs.rules.links.of_latin.get(place.id) is some(id) { inputs.cyrillic.has_id(id) }
+  }
+}
+
 // `inputs` has both top listings, and lacks the `unread` ones. Returns those to read next, which
 // are none once the findings of the Cyrillic place `top`'s region can no longer change.
 pub fn next_listings(inputs: Inputs, top: Size, unread: Listings) -> Listings {
+  // No entry of the region goes unread, and no link of one is taken for unused too soon.
+  claim if result.is_empty() and not unread.is_empty() {
+    every entry: Entry {
+      if entry.is_in(Region(inputs, find(inputs), top)) { entry.is_read_whole(inputs, unread) }
+    }
+  }
+
   if unread.is_empty() { return unread }
 
   found = find(inputs)
   region = Region(inputs, found, top)
   survey = Survey { inputs, pairs: pair(inputs) }
-  shown = survey.shown_or_hidden(found.filter(finding => region.keeps(finding)))
+  kept = region.select(found)
+  prove region.is_covered_by(kept)
+  shown = survey.shown_or_hidden(kept)
+  prove every entry: Entry {
+    if entry.is_in(region) { shown.has(entry) }
+  }
+
   judged =
     survey.with_parents(shown.keys() + survey.far_parents(region) + survey.may_collide_with(top))
-  compared = Set.of(judged.keys().filter_map(entry => survey.counterpart_listing(entry)))
-  needed = unread.only(entry => {
-    entry.is_in(region)
-      or compared.has(entry)
-      or (shown.has(entry) and survey.partner(entry) is none)
-  })
+  prove every entry in shown { judged.has(entry) }
 
   // These come before any search, since they may have the ids that it would look for.
-  if not needed.is_empty() { return needed }
+  needed = survey.needed(region, shown, judged, unread)
+  if needed.is_empty() { survey.search(judged, unread) } else { needed }
+}
 
-  loose = survey.with_rivals(judged).keys().filter(entry => survey.has_loose_link(entry))
-  searched = Set.of(loose.map(entry => entry.side.other()))
-  unread.only(entry => searched.has(entry.side))
+// Returns the listings under the region's entries, and those that say what the `shown` ones hide or
+// who the `judged` ones' partners are.
+fn Survey.needed(
+  self,
+  region: Region,
+  shown: Set<Entry>,
+  judged: Set<Entry>,
+  unread: Listings,
+) -> Listings {
+  claim if result.is_empty() {
+    every c in region.cyrillic { not unread.cyrillic.has(c) }
+  }
+
+  claim if result.is_empty() {
+    every l in region.latin { not unread.latin.has(l) }
+  }
+
+  compared = Set.of(judged.keys().filter_map(entry => @counterpart_listing(entry)))
+  unread.only(entry => {
+    entry.is_in(region) or compared.has(entry) or (shown.has(entry) and @partner(entry) is none)
+  })
+}
+
+// Returns the next level of each register that may have the other id of a loose link that matters.
+fn Survey.search(self, judged: Set<Entry>, unread: Listings) -> Listings {
+  claim every entry in judged {
+    if result.is_empty() and not entry.knows_link(@inputs) {
+      if entry.side is :cyrillic { unread.latin.is_empty() } else { unread.cyrillic.is_empty() }
+    }
+  }
+
+  loose = @with_rivals(judged).keys().filter(entry => @has_loose_link(entry))
+  prove every entry in judged { entry.knows_link(@inputs) or loose.has(entry) }
+  Listings {
+    cyrillic: if loose.any(entry => entry.side is :latin) { unread.cyrillic } else { Set() },
+    latin: if loose.any(entry => entry.side is :cyrillic) { unread.latin } else { Set() },
+  }
 }
 
 data Entry { side: Alphabet, at: Size }
@@ -88,6 +159,8 @@ fn Survey.is_linked(self, entry: Entry) -> Bool {
 }
 
 fn Survey.has_loose_link(self, entry: Entry) -> Bool {
+  claim result or entry.knows_link(@inputs)
+
   not @is_linked(entry) and match entry.side {
     :cyrillic => @inputs.rules.links.of_cyrillic.has(@place(entry).id)
     :latin => @inputs.rules.links.of_latin.has(@place(entry).id)
@@ -103,15 +176,26 @@ fn Survey.counterpart_listing(self, entry: Entry) -> Entry? {
   if @is_linked(entry) { none } else { @partner(try @parent(entry)) }
 }
 
+spec fn is_among(finding: Finding, entries: Set<Entry>) -> Bool {
+  (every at in finding.cyrillic { entries.has(Entry { side: :cyrillic, at }) })
+    and every at in finding.latin { entries.has(Entry { side: :latin, at }) }
+}
+
 // Returns the entries that these findings show, and those that decide how many they hide.
 fn Survey.shown_or_hidden(self, kept: [Finding]) -> Set<Entry> {
+  claim every finding in kept { is_among(finding, result) }
+
   var shown = Set<Entry>()
-  for finding in kept {
+  for done, finding in kept {
+    invariant every earlier in kept[..done] { is_among(earlier, shown) }
+
     shown.extend(finding.cyrillic.map(at => Entry { side: :cyrillic, at }))
     shown.extend(finding.latin.map(at => Entry { side: :latin, at }))
   }
 
   for entry in @entries() {
+    invariant every finding in kept { is_among(finding, shown) }
+
     if @parent(entry) is some(parent) and shown.has(parent) and @partner(parent) is none {
       shown.add(entry)
     }
@@ -143,6 +227,8 @@ fn Survey.may_collide_with(self, top: Size) -> List<Entry> {
 
 // Adds the parent of each unlinked entry, and so on up.
 fn Survey.with_parents(self, entries: [Entry]) -> Set<Entry> {
+  claim every entry in entries { result.has(entry) }
+
   var reached = Set.of(entries)
   for entry in reverse @entries() {
     if reached.has(entry) and not @is_linked(entry) and @parent(entry) is some(parent) {
@@ -156,6 +242,8 @@ fn Survey.with_parents(self, entries: [Entry]) -> Set<Entry> {
 // Adds the entries that fit or nearly fit any of these, and so on, since to take one of them away
 // could change how the rest are paired or set side by side.
 fn Survey.with_rivals(self, entries: Set<Entry>) -> Set<Entry> {
+  claim every entry in entries { result.has(entry) }
+
   var holders = Map<(Alphabet, Reading), List<Entry>>()
   for entry in @entries() {
     for reading in @readings(entry) { holders.get_or_insert((entry.side, reading), []).push(entry) }
