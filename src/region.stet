@@ -114,6 +114,21 @@ proof fn no_problem_hides_in(
 
   claim region.agrees(inputs, pairs)
 
+  // A finding that shows the top place and is no problem is a correct pair.
+  prove every finding in found {
+    if finding.cyrillic.has(top) { finding.kind is :correct }
+  }
+
+  prove every finding in found {
+    if finding.cyrillic.has(top) {
+      every l in finding.latin { pairs.of_latin.has(l) }
+    }
+  }
+
+  prove every l in region.latin {
+    pairs.of_latin.has(l) or inputs.latin.is_under(l, region.latin)
+  }
+
   all_paired(region, inputs, pairs, inputs.cyrillic.places.size + inputs.latin.places.size)
   prove every c in region.cyrillic {
     any finding in found { finding.kind is :correct and finding.cyrillic.has(c) }

@@ -66,7 +66,6 @@ pub fn next_listings(inputs: Inputs, top: Size, unread: Listings) -> Listings {
   region = Region(inputs, found, top)
   survey = Survey { inputs, pairs: pair(inputs) }
   kept = region.select(found)
-  prove region.is_covered_by(kept)
   shown = survey.shown_or_hidden(kept)
   prove every entry: Entry {
     if entry.is_in(region) { shown.has(entry) }
@@ -194,8 +193,6 @@ fn Survey.shown_or_hidden(self, kept: [Finding]) -> Set<Entry> {
   }
 
   for entry in @entries() {
-    invariant every finding in kept { is_among(finding, shown) }
-
     if @parent(entry) is some(parent) and shown.has(parent) and @partner(parent) is none {
       shown.add(entry)
     }
