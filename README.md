@@ -19,8 +19,9 @@ It prints each problem, like this one, and then the totals.
       explained by: table 2018
       expected: Şielı
 
-`--json` prints the report as JSON, and `--all` also lists the last two kinds below. If a server needs
-a bearer token, set `CYRILLIC_TOKEN` or `LATIN_TOKEN`. A token is sent only over https or to this machine.
+`--json` prints the report as JSON, `--all` also lists the last two kinds below, and `--region ID` checks
+[one region](#one-region). If a server needs a bearer token, set `CYRILLIC_TOKEN` or `LATIN_TOKEN`. A token
+is sent only over https or to this machine.
 
 | Finding | Meaning |
 |-|-|
@@ -104,6 +105,29 @@ parents, even below an unpaired parent. Their siblings are compared as if they w
 agree, and its exception or a table gives the Latin name, a linked pair is judged as any other. Linked
 entries are still checked for mixed alphabets and collisions.
 
+## One region
+A regional office gives the id of its top place in the Cyrillic register, with the ministry's usual rules:
+
+    tmp/main example/rules.json --region 75
+
+The *region's entries* are that place, each Latin entry that a finding shows beside it, and everything below
+any of these. The report has the country's findings that show at least one of them, each whole, so it may show
+another region's entry too. The totals and the exit code go by those findings, and the numbers of entries are
+the region's. If no Cyrillic top place has exactly that id, the exit code is 2.
+
+Only a run of the whole country reports:
+- unused exceptions and unused links
+- an extra Latin top place, such as a renamed region that isn't linked yet
+- mixed alphabets and extras among the Latin entries that are no region's. Those are at or below a Latin top
+  place that no finding shows beside a Cyrillic top place.
+
+So the ministry should still run it, even when no office has a problem.
+
+The run reads both top listings and the region's own, and others only where its findings may depend on them.
+That's mostly for links. The API can't look up an id, so if a link leads out of the region, the other register
+is searched a level at a time, and an unused link takes all of it. A Cyrillic top place's link is followed in
+every region's run. To keep the offices' runs quick, remove the links that the country's run calls unused.
+
 ## The registers' API
 `GET URL/places` lists the top places, and `GET URL/places?parent=ID` the places under one:
 
@@ -124,13 +148,17 @@ is 3 and there's no report, if it breaks one of these rules:
 Two entries *fit* if neither is linked, they're of the same kind, both are at the top or their parents are
 partners, and the Latin name is, character for character, what an exception or a table gives for the place.
 An exception is the best source of a name, then the current table, then each older one. All of the following
-is proved for any registers and rules, in runs that finish.
+is proved for any registers and rules, in runs that finish. With `--region`, the pairing and the findings are
+those of the part of the registers that was read.
 
 The reading:
 - The registers are compared only if every page that was asked for was read, with status 200 and no
   `error` but null, and the Cyrillic register has a top place. Finding that field in the JSON is only tested.
 - Reading a listing asks for at most 5,000 pages, where a page that's tried again counts once. That each
   listing is read just once, and that one of 5,000 pages is accepted, is only tested.
+- A region's run starts from the Cyrillic top place with exactly the id that was given. It doesn't report while
+  one of the region's entries has a listing that's unread, or a link whose other id could be in such a listing.
+  Keeping track of which listings are unread is only tested.
 
 The pairing:
 - Just the approved links count, and they're refused exactly when two give an id different partners.
@@ -162,8 +190,11 @@ The findings and the report:
   parent, and fits no unpaired entry. One that's not compared has a parent with no partner.
 - Two distinct names under one parent are in a collision exactly when they have, or ought to have, the
   same Latin spelling. A place has the spelling of its partner or of its first tie, and not of a near miss.
-- The report lists every problem, with its entries' ids and names. If it has none, then every entry is
+- The country's report lists every problem, with its entries' ids and names. If it has none, then every entry is
   paired with one of its kind, at the top or under its parent's partner, and has the name that the rules require.
+- A region's report keeps just the findings that show one of its entries, counts just those entries, and has an
+  outcome for each. If it has no problems, then each of its Cyrillic places is paired and named in that way, and
+  each of its Latin entries has a partner.
 - A run that has printed its report exits with 0 if that has no problems, and otherwise with 1.
 
 The proofs take as given which script Unicode says a character has, which exceptions and links were read
@@ -177,6 +208,8 @@ Only tested:
 - That a look-alike, a half-converted name or one with copied Latin letters is a near miss, the last two on
   drawn tables with runs, apostrophes and silent letters, and that two entries are set side by side only once.
 - How many entries each one hides, against a plain model on drawn registers and links.
+- That a region's report is the same as if both registers had been read whole, on drawn registers and links,
+  and which listings its run leaves unread.
 - Unused exceptions and links, the findings' notes and order, the counts of each kind, and how the report
   is printed.
 - That each register is read from its own server, that the walk asks for every page and stops at a
@@ -184,4 +217,5 @@ Only tested:
 - Which failures are tried again, and the messages for an unreadable register.
 
 Two registers of over 200,000 entries each take 3 to 6 seconds and about 350 MB, with local servers.
-With 20,000 links they take about as long.
+With 20,000 links they take about as long. One of their 20 regions takes under a second, or about as long as the
+country if both registers have to be searched to the end.
