@@ -107,12 +107,14 @@ proof fn no_problem_hides_in(
 ) {
   require region.is_of(inputs, found, top)
   require inputs.cyrillic.places.get(top) is some(place) and place.parent is none
-  require covers_all(found, inputs) and has_every_move(found, inputs, pairs)
+  require region.is_covered_by(found) and has_every_move(found, inputs, pairs)
   require every finding in found {
     finding.is_true(inputs, pairs) and not (region.is_shown_in(finding) and finding.kind.is_problem)
   }
 
   claim region.agrees(inputs, pairs)
+
+  right_unless_hidden(region, found, inputs, pairs)
 
   // A finding that shows the top place and is no problem is a correct pair.
   prove every finding in found {
@@ -129,23 +131,37 @@ proof fn no_problem_hides_in(
     pairs.of_latin.has(l) or inputs.latin.is_under(l, region.latin)
   }
 
+  prove every c in region.cyrillic { c == top or inputs.cyrillic.is_under(c, region.cyrillic) }
   all_paired(region, inputs, pairs, inputs.cyrillic.places.size + inputs.latin.places.size)
-  prove every c in region.cyrillic {
-    any finding in found { finding.kind is :correct and finding.cyrillic.has(c) }
+}
+
+proof fn right_unless_hidden(region: Region, found: [Finding], inputs: Inputs, pairs: Pairing) {
+  require region.is_covered_by(found) and has_every_move(found, inputs, pairs)
+  require every finding in found {
+    finding.is_true(inputs, pairs) and not (region.is_shown_in(finding) and finding.kind.is_problem)
+  }
+
+  claim every c in region.cyrillic {
+    is_right(inputs, pairs, c)
+      or (inputs.cyrillic.places.get(c) is some(place) and not pairs.is_compared(place))
+  }
+
+  claim every l in region.latin {
+    pairs.of_latin.has(l)
+      or (inputs.latin.places.get(l) is some(place) and is_cut_off(place, pairs))
   }
 
   prove every c in region.cyrillic {
-    every finding in found { not (finding.kind is :moved and finding.cyrillic.has(c)) }
+    every finding in found {
+      if finding.cyrillic.has(c) { finding.kind is :correct | :not_compared }
+    }
   }
 
-  prove every c in region.cyrillic {
-    pairs.of_cyrillic.get(c) is some(partner)
-      and inputs.latin.places.get(partner.at) is some(latin)
-      and inputs.cyrillic.places[c].kind == latin.kind
-      and inputs.rules.required(inputs.cyrillic.places[c]) == latin.name
+  prove every l in region.latin {
+    every finding in found {
+      if finding.latin.has(l) { finding.kind is :correct | :not_compared }
+    }
   }
-
-  prove every c in region.cyrillic { pairs.is_compared(inputs.cyrillic.places[c]) }
 }
 
 proof fn all_paired(region: Region, inputs: Inputs, pairs: Pairing, count: Int) {
