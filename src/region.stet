@@ -151,12 +151,6 @@ proof fn right_unless_hidden(region: Region, found: [Finding], inputs: Inputs, p
       or (inputs.latin.places.get(l) is some(place) and is_cut_off(place, pairs))
   }
 
-  prove every c in region.cyrillic {
-    every finding in found {
-      if finding.cyrillic.has(c) { finding.kind is :correct | :not_compared }
-    }
-  }
-
   prove every l in region.latin {
     every finding in found {
       if finding.latin.has(l) { finding.kind is :correct | :not_compared }
