@@ -145,20 +145,23 @@ is 3 and there's no report, if it breaks one of these rules:
 - The Cyrillic register has a top place. An empty Latin one is compared, since the work may not have begun.
 
 ## How far it's checked
-Two entries *fit* if neither is linked, they're of the same kind, both are at the top or their parents are
-partners, and the Latin name is, character for character, what an exception or a table gives for the place.
-An exception is the best source of a name, then the current table, then each older one. All of the following
-is proved for any registers and rules, in runs that finish. With `--region`, the pairing and the findings are
-those of the part of the registers that was read.
+The rules in the next four lists are proved for any registers and rules, in runs that finish. They're about the
+entries that were read, which with `--region` may be only part of each register. That every place a server lists
+is read, and kept with its own name, kind and parent, is only tested.
 
 The reading:
 - The registers are compared only if every page that was asked for was read, with status 200 and no
   `error` but null, and the Cyrillic register has a top place. Finding that field in the JSON is only tested.
 - Reading a listing asks for at most 5,000 pages, where a page that's tried again counts once. That each
   listing is read just once, and that one of 5,000 pages is accepted, is only tested.
-- A region's run starts from the Cyrillic top place with exactly the id that was given. It doesn't report while
-  one of the region's entries has a listing that's unread, or a link whose other id could be in such a listing.
-  Keeping track of which listings are unread is only tested.
+- A region's run starts from the Cyrillic top place with exactly the id that was given. It reports only once
+  the listings under the region's entries have been read, and the other id of each of their links has been found,
+  or sought in its whole register. Keeping track of which listings are unread is only tested.
+
+Two entries *fit* if neither is linked, they're of the same kind, both are at the top or their parents are
+partners, and the Latin name is, character for character, what an exception or a table gives for the place.
+An exception is the best *source* of a name, then the current table, then each older one. There's a *tie* where
+the names can't tell which of several entries is the partner.
 
 The pairing:
 - Just the approved links count, and they're refused exactly when two give an id different partners.
@@ -167,20 +170,21 @@ The pairing:
 - Entries that fit are paired if neither fits another by a source that's as good. An unpaired place
   that fits an unpaired name is always in a tie, with a namesake or an unpaired rival.
 - No tie is guessed. A Latin entry that's paired by name has no unlinked namesake of its kind under its
-  parent, and any other place that fits it at least as well has a partner by a better source, or is tied by
-  one for two or more Latin namesakes. Counting whether such a tie has a namesake for every place in it is
-  only tested.
+  parent. If another place fits it at least as well, a better source has already given that place a partner,
+  or a tie among two or more Latin namesakes. That there are enough of those to go around is only tested.
 - Where a place fits a Latin entry by its approved exception, no table pairs either of them.
 
 The alphabets:
 - A table spells only a name that's wholly Cyrillic, and its spelling is wholly Latin, as an approved
-  name is. Where NFC changes a spelling, that last step is checked on every call, and not proved.
+  name is. Where Unicode's normal form (NFC) changes a spelling, the result is checked on every call instead.
 - So only a link pairs a Latin name that has a look-alike, or is half-converted. Only a link or an exception
   pairs a Cyrillic name that has a Latin letter.
 - Exactly the names with a letter of another alphabet are reported as mixed alphabets.
+- In these rules, a sign that Unicode gives to no alphabet is allowed in both, even if it looks like a letter,
+  as a mathematical 𝐀 does.
 
 The findings and the report:
-- Every entry of both registers has an outcome.
+- Every entry of both registers has an *outcome*: a finding other than moved, mixed alphabets or collision.
 - A pair, linked or not, is correct exactly when its kinds agree and it has the approved exception's
   spelling, or the current table's if there's no such exception.
 - A pair is a mismatch exactly when it's linked, and its kinds differ or no source gives its Latin name.
@@ -198,8 +202,8 @@ The findings and the report:
 - A run that has printed its report exits with 0 if that has no problems, and otherwise with 1.
 
 The proofs take as given which script Unicode says a character has, which exceptions and links were read
-from the rules, and which Latin letters a table gives for a name. They'd hold of a table that spelled nothing.
-They end at the report's contents, before it's turned into text or JSON.
+from the rules, what each table is called, and which Latin letters it gives for a name. They'd hold of a table
+that spelled nothing. They end at the report's contents, before it's turned into text or JSON.
 
 Only tested:
 - How the rules are read, and how a table spells a name, against a plain model on drawn tables.
@@ -210,11 +214,11 @@ Only tested:
 - How many entries each one hides, against a plain model on drawn registers and links.
 - That a region's report is the same as if both registers had been read whole, on drawn registers and links,
   and which listings its run leaves unread.
-- Unused exceptions and links, the findings' notes and order, the counts of each kind, and how the report
-  is printed.
+- Unused exceptions and links, the findings' notes and order, the parents' names that are shown before an
+  entry's own, the counts of each kind, and how the report is printed.
 - That each register is read from its own server, that the walk asks for every page and stops at a
   repeated id, and that a failing server leads to the right report or none, on a simulated network.
-- Which failures are tried again, and the messages for an unreadable register.
+- Which failures are tried again, the messages for an unreadable register, and the exit codes 2, 3 and 4.
 
 Two registers of over 200,000 entries each take 3 to 6 seconds and about 350 MB, with local servers.
 With 20,000 links they take about as long. One of their 20 regions takes under a second, or about as long as the
