@@ -610,6 +610,30 @@ test "unused links are in the rules' order, and each register has its own ids" {
   ]
 }
 
+test "a link or an exception settles spellings that cross" {
+  cyrillic = "Тұран:village, >Абай:street, Туран:village, >Достық:street"
+  latin = "Turan:village, >Abai:street, Týran:village, >Dostyq:street"
+  expect linked(cyrillic, latin, "c1-l1") == [
+    "collision c1 c3 (each becomes Turan)",
+    "outdated c1 l1 by table 2018 expects Tūran (linked)",
+    "outdated c3 l3 by table 2018 expects Turan",
+    "correct c2 l2 by table 2021",
+    "correct c4 l4 by table 2021",
+  ]
+
+  exception = `{"cyrillic": "Туран", "latin": "Turan", "approved": true}`
+  expect linked("Тұран, Туран", "Turan, Týran", "", [exception])
+    == ["missing c1 expects Tūran", "extra l2", "correct c2 l1 by exception"]
+}
+
+test "a pair isn't crossed unless each of its entries fits an unpaired one" {
+  expect linked("Тұран, Туран", "Turan", "")
+    == ["missing c1 expects Tūran", "correct c2 l1 by table 2021"]
+  expect linked("Туран", "Turan, Týran", "") == ["extra l2", "correct c1 l1 by table 2021"]
+  expect linked("Бірлік, Бирлик", "Birlik, Bırlık", "")
+    == ["correct c1 l2 by table 2021", "correct c2 l1 by table 2021"]
+}
+
 // The Cyrillic names that each of a World's Latin names nearly fits, worked out by hand.
 fn names_near(latin: Str) -> List<Text> {
   match latin {

@@ -606,3 +606,61 @@ test "whatever goes wrong with a region's calls, its report is right or there's 
       or (ended.exit_code, ended.stdout) == (3, "")
   })
 }
+
+fn turan_villages() -> Registers {
+  Registers {
+    cyrillic: register_from([
+      ("c1", "", "village", "Тұран"),
+      ("c2", "", "village", "Туран"),
+      ("c3", "c1", "street", "Абай"),
+      ("c4", "c2", "street", "Достық"),
+    ]),
+    latin: register_from([
+      ("l1", "", "village", "Turan"),
+      ("l2", "", "village", "Týran"),
+      ("l3", "l1", "street", "Abai"),
+      ("l4", "l2", "street", "Dostyq"),
+    ]),
+  }
+}
+
+test "villages whose spellings cross are ambiguous, in the country and in each region"
+    with Peers = turan_villages() {
+  first = """
+    collision
+      Cyrillic: Тұран (village c1), hides 1
+      Cyrillic: Туран (village c2), hides 1
+      each becomes Turan
+
+    ambiguous
+      Cyrillic: Тұран (village c1), hides 1
+      Cyrillic: Туран (village c2), hides 1
+      Latin: Turan (village l1), hides 1
+
+    """
+  second = """
+    ambiguous
+      Cyrillic: Туран (village c2), hides 1
+      Latin: Týran (village l2), hides 1
+
+    """
+  with_tool(() => {
+    expect run_command("rules.json") == CommandResult {
+      exit_code: 1,
+      stdout: "{first}\n{second}\n3 problems in 4 Cyrillic and 4 Latin entries\n"
+        + "  collision: 1\n  ambiguous: 2\n  not compared: 4\n",
+    }
+
+    expect run_command("rules.json --region c1") == CommandResult {
+      exit_code: 1,
+      stdout: "{first}\n2 problems in 2 Cyrillic and 2 Latin entries\n"
+        + "  collision: 1\n  ambiguous: 1\n  not compared: 2\n",
+    }
+
+    expect run_command("rules.json --region c2") == CommandResult {
+      exit_code: 1,
+      stdout: "{first}\n{second}\n3 problems in 2 Cyrillic and 4 Latin entries\n"
+        + "  collision: 1\n  ambiguous: 2\n  not compared: 3\n",
+    }
+  })
+}
