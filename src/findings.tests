@@ -5,7 +5,8 @@ import ./drawn_tables { DrawnTable, name_of, pieces_of }
 import ./register { Place }
 import ./rulebook { Rulebook }
 import ./samples {
-  DrawnLinks, World, baikonur, example_rules, inputs_of, linked_entries, register_of, rules_with,
+  DrawnLinks, World, baikonur, crossing_country, example_rules, inputs_of, linked_entries,
+  register_of, rules_with,
 }
 
 // Lists every finding but the correct ones, each as its kind and its entries' ids.
@@ -634,7 +635,7 @@ test "a pair isn't crossed unless each of its entries fits an unpaired one" {
     == ["correct c1 l2 by table 2021", "correct c2 l1 by table 2021"]
 }
 
-// The Cyrillic names that each of a World's Latin names nearly fits, worked out by hand.
+// The Cyrillic names that each drawn Latin name nearly fits, worked out by hand.
 fn names_near(latin: Str) -> List<Text> {
   match latin {
     "Qara" | "Q\u{430}ra" => ["Қара"]
@@ -642,7 +643,9 @@ fn names_near(latin: Str) -> List<Text> {
     "Han" | "\u{425}an" => ["Хан", "Һан"]
     "Khan" => ["Хан"]
     "Şu" | "Shu" | "Шү" => ["Шу", "Шү", "Ш\u{79}"]
-    else => panic("no World has this name")
+    "Turin" | "Turın" | "Tūrin" | "Tūrın" => ["Турин", "Турін", "Тұрин", "Тұрін"]
+    "Týrin" | "Týrın" => ["Турин", "Турін"]
+    else => panic("no drawn register has this name")
   }
 }
 
@@ -651,7 +654,7 @@ fn is_near_exception(inputs: Inputs, place: Place, latin: Str) -> Bool {
   ["\u{443}", "\u{4af}"].any(twin => {
     mended = Place { ..place, name: place.name.replace("\u{79}", twin) }
     approved = inputs.rules.exception(place) else inputs.rules.exception(mended)
-    approved == latin.replace("\u{430}", "a")
+    approved is some(name) and bare(name) == bare(latin.replace("\u{430}", "a"))
   })
 }
 
@@ -852,4 +855,8 @@ test "they're as the model says whichever two entries are linked" {
       links: "c{each(1..=8)}-l{each(1..=8)}",
     )
   )
+}
+
+test "they're as the model says where the tables' spellings cross" (seed: u64) {
+  expect_as_modeled(crossing_country(seed))
 }

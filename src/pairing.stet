@@ -185,7 +185,34 @@ pub spec fn Pairing.contests(self, inputs: Inputs, c: Size, l: Size, basis: Basi
   @supports(inputs, c, l, basis) and (@tied_for.get(c)?.at == l or @may_lose_tie(c))
 }
 
+// Whether these two entries fit, by any source.
+spec fn Pairing.could_pair(self, inputs: Inputs, c: Size, l: Size) -> Bool {
+  any source: Source { @fits(inputs, c, l, source) }
+}
+
+// Whether this place is unpaired, and fits no unpaired entry, so that it may be called missing.
+spec fn Pairing.strands_cyrillic(self, inputs: Inputs, c: Size) -> Bool {
+  not @of_cyrillic.has(c) and every l: Size { @of_latin.has(l) or not @could_pair(inputs, c, l) }
+}
+
+// The same for a Latin entry, which may be called extra.
+spec fn Pairing.strands_latin(self, inputs: Inputs, l: Size) -> Bool {
+  not @of_latin.has(l) and every c: Size { @of_cyrillic.has(c) or not @could_pair(inputs, c, l) }
+}
+
 pub fn pair(inputs: Inputs) -> Pairing {
+  // A table's pair never leaves one place missing and one entry extra that could each have been
+  // paired with one of its two.
+  claim every c, partner in result.of_cyrillic {
+    every other: Size, l: Size {
+      if partner.basis is :spelling(:current | :older(_))
+          and result.could_pair(inputs, c, l)
+          and result.could_pair(inputs, other, partner.at) {
+        not (result.strands_cyrillic(inputs, other) and result.strands_latin(inputs, l))
+      }
+    }
+  }
+
   // An approved link whose ids both exist always pairs those two entries.
   claim every c: Size, l: Size {
     if inputs.are_linked(c, l) { result.of_cyrillic.get(c) == Partner { at: l, basis: :link } }

@@ -1,4 +1,4 @@
-import ./samples { DrawnLinks, World, baikonur, inputs_of, linked_entries }
+import ./samples { DrawnLinks, World, baikonur, crossing_country, inputs_of, linked_entries }
 
 fn title(inputs: Inputs, basis: Basis) -> Text {
   if basis is :spelling(source) { inputs.rules.title(source) } else { "link" }
@@ -75,14 +75,12 @@ fn model(inputs: Inputs, cyrillic_parent: Size?, latin_parent: Size?) -> List<(S
     free.retain(other => other != l)
   }
 
+  unlinked = copy waiting
   for source in inputs.rules.sources() {
     earlier = fits.size
     for c in waiting {
       for l in free {
-        if cyrillic[c].kind == latin[l].kind
-            and inputs.rules.spell(cyrillic[c], source) == latin[l].name {
-          fits.push((c, l))
-        }
+        if is_spelled_by(inputs, c, l, source) { fits.push((c, l)) }
       }
     }
 
@@ -96,12 +94,28 @@ fn model(inputs: Inputs, cyrillic_parent: Size?, latin_parent: Size?) -> List<(S
       if fits.count(fit => fit.0 == c or fit.1 == l) == 1 {
         free.retain(other => other != l)
         found.push((c, Partner { at: l, basis: :spelling(source) }))
-        found.append(model(inputs, c, l))
       }
     }
   }
 
-  found
+  // A table's pair isn't made if each of its entries also fits one that's left unpaired.
+  unpaired = unlinked.filter(c => not found.any(made => made.0 == c))
+  found.retain(((c, partner)) => {
+    partner.basis is :spelling(:exception)
+      or not (free.any(l => is_spelled(inputs, c, l))
+        and unpaired.any(other => is_spelled(inputs, other, partner.at)))
+  })
+
+  found + found.flat_map(((c, partner)) => model(inputs, c, partner.at))
+}
+
+fn is_spelled_by(inputs: Inputs, c: Size, l: Size, source: Source) -> Bool {
+  (place, entry) = (inputs.cyrillic.places[c], inputs.latin.places[l])
+  place.kind == entry.kind and inputs.rules.spell(place, source) == entry.name
+}
+
+fn is_spelled(inputs: Inputs, c: Size, l: Size) -> Bool {
+  inputs.rules.sources().any(source => is_spelled_by(inputs, c, l, source))
 }
 
 test "matches a plain model" (world: World) {
@@ -150,5 +164,10 @@ test "matches the model whichever two entries of a crowded family are linked" {
     "Şu, >Han, Shu, >Han, >Khan, {each("Şu", "Shu", "Şü")}",
     links: "c{each(1..=7)}-l{each(1..=7)}",
   )
+  expect pair(inputs).of_cyrillic == model_with_links(inputs)
+}
+
+test "matches the model where the tables' spellings cross" (seed: u64) {
+  inputs = crossing_country(seed)
   expect pair(inputs).of_cyrillic == model_with_links(inputs)
 }

@@ -1,5 +1,6 @@
 // Builds the values that several modules' tests need.
 import json
+import random
 import ./pairing { Inputs }
 import ./register { Place, Register }
 import ./rulebook { Rulebook }
@@ -170,4 +171,35 @@ fn drawn_register(draws: [Draw], names: [Text]) -> Register {
   }
 
   built
+}
+
+// Each is a Cyrillic name and its spellings by the three tables, most of which are another's too.
+const crossing_names: List<List<Text>> = [
+  ["Турин", "Turin", "Týrın", "Turin"],
+  ["Турін", "Turın", "Týrin", "Turin"],
+  ["Тұрин", "Tūrin", "Turın", "Turin"],
+  ["Тұрін", "Tūrın", "Turin", "Turin"],
+]
+
+// Draws two levels of those names, each spelled by any table and now and then left out of one
+// register. There may be an exception, and a link.
+pub fn crossing_country(seed: u64) -> Inputs {
+  var rng = random.new(seed), cyrillic = List<Text>(), latin = List<Text>()
+  for _ in 0..rng.between(2, 4) {
+    for at in 0..=rng.below(4) {
+      (names, depth) = (crossing_names[rng.below(4)], if at == 0 { "" } else { ">" })
+      spelling = names[if rng.chance(0.5) { 2 } else { rng.between(1, 3) }]
+      if at == 0 or rng.chance(0.9) { cyrillic.push("{depth}{names[0]}") }
+      if at == 0 or rng.chance(0.9) { latin.push("{depth}{spelling}") }
+    }
+  }
+
+  exception = approval(crossing_names[rng.below(4)][0], none, crossing_names[rng.below(4)][2])
+  link = "c{rng.between(1, cyrillic.size + 1)}-l{rng.between(1, latin.size + 1)}"
+  inputs_of(
+    cyrillic.join(", "),
+    latin.join(", "),
+    [exception[..]][..if rng.chance(0.2) { 1 } else { 0 }],
+    if rng.chance(0.5) { link[..] } else { "" },
+  )
 }

@@ -2,7 +2,7 @@ import random { Rng }
 import ./api { Excerpt, Item }
 import ./register { Register }
 import ./report { Report }
-import ./samples { inputs_of, rules_with }
+import ./samples { crossing_country, inputs_of, rules_with }
 
 // Stands in for a server, and gives the top listing and those under these ids.
 fn excerpt_of(whole: Register, ids: [Text]) -> Excerpt {
@@ -179,6 +179,14 @@ test "in drawn countries, each region's report is the same as if all had been re
   links = List.filled_by(rng.below(4), at => "c{cyrillic[at]}-l{latin[at]}")
   inputs.rules = rules_with([], links.join(" "))
 
+  for top in 0..inputs.cyrillic.places.count(place => place.parent is none) {
+    _ = listings_for(inputs, top)
+  }
+}
+
+test "so it is where the tables' spellings cross" (seed: u64) {
+  set_time_limit(120s)
+  inputs = crossing_country(seed)
   for top in 0..inputs.cyrillic.places.count(place => place.parent is none) {
     _ = listings_for(inputs, top)
   }
