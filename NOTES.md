@@ -23,6 +23,7 @@ None.
 14. With `--region`, each of the region's entries has an outcome, and every finding that's kept shows one
     of them.
 15. A region's findings are those of a run of the whole country, even where a link leads out of the region.
+16. No crossed pair is made, with or without `--region`. Pairs made by a link or an exception stand.
 
 ## Other rules
 - Both registers use the same words for kinds of place.
@@ -43,6 +44,9 @@ None.
   table, then each older one. A tie is never settled by a later table.
 - If a tie has more places than Latin entries, each place is still a rival for its other spellings.
   So with Шу, Шу and Шү against `Şu` and `Shu`, nothing is paired.
+- Crossing is judged once, so undoing one pair crosses no other. The unpaired entries that cross a pair may be tied.
+- A crossed pair's entries and those others make a tie like any other. So Тұран and Туран collide beside
+  `Turan` and `Týran`, since `Turan` is the best unpaired fit of each.
 - A place with an exception still competes for its table's spelling. If Хан is approved as `Kan`, and
   the Latin register has only `Han`, then Хан and Һан are ambiguous and collide.
 - If several tables give the same spelling, the newest is said to explain it.

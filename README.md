@@ -33,13 +33,17 @@ is sent only over https or to this machine.
 | mixed alphabets | A name in either register has letters of another alphabet. |
 | unconvertible | Not paired: the current table lacks one of the name's letters. |
 | collision | Distinct names under one parent have, or ought to have, the same Latin spelling. |
-| ambiguous | Not paired: the spelling fits, but so does a rival's. Such an entry may be shown in a near miss too. |
+| ambiguous | Not paired: the spelling fits, but so does a rival's, or the pair is crossed. Such an entry may be shown in a near miss too. |
 | exception ignored | Paired, and spelled by a table, where an approved exception says otherwise. |
 | outdated | Paired, and spelled by an older table. |
 | unused exception | An approved exception fits no place. |
 | unused link | An approved link has an id that its register lacks. It affects no entry. |
 | not compared | The place is unlinked, and its parent has no partner. Mend or link that, and run it again. |
 | correct | Paired, and spelled by its approved exception, or by the current table if it has none. |
+
+A pair is *crossed* if a table would make it, and each of its entries also fits one that's left unpaired. Туран
+is `Turan` by the current table, but beside Тұран and `Týran` both villages may be spelled by the 2018 one. So the
+pair isn't made, and all four are ambiguous. A link or an exception settles them.
 
 A Latin name that still has Cyrillic letters is a near miss of a place if converting them by one table,
 current or older, gives that table's spelling of the place, as with `Aqtөbe` and Ақтөбе.
@@ -167,11 +171,14 @@ The pairing:
 - Just the approved links count, and they're refused exactly when two give an id different partners.
 - An approved link whose ids both exist pairs those two entries.
 - No entry has more than one partner, and partners are linked or else fit.
-- Entries that fit are paired if neither fits another by a source that's as good. An unpaired place
-  that fits an unpaired name is always in a tie, with a namesake or an unpaired rival.
-- No tie is guessed. A Latin entry that's paired by name has no unlinked namesake of its kind under its
-  parent. If another place fits it at least as well, a better source has already given that place a partner,
+- The pairs are drafted first. Entries that fit are in the draft if neither fits another by a source that's as good.
+- The draft guesses no tie. A Latin entry that it pairs by name has no unlinked namesake of its kind under its
+  parent. If another place fits it at least as well, a better source has already drafted that place a partner,
   or a tie among two or more Latin namesakes. That there are enough of those to go around is only tested.
+- The pairs that are made are exactly the draft's, but for those that are crossed in it, and the unlinked ones
+  whose parents are left with no partner.
+- So no table's pair leaves one place missing and one entry extra that each fit one of its two.
+- An unpaired place that fits an unpaired name is always in a tie, with a namesake or an unpaired rival.
 - Where a place fits a Latin entry by its approved exception, no table pairs either of them.
 
 The alphabets:

@@ -3,8 +3,8 @@
 // The linked entries are paired first, and take no further part. Then, under each pair of parents,
 // there's a round for each source of spellings, in order of priority. A round pairs two entries
 // only if neither has a rival in it. A place that may lose its tie is still a rival in later
-// rounds.
-part proofs/pairing
+// rounds. That gives a draft, from which the crossed pairs are then taken out.
+part crossings, proofs/crossings, proofs/pairing
 
 import ./alphabet { Alphabet }
 import ./register { Place, Register }
@@ -83,6 +83,7 @@ pub type Pairing {
   pub readonly tied_for: Map<Size, Partner> = Map(),
 
   // The Cyrillic entries that contest each slot, and the ties that have more of those than room.
+  // Only the rounds use these.
   suitors: Map<Size, Set<Size>> = Map(),
   crowded: Set<Partner> = Set(),
 }
@@ -185,6 +186,18 @@ pub spec fn Pairing.contests(self, inputs: Inputs, c: Size, l: Size, basis: Basi
   @supports(inputs, c, l, basis) and (@tied_for.get(c)?.at == l or @may_lose_tie(c))
 }
 
+// Whether each place has had its turns, and each tie is over a namesake or is contested.
+spec fn Pairing.has_fair_ties(self, inputs: Inputs) -> Bool {
+  (every c: Size, source: Source { @has_had_turn(inputs, c, source) })
+    and every c, tie in @tied_for {
+      @supports(inputs, c, tie.at, tie.basis)
+        and not @of_cyrillic.has(c)
+        and not @of_latin.has(tie.at)
+        and ((any l: Size { l != tie.at and @supports(inputs, c, l, tie.basis) })
+          or @is_contested(inputs, c, tie))
+    }
+}
+
 // Whether these two entries fit, by any source.
 spec fn Pairing.could_pair(self, inputs: Inputs, c: Size, l: Size) -> Bool {
   any source: Source { @fits(inputs, c, l, source) }
@@ -200,19 +213,26 @@ spec fn Pairing.strands_latin(self, inputs: Inputs, l: Size) -> Bool {
   not @of_latin.has(l) and every c: Size { @of_cyrillic.has(c) or not @could_pair(inputs, c, l) }
 }
 
-pub fn pair(inputs: Inputs) -> Pairing {
-  // A table's pair never leaves one place missing and one entry extra that could each have been
-  // paired with one of its two.
-  claim every c, partner in result.of_cyrillic {
+spec fn Pairing.mixes_up_nothing(self, inputs: Inputs) -> Bool {
+  every c, partner in @of_cyrillic {
     every other: Size, l: Size {
       if partner.basis is :spelling(:current | :older(_))
-          and result.could_pair(inputs, c, l)
-          and result.could_pair(inputs, other, partner.at) {
-        not (result.strands_cyrillic(inputs, other) and result.strands_latin(inputs, l))
+          and @could_pair(inputs, c, l)
+          and @could_pair(inputs, other, partner.at) {
+        not (@strands_cyrillic(inputs, other) and @strands_latin(inputs, l))
       }
     }
   }
+}
 
+// Whether the Latin entry has a namesake, or another unpaired place fits it.
+spec fn Pairing.is_real_tie(self, inputs: Inputs, c: Size, tie: Partner) -> Bool {
+  (any l: Size { l != tie.at and @supports(inputs, c, l, tie.basis) }) or any other: Size {
+    other != c and not @of_cyrillic.has(other) and @could_pair(inputs, other, tie.at)
+  }
+}
+
+pub fn pair(inputs: Inputs) -> Pairing {
   // An approved link whose ids both exist always pairs those two entries.
   claim every c: Size, l: Size {
     if inputs.are_linked(c, l) { result.of_cyrillic.get(c) == Partner { at: l, basis: :link } }
@@ -233,6 +253,44 @@ pub fn pair(inputs: Inputs) -> Pairing {
     }
   }
 
+  // Where a place's approved spelling is in the Latin register, no table pairs either entry.
+  claim every c: Size, l: Size {
+    if result.fits(inputs, c, l, :exception) {
+      result.of_cyrillic.get(c) == Partner { at: l, basis: :spelling(:exception) }
+        or not (result.of_cyrillic.has(c) or result.of_latin.has(l))
+    }
+  }
+
+  // The pairs are the draft's, but for those that are crossed in it and what they hide.
+  spec drafted = draft(inputs, index_slots(inputs))
+  claim result.is_uncrossed(drafted, inputs)
+
+  // A table's pair never leaves one place missing and one entry extra that could each have been
+  // paired with one of its two.
+  claim result.mixes_up_nothing(inputs)
+
+  // An unpaired place that fits an unpaired entry is tied for the best of those, and the tie is
+  // real.
+  claim result.has_best_ties(inputs, inputs.cyrillic.places.size)
+  claim every c, tie in result.tied_for { result.is_real_tie(inputs, c, tie) }
+
+  slots = index_slots(inputs)
+  var pairing = draft(inputs, slots)
+  pairing.undo(pairing.crossed(inputs, slots), inputs)
+  pairing.renew_ties(inputs, slots)
+  proof undoing_keeps_fits(drafted, pairing, inputs, slots)
+  proof undoing_strands_nothing(drafted, pairing, inputs, slots)
+  proof undoing_leaves_real_ties(drafted, pairing, inputs, slots)
+  pairing
+}
+
+// Pairs the entries round by round, whether or not a pair turns out to be crossed.
+fn draft(inputs: Inputs, slots: Map<Slot, Occupants>) -> Pairing {
+  proved require indexes(slots, inputs, inputs.latin.places.size)
+
+  // The links are kept, and any other partners fit.
+  claim result.has_sure_pairs(inputs, slots)
+
   // Entries that fit and have no rival are paired.
   claim every c: Size, l: Size, source: Source {
     if result.fits(inputs, c, l, source) and not result.has_rival(inputs, c, l, source) {
@@ -242,17 +300,7 @@ pub fn pair(inputs: Inputs) -> Pairing {
 
   // So are any others that fit, unless one has a better pick or they're in a real tie: the Latin
   // entry has a namesake, or another place contests it by a source that's at least as good.
-  claim every c: Size, source: Source { result.has_had_turn(inputs, c, source) }
-  claim every c, tie in result.tied_for {
-    result.supports(inputs, c, tie.at, tie.basis)
-      and not result.of_cyrillic.has(c)
-      and not result.of_latin.has(tie.at)
-  }
-
-  claim every c, tie in result.tied_for {
-    (any l: Size { l != tie.at and result.supports(inputs, c, l, tie.basis) })
-      or result.is_contested(inputs, c, tie)
-  }
+  claim result.has_fair_ties(inputs)
 
   // No tie is guessed. A partner has no namesake, and any other place that fits it as well or
   // better had already picked another name, which it can't lose.
@@ -292,7 +340,6 @@ pub fn pair(inputs: Inputs) -> Pairing {
     }
   }
 
-  slots = index_slots(inputs)
   families = inputs.cyrillic.families()
   var pairing = pair_linked(inputs)
 

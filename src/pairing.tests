@@ -171,3 +171,22 @@ test "matches the model where the tables' spellings cross" (seed: u64) {
   inputs = crossing_country(seed)
   expect pair(inputs).of_cyrillic == model_with_links(inputs)
 }
+
+test "a crossed pair isn't made, even if the entries that it leaves unpaired are tied" {
+  expect pairs("Тұран, Туран", "Turan, Týran") == ""
+  expect pairs("Тұран, Туран, Тұран", "Turan, Týran, Týran, Tūran") == ""
+}
+
+test "undoing one pair crosses no other" {
+  // Тұрін and Týrın cross Турин's pair, which frees Turin. Тұрин fits the other pair's Turın, and
+  // its Турін fits Turin.
+  expect pairs("Турин, Тұрін, Турін, Тұрин", "Turin, Týrın, Turın") == "c3=l3 table 2021"
+}
+
+test "only a link pairs what's below a crossed pair" {
+  (cyrillic, latin) =
+    ("Тұран, Туран, >Байқоңыр, >Шу, >>Абай", "Turan, >Baikonur, >Şu, >>Abai, Týran")
+  expect describe_pairs(inputs_of(cyrillic, latin, [baikonur])) == ""
+  expect describe_pairs(inputs_of(cyrillic, latin, [baikonur], "c4-l3"))
+    == "c4=l3 link, c5=l4 table 2021"
+}
