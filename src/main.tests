@@ -664,3 +664,15 @@ test "villages whose spellings cross are ambiguous, in the country and in each r
     }
   })
 }
+
+test "a second region is refused before any call, and a second flag is harmless"
+    with Peers = registers("Шу:village, Қапал:village", "Shý:village, Qapal:village") {
+  with_tool(() => {
+    ended = run_command("rules.json {each("--region c1 --region c2", "--region=c1 --region=c1")}")
+    expect ended.exit_code == 2 and ended.stdout.is_empty() and ended.stderr.contains("--region")
+    expect Peers.take_asked() == ""
+
+    usual = run_command("rules.json --all --json")
+    expect usual.exit_code == 1 and run_command("rules.json --all --all --json --json") == usual
+  })
+}
