@@ -117,7 +117,7 @@ A regional office gives the id of its top place in the Cyrillic register, with t
 The *region's entries* are that place, each Latin entry that a finding shows beside it, and everything below
 any of these. The report has the country's findings that show at least one of them, each whole, so it may show
 another region's entry too. The totals and the exit code go by those findings, and the numbers of entries are
-the region's. If no Cyrillic top place has exactly that id, the exit code is 2.
+the region's. If no Cyrillic top place has exactly that id, or `--region` is given twice, the exit code is 2.
 
 Only a run of the whole country reports:
 - unused exceptions and unused links

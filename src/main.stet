@@ -201,7 +201,7 @@ fn run(options: Options) -> u8 {
 }
 
 fn main() -> u8 {
-  options = cli.read<Options>("place-names") catch e { return cli.report(e) }
+  options = cli.read<Options>("place-names", reject_repeats: true) catch e { return cli.report(e) }
   run(options) catch e {
     io.report(e.trouble.exit_code, "place-names: {system.unquoted_line(e.message)}")
   }
