@@ -476,6 +476,27 @@ test "a name with copied letters follows the other rules for near misses" {
   expect found("Шу, >Абай IV", "Şu, Abai IV") == "extra l2, mixed_alphabets c2, unconvertible c2"
 }
 
+// Lists every finding and the spelling that it expects, where the current table has the run ия.
+fn found_with_run(cyrillic: Str, latin: Str) -> Text {
+  rules = Rulebook.parse(samples.rules_text([]).replace(`"я": "ia"`, `"я": "ia", "ия": "ia"`))
+  find(Inputs { ..inputs_of(cyrillic, latin), rules })
+    .map(finding => "{outline(finding)} {finding.expected else ""}")
+    .map(line => copy line.trim())
+    .join(", ")
+}
+
+test "a stress accent or a soft hyphen inside a run doesn't make a place missing" {
+  expect found_with_run("Мари\u{301}я, Нази\u{301}я, Али\u{ad}я", "Maria, Alia, Nadia")
+    == "missing c2 Nazíia, extra l3, near_miss c1 l1 Maríia, near_miss c3 l2 Ali\u{ad}ia"
+  expect found_with_run("Мари\u{301}я, Семе\u{301}й", "María, Seméi")
+    == "near_miss c1 l1 Maríia, correct c2 l2"
+}
+
+test "a grave accent on е or и leaves a name without a spelling, but not without a near miss" {
+  expect detailed("Семе\u{300}й, Ми\u{300}р, Іле\u{300}", "Semèi, Mir")
+    == "near_miss c1 l1, near_miss c2 l2, unconvertible c3 (no rule for ѐ (U+0450))"
+}
+
 // Lists every finding, with all that it says.
 fn linked(cyrillic: Str, latin: Str, links: Str, exceptions: [Str] = []) -> List<Text> {
   find(inputs_of(cyrillic, latin, exceptions, links)).map(finding => {
