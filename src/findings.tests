@@ -497,6 +497,59 @@ test "a grave accent on е or и leaves a name without a spelling, but not witho
     == "near_miss c1 l1, near_miss c2 l2, unconvertible c3 (no rule for ѐ (U+0450))"
 }
 
+// The stress accents, a soft hyphen, a zero-width space, a joiner and a variation selector.
+const signs: List<Char> = "\u{301}\u{300}\u{ad}\u{200b}\u{200d}\u{fe0f}".char_list()
+
+data DrawnSign { choice: u8, after: u8 }
+type FewSigns = List<DrawnSign> where 1 <= it.size <= 3
+
+test "whatever a name fits or nearly fits by a drawn table, it does with any signs in it" (
+  drawn: DrawnTable,
+  letters: ShortName,
+  has_numeral: Bool,
+  added: FewSigns,
+) {
+  written = drawn.written()
+  plain = name_of(letters).replace("\u{301}", "") + if has_numeral { "ия V" } else { "ия" }
+  var chars = plain.char_list()
+  for sign in added {
+    chars.insert(Int(sign.after) % (chars.size + 1), signs[Int(sign.choice) % signs.size])
+  }
+
+  // These are converted from the start up to each piece in turn.
+  (marked, pieces) = (chars.map(c => "{c}").join(""), pieces_of(plain, written))
+  for count in 0..=pieces.size {
+    latin = pieces[..count].map(piece => piece.latin).join("")
+      + pieces[count..].map(piece => piece.cyrillic).join("")
+    if found_by(written, plain, latin).contains("c1 l1") {
+      is_spelled = Table(written).spell(unicode.nfc(marked)) == unicode.nfc(latin)
+      expect (marked, latin, found_by(written, marked, latin).cut(',').0)
+        == (marked, latin, if is_spelled { "correct c1 l1" } else { "near_miss c1 l1" })
+    }
+  }
+}
+
+test "no stress accent or invisible sign hides a run, a word's start or an exception" {
+  for code in 0..0xe0200 {
+    c = Char.of(u32(code)) else continue
+    is_invisible = unicode.is_default_ignorable(c) and unicode.category(c).label != "Cn"
+    if not (is_invisible or c is '\u{300}' | '\u{301}' | '\u{340}' | '\u{341}') { continue }
+
+    // The variation selectors are all alike.
+    if code > 0xe0100 { break }
+
+    expect (code, found_with_run("Али{c}я, Ақ{c}еспе", "Alia, Akespe").count("near_miss"))
+      == (code, 2)
+    expect (code, found("Байқо{c}ңыр", "Baikonur", [baikonur]).cut(',').0)
+      == (code, "near_miss c1 l1")
+  }
+}
+
+test "no other accent is left out, and nor is a sign that can be seen" {
+  sign = each("\u{306}", "\u{307}", "\u{308}", "-", " ")
+  expect not found_with_run("Али{sign}я", "Alia").contains("near_miss")
+}
+
 // Lists every finding, with all that it says.
 fn linked(cyrillic: Str, latin: Str, links: Str, exceptions: [Str] = []) -> List<Text> {
   find(inputs_of(cyrillic, latin, exceptions, links)).map(finding => {
