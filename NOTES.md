@@ -24,6 +24,7 @@ None.
     of them.
 15. A region's findings are those of a run of the whole country, even where a link leads out of the region.
 16. No crossed pair is made, with or without `--region`. Pairs made by a link or an exception stand.
+17. Stress accents and invisible signs in a place's name never cost it a near miss.
 
 ## Other rules
 - Both registers use the same words for kinds of place.
@@ -57,6 +58,8 @@ None.
   one capital (Шу is Shu), which goes to the word's next Latin letter if its own gives none.
 - Digits and punctuation are copied, and end a word. A stress accent, or an invisible sign such as a
   soft hyphen, is copied too, and doesn't.
+- For a near miss, an acute or a grave on any letter is a stress accent. The invisible signs are Unicode's
+  format and default-ignorable characters, the zero-width space among them.
 - The rules are refused if a table or an approved Latin name has a letter of the wrong alphabet, a table
   writes a sign whose capital is one (µ), two approved exceptions disagree, two tables share a name, a
   field is unknown, or `capitals` has anything but one capital for each of some small letters.

@@ -52,6 +52,9 @@ A Cyrillic name that has Latin letters is a near miss of an entry if they're loo
 them all and converting the rest by one table gives the entry's name, or nearly does, as with Абай IV and
 `Abai IV`. A copied letter is a letter of its word. To pair such a name, approve an exception or a link.
 
+A place is also a near miss of any entry that it would fit, or nearly fit, without its stress accents (acute or
+grave) and invisible signs. So where a table has the run ия, Мари́я is a near miss of `Maria`.
+
 The exit code is 0 for no problems, 1 for problems, 2 for bad arguments, settings or rules, 3 if a
 register is unreadable (there's no report then), and 4 if the report couldn't be written.
 
@@ -66,6 +69,7 @@ Where a near miss isn't found, its place is called missing or unconvertible, and
 - A name that stops inside a table's run may not be found. Where both ия and я are `ia`, `Aliя` isn't
   a near miss of Алия.
 - No word is taken to begin with ъ or ь, so by the passport table `Еш` isn't a near miss of Ьеш.
+- A stress accent or an invisible sign may hide a run in a half-converted Latin name, if the place has none there.
 - Greek look-alikes make no near miss, though they're reported as mixed alphabets.
 - A name with more than six doubtful spots may not be found. NOTES.md says which readings are tried.
 - A letter with no single capital, such as a table's ǰ, stays small.
@@ -218,6 +222,7 @@ Only tested:
   on drawn registers and links. The proofs would let any be called ambiguous.
 - That a look-alike, a half-converted name or one with copied Latin letters is a near miss, the last two on
   drawn tables with runs, apostrophes and silent letters, and that two entries are set side by side only once.
+- That stress accents and invisible signs don't cost a place a near miss, on drawn tables and names.
 - How many entries each one hides, against a plain model on drawn registers and links.
 - That a region's report is the same as if both registers had been read whole, on drawn registers and links,
   and which listings its run leaves unread.

@@ -445,6 +445,7 @@ test "a name with copied letters nearly fits just what a drawn table makes of it
   for copied in ["V", "z", "XIV", " Lé "] {
     name = name_of(before) + copied + name_of(after)
     spelling = pieces_of(name, written).map(piece => piece.latin).join("")
+    unstressed = pieces_of(name.replace("\u{301}", ""), written).map(piece => piece.latin).join("")
 
     // These take a word to end at the copied letters, leave them out, or break one of the runs.
     others = ["-{copied}-", ""].map(middle => {
@@ -456,9 +457,9 @@ test "a name with copied letters nearly fits just what a drawn table makes of it
     // Any name nearly fits its own look-alikes too.
     shape =
       unicode.upper(name).replace("\u{410}", "A").replace("\u{415}", "E").replace("\u{41d}", "H")
-    for latin in [spelling] + others {
+    for latin in [spelling, unstressed] + others {
       expect (name, latin, found_by(written, name, latin) == nearly_fits)
-        == (name, latin, [bare(spelling), bare(shape)].has(bare(latin)))
+        == (name, latin, [bare(spelling), bare(unstressed), bare(shape)].has(bare(latin)))
     }
   }
 }

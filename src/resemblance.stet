@@ -91,9 +91,31 @@ pub fn readings_of(latin: Place, rules: Rulebook) -> List<Reading> {
   readings
 }
 
-// Returns the readings of the Latin names that may have been meant for this Cyrillic place. One is
-// of its own name, which may have been copied without being converted.
+// Leaves out a name's stress accents and invisible signs, which can hide a run or an exception. NFC
+// has made letters of some, such as ѐ.
+fn without_signs(name: Str) -> Text {
+  var kept = ""
+  for c in unicode.nfd(name).chars {
+    is_invisible = unicode.is_default_ignorable(c) or unicode.category(c) is :format
+    if not is_invisible and c is not '\u{300}' | '\u{301}' { kept.push_char(c) }
+  }
+
+  unicode.nfc(kept)
+}
+
+// Returns the readings of the Latin names that may have been meant for this Cyrillic place.
 pub fn readings_for(place: Place, parent: Size?, rules: Rulebook) -> List<Reading> {
+  var readings = readings_as_written(place, parent, rules)
+  name = without_signs(place.name)
+  if name != place.name {
+    readings += readings_as_written(Place { ..place, name }, parent, rules)
+  }
+
+  readings
+}
+
+// One reading is of the place's own name, which may have been copied without being converted.
+fn readings_as_written(place: Place, parent: Size?, rules: Rulebook) -> List<Reading> {
   mended = mendings(place.name).map(name => Place { ..place, name })
   var readings: List<Reading> = [
     Reading { parent, method: :by_shape, skeleton: skeleton(place.name) },
