@@ -676,3 +676,47 @@ test "a second region is refused before any call, and a second flag is harmless"
     expect usual.exit_code == 1 and run_command("rules.json --all --all --json --json") == usual
   })
 }
+
+// Both registers have 2,000 villages. Under every fourth Latin one, the first calls get 503.
+shared type Busy { refusals: Int, calls: Map<Int, Int> = Map() }
+
+Busy is Peers {
+  fn respond(edit self, request: PeerRequest) -> FakeResponse {
+    is_latin = request.peer == "latin"
+    village = request.query.get("parent")?.to_int() else {
+      name = if is_latin { "Abai" } else { "Абай" }
+      places = List.filled_by(2000, at => api.Item {
+        id: "{at + 1}",
+        name: "{name} {at + 1}",
+        kind: "village",
+      })
+
+      return FakeResponse { body: json.encode(api.Page { places, next: none }) }
+    }
+
+    if is_latin and village % 4 == 0 {
+      @calls.increment(village)
+      if @calls[village] <= @refusals { return FakeResponse { status: 503 } }
+    }
+
+    FakeResponse { body: `{"places": []}` }
+  }
+}
+
+test "a long run gets its report from a busy server" with Peers = Busy { refusals: 1 } {
+  set_time_limit(120s)
+  with_tool(() => {
+    expect run_command("rules.json") == CommandResult {
+      stdout: "0 problems in 2000 Cyrillic and 2000 Latin entries\n  correct: 2000\n",
+    }
+  })
+}
+
+test "a listing that's always busy ends the run after four calls"
+    with Peers = Busy { refusals: 99 } {
+  with_tool(() => {
+    ended = run_command("rules.json")
+    expect ended.exit_code == 3 and ended.stdout.is_empty()
+    expect Peers.calls.values().max() == 4
+  })
+}
