@@ -126,6 +126,49 @@ test "any page is tried up to four times, if its failure may pass" {
   }
 }
 
+// The ways for a try to fail that may pass, whatever else the reply says.
+fn passing_failures() -> List<web.SendResult> {
+  [
+    :lost(:no_response),
+    :timed_out,
+    :not_sent(:timed_out),
+    :truncated(200, :ended_early),
+    :truncated(503, :bad_gzip),
+    web.reply(500),
+    web.reply(429, headers: [("retry-after", "20")]),
+    web.reply(503, headers: [("x-should-retry", "false")]),
+  ]
+}
+
+type FewFailures = List<u8> where it.size <= 4
+
+test "a page counts just if it arrives within four tries, whatever the others were" (
+  drawn: [FewFailures; 4],
+) {
+  (pages, failures) = (four_pages(), passing_failures())
+  var http = web.FakeHttp {}, tries = 0, is_readable = true
+  for at, choices in drawn {
+    http.replies += choices.map(choice => failures[Int(choice) % failures.size])
+    http.replies.push(web.reply(200, pages[at]))
+    if is_readable { tries += min(choices.size + 1, 4) }
+    if choices.size == 4 { is_readable = false }
+  }
+
+  if is_readable {
+    expect read_from(edit http).path(1) == ["Абай", "Мир"]
+  } else {
+    expect read_from(edit http) fails Unreadable { .. }
+  }
+
+  expect http.sent.size == tries
+}
+
+test "a long Retry-After, or a page of over 16 MiB, makes a register unreadable" {
+  expect refusal_of(web.reply(429, headers: [("retry-after", "300")]), 0) == "the peer is busy: 429"
+  expect refusal_of(web.reply(200, page_of("") + " ".repeat(16 << 20)), 0)
+    == "the response was too large, because its body is over the call's max_body"
+}
+
 test "no page counts if it has an error of any type, however little that says" {
   at = each(0..4)
   value = each("null", `"down"`, `""`, `"null"`, "true", "false", "0", "[]", `{}`, `{"code":7}`)

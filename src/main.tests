@@ -677,15 +677,21 @@ test "a second region is refused before any call, and a second flag is harmless"
   })
 }
 
-// Both registers have 2,000 villages. Under every fourth Latin one, the first calls get 503.
-shared type Busy { refusals: Int, calls: Map<Int, Int> = Map() }
+// Both registers have this many villages. Under each `nth` Latin one, the first calls are refused.
+shared type Busy {
+  villages: Int = 2000,
+  nth: Int = 4,
+  refusals: Int,
+  status: Int = 503,
+  calls: Map<Int, Int> = Map(),
+}
 
 Busy is Peers {
   fn respond(edit self, request: PeerRequest) -> FakeResponse {
     is_latin = request.peer == "latin"
     village = request.query.get("parent")?.to_int() else {
       name = if is_latin { "Abai" } else { "Абай" }
-      places = List.filled_by(2000, at => api.Item {
+      places = List.filled_by(@villages, at => api.Item {
         id: "{at + 1}",
         name: "{name} {at + 1}",
         kind: "village",
@@ -694,9 +700,9 @@ Busy is Peers {
       return FakeResponse { body: json.encode(api.Page { places, next: none }) }
     }
 
-    if is_latin and village % 4 == 0 {
+    if is_latin and village % @nth == 0 {
       @calls.increment(village)
-      if @calls[village] <= @refusals { return FakeResponse { status: 503 } }
+      if @calls[village] <= @refusals { return FakeResponse { status: @status } }
     }
 
     FakeResponse { body: `{"places": []}` }
@@ -718,5 +724,15 @@ test "a listing that's always busy ends the run after four calls"
     ended = run_command("rules.json")
     expect ended.exit_code == 3 and ended.stdout.is_empty()
     expect Peers.calls.values().max() == 4
+  })
+}
+
+test "each call has its four tries, however many others have failed"
+    with Peers = Busy { villages: 600, nth: 1, refusals: each(1..4), status: each(0, 429, 500) } {
+  set_time_limit(120s)
+  with_tool(() => {
+    ended = run_command("rules.json")
+    expect (ended.exit_code, ended.stdout)
+      == (0, "0 problems in 600 Cyrillic and 600 Latin entries\n  correct: 600\n")
   })
 }
