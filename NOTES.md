@@ -25,6 +25,8 @@ None.
 15. A region's findings are those of a run of the whole country, even where a link leads out of the region.
 16. No crossed pair is made, with or without `--region`. Pairs made by a link or an exception stand.
 17. Stress accents and invisible signs in a place's name never cost it a near miss.
+18. A register whose every page arrives within four tries isn't called unreadable for the failed tries, unless a
+    `Retry-After` is too long.
 
 ## Other rules
 - Both registers use the same words for kinds of place.
@@ -85,7 +87,8 @@ None.
 - Mixed alphabets and collisions come on top of an entry's outcome, even if it wasn't compared.
 - The text report writes invisible and control characters as code points, such as `<U+00A0>`.
 - Each server gets at most 8 calls at once. A call has 30 seconds, and is tried up to 4 times if it's
-  lost, late or cut off, or its status is 408, 429, 500, 502, 503 or 504.
+  lost, late or cut off, or its status is 408, 429, 500, 502, 503 or 504. It has those tries however many other
+  calls have failed, and even if the server sends `x-should-retry: false`.
 - Any `error` but null fails a page, even `false` or an empty text.
 - A register that lists an id twice, or whose pages go in a circle, counts as unreadable.
 - The registers shouldn't be edited during a run, since the API has no snapshots.

@@ -160,6 +160,7 @@ is read, and kept with its own name, kind and parent, is only tested.
 The reading:
 - The registers are compared only if every page that was asked for was read, with status 200 and no
   `error` but null, and the Cyrillic register has a top place. Finding that field in the JSON is only tested.
+- A page is tried at most four times. That it gets all four if it needs them is only tested.
 - Reading a listing asks for at most 5,000 pages, where a page that's tried again counts once. That each
   listing is read just once, and that one of 5,000 pages is accepted, is only tested.
 - A region's run starts from the Cyrillic top place with exactly the id that was given. It reports only once

@@ -8,6 +8,14 @@ import ./register { Id, Place, Register }
 const max_calls_at_once = 8
 const max_pages = 5000  // in one listing
 
+// Reading changes nothing, so a call that fails can be made again.
+const retry = web.Retry {
+  max_attempts: 4,
+  statuses: [408, 429, 500, 502, 503, 504],
+  first_delay: 500ms,
+  retry_truncated: true,
+}
+
 // The one kind of place that has nothing below it.
 const street = "street"
 
@@ -21,6 +29,7 @@ data Notice is Json { error: json.Tree = :null }
 // Whether the server gave this response as a success, finished and whole.
 spec fn is_vouched_for(response: web.Response) -> Bool {
   response.status == 200
+    and not response.truncated
     and (response.body.strip_prefix("\u{feff}") else response.body).utf8() is some(text)
     and json.try_decode<Notice>(text) is some(notice)
     and notice.error is :null
@@ -31,11 +40,10 @@ pub data Unreadable { message: Text }
 fn listed_twice(id: Str) -> Unreadable { Unreadable { message: "the id {id} is listed twice" } }
 
 pub type Server { client: web.Client }
+  claim @client.retry is none  // So each `send` is one try.
 
-// Reading changes nothing, so a call that fails can be made again.
 pub fn Server.new(url: Url, take auth: web.Auth?) -> Server {
-  retry = web.Retry { statuses: [408, 429, 500, 502, 503, 504], first_delay: 500ms }
-  Server { client: web.Client { site: web.site(url), auth, timeout: 30s, retry } }
+  Server { client: web.Client { site: web.site(url), auth } }
 }
 
 // Walks down a level at a time. It fails unless it reads everything, since a gap would be reported
@@ -43,10 +51,10 @@ pub fn Server.new(url: Url, take auth: web.Auth?) -> Server {
 pub fn Server.read_register(self) -> Register {
   claim if succeeds { Server.page never failed }
   claim if succeeds {
-    every web.Client.request(_, _, _) returned response { is_vouched_for(response) }
+    every Server.get(_, _) returned response { is_vouched_for(response) }
   }
 
-  claim never uses web.Http except [web.Client.request]
+  claim never uses web.Http except [Server.get]
 
   var found = Register()
   var parents: List<Size?> = [none]
@@ -109,10 +117,10 @@ pub fn Excerpt.new(take listings: Map<Text?, List<Item>>) -> Excerpt {
 pub fn Server.read_more(self, known: Excerpt, parents: [Size?]) -> Excerpt {
   claim if succeeds { Server.page never failed }
   claim if succeeds {
-    every web.Client.request(_, _, _) returned response { is_vouched_for(response) }
+    every Server.get(_, _) returned response { is_vouched_for(response) }
   }
 
-  claim never uses web.Http except [web.Client.request]
+  claim never uses web.Http except [Server.get]
 
   if parents.is_empty() { return known }
 
@@ -168,26 +176,20 @@ fn Server.children(self, parent: Text?, above: Register) -> List<Item> {
 }
 
 fn Server.page(self, parent: Text?, cursor: Text?) -> Page {
+  claim web.Client.send.calls.size <= 4
   claim if succeeds {
-    web.Client.request returned _ and web.Response.parse_json<Page> returned _
+    Server.get returned _ and web.Response.parse_json<Page> returned _
   }
 
   claim if succeeds {
-    every web.Client.request(_, _, _) returned response { is_vouched_for(response) }
-  }
-
-  // A body needs no length, since JSON that was cut off doesn't parse.
-  call = web.Request {
-    headers: [("accept", "application/json")],
-    decompress: true,
-    allow_close_delimited: true,
+    every Server.get(_, _) returned response { is_vouched_for(response) }
   }
 
   response = match (parent, cursor) {
-    (none, none) => @client.request("/places", call)
-    (none, some(page)) => @client.request("/places?page={page}", call)
-    (some(id), none) => @client.request("/places?parent={id}", call)
-    (some(id), some(page)) => @client.request("/places?parent={id}&page={page}", call)
+    (none, none) => @get("/places")
+    (none, some(page)) => @get("/places?page={page}")
+    (some(id), none) => @get("/places?parent={id}")
+    (some(id), some(page)) => @get("/places?parent={id}&page={page}")
   }
 
   if response.status != 200 {
@@ -201,4 +203,47 @@ fn Server.page(self, parent: Text?, cursor: Text?) -> Page {
   }
 
   response.parse_json<Page>()
+}
+
+// Makes up to four tries. A client's own retries would share a budget with its other calls.
+fn Server.get(self, path: Url) -> web.Response {
+  claim web.Client.send.calls.size <= 4
+
+  // A whole page is one that the server sent.
+  claim if succeeds and result.status == 200 and not result.truncated {
+    any web.Client.send(_, _, _) returned :response(sent) {
+      sent.status == result.status and sent.body == result.body
+    }
+  }
+
+  // A body needs no length, since JSON that was cut off doesn't parse. An error's Retry-After
+  // counts even if its body is cut off.
+  call = web.Request {
+    headers: [("accept", "application/json")],
+    timeout: 30s,
+    decompress: true,
+    allow_close_delimited: true,
+    truncate_body: true,
+  }
+
+  web.with_retries(call, retry, () => as_try(@client.send(path, call))).require_success(call)
+}
+
+// Says what a try came to, in the terms that decide whether there's another.
+fn as_try(take sent: web.SendResult) -> web.SendResult {
+  // Nothing in a busy server's reply but its Retry-After can cost the call its other tries.
+  if sent.status() is some(status) and retry.statuses.has(status) {
+    var busy = web.Response { status }
+    if sent is :response(response) and response.header("retry-after") is some(wait) {
+      busy.headers = web.Headers.of([("retry-after", wait)])
+    }
+
+    return :response(busy)
+  }
+
+  if sent is :response(response) and response.status == 200 and response.truncated {
+    return :too_large(200, :body)
+  }
+
+  sent
 }
