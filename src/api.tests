@@ -126,6 +126,11 @@ test "any page is tried up to four times, if its failure may pass" {
   }
 }
 
+// A reply with status 200 that ends only by the connection closing.
+fn until_close(body: [u8]) -> web.SendResult {
+  :response(web.Response { status: 200, body, maybe_truncated: true, may_have_dropped: true })
+}
+
 // The ways for a try to fail that may pass, whatever else the reply says.
 fn passing_failures() -> List<web.SendResult> {
   [
@@ -134,6 +139,8 @@ fn passing_failures() -> List<web.SendResult> {
     :not_sent(:timed_out),
     :truncated(200, :ended_early),
     :truncated(503, :bad_gzip),
+    until_close(""),
+    until_close(`{"error": "down", "places": [`),
     web.reply(500),
     web.reply(429, headers: [("retry-after", "20")]),
     web.reply(503, headers: [("x-should-retry", "false")]),
@@ -161,6 +168,29 @@ test "a page counts just if it arrives within four tries, whatever the others we
   }
 
   expect http.sent.size == tries
+}
+
+test "a page with no length is tried again wherever it's cut, and only then" {
+  // It may have a byte-order mark, and a field that's skipped may be repeated or deeply nested.
+  start =
+    each(`{`, "\u{feff} \{", `{"x": 1, "x": 2, `, "\{\"x\": {"[".repeat(120)}{"]".repeat(120)}, ")
+  body = start + page_of(mir).trim_prefix(`{`)
+  for size in 0..=body.size {
+    var http = web.FakeHttp {
+      replies: [until_close(body.bytes[..size]), web.reply(200, page_of(""))],
+    }
+
+    is_whole = size == body.size
+    expect (size, read_from(edit http).places.size) == (size, if is_whole { 1 } else { 0 })
+    expect http.sent.size == if is_whole { 1 } else { 2 }
+  }
+}
+
+test "a bad page isn't tried again, if it's complete JSON or has a length" {
+  reply = each(until_close("[]"), until_close(`{"error": "down"}`), web.reply(200, `{"places": [`))
+  var http = web.FakeHttp { replies: [reply, web.reply(200, page_of(""))] }
+  expect read_from(edit http) fails Unreadable { .. }
+  expect http.sent.size == 1
 }
 
 test "a long Retry-After, or a page of over 16 MiB, makes a register unreadable" {
