@@ -149,6 +149,8 @@ is 3 and there's no report, if it breaks one of these rules:
 
 - Each page has status 200, and its `error` field is absent or null. Otherwise the message names the
   register, the listing, and the status or the error.
+- Each page arrives within four tries. One with status 200 that ends only by the connection closing, and isn't
+  complete JSON, counts as cut off, so it's tried again and nothing in it is used.
 - A listing has at most 5,000 pages, empty or not. If page 5,000 has a `next`, no more are asked for.
 - The Cyrillic register has a top place. An empty Latin one is compared, since the work may not have begun.
 

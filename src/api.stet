@@ -216,8 +216,7 @@ fn Server.get(self, path: Url) -> web.Response {
     }
   }
 
-  // A body needs no length, since JSON that was cut off doesn't parse. An error's Retry-After
-  // counts even if its body is cut off.
+  // A page needs no length, and `truncate_body` keeps the Retry-After of an error that's cut off.
   call = web.Request {
     headers: [("accept", "application/json")],
     timeout: 30s,
@@ -241,9 +240,22 @@ fn as_try(take sent: web.SendResult) -> web.SendResult {
     return :response(busy)
   }
 
-  if sent is :response(response) and response.status == 200 and response.truncated {
-    return :too_large(200, :body)
+  if edit sent is :response(response) and response.status == 200 {
+    if response.truncated { return :too_large(200, :body) }
+
+    // With no length, only the JSON can show whether the body is whole.
+    if response.maybe_truncated {
+      if not is_complete_json(response.body) { return :truncated(200, :ended_early) }
+      (response.maybe_truncated, response.may_have_dropped) = (false, false)
+    }
   }
 
   sent
+}
+
+// This allows all that a page may have in the fields that are skipped.
+fn is_complete_json(body: [u8]) -> Bool {
+  options = json.Options { allow_duplicates: true, keep_deeper_raw: true }
+  _ = json.parse_with(body, options) catch _ { return false }
+  true
 }
