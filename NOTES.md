@@ -58,8 +58,8 @@ None.
 - A blank name is treated like any other, so two blank names can be a correct pair.
 - A word of two or more letters that's all capitals stays so (ШУ is SHU). Otherwise a capital gives
   one capital (Шу is Shu), which goes to the word's next Latin letter if its own gives none.
-- Digits and punctuation are copied, and end a word. A stress accent, or an invisible sign such as a
-  soft hyphen, is copied too, and doesn't.
+- Digits, punctuation and the zero-width space are copied, and end a word. A stress accent, or another
+  invisible sign such as a soft hyphen, is copied too, and doesn't.
 - For a near miss, an acute or a grave on any letter is a stress accent. The invisible signs are Unicode's
   format and default-ignorable characters, the zero-width space among them.
 - The rules are refused if a table or an approved Latin name has a letter of the wrong alphabet, a table
@@ -86,9 +86,10 @@ None.
   is ambiguous too.
 - Mixed alphabets and collisions come on top of an entry's outcome, even if it wasn't compared.
 - The text report writes invisible and control characters as code points, such as `<U+00A0>`.
-- Each server gets at most 8 calls at once. A call has 30 seconds, and is tried up to 4 times if it's
-  lost, late or cut off, or its status is 408, 429, 500, 502, 503 or 504. It has those tries however many other
-  calls have failed, and even if the server sends `x-should-retry: false`.
+- Each register gets at most 8 calls at once, so a server that holds both may get 16.
+- A call has 30 seconds, and is tried up to 4 times if it's lost, late or cut off, or its status is 408,
+  429, 500, 502, 503 or 504. It has those tries however many other calls have failed, and even if the
+  server sends `x-should-retry: false`.
 - Any `error` but null fails a page, even `false` or an empty text.
 - A register that lists an id twice, or whose pages go in a circle, counts as unreadable.
 - The registers shouldn't be edited during a run, since the API has no snapshots.

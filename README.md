@@ -59,6 +59,15 @@ The exit code is 0 for no problems, 1 for problems, 2 for bad arguments, setting
 register is unreadable (there's no report then), and 4 if the report couldn't be written.
 
 ## Limits
+- Siblings whose spellings are wholly swapped between two tables, or that cross only through a longer chain, may
+  be paired wrongly. Бірлік and Бирлик are `Birlik` and `Bırlık` by the 2018 table, but each is called the correct
+  partner of the other's entry. A link settles them.
+- A capital inside a table's run is lost, so with the run нг, ӨзенГаз has no capital G. A sign inside a run breaks
+  it in the expected spelling, so with the run ия, Мари́я is expected to be `Maríia`.
+- ѐ and ѝ have no spelling unless a table lists them, even where they're typed as е or и and a grave accent.
+- A page of over 16 MiB, or a long `Retry-After`, makes a register unreadable. One page's waits may come to
+  about two minutes.
+
 Where a near miss isn't found, its place is called missing or unconvertible, and its Latin entry extra.
 
 - A name that needs one letter read by its shape and another by a table isn't found, such as `Рavloдar`,
@@ -233,7 +242,7 @@ Only tested:
   entry's own, the counts of each kind, and how the report is printed.
 - That each register is read from its own server, that the walk asks for every page and stops at a
   repeated id, and that a failing server leads to the right report or none, on a simulated network.
-- Which failures are tried again, the messages for an unreadable register, and the exit codes 2, 3 and 4.
+- Which failures are tried again, which replies count as cut off, the messages for an unreadable register, and the exit codes 2, 3 and 4.
 
 Two registers of over 200,000 entries each take 3 to 6 seconds and about 350 MB, with local servers.
 With 20,000 links they take about as long. One of their 20 regions takes under a second, or about as long as the
