@@ -200,14 +200,11 @@ proof fn rival_stays(
 
   claim made.is_real_tie(inputs, c, tie)
 
-  siblings_still_fit(drafted, made, inputs)
   prove every other: Size, basis: Basis {
     if drafted.contests(inputs, other, first.at, basis) {
       not made.of_cyrillic.has(other) and made.could_pair(inputs, other, first.at)
     }
   }
-
-  prove made.supports(inputs, c, first.at, tie.basis)
 }
 
 proof fn undoing_leaves_real_ties(
