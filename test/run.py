@@ -163,6 +163,22 @@ def test_copied_crowd():
     expect_counts(PORT + 4, cyrillic, latin, near_miss=40001, mixed_alphabets=60000, correct=1)
 
 
+def test_crossed_crowd():
+    """Nor when their spellings cross, or they have stress accents."""
+    cyrillic, latin = only_baikonur()
+    for n in range(20000):
+        for at, name in enumerate(["Тұран", f"Тұран {n}", f"Туран {n}", f"Ми\u0300р {n}"]):
+            cyrillic.append((f"{n}-{at}", None, "street", name))
+        for at, name in enumerate(["Týran", f"Turan {n}", f"Týran {n}", f"Mir {n}"]):
+            latin.append((f"{n}-{at}", None, "street", name))
+    cyrillic.append(("c2", None, "street", "Туран"))
+    latin.append(("l2", None, "street", "Turan"))
+
+    expect_counts(
+        PORT + 8, cyrillic, latin, ambiguous=40002, collision=20001, near_miss=20000, correct=1
+    )
+
+
 def test_compressed_pages():
     """A page may come in gzip and with no length, from a server that has to be asked for JSON."""
 
@@ -192,4 +208,5 @@ if __name__ == "__main__":
     test_crowded_parent()
     test_half_converted_crowd()
     test_copied_crowd()
+    test_crossed_crowd()
     test_compressed_pages()
