@@ -276,8 +276,12 @@ pub fn pair(inputs: Inputs) -> Pairing {
 
   slots = index_slots(inputs)
   var pairing = draft(inputs, slots)
-  pairing.undo(pairing.crossed(inputs, slots), inputs)
-  pairing.renew_ties(inputs, slots)
+  crossed = pairing.crossed(inputs, slots)
+  if not crossed.is_empty() {
+    pairing.undo(crossed, inputs)
+    pairing.renew_ties(inputs, slots)
+  }
+
   proof undoing_keeps_fits(drafted, pairing, inputs, slots)
   proof undoing_strands_nothing(drafted, pairing, inputs, slots)
   proof undoing_leaves_real_ties(drafted, pairing, inputs, slots)
