@@ -242,7 +242,8 @@ Only tested:
   entry's own, the counts of each kind, and how the report is printed.
 - That each register is read from its own server, that the walk asks for every page and stops at a
   repeated id, and that a failing server leads to the right report or none, on a simulated network.
-- Which failures are tried again, which replies count as cut off, the messages for an unreadable register, and the exit codes 2, 3 and 4.
+- Which failures are tried again, which replies count as cut off, the messages for an unreadable register, and
+  the exit codes 2, 3 and 4.
 
 Two registers of over 200,000 entries each take 3 to 6 seconds and about 350 MB, with local servers.
 With 20,000 links they take about as long. One of their 20 regions takes under a second, or about as long as the

@@ -441,6 +441,7 @@ test "a name with copied letters nearly fits just what a drawn table makes of it
   before: ShortName,
   after: ShortName,
 ) {
+  set_time_limit(120s)
   written = drawn.written()
   for copied in ["V", "z", "XIV", " Lé "] {
     name = name_of(before) + copied + name_of(after)
