@@ -1,30 +1,18 @@
-import json { Json }
+import json
 import unicode
 import ./conversion { Table, TableFile }
 import ./drawn_tables { DrawnTable, name_of, pieces_of }
+import ./summaries { in_brief, in_full }
 import ./register { Place }
 import ./rulebook { Rulebook }
 import ./samples {
-  DrawnLinks, World, baikonur, crossing_country, example_rules, inputs_of, linked_entries,
-  register_of, rules_with,
-}
-
-// Lists every finding but the correct ones, each as its kind and its entries' ids.
-fn found(cyrillic: Str, latin: Str, exceptions: [Str] = []) -> Text {
-  find(inputs_of(cyrillic, latin, exceptions))
-    .filter(finding => finding.kind is not :correct)
-    .map(finding => outline(finding))
-    .join(", ")
-}
-
-fn outline(finding: Finding) -> Text {
-  ids = finding.cyrillic.map(at => "c{at + 1}") + finding.latin.map(at => "l{at + 1}")
-  "{finding.kind.name} {ids.join(" ")}"
+  DrawnLinks, World, baikonur, crossing_country, example_tables, inputs_by, inputs_of,
+  linked_entries, rules_of, rules_with,
 }
 
 test "a pair is correct, outdated or against an exception" {
-  expect found("Шу, Ақсу, Байқоңыр", "Şu, Aqsý, Baiqoñyr", [baikonur])
-    == "exception_ignored c3 l3, outdated c2 l2"
+  expect in_brief(inputs_of("Шу, Ақсу, Байқоңыр", "Şu, Aqsý, Baiqoñyr", [baikonur]))
+    == "exception_ignored c3 l3, outdated c2 l2, correct c1 l1"
   expect find(inputs_of("Ақсу", "Aqsý")).has(Finding {
     kind: :outdated,
     cyrillic: [0],
@@ -35,8 +23,8 @@ test "a pair is correct, outdated or against an exception" {
 }
 
 test "a place that has moved is missing from one parent and extra in the other" {
-  expect found("Абай, >Шу, >>Мир, Алматы", "Abai, Almaty, >Şu, >>Mir")
-    == "missing c2, extra l3, not_compared l4, not_compared c3"
+  expect in_brief(inputs_of("Абай, >Шу, >>Мир, Алматы", "Abai, Almaty, >Şu, >>Mir"))
+    == "missing c2, extra l3, not_compared l4, not_compared c3, correct c1 l1, correct c4 l2"
 }
 
 test "a name that the rules can't spell isn't called missing" {
@@ -48,14 +36,13 @@ test "an unconvertible name's notes give just the letters that stop the table" {
   rules = Rulebook.parse(
     `{"current": {"name": "t", "letters": {"л": "l", "ия": "ia"}, "word_start": {"е": "ye"}}}`
   )
-  expect find(Inputs { ..inputs_of("Ле, Лияю", ""), rules })
-      .map(finding => finding.notes.join(", "))
+  expect find(inputs_by(rules, "Ле, Лияю", "")).map(finding => finding.notes.join(", "))
     == ["no rule for е (U+0435)", "no rule for ю (U+044E)"]
 }
 
 test "namesakes are ambiguous, and not missing or extra" {
-  expect found("Шу, Шу", "Şu") == "ambiguous c1 c2 l1"
-  expect found("Шу", "Şu, Şu, Shu") == "ambiguous c1 l1 l2, ambiguous c1 l3"
+  expect in_brief(inputs_of("Шу, Шу", "Şu")) == "ambiguous c1 c2 l1"
+  expect in_brief(inputs_of("Шу", "Şu, Şu, Shu")) == "ambiguous c1 l1 l2, ambiguous c1 l3"
 }
 
 // Leaves out the near misses that a tied entry is in, since those are other entries' outcomes.
@@ -82,7 +69,8 @@ test "every entry has exactly one kind of outcome" (world: World) {
 }
 
 test "a look-alike is reported in either register, even under a parent with no partner" {
-  expect found("Абай, >Ш\u{79}", "") == "missing c1, mixed_alphabets c2, not_compared c2"
+  expect in_brief(inputs_of("Абай, >Ш\u{79}", ""))
+    == "missing c1, mixed_alphabets c2, not_compared c2"
   expect find(inputs_of("", "Ab\u{430}i")).has(Finding {
     kind: :mixed_alphabets,
     latin: [0],
@@ -91,53 +79,56 @@ test "a look-alike is reported in either register, even under a parent with no p
 }
 
 test "distinct names that the current table spells alike collide" {
-  expect found("Хан, Һан", "Han, Han") == "collision c1 c2, ambiguous c1 c2 l1 l2"
-  expect found("Хан, Һан", "") == "missing c1, missing c2, collision c1 c2"
+  expect in_brief(inputs_of("Хан, Һан", "Han, Han")) == "collision c1 c2, ambiguous c1 c2 l1 l2"
+  expect in_brief(inputs_of("Хан, Һан", "")) == "missing c1, missing c2, collision c1 c2"
 }
 
 test "an older table's collision counts only where that table was used" {
-  expect found("Шу, Шү", "Shu, Shu") == "collision c1 c2, ambiguous c1 c2 l1 l2"
-  expect found("Қара, Кара", "Qara, Kara") == ""
-  expect not found("Қара, Қара, Кара, Кара", "Qara, Qara, Kara, Kara").contains("collision")
+  expect in_brief(inputs_of("Шу, Шү", "Shu, Shu")) == "collision c1 c2, ambiguous c1 c2 l1 l2"
+  expect in_brief(inputs_of("Қара, Кара", "Qara, Kara")) == "correct c1 l1, correct c2 l2"
+  expect not in_brief(inputs_of("Қара, Қара, Кара, Кара", "Qara, Qara, Kara, Kara"))
+    .contains("collision")
 }
 
 test "names under different parents don't collide" {
-  expect found("Абай, >Хан, Шу, >Һан", "Abai, >Han, Şu, >Han") == ""
+  expect in_brief(inputs_of("Абай, >Хан, Шу, >Һан", "Abai, >Han, Şu, >Han"))
+    == "correct c1 l1, correct c2 l2, correct c3 l3, correct c4 l4"
 }
 
 test "an exception can end a collision, or cause one" {
   exception = `{"cyrillic": "Хан", "latin": "Kan", "approved": true}`
-  expect find(inputs_of("Хан, Һан", "Han, Kan", [exception])).map(finding => outline(finding))
-    == ["correct c1 l2", "correct c2 l1"]
+  expect in_brief(inputs_of("Хан, Һан", "Han, Kan", [exception])) == "correct c1 l2, correct c2 l1"
   expect find(inputs_of("Хан, Кан", "", [exception]))
     .has(Finding { kind: :collision, cyrillic: [0, 1], notes: ["each becomes Kan"] })
 }
 
 test "a look-alike makes a near miss, and neither a pair nor an omission" {
-  expect found("Абай, >Шу", "\u{410}bai, >Şu")
+  expect in_brief(inputs_of("Абай, >Шу", "\u{410}bai, >Şu"))
     == "near_miss c1 l1, mixed_alphabets l1, not_compared l2, not_compared c2"
-  expect found("\u{43}емей", "Semei") == "near_miss c1 l1, mixed_alphabets c1"
+  expect in_brief(inputs_of("\u{43}емей", "Semei")) == "near_miss c1 l1, mixed_alphabets c1"
 }
 
 test "a Cyrillic Ј is a look-alike of J" {
-  expect detailed("Жамбыл", "\u{408}ambyl")
-    == "near_miss c1 l1 Jambyl, mixed_alphabets l1 (character 1)"
+  expect in_full(inputs_of("Жамбыл", "\u{408}ambyl"))
+    == ["near_miss c1 l1 expects Jambyl", "mixed_alphabets l1 (character 1 is cyrillic Ј (U+0408))"]
 }
 
 test "a look-alike is found even if it has an accent, or has two twins" {
-  expect found("Ақтөбе", "Aqt\u{4e7}be") == "near_miss c1 l1, mixed_alphabets l1"
-  expect found("Қызыл", "Q\u{4af}zyl") == "near_miss c1 l1, mixed_alphabets l1"
-  expect found("Байқоңыр", "Bai\u{43a}onur", [baikonur]) == "near_miss c1 l1, mixed_alphabets l1"
-  expect found("Ал\u{e1}тау", "Alatau") == "near_miss c1 l1, mixed_alphabets c1"
-  expect found("ША\u{48}А\u{48}", "ŞAHAN") == "near_miss c1 l1, mixed_alphabets c1"
+  expect in_brief(inputs_of("Ақтөбе", "Aqt\u{4e7}be")) == "near_miss c1 l1, mixed_alphabets l1"
+  expect in_brief(inputs_of("Қызыл", "Q\u{4af}zyl")) == "near_miss c1 l1, mixed_alphabets l1"
+  expect in_brief(inputs_of("Байқоңыр", "Bai\u{43a}onur", [baikonur]))
+    == "near_miss c1 l1, mixed_alphabets l1"
+  expect in_brief(inputs_of("Ал\u{e1}тау", "Alatau")) == "near_miss c1 l1, mixed_alphabets c1"
+  expect in_brief(inputs_of("ША\u{48}А\u{48}", "ŞAHAN")) == "near_miss c1 l1, mixed_alphabets c1"
 
-  of_2018 = json.decode<WrittenTables>(example_rules).older[0]
-  expect found_by(of_2018, "\u{59}штөбе", "Úshtóbe") == "near_miss c1 l1, mixed_alphabets c1"
+  of_2018 = example_tables().older[0]
+  expect in_brief(inputs_by(rules_of(of_2018), "\u{59}штөбе", "Úshtóbe"))
+    == "near_miss c1 l1, mixed_alphabets c1"
 }
 
 test "a stand-in for a Kazakh letter makes a near miss" {
   cyrillic = "Ақт\u{275}бе, \u{19f}скемен, С\u{1dd}тбаев, Fабит"
-  expect found(cyrillic, "Aqtöbe, Öskemen, Sätbaev, Ğabit")
+  expect in_brief(inputs_of(cyrillic, "Aqtöbe, Öskemen, Sätbaev, Ğabit"))
     == "near_miss c1 l1, near_miss c2 l2, near_miss c3 l3, near_miss c4 l4, "
       + "mixed_alphabets c1, mixed_alphabets c2, mixed_alphabets c3, mixed_alphabets c4"
 }
@@ -155,11 +146,12 @@ test "every look-alike makes a near miss, in either register" {
 
   // No table gives this spelling, so only the letter's shape can explain it.
   exception = `{"cyrillic": "Шу", "latin": "D_", "approved": true}`.replace("_", "{latin}")
-  expect found("Шу", "D{cyrillic}", [exception]) == "near_miss c1 l1, mixed_alphabets l1"
+  expect in_brief(inputs_of("Шу", "D{cyrillic}", [exception]))
+    == "near_miss c1 l1, mixed_alphabets l1"
 
   place = Place { id: "c1", name: "Д{cyrillic}", kind: "region", parent: none }
   if rules_with([]).required(place) is some(spelling) {
-    expect found("Д{latin}", spelling) == "near_miss c1 l1, mixed_alphabets c1"
+    expect in_brief(inputs_of("Д{latin}", spelling)) == "near_miss c1 l1, mixed_alphabets c1"
   }
 }
 
@@ -172,8 +164,10 @@ test "every look-alike in a Latin name makes a near miss, with any accent and in
     for accent in accents {
       name = "D{cyrillic}{accent}"
       for typed in [unicode.lower(name), unicode.upper(name)] {
-        expect (typed, found("Шу", typed, [exception.replace("_", "{latin}{accent}")]))
-          == (typed, "near_miss c1 l1, mixed_alphabets l1")
+        expect (
+          typed,
+          in_brief(inputs_of("Шу", typed, [exception.replace("_", "{latin}{accent}")])),
+        ) == (typed, "near_miss c1 l1, mixed_alphabets l1")
       }
     }
   }
@@ -185,10 +179,10 @@ test "every look-alike in a Cyrillic name is found beside an unconverted or an a
     for accent in ["", "\u{307}"] {
       (meant, typed) = ("Д{cyrillic}{accent}", "Д{latin}{accent}")
       exception = `{"cyrillic": "_", "latin": "Chu", "approved": true}`.replace("_", meant)
-      expect (typed, found(typed, meant))
+      expect (typed, in_brief(inputs_of(typed, meant)))
         == (typed, "near_miss c1 l1, mixed_alphabets l1, mixed_alphabets c1")
-      expect (typed, found(typed, "Chu", [exception]))
-        == (typed, "near_miss c1 l1, mixed_alphabets c1, unused_exception ")
+      expect (typed, in_brief(inputs_of(typed, "Chu", [exception])))
+        == (typed, "near_miss c1 l1, mixed_alphabets c1, unused_exception")
     }
   }
 }
@@ -196,8 +190,10 @@ test "every look-alike in a Cyrillic name is found beside an unconverted or an a
 test "a stand-in isn't a look-alike in a Latin name" {
   [cyrillic, latin] = each(stand_ins.words().list()).char_list() else panic("each has two letters")
   exception = `{"cyrillic": "Шу", "latin": "D_", "approved": true}`.replace("_", "{latin}")
-  expect found("Шу", "D{cyrillic}", [exception]) == "missing c1, extra l1, mixed_alphabets l1"
-  expect found("Д{cyrillic}", "Д{latin}") == "missing c1, extra l1, mixed_alphabets l1"
+  expect in_brief(inputs_of("Шу", "D{cyrillic}", [exception]))
+    == "missing c1, extra l1, mixed_alphabets l1"
+  expect in_brief(inputs_of("Д{cyrillic}", "Д{latin}"))
+    == "missing c1, extra l1, mixed_alphabets l1"
 }
 
 data DrawnTwin { choice: u8, accent: u8 }
@@ -213,10 +209,11 @@ test "any look-alikes in a Cyrillic name make a near miss, by each table alone" 
     typed.add("{latin}{accent}")
   }
 
-  tables = json.decode<WrittenTables>(example_rules)
+  tables = example_tables()
   for written in [tables.current] + tables.older {
     for spelling in [meant, unicode.nfc(meant)].filter_map(name => Table(written).spell(name)) {
-      expect found_by(written, typed, spelling) == "near_miss c1 l1, mixed_alphabets c1"
+      expect in_brief(inputs_by(rules_of(written), typed, spelling))
+        == "near_miss c1 l1, mixed_alphabets c1"
     }
   }
 }
@@ -224,26 +221,27 @@ test "any look-alikes in a Cyrillic name make a near miss, by each table alone" 
 test "a name that lost its accents, or was never converted, is a near miss" {
   expect find(inputs_of("Ақтөбе", "AQ-TOBE"))
     == [Finding { kind: :near_miss, cyrillic: [0], latin: [0], expected: "Aqtöbe" }]
-  expect found("Шу", "Шу") == "near_miss c1 l1, mixed_alphabets l1"
+  expect in_brief(inputs_of("Шу", "Шу")) == "near_miss c1 l1, mixed_alphabets l1"
 }
 
 test "a change of kind is a near miss" {
   var inputs = inputs_of("Алматы", "")
   inputs.latin.add(Place { id: "l1", name: "Almaty", kind: "city", parent: none })
-  expect find(inputs).map(finding => outline(finding)) == ["near_miss c1 l1"]
+  expect in_brief(inputs) == "near_miss c1 l1"
 }
 
 test "different numbers aren't a near miss" {
-  expect found("Шу-1", "Şu-2") == "missing c1, extra l1"
+  expect in_brief(inputs_of("Шу-1", "Şu-2")) == "missing c1, extra l1"
 }
 
 test "a place is shown beside each name that nearly fits it" {
-  expect found("Хан", "HAN, KHAN") == "near_miss c1 l1, near_miss c1 l2"
+  expect in_brief(inputs_of("Хан", "HAN, KHAN")) == "near_miss c1 l1, near_miss c1 l2"
 }
 
 test "nothing is missing or extra just because the entry that it nearly fits is in a tie" {
-  expect found("Ақтөбе, Ақтобе", "Aqtobe, Aqtobe") == "near_miss c1 l1 l2, ambiguous c2 l1 l2"
-  expect found("Ақтөбе, Ақтөбе", "Aqtöbe, Aqtөbe")
+  expect in_brief(inputs_of("Ақтөбе, Ақтобе", "Aqtobe, Aqtobe"))
+    == "near_miss c1 l1 l2, ambiguous c2 l1 l2"
+  expect in_brief(inputs_of("Ақтөбе, Ақтөбе", "Aqtöbe, Aqtөbe"))
     == "near_miss c1 c2 l2, mixed_alphabets l2, ambiguous c1 c2 l1"
 }
 
@@ -262,51 +260,60 @@ test "an approved exception that fits no place is reported" {
     ]
 }
 
-// Lists every finding, with the spelling that it expects and the characters that it points to.
-fn detailed(cyrillic: Str, latin: Str) -> Text {
-  find(inputs_of(cyrillic, latin))
-    .map(finding => {
-      var text = outline(finding)
-      if finding.expected is some(name) { text.add(" {name}") }
-      for note in finding.notes { text.add(" ({note.cut_text(" is ").0})") }
-      text
-    })
-    .join(", ")
-}
-
 test "a half-converted name is a near miss, and has mixed alphabets" {
-  expect detailed("Ақтөбе", "Aqtөbe") == "near_miss c1 l1 Aqtöbe, mixed_alphabets l1 (character 4)"
-  expect detailed("Қарағанды, >Абай", "Қaraғandy, >Abai")
-    == "near_miss c1 l1 Qarağandy, mixed_alphabets l1 (character 1) (character 5), "
-      + "not_compared l2, not_compared c2"
-  expect detailed("Жаңаөзен", "Zhaңaөz\u{435}n")
-    == "near_miss c1 l1 Jañaözen, mixed_alphabets l1 (character 4) (character 6) (character 8)"
+  expect in_full(inputs_of("Ақтөбе", "Aqtөbe"))
+    == ["near_miss c1 l1 expects Aqtöbe", "mixed_alphabets l1 (character 4 is cyrillic ө (U+04E9))"]
+  expect in_full(inputs_of("Қарағанды, >Абай", "Қaraғandy, >Abai")) == [
+    "near_miss c1 l1 expects Qarağandy",
+    "mixed_alphabets l1 (character 1 is cyrillic Қ (U+049A)) (character 5 is cyrillic ғ (U+0493))",
+    "not_compared l2",
+    "not_compared c2",
+  ]
+  expect in_full(inputs_of("Жаңаөзен", "Zhaңaөz\u{435}n")) == [
+    "near_miss c1 l1 expects Jañaözen",
+    "mixed_alphabets l1 (character 4 is cyrillic ң (U+04A3)) "
+      + "(character 6 is cyrillic ө (U+04E9)) (character 8 is cyrillic е (U+0435))",
+  ]
 }
 
 test "a look-alike may be read by a table or by its shape" {
-  expect detailed("Семей", "\u{421}emei")
-    == "near_miss c1 l1 Semei, mixed_alphabets l1 (character 1)"
-  expect detailed("Павлодар", "\u{420}avlodar")
-    == "near_miss c1 l1 Pavlodar, mixed_alphabets l1 (character 1)"
+  expect in_full(inputs_of("Семей", "\u{421}emei"))
+    == ["near_miss c1 l1 expects Semei", "mixed_alphabets l1 (character 1 is cyrillic С (U+0421))"]
+  expect in_full(inputs_of("Павлодар", "\u{420}avlodar")) == [
+    "near_miss c1 l1 expects Pavlodar",
+    "mixed_alphabets l1 (character 1 is cyrillic Р (U+0420))",
+  ]
 }
 
 test "a half-converted name is extra if it fits no unpaired place" {
-  expect detailed("Ақтөбе", "Aqkөl")
-    == "missing c1 Aqtöbe, extra l1, mixed_alphabets l1 (character 4)"
-  expect detailed("Ақтөбе", "Aqtöbe, Aqtөbe")
-    == "extra l2, mixed_alphabets l2 (character 4), correct c1 l1"
+  expect in_full(inputs_of("Ақтөбе", "Aqkөl")) == [
+    "missing c1 expects Aqtöbe",
+    "extra l1",
+    "mixed_alphabets l1 (character 4 is cyrillic ө (U+04E9))",
+  ]
+  expect in_full(inputs_of("Ақтөбе", "Aqtöbe, Aqtөbe")) == [
+    "extra l2",
+    "mixed_alphabets l2 (character 4 is cyrillic ө (U+04E9))",
+    "correct c1 l1 by table 2021",
+  ]
 }
 
 test "a half-converted name is shown beside each place that it nearly fits" {
-  expect detailed("Парк, Рарк", "\u{420}ark")
-    == "near_miss c1 l1 Park, near_miss c2 l1 Rark, mixed_alphabets l1 (character 1)"
-  expect detailed("Қара, Кара", "Қara")
-    == "near_miss c1 l1 Qara, near_miss c2 l1 Kara, mixed_alphabets l1 (character 1)"
+  expect in_full(inputs_of("Парк, Рарк", "\u{420}ark")) == [
+    "near_miss c1 l1 expects Park",
+    "near_miss c2 l1 expects Rark",
+    "mixed_alphabets l1 (character 1 is cyrillic Р (U+0420))",
+  ]
+  expect in_full(inputs_of("Қара, Кара", "Қara")) == [
+    "near_miss c1 l1 expects Qara",
+    "near_miss c2 l1 expects Kara",
+    "mixed_alphabets l1 (character 1 is cyrillic Қ (U+049A))",
+  ]
 }
 
 test "the table that completes a name has to be the one that spells the place" {
   // The passport table completes it as Qarakum, but spells the place Karakum.
-  expect found("Қаракүм", "Qaraқum") == "missing c1, extra l1, mixed_alphabets l1"
+  expect in_brief(inputs_of("Қаракүм", "Qaraқum")) == "missing c1, extra l1, mixed_alphabets l1"
 }
 
 test "a half-converted name is expected to have its place's approved spelling" {
@@ -314,7 +321,6 @@ test "a half-converted name is expected to have its place's approved spelling" {
     .has(Finding { kind: :near_miss, cyrillic: [0], latin: [0], expected: "Baikonur" })
 }
 
-data WrittenTables is Json { current: TableFile, older: List<TableFile> }
 data DrawnLetter { choice: u8, is_capital: Bool, is_converted: Bool, ends_word: Bool }
 
 // Returns a Cyrillic name, and that name with just some of its letters converted by the table.
@@ -340,24 +346,14 @@ fn half_convert(written: TableFile, drawn: [DrawnLetter]) -> (Text, Text) {
 test "no place is missing, whichever of its letters a table has converted" (
   drawn: List<DrawnLetter>,
 ) {
-  tables = json.decode<WrittenTables>(example_rules)
+  tables = example_tables()
   for written in [tables.current] + tables.older {
     (name, half) = half_convert(written, drawn)
     if not Alphabet.latin.strays(half).is_empty() {
-      expect found("Абай, >{name}", "Abai, >{half}") == "near_miss c2 l2, mixed_alphabets l2"
+      expect in_brief(inputs_of("Абай, >{name}", "Abai, >{half}"))
+        == "near_miss c2 l2, mixed_alphabets l2, correct c1 l1"
     }
   }
-}
-
-// Lists the findings for one place and one Latin name, by one table.
-fn found_by(written: TableFile, cyrillic: Str, latin: Str) -> Text {
-  inputs = Inputs {
-    cyrillic: register_of("c", cyrillic),
-    latin: register_of("l", latin),
-    rules: Rulebook.parse(json.encode(WrittenTables { current: written, older: [] })),
-  }
-
-  find(inputs).map(finding => outline(finding)).join(", ")
 }
 
 const half_converted = "near_miss c1 l1, mixed_alphabets l1"
@@ -381,7 +377,7 @@ test "no place is missing, whichever of its runs a drawn table has converted" (
       if (converted >> bit) & 1 == 1 { parts[at] = pieces[at].latin }
     }
 
-    expect (name, parts.join(""), found_by(written, name, parts.join("")))
+    expect (name, parts.join(""), in_brief(inputs_by(rules_of(written), name, parts.join(""))))
       == (name, parts.join(""), half_converted)
   }
 }
@@ -391,32 +387,35 @@ test "a converted letter that left a mark, or nothing, doesn't hide a half-conve
     `{"name": "t", "word_start": {"е": "ye"}, "letters": {"ь": "", "һ": "", "ғ": "'", "ш": "s'", `
       + `"е": "e", "л": "l", "н": "n", "г": "g", "нг": "ŋ"}}`
   )
-  expect found_by(written, "Шел'ел", "S'ел'ел") == half_converted
-  expect found_by(written, "Ғел", "'ел") == half_converted
-  expect found_by(written, "Леньге", "Leнгe") == half_converted
-  expect found_by(written, "Һел", "\u{415}l") == half_converted
+  expect in_brief(inputs_by(rules_of(written), "Шел'ел", "S'ел'ел")) == half_converted
+  expect in_brief(inputs_by(rules_of(written), "Ғел", "'ел")) == half_converted
+  expect in_brief(inputs_by(rules_of(written), "Леньге", "Leнгe")) == half_converted
+  expect in_brief(inputs_by(rules_of(written), "Һел", "\u{415}l")) == half_converted
 }
 
 test "a word is never taken to have lost a ь from its start" {
   // Otherwise this table would read every Е that starts a word as an Э too.
-  passport = json.decode<WrittenTables>(example_rules).older[1]
-  expect found_by(passport, "Ьеш", "\u{415}ш") == "missing c1, extra l1, mixed_alphabets l1"
+  passport = example_tables().older[1]
+  expect in_brief(inputs_by(rules_of(passport), "Ьеш", "\u{415}ш"))
+    == "missing c1, extra l1, mixed_alphabets l1"
 }
 
 test "a name whose Latin letters were copied is a near miss" {
-  expect found("Абай IV, Абай VI, XX партсъезд, Шу V", "Abai IV, Abai VII, XX partsezd, SHU-V")
+  expect in_brief(
+    inputs_of("Абай IV, Абай VI, XX партсъезд, Шу V", "Abai IV, Abai VII, XX partsezd, SHU-V")
+  )
     == "extra l2, near_miss c1 l1, near_miss c3 l3, near_miss c4 l4, mixed_alphabets c1, "
       + "mixed_alphabets c2, mixed_alphabets c3, mixed_alphabets c4, unconvertible c2"
 }
 
 test "only an exception pairs a name whose Latin letters were copied" {
   (cyrillic, latin) = ("Абай IV, >Достық", "Abai IV, >Dostyq")
-  expect found(cyrillic, latin)
+  expect in_brief(inputs_of(cyrillic, latin))
     == "near_miss c1 l1, mixed_alphabets c1, not_compared l2, not_compared c2"
 
   exception = `{"cyrillic": "Абай IV", "latin": "Abai IV", "approved": true}`
-  expect find(inputs_of(cyrillic, latin, [exception])).map(finding => outline(finding))
-    == ["mixed_alphabets c1", "correct c1 l1", "correct c2 l2"]
+  expect in_brief(inputs_of(cyrillic, latin, [exception]))
+    == "mixed_alphabets c1, correct c1 l1, correct c2 l2"
 }
 
 const nearly_fits = "near_miss c1 l1, mixed_alphabets c1"
@@ -427,7 +426,8 @@ test "any Latin letter may have been copied, beside a name that any table has co
     letter = Char.of(u32(code)) else panic("surrogates come later")
     if Alphabet.cyrillic.allows(letter) { continue }
 
-    expect (letter, found("Шуша {letter}", "{spelling} {letter}")) == (letter, nearly_fits)
+    expect (letter, in_brief(inputs_of("Шуша {letter}", "{spelling} {letter}")))
+      == (letter, nearly_fits)
   }
 }
 
@@ -459,7 +459,7 @@ test "a name with copied letters nearly fits just what a drawn table makes of it
     shape =
       unicode.upper(name).replace("\u{410}", "A").replace("\u{415}", "E").replace("\u{41d}", "H")
     for latin in [spelling, unstressed] + others {
-      expect (name, latin, found_by(written, name, latin) == nearly_fits)
+      expect (name, latin, in_brief(inputs_by(rules_of(written), name, latin)) == nearly_fits)
         == (name, latin, [bare(spelling), bare(unstressed), bare(shape)].has(bare(latin)))
     }
   }
@@ -470,33 +470,37 @@ test "a name with copied letters follows the other rules for near misses" {
   latin = each("Abai \u{406}V", "Abaй IV", "Абай IV")
   exception = `{"cyrillic": "Абай IV", "latin": "Abai 4", "approved": true}`
   expected = "near_miss c1 l1, mixed_alphabets l1, mixed_alphabets c1"
-  expect found("Абай IV", latin) == expected
-  expect found("Абай IV", latin, [exception]) == expected
+  expect in_brief(inputs_of("Абай IV", latin)) == expected
+  expect in_brief(inputs_of("Абай IV", latin, [exception])) == expected
 
-  expect found("\u{43}емей", "Semei, Cemei")
+  expect in_brief(inputs_of("\u{43}емей", "Semei, Cemei"))
     == "near_miss c1 l1, near_miss c1 l2, mixed_alphabets c1"
-  expect found("Шу, >Абай IV", "Şu, Abai IV") == "extra l2, mixed_alphabets c2, unconvertible c2"
+  expect in_brief(inputs_of("Шу, >Абай IV", "Şu, Abai IV"))
+    == "extra l2, mixed_alphabets c2, unconvertible c2, correct c1 l1"
 }
 
-// Lists every finding and the spelling that it expects, where the current table has the run ия.
-fn found_with_run(cyrillic: Str, latin: Str) -> Text {
-  rules = Rulebook.parse(samples.rules_text([]).replace(`"я": "ia"`, `"я": "ia", "ия": "ia"`))
-  find(Inputs { ..inputs_of(cyrillic, latin), rules })
-    .map(finding => "{outline(finding)} {finding.expected else ""}")
-    .map(line => copy line.trim())
-    .join(", ")
+// The example's rules, where the current table also has the run ия.
+fn rules_with_run() -> Rulebook {
+  Rulebook.parse(samples.rules_text([]).replace(`"я": "ia"`, `"я": "ia", "ия": "ia"`))
 }
 
 test "a stress accent or a soft hyphen inside a run doesn't make a place missing" {
-  expect found_with_run("Мари\u{301}я, Нази\u{301}я, Али\u{ad}я", "Maria, Alia, Nadia")
-    == "missing c2 Nazíia, extra l3, near_miss c1 l1 Maríia, near_miss c3 l2 Ali\u{ad}ia"
-  expect found_with_run("Мари\u{301}я, Семе\u{301}й", "María, Seméi")
-    == "near_miss c1 l1 Maríia, correct c2 l2"
+  expect in_full(
+    inputs_by(rules_with_run(), "Мари\u{301}я, Нази\u{301}я, Али\u{ad}я", "Maria, Alia, Nadia")
+  )
+    == [
+      "missing c2 expects Nazíia",
+      "extra l3",
+      "near_miss c1 l1 expects Maríia",
+      "near_miss c3 l2 expects Ali\u{ad}ia",
+    ]
+  expect in_full(inputs_by(rules_with_run(), "Мари\u{301}я, Семе\u{301}й", "María, Seméi"))
+    == ["near_miss c1 l1 expects Maríia", "correct c2 l2 by table 2021"]
 }
 
 test "a grave accent on е or и leaves a name without a spelling, but not without a near miss" {
-  expect detailed("Семе\u{300}й, Ми\u{300}р, Іле\u{300}", "Semèi, Mir")
-    == "near_miss c1 l1, near_miss c2 l2, unconvertible c3 (no rule for ѐ (U+0450))"
+  expect in_full(inputs_of("Семе\u{300}й, Ми\u{300}р, Іле\u{300}", "Semèi, Mir"))
+    == ["near_miss c1 l1", "near_miss c2 l2", "unconvertible c3 (no rule for ѐ (U+0450))"]
 }
 
 // The stress accents, a soft hyphen, a zero-width space, a joiner and a variation selector.
@@ -523,9 +527,9 @@ test "whatever a name fits or nearly fits by a drawn table, it does with any sig
   for count in 0..=pieces.size {
     latin = pieces[..count].map(piece => piece.latin).join("")
       + pieces[count..].map(piece => piece.cyrillic).join("")
-    if found_by(written, plain, latin).contains("c1 l1") {
+    if in_brief(inputs_by(rules_of(written), plain, latin)).contains("c1 l1") {
       is_spelled = Table(written).spell(unicode.nfc(marked)) == unicode.nfc(latin)
-      expect (marked, latin, found_by(written, marked, latin).cut(',').0)
+      expect (marked, latin, in_brief(inputs_by(rules_of(written), marked, latin)).cut(',').0)
         == (marked, latin, if is_spelled { "correct c1 l1" } else { "near_miss c1 l1" })
     }
   }
@@ -540,32 +544,24 @@ test "no stress accent or invisible sign hides a run, a word's start or an excep
     // The variation selectors are all alike.
     if code > 0xe0100 { break }
 
-    expect (code, found_with_run("Али{c}я, Ақ{c}еспе", "Alia, Akespe").count("near_miss"))
-      == (code, 2)
-    expect (code, found("Байқо{c}ңыр", "Baikonur", [baikonur]).cut(',').0)
+    expect (
+      code,
+      in_brief(inputs_by(rules_with_run(), "Али{c}я, Ақ{c}еспе", "Alia, Akespe"))
+        .count("near_miss"),
+    ) == (code, 2)
+    expect (code, in_brief(inputs_of("Байқо{c}ңыр", "Baikonur", [baikonur])).cut(',').0)
       == (code, "near_miss c1 l1")
   }
 }
 
 test "no other accent is left out, and nor is a sign that can be seen" {
   sign = each("\u{306}", "\u{307}", "\u{308}", "-", " ")
-  expect not found_with_run("Али{sign}я", "Alia").contains("near_miss")
-}
-
-// Lists every finding, with all that it says.
-fn linked(cyrillic: Str, latin: Str, links: Str, exceptions: [Str] = []) -> List<Text> {
-  find(inputs_of(cyrillic, latin, exceptions, links)).map(finding => {
-    var text = outline(finding)
-    if finding.explained_by is some(source) { text.add(" by {source}") }
-    if finding.expected is some(name) { text.add(" expects {name}") }
-    for note in finding.notes { text.add(" ({note})") }
-    text
-  })
+  expect not in_brief(inputs_by(rules_with_run(), "Али{sign}я", "Alia")).contains("near_miss")
 }
 
 test "a link pairs a renamed region, and then what's below it is compared" {
   (cyrillic, latin) = ("Ақмола, >Шу, >>Абай", "Astana, >Shý, >>Abai")
-  expect linked(cyrillic, latin, each("", "c1-l1?")) == [
+  expect in_full(inputs_of(cyrillic, latin, links: each("", "c1-l1?"))) == [
     "missing c1 expects Aqmola",
     "extra l1",
     "not_compared l2",
@@ -575,19 +571,19 @@ test "a link pairs a renamed region, and then what's below it is compared" {
   ]
 
   (villages, streets) = ("outdated c2 l2 by table 2018 expects Şu", "correct c3 l3 by table 2021")
-  expect linked(cyrillic, latin, "c1-l1")
+  expect in_full(inputs_of(cyrillic, latin, links: "c1-l1"))
     == ["mismatch c1 l1 expects Aqmola (linked)", villages, streets]
 
   exception = `{"cyrillic": "Ақмола", "latin": "Astana", "approved": true}`
-  expect linked(cyrillic, latin, "c1-l1", [exception])
+  expect in_full(inputs_of(cyrillic, latin, [exception], "c1-l1"))
     == [villages, "correct c1 l1 by exception (linked)", streets]
 }
 
 test "linking one of two namesakes leaves the other to be paired by name" {
   cyrillic = "Абай:village, >Достық:street, Абай:village, >Жастар:street"
   latin = "Abai:village, >Jastar:street, Abai:village, >Dostyq:street"
-  expect linked(cyrillic, latin, "")[0] == "ambiguous c1 c3 l1 l3"
-  expect linked(cyrillic, latin, "c1-l3") == [
+  expect in_full(inputs_of(cyrillic, latin))[0] == "ambiguous c1 c3 l1 l3"
+  expect in_full(inputs_of(cyrillic, latin, links: "c1-l3")) == [
     "correct c1 l3 by table 2021 (linked)",
     "correct c2 l4 by table 2021",
     "correct c3 l1 by table 2021",
@@ -599,7 +595,7 @@ test "a linked pair's spelling is still judged" {
   cyrillic = "Шиелі:village, Байқоңыр:village, Ақтөбе:village, Шу:village, Абай IV:village"
   latin = "Shıeli:village, Baiqoñyr:village, Aqtөbe:village, Şu:city, Abai IV:village, "
     + "Baikonur:village"
-  expect linked(cyrillic, latin, "c1-l1 c2-l2 c3-l3 c4-l4 c5-l5", [baikonur]) == [
+  expect in_full(inputs_of(cyrillic, latin, [baikonur], "c1-l1 c2-l2 c3-l3 c4-l4 c5-l5")) == [
     "extra l6",
     "mismatch c3 l3 expects Aqtöbe (linked)",
     "mismatch c4 l4 expects Şu (linked) (the kinds differ)",
@@ -612,13 +608,14 @@ test "a linked pair's spelling is still judged" {
 }
 
 test "a link pairs places below unpaired parents" {
-  expect linked("Ақмола, >Шу, >>Абай, >Қапал", "Astana, >Şu, >>Abai", "c2-l2") == [
-    "missing c1 expects Aqmola",
-    "extra l1",
-    "not_compared c4",
-    "correct c2 l2 by table 2021 (linked)",
-    "correct c3 l3 by table 2021",
-  ]
+  expect in_full(inputs_of("Ақмола, >Шу, >>Абай, >Қапал", "Astana, >Şu, >>Abai", links: "c2-l2"))
+    == [
+      "missing c1 expects Aqmola",
+      "extra l1",
+      "not_compared c4",
+      "correct c2 l2 by table 2021 (linked)",
+      "correct c3 l3 by table 2021",
+    ]
 }
 
 test "a move comes on top of a linked pair's outcome" {
@@ -631,12 +628,15 @@ test "a move comes on top of a linked pair's outcome" {
     "correct c3 l3 by table 2021",
     "correct c4 l1 by table 2021",
   ]
-  expect linked(cyrillic, latin, "c2-l2") == expected
-  expect linked(cyrillic, "{latin}, >Aqsu:district", "c2-l2") == ["extra l5"] + expected
+  expect in_full(inputs_of(cyrillic, latin, links: "c2-l2")) == expected
+  expect in_full(inputs_of(cyrillic, "{latin}, >Aqsu:district", links: "c2-l2"))
+    == ["extra l5"] + expected
 }
 
 fn moves_among(cyrillic: Str, latin: Str, links: Str) -> Text {
-  linked(cyrillic, latin, links).filter(line => line.starts_with("moved")).join(", ")
+  in_full(inputs_of(cyrillic, latin, links: links))
+    .filter(line => line.starts_with("moved"))
+    .join(", ")
 }
 
 test moves_among {
@@ -651,7 +651,7 @@ test moves_among {
 }
 
 test "a linked entry is in no near miss" {
-  expect linked("Ақтөбе, Ақтобе", "Aqtobe", "c1-l1") == [
+  expect in_full(inputs_of("Ақтөбе, Ақтобе", "Aqtobe", links: "c1-l1")) == [
     "missing c2 expects Aqtobe",
     "mismatch c1 l1 expects Aqtöbe (linked)",
     "collision c1 c2 (each becomes Aqtobe)",
@@ -659,12 +659,13 @@ test "a linked entry is in no near miss" {
 }
 
 test "a linked place collides by its partner's spelling, even in a mismatch" {
-  expect linked("Хан:village, Һан:village", "Han:village, Han:village", "c1-l2") == [
-    "collision c1 c2 (each becomes Han)",
-    "correct c1 l2 by table 2021 (linked)",
-    "correct c2 l1 by table 2021",
-  ]
-  expect linked("Абай, Шу", "Şu, Şu", "c1-l1") == [
+  expect in_full(inputs_of("Хан:village, Һан:village", "Han:village, Han:village", links: "c1-l2"))
+    == [
+      "collision c1 c2 (each becomes Han)",
+      "correct c1 l2 by table 2021 (linked)",
+      "correct c2 l1 by table 2021",
+    ]
+  expect in_full(inputs_of("Абай, Шу", "Şu, Şu", links: "c1-l1")) == [
     "mismatch c1 l1 expects Abai (linked)",
     "collision c1 c2 (each becomes Şu)",
     "correct c2 l2 by table 2021",
@@ -672,17 +673,17 @@ test "a linked place collides by its partner's spelling, even in a mismatch" {
 }
 
 test "a link with an id that its register lacks is reported once, and affects no entry" {
-  expect linked("Абай:village", "Abai:village", "c1-l9 c8-l8 c1-l9") == [
-    "unused_link  (no Latin entry has the id l9)",
-    "unused_link  (no Cyrillic entry has the id c8) (no Latin entry has the id l8)",
+  expect in_full(inputs_of("Абай:village", "Abai:village", links: "c1-l9 c8-l8 c1-l9")) == [
+    "unused_link (no Latin entry has the id l9)",
+    "unused_link (no Cyrillic entry has the id c8) (no Latin entry has the id l8)",
     "correct c1 l1 by table 2021",
   ]
 }
 
 test "unused links are in the rules' order, and each register has its own ids" {
-  expect linked("Абай", "Abai", "l1-l1 c7-l7? c1-c1") == [
-    "unused_link  (no Cyrillic entry has the id l1)",
-    "unused_link  (no Latin entry has the id c1)",
+  expect in_full(inputs_of("Абай", "Abai", links: "l1-l1 c7-l7? c1-c1")) == [
+    "unused_link (no Cyrillic entry has the id l1)",
+    "unused_link (no Latin entry has the id c1)",
     "correct c1 l1 by table 2021",
   ]
 }
@@ -690,7 +691,7 @@ test "unused links are in the rules' order, and each register has its own ids" {
 test "a link or an exception settles spellings that cross" {
   cyrillic = "Тұран:village, >Абай:street, Туран:village, >Достық:street"
   latin = "Turan:village, >Abai:street, Týran:village, >Dostyq:street"
-  expect linked(cyrillic, latin, "c1-l1") == [
+  expect in_full(inputs_of(cyrillic, latin, links: "c1-l1")) == [
     "collision c1 c3 (each becomes Turan)",
     "outdated c1 l1 by table 2018 expects Tūran (linked)",
     "outdated c3 l3 by table 2018 expects Turan",
@@ -699,15 +700,15 @@ test "a link or an exception settles spellings that cross" {
   ]
 
   exception = `{"cyrillic": "Туран", "latin": "Turan", "approved": true}`
-  expect linked("Тұран, Туран", "Turan, Týran", "", [exception])
+  expect in_full(inputs_of("Тұран, Туран", "Turan, Týran", [exception]))
     == ["missing c1 expects Tūran", "extra l2", "correct c2 l1 by exception"]
 }
 
 test "a pair isn't crossed unless each of its entries fits an unpaired one" {
-  expect linked("Тұран, Туран", "Turan", "")
+  expect in_full(inputs_of("Тұран, Туран", "Turan"))
     == ["missing c1 expects Tūran", "correct c2 l1 by table 2021"]
-  expect linked("Туран", "Turan, Týran", "") == ["extra l2", "correct c1 l1 by table 2021"]
-  expect linked("Бірлік, Бирлик", "Birlik, Bırlık", "")
+  expect in_full(inputs_of("Туран", "Turan, Týran")) == ["extra l2", "correct c1 l1 by table 2021"]
+  expect in_full(inputs_of("Бірлік, Бирлик", "Birlik, Bırlık"))
     == ["correct c1 l2 by table 2021", "correct c2 l1 by table 2021"]
 }
 

@@ -1,6 +1,7 @@
 // Builds the values that several modules' tests need.
-import json
+import json { Json }
 import random
+import ./conversion { TableFile }
 import ./pairing { Inputs }
 import ./register { Place, Register }
 import ./rulebook { Rulebook }
@@ -30,6 +31,15 @@ pub fn rules_with(exceptions: [Str], links: Str = "") -> Rulebook {
   Rulebook.parse(rules_text(exceptions, links))
 }
 
+pub data WrittenTables is Json { current: TableFile, older: List<TableFile> }
+
+pub fn example_tables() -> WrittenTables { json.decode<WrittenTables>(example_rules) }
+
+// Rules that have just this one table.
+pub fn rules_of(written: TableFile) -> Rulebook {
+  Rulebook.parse(json.encode(WrittenTables { current: written, older: [] }))
+}
+
 const kinds: List<Text> = ["region", "village", "street"]
 
 // Reads an outline such as "Абай, >Ақсу, >>Мир, Ұлытау", where each > is a level down: regions,
@@ -57,12 +67,13 @@ pub fn register_of(id_prefix: Str, outline: Str) -> Register {
   built
 }
 
+pub fn inputs_by(take rules: Rulebook, cyrillic: Str, latin: Str) -> Inputs {
+  Inputs { cyrillic: register_of("c", cyrillic), latin: register_of("l", latin), rules }
+}
+
+// Two outlines' registers, with the example's tables.
 pub fn inputs_of(cyrillic: Str, latin: Str, exceptions: [Str] = [], links: Str = "") -> Inputs {
-  Inputs {
-    cyrillic: register_of("c", cyrillic),
-    latin: register_of("l", latin),
-    rules: rules_with(exceptions, links),
-  }
+  inputs_by(rules_with(exceptions, links), cyrillic, latin)
 }
 
 // Few names, whose spellings overlap from one source to the next, so that generated registers are
