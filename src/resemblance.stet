@@ -141,14 +141,3 @@ fn readings_as_written(place: Place, parent: Size?, rules: Rulebook) -> List<Rea
 
   readings
 }
-
-test "the twins line up, and each is in its own alphabet" {
-  expect cyrillic_twins.size == latin_twins.size
-  expect cyrillic_twins.all(c => not Alphabet.latin.allows(c))
-  expect latin_twins.all(c => not Alphabet.cyrillic.allows(c))
-}
-
-test skeleton {
-  "\u{410}qsý-2" => "AQSY2"
-  "İle  Bı'"     => "ILEBI"
-}

@@ -1,6 +1,7 @@
 // Builds the values that several modules' tests need.
 import json { Json }
 import random
+import unicode
 import ./conversion { TableFile }
 import ./pairing { Inputs }
 import ./register { Place, Register }
@@ -74,6 +75,11 @@ pub fn inputs_by(take rules: Rulebook, cyrillic: Str, latin: Str) -> Inputs {
 // Two outlines' registers, with the example's tables.
 pub fn inputs_of(cyrillic: Str, latin: Str, exceptions: [Str] = [], links: Str = "") -> Inputs {
   inputs_by(rules_with(exceptions, links), cyrillic, latin)
+}
+
+// Leaves out a name's case, accents, spaces and punctuation.
+pub fn bare(name: Str) -> List<Char> {
+  unicode.upper(unicode.nfd(name)).char_list().filter(c => unicode.is_letter(c) or c.is_digit())
 }
 
 // Few names, whose spellings overlap from one source to the next, so that generated registers are
