@@ -1,4 +1,5 @@
 import ./samples { DrawnLinks, World, baikonur, crossing_country, inputs_of, linked_entries }
+import ./summaries { in_full }
 
 fn title(inputs: Inputs, basis: Basis) -> Text {
   if basis is :spelling(source) { inputs.rules.title(source) } else { "link" }
@@ -14,6 +15,8 @@ fn describe_pairs(inputs: Inputs) -> Text {
 fn pairs(cyrillic: Str, latin: Str) -> Text {
   describe_pairs(inputs_of(cyrillic, latin, [baikonur]))
 }
+
+// ---- Sources, ties and links
 
 test "each pair names the best source that explains it" {
   expect pairs("Шу, Ақсу, Қызылорда, Байқоңыр, Алматы", "Almaty, Baikonur, Kyzylorda, Aqsý, Şu")
@@ -63,6 +66,53 @@ test "a link comes before an exception, and leaves its entries' names to their s
   expect describe_pairs(inputs_of("Байқоңыр, Шу", "Baikonur, Baiqoñyr", [baikonur], "c2-l1"))
     == "c1=l2 table 2021, c2=l1 link"
 }
+
+// ---- Crossings
+
+test "a crossed pair isn't made, even if the entries that it leaves unpaired are tied" {
+  expect pairs("Тұран, Туран", "Turan, Týran") == ""
+  expect pairs("Тұран, Туран, Тұран", "Turan, Týran, Týran, Tūran") == ""
+}
+
+test "undoing one pair crosses no other" {
+  // Тұрін and Týrın cross Турин's pair, which frees Turin. Тұрин fits the other pair's Turın, and
+  // its Турін fits Turin.
+  expect pairs("Турин, Тұрін, Турін, Тұрин", "Turin, Týrın, Turın") == "c3=l3 table 2021"
+}
+
+test "only a link pairs what's below a crossed pair" {
+  (cyrillic, latin) =
+    ("Тұран, Туран, >Байқоңыр, >Шу, >>Абай", "Turan, >Baikonur, >Şu, >>Abai, Týran")
+  expect describe_pairs(inputs_of(cyrillic, latin, [baikonur])) == ""
+  expect describe_pairs(inputs_of(cyrillic, latin, [baikonur], "c4-l3"))
+    == "c4=l3 link, c5=l4 table 2021"
+}
+
+test "a link or an exception settles spellings that cross" {
+  cyrillic = "Тұран:village, >Абай:street, Туран:village, >Достық:street"
+  latin = "Turan:village, >Abai:street, Týran:village, >Dostyq:street"
+  expect in_full(inputs_of(cyrillic, latin, links: "c1-l1")) == [
+    "collision c1 c3 (each becomes Turan)",
+    "outdated c1 l1 by table 2018 expects Tūran (linked)",
+    "outdated c3 l3 by table 2018 expects Turan",
+    "correct c2 l2 by table 2021",
+    "correct c4 l4 by table 2021",
+  ]
+
+  exception = `{"cyrillic": "Туран", "latin": "Turan", "approved": true}`
+  expect in_full(inputs_of("Тұран, Туран", "Turan, Týran", [exception]))
+    == ["missing c1 expects Tūran", "extra l2", "correct c2 l1 by exception"]
+}
+
+test "a pair isn't crossed unless each of its entries fits an unpaired one" {
+  expect in_full(inputs_of("Тұран, Туран", "Turan"))
+    == ["missing c1 expects Tūran", "correct c2 l1 by table 2021"]
+  expect in_full(inputs_of("Туран", "Turan, Týran")) == ["extra l2", "correct c1 l1 by table 2021"]
+  expect in_full(inputs_of("Бірлік, Бирлик", "Birlik, Bırlık"))
+    == ["correct c1 l2 by table 2021", "correct c2 l1 by table 2021"]
+}
+
+// ---- A plain model
 
 // The plain way: compare every entry with every other, and then descend into each pair.
 fn model(inputs: Inputs, cyrillic_parent: Size?, latin_parent: Size?) -> List<(Size, Partner)> {
@@ -170,23 +220,4 @@ test "matches the model whichever two entries of a crowded family are linked" {
 test "matches the model where the tables' spellings cross" (seed: u64) {
   inputs = crossing_country(seed)
   expect pair(inputs).of_cyrillic == model_with_links(inputs)
-}
-
-test "a crossed pair isn't made, even if the entries that it leaves unpaired are tied" {
-  expect pairs("Тұран, Туран", "Turan, Týran") == ""
-  expect pairs("Тұран, Туран, Тұран", "Turan, Týran, Týran, Tūran") == ""
-}
-
-test "undoing one pair crosses no other" {
-  // Тұрін and Týrın cross Турин's pair, which frees Turin. Тұрин fits the other pair's Turın, and
-  // its Турін fits Turin.
-  expect pairs("Турин, Тұрін, Турін, Тұрин", "Turin, Týrın, Turın") == "c3=l3 table 2021"
-}
-
-test "only a link pairs what's below a crossed pair" {
-  (cyrillic, latin) =
-    ("Тұран, Туран, >Байқоңыр, >Шу, >>Абай", "Turan, >Baikonur, >Şu, >>Abai, Týran")
-  expect describe_pairs(inputs_of(cyrillic, latin, [baikonur])) == ""
-  expect describe_pairs(inputs_of(cyrillic, latin, [baikonur], "c4-l3"))
-    == "c4=l3 link, c5=l4 table 2021"
 }
