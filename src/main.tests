@@ -22,6 +22,15 @@ fn registers(cyrillic: Str, latin: Str) -> Registers {
 
 fn Registers.answer_under(edit self, id: Str, body: Str) { @bodies[id] = body }
 
+fn Registers.serve(edit self, cyrillic: Str, latin: Str) {
+  (@cyrillic, @latin) = (register_of("c", cyrillic), register_of("l", latin))
+}
+
+fn Registers.lose(edit self, listing: Str) { @lost = listing }
+
+// Returns the listings that were asked for since the last call.
+fn Registers.take_asked(edit self) -> Text { replace(edit @asked, []).sorted().join(" ") }
+
 Registers is Peers {
   fn respond(edit self, request: PeerRequest) -> FakeResponse {
     // Nothing is ever written, and neither server sees the other's token.
@@ -70,6 +79,8 @@ fn with_tool(scene: fn()) {
     scene,
   )
 }
+
+// ---- The report
 
 test "registers that agree have only a summary, unless every pair is asked for" {
   with_tool(() => {
@@ -208,6 +219,16 @@ test "the report can be JSON" with Peers = registers("Шу", "Shu") {
   })
 }
 
+test "a report that can't be written ends the run with 4" {
+  with_tool(() => {
+    process = start_command("rules.json")
+    process.close_output()
+    expect process.wait_for_exit(1m) == 4
+  })
+}
+
+// ---- Reading the registers
+
 test "whatever goes wrong with the calls, the report is right or there's none" {
   with_tool(() => {
     set_peer(each("cyrillic", "latin"), :flaky(50))
@@ -264,10 +285,6 @@ test "a listing that has an error isn't believed" with Peers = registers("Аба
   })
 }
 
-fn Registers.serve(edit self, cyrillic: Str, latin: Str) {
-  (@cyrillic, @latin) = (register_of("c", cyrillic), register_of("l", latin))
-}
-
 test "an empty Cyrillic register is unreadable, and an empty Latin one is compared" {
   with_tool(() => {
     Peers.serve("", each("", "Abai"))
@@ -317,6 +334,68 @@ test "a listing is given up after 5,000 pages" with Peers = LongListing { last: 
   })
 }
 
+// Both registers have this many villages. Under each `nth` Latin one, the first calls are refused.
+shared type Busy {
+  villages: Int = 2000,
+  nth: Int = 4,
+  refusals: Int,
+  status: Int = 503,
+  calls: Map<Int, Int> = Map(),
+}
+
+Busy is Peers {
+  fn respond(edit self, request: PeerRequest) -> FakeResponse {
+    is_latin = request.peer == "latin"
+    village = request.query.get("parent")?.to_int() else {
+      name = if is_latin { "Abai" } else { "Абай" }
+      places = List.filled_by(@villages, at => api.Item {
+        id: "{at + 1}",
+        name: "{name} {at + 1}",
+        kind: "village",
+      })
+
+      return FakeResponse { body: json.encode(api.Page { places, next: none }) }
+    }
+
+    if is_latin and village % @nth == 0 {
+      @calls.increment(village)
+      if @calls[village] <= @refusals { return FakeResponse { status: @status } }
+    }
+
+    FakeResponse { body: `{"places": []}` }
+  }
+}
+
+test "a long run gets its report from a busy server" with Peers = Busy { refusals: 1 } {
+  set_time_limit(120s)
+  with_tool(() => {
+    expect run_command("rules.json") == CommandResult {
+      stdout: "0 problems in 2000 Cyrillic and 2000 Latin entries\n  correct: 2000\n",
+    }
+  })
+}
+
+test "a listing that's always busy ends the run after four calls"
+    with Peers = Busy { refusals: 99 } {
+  with_tool(() => {
+    ended = run_command("rules.json")
+    expect ended.exit_code == 3 and ended.stdout.is_empty()
+    expect Peers.calls.values().max() == 4
+  })
+}
+
+test "each call has its four tries, however many others have failed"
+    with Peers = Busy { villages: 600, nth: 1, refusals: each(1..4), status: each(0, 429, 500) } {
+  set_time_limit(120s)
+  with_tool(() => {
+    ended = run_command("rules.json")
+    expect (ended.exit_code, ended.stdout)
+      == (0, "0 problems in 600 Cyrillic and 600 Latin entries\n  correct: 600\n")
+  })
+}
+
+// ---- Options, settings and rules
+
 test "rules that can't be used end the run with 2" {
   with_tool(() => {
     expect run_command("x")
@@ -330,19 +409,10 @@ test "rules that can't be used end the run with 2" {
   })
 }
 
-fn villages_from_41(names: [Str]) -> Register {
-  var built = Register()
-  for at, name in names {
-    built.add(register.Place { id: "{41 + at}", name, kind: "village", parent: none })
-  }
-
-  built
-}
-
 test "links that disagree end the run with 2"
     with Peers = Registers {
-      cyrillic: villages_from_41(["Абай", "Шу"]),
-      latin: villages_from_41(["Şu", "Abai"]),
+      cyrillic: register_of("", "Абай:village#41, Шу:village#42"),
+      latin: register_of("", "Şu:village#41, Abai:village#42"),
     } {
   with_tool(() => {
     write_file("x", rules_text([], each("41-42 42-41", "41-42 42-42?")))
@@ -371,49 +441,27 @@ test "a missing address ends the run with 2" {
   })
 }
 
-test "a report that can't be written ends the run with 4" {
+test "a second region is refused before any call, and a second flag is harmless"
+    with Peers = registers("Шу:village, Қапал:village", "Shý:village, Qapal:village") {
   with_tool(() => {
-    process = start_command("rules.json")
-    process.close_output()
-    expect process.wait_for_exit(1m) == 4
+    ended = run_command("rules.json {each("--region c1 --region c2", "--region=c1 --region=c1")}")
+    expect ended.exit_code == 2 and ended.stdout.is_empty() and ended.stderr.contains("--region")
+    expect Peers.take_asked() == ""
+
+    usual = run_command("rules.json --all --json")
+    expect usual.exit_code == 1 and run_command("rules.json --all --all --json --json") == usual
   })
 }
 
-// Each row is an id, the parent's id or nothing, a kind and a name.
-fn register_from(rows: [(Str, Str, Str, Str)]) -> Register {
-  var built = Register()
-  for (id, parent, kind, name) in rows {
-    built.add(register.Place { id, name, kind, parent: built.position_of(parent) })
-  }
+// ---- One region
 
-  built
+// `first` is the first Latin region's name, and `more` goes on from the Latin outline's end.
+fn two_regions(first: Str = "Almaty", more: Str = "") -> Registers {
+  registers(
+    "Алматы#1, >Шу#3, >>Абай#4, Жетісу#2, >Қапал#5",
+    "{first}#1, >Shý#3, >>Abai#4, Jetısu#2, >Qapal#5{more}",
+  )
 }
-
-fn two_regions(first: Str = "Almaty", more: [(Str, Str, Str, Str)] = []) -> Registers {
-  Registers {
-    cyrillic: register_from([
-      ("c1", "", "region", "Алматы"),
-      ("c2", "", "region", "Жетісу"),
-      ("c3", "c1", "village", "Шу"),
-      ("c4", "c3", "street", "Абай"),
-      ("c5", "c2", "village", "Қапал"),
-    ]),
-    latin: register_from(
-      [
-        ("l1", "", "region", first),
-        ("l2", "", "region", "Jetısu"),
-        ("l3", "l1", "village", "Shý"),
-        ("l4", "l3", "street", "Abai"),
-        ("l5", "l2", "village", "Qapal"),
-      ] + more
-    ),
-  }
-}
-
-fn Registers.lose(edit self, listing: Str) { @lost = listing }
-
-// Returns the listings that were asked for since the last call.
-fn Registers.take_asked(edit self) -> Text { replace(edit @asked, []).sorted().join(" ") }
 
 const almaty_listings = "c1 c3 cyrillic l1 l3 latin"
 
@@ -443,8 +491,7 @@ test "each region gets its own report, from its own listings" with Peers = two_r
 }
 
 test "a region has the extras below it, and not those at the top"
-    with Peers =
-      two_regions(more: [("l6", "l2", "village", "Aqsu"), ("l7", "", "region", "Astana")]) {
+    with Peers = two_regions(more: ", >Aqsu#6, Astana#7") {
   with_tool(() => {
     ended = run_command("rules.json --region c2 --json")
     printed = json.parse(ended.stdout)
@@ -607,25 +654,11 @@ test "whatever goes wrong with a region's calls, its report is right or there's 
   })
 }
 
-fn turan_villages() -> Registers {
-  Registers {
-    cyrillic: register_from([
-      ("c1", "", "village", "Тұран"),
-      ("c2", "", "village", "Туран"),
-      ("c3", "c1", "street", "Абай"),
-      ("c4", "c2", "street", "Достық"),
-    ]),
-    latin: register_from([
-      ("l1", "", "village", "Turan"),
-      ("l2", "", "village", "Týran"),
-      ("l3", "l1", "street", "Abai"),
-      ("l4", "l2", "street", "Dostyq"),
-    ]),
-  }
-}
-
 test "villages whose spellings cross are ambiguous, in the country and in each region"
-    with Peers = turan_villages() {
+    with Peers = registers(
+      "Тұран:village#1, >Абай:street#3, Туран:village#2, >Достық:street#4",
+      "Turan:village#1, >Abai:street#3, Týran:village#2, >Dostyq:street#4",
+    ) {
   first = """
     collision
       Cyrillic: Тұран (village c1), hides 1
@@ -662,77 +695,5 @@ test "villages whose spellings cross are ambiguous, in the country and in each r
       stdout: "{first}\n{second}\n3 problems in 2 Cyrillic and 4 Latin entries\n"
         + "  collision: 1\n  ambiguous: 2\n  not compared: 3\n",
     }
-  })
-}
-
-test "a second region is refused before any call, and a second flag is harmless"
-    with Peers = registers("Шу:village, Қапал:village", "Shý:village, Qapal:village") {
-  with_tool(() => {
-    ended = run_command("rules.json {each("--region c1 --region c2", "--region=c1 --region=c1")}")
-    expect ended.exit_code == 2 and ended.stdout.is_empty() and ended.stderr.contains("--region")
-    expect Peers.take_asked() == ""
-
-    usual = run_command("rules.json --all --json")
-    expect usual.exit_code == 1 and run_command("rules.json --all --all --json --json") == usual
-  })
-}
-
-// Both registers have this many villages. Under each `nth` Latin one, the first calls are refused.
-shared type Busy {
-  villages: Int = 2000,
-  nth: Int = 4,
-  refusals: Int,
-  status: Int = 503,
-  calls: Map<Int, Int> = Map(),
-}
-
-Busy is Peers {
-  fn respond(edit self, request: PeerRequest) -> FakeResponse {
-    is_latin = request.peer == "latin"
-    village = request.query.get("parent")?.to_int() else {
-      name = if is_latin { "Abai" } else { "Абай" }
-      places = List.filled_by(@villages, at => api.Item {
-        id: "{at + 1}",
-        name: "{name} {at + 1}",
-        kind: "village",
-      })
-
-      return FakeResponse { body: json.encode(api.Page { places, next: none }) }
-    }
-
-    if is_latin and village % @nth == 0 {
-      @calls.increment(village)
-      if @calls[village] <= @refusals { return FakeResponse { status: @status } }
-    }
-
-    FakeResponse { body: `{"places": []}` }
-  }
-}
-
-test "a long run gets its report from a busy server" with Peers = Busy { refusals: 1 } {
-  set_time_limit(120s)
-  with_tool(() => {
-    expect run_command("rules.json") == CommandResult {
-      stdout: "0 problems in 2000 Cyrillic and 2000 Latin entries\n  correct: 2000\n",
-    }
-  })
-}
-
-test "a listing that's always busy ends the run after four calls"
-    with Peers = Busy { refusals: 99 } {
-  with_tool(() => {
-    ended = run_command("rules.json")
-    expect ended.exit_code == 3 and ended.stdout.is_empty()
-    expect Peers.calls.values().max() == 4
-  })
-}
-
-test "each call has its four tries, however many others have failed"
-    with Peers = Busy { villages: 600, nth: 1, refusals: each(1..4), status: each(0, 429, 500) } {
-  set_time_limit(120s)
-  with_tool(() => {
-    ended = run_command("rules.json")
-    expect (ended.exit_code, ended.stdout)
-      == (0, "0 problems in 600 Cyrillic and 600 Latin entries\n  correct: 600\n")
   })
 }

@@ -45,7 +45,7 @@ const kinds: List<Text> = ["region", "village", "street"]
 
 // Reads an outline such as "Абай, >Ақсу, >>Мир, Ұлытау", where each > is a level down: regions,
 // then villages, then streets, unless a kind is given, as in "Шу:city". The ids are the prefix and
-// 1, 2, 3 and so on.
+// 1, 2, 3 and so on, unless an item ends with its own number, as in "Шу:city#7".
 pub fn register_of(id_prefix: Str, outline: Str) -> Register {
   var built = Register(), ancestors = List<Size>()
   if outline.is_empty() { return built }
@@ -53,15 +53,16 @@ pub fn register_of(id_prefix: Str, outline: Str) -> Register {
   for at, item in outline.split_text(", ").list() {
     depth = item.count(">")
     ancestors.truncate(depth)
-    (name, kind) = item[depth..].cut(':')
+    (described, number) = item[depth..].cut('#')
+    (name, kind) = described.cut(':')
     place = Place {
-      id: "{id_prefix}{at + 1}",
+      id: "{id_prefix}{number?.to_int() else (at + 1)}",
       name,
       kind: kind else kinds[depth],
       parent: ancestors.last(),
     }
 
-    built.add(place) catch _ { panic("the ids are numbered") }
+    built.add(place) catch _ { panic("the outline gives no number twice") }
     ancestors.push(at)
   }
 
