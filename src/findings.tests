@@ -16,6 +16,29 @@ test "a pair is correct, outdated or against an exception" {
   })
 }
 
+test "an exception covers just the name that it gives" {
+  inputs = inputs_of("Байқоңыр:village, БАЙҚОҢЫР:village", "Baikonur:village, BAIKONUR:village", [
+    baikonur,
+  ])
+  expect in_full(inputs)
+    == ["missing c2 expects BAİQOÑYR", "extra l2", "correct c1 l1 by exception"]
+}
+
+test "a name by two tables, or with a Cyrillic numeral, needs a link or an exception" {
+  cyrillic = "Шоқан Уәлиханов:village, \u{425}\u{425} партсъезд:village"
+  latin = "Shoqan Uälihanov:village, XX partsezd:village"
+  expect in_full(inputs_of(cyrillic, latin)) == [
+    "missing c1 expects Şoqan Uälihanov",
+    "missing c2 expects HH partsezd",
+    "extra l1",
+    "extra l2",
+  ]
+
+  exception = `{"cyrillic": "\u0425\u0425 партсъезд", "latin": "XX partsezd", "approved": true}`
+  expect in_full(inputs_of(cyrillic, latin, [exception], "c1-l1"))
+    == ["mismatch c1 l1 expects Şoqan Uälihanov (linked)", "correct c2 l2 by exception"]
+}
+
 test "a place that has moved is missing from one parent and extra in the other" {
   expect in_brief(inputs_of("Абай, >Шу, >>Мир, Алматы", "Abai, Almaty, >Şu, >>Mir"))
     == "missing c2, extra l3, not_compared l4, not_compared c3, correct c1 l1, correct c4 l2"

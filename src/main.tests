@@ -13,6 +13,8 @@ shared type Registers {
   latin: Register,
   bodies: Map<Text, Text> = Map(),  // what to send in place of the true listing, by the parent's id
   lost: Text? = none,  // the id whose listing has status 404
+  refusals: Map<Text, Int> = Map(),  // how many more calls get status 503, by the parent's id
+  tokenless: Text? = none,  // the register whose calls have no token
   asked: List<Text> = [],  // each listing that was begun, by the parent's id or the register's name
 }
 
@@ -26,7 +28,11 @@ fn Registers.serve(edit self, cyrillic: Str, latin: Str) {
   (@cyrillic, @latin) = (register_of("c", cyrillic), register_of("l", latin))
 }
 
+fn Registers.expect_no_token(edit self, peer: Str) { @tokenless = peer }
+
 fn Registers.lose(edit self, listing: Str) { @lost = listing }
+
+fn Registers.refuse(edit self, listing: Str, times: Int) { @refusals[listing] = times }
 
 // Returns the listings that were asked for since the last call.
 fn Registers.take_asked(edit self) -> Text { replace(edit @asked, []).sorted().join(" ") }
@@ -35,10 +41,20 @@ Registers is Peers {
   fn respond(edit self, request: PeerRequest) -> FakeResponse {
     // Nothing is ever written, and neither server sees the other's token.
     expect request.route == ["GET", "places"]
-    expect request.header("authorization") == "Bearer {request.peer}-placeholder"
+    token: Text? = if request.peer == @tokenless {
+      none
+    } else {
+      "Bearer {request.peer}-placeholder"
+    }
+
+    expect request.header("authorization") == token
     listing: Text = request.query.get("parent") else request.peer
     if not request.query.has("page") { @asked.push(listing) }
     if listing == @lost { return FakeResponse { status: 404 } }
+    if edit @refusals.get(listing) is some(left) and left > 0 {
+      left -= 1
+      return FakeResponse { status: 503 }
+    }
 
     if request.query.get("parent") is some(id) and @bodies.get(id) is some(body) {
       return FakeResponse { body }
@@ -64,7 +80,8 @@ with Peers = registers("Абай, >Шу, >>Мир, >Ақсу", "Abai, >Aqsu, >Ş
 
 const all_correct = "0 problems in 4 Cyrillic and 4 Latin entries\n  correct: 4\n"
 
-fn with_tool(scene: fn()) {
+// Runs the scene with all four variables set, but for those that are named.
+fn with_tool_lacking(unset: [Str], scene: fn()) {
   variables: [Str] = [
     "CYRILLIC_URL={peer_address("cyrillic")}",
     "LATIN_URL={peer_address("latin")}",
@@ -74,11 +91,13 @@ fn with_tool(scene: fn()) {
   scenarios.run(
     main,
     autostart: false,
-    settings: variables,
+    settings: variables.filter(variable => not unset.has(variable.cut('=').0)),
     files: [("rules.json", rules_text([]))],
     scene,
   )
 }
+
+fn with_tool(scene: fn()) { with_tool_lacking([], scene) }
 
 // ---- The report
 
@@ -285,6 +304,20 @@ test "a listing that has an error isn't believed" with Peers = registers("Аба
   })
 }
 
+fn one_street() -> Registers {
+  registers("Абай:village, >Мир:street", "Abai:village, >Mir:street")
+}
+
+const two_correct = "0 problems in 2 Cyrillic and 2 Latin entries\n  correct: 2\n"
+
+test "no other field marks a page as failed" with Peers = one_street() {
+  with_tool(() => {
+    Peers.answer_under("l1", `{"places": [], "partial": true}`)
+    ended = run_command("rules.json")
+    expect ended.exit_code == 1 and ended.stdout.starts_with("missing\n  Cyrillic: Абай / Мир")
+  })
+}
+
 test "an empty Cyrillic register is unreadable, and an empty Latin one is compared" {
   with_tool(() => {
     Peers.serve("", each("", "Abai"))
@@ -441,6 +474,21 @@ test "a missing address ends the run with 2" {
   })
 }
 
+test "so does a missing Latin address, before any call" with Peers = one_street() {
+  with_tool_lacking(["LATIN_URL"], () => {
+    expect run_command("rules.json")
+      == CommandResult { exit_code: 2, stderr: "place-names: LATIN_URL isn't set\n" }
+    expect Peers.take_asked() == ""
+  })
+}
+
+test "one server may have a token while the other has none" with Peers = one_street() {
+  with_tool_lacking(["CYRILLIC_TOKEN"], () => {
+    Peers.expect_no_token("cyrillic")
+    expect run_command("rules.json") == CommandResult { stdout: two_correct }
+  })
+}
+
 test "a second region is refused before any call, and a second flag is harmless"
     with Peers = registers("Шу:village, Қапал:village", "Shý:village, Qapal:village") {
   with_tool(() => {
@@ -586,6 +634,39 @@ test "a listing that fails stops just the regions that need it" with Peers = two
   })
 }
 
+test "a region's listing has four tries, and no fifth" with Peers = one_street() {
+  with_tool(() => {
+    Peers.refuse("l1", 3)
+    expect run_command("rules.json --region c1") == CommandResult { stdout: two_correct }
+    expect Peers.take_asked() == "c1 cyrillic l1 l1 l1 l1 latin"
+
+    Peers.refuse("l1", 4)
+    ended = run_command("rules.json --region c1")
+    expect ended.exit_code == 3 and ended.stdout.is_empty()
+    expect Peers.take_asked() == "c1 cyrillic l1 l1 l1 l1 latin"
+  })
+}
+
+test "an id that's in two regions stops only the country's run"
+    with Peers = registers(
+      "Абай:village#1, >Мир:street#3, Шу:village#2, >Мир:street#4",
+      "Abai:village, Şu:village",
+    ) {
+  with_tool(() => {
+    for id in ["l1", "l2"] {
+      Peers.answer_under(id, `{"places": [{"id": "l3", "name": "Mir", "kind": "street"}]}`)
+    }
+
+    expect run_command("rules.json") == CommandResult {
+      exit_code: 3,
+      stderr: "place-names: can't read the Latin register: the id l3 is listed twice\n",
+    }
+
+    expect run_command("rules.json --region {each("c1", "c2")}")
+      == CommandResult { stdout: two_correct }
+  })
+}
+
 test "an id that's no Cyrillic top place's ends the run with 2" with Peers = two_regions() {
   with_tool(() => {
     id = each("c3", "l1", "C1")
@@ -695,5 +776,32 @@ test "villages whose spellings cross are ambiguous, in the country and in each r
       stdout: "{first}\n{second}\n3 problems in 2 Cyrillic and 4 Latin entries\n"
         + "  collision: 1\n  ambiguous: 2\n  not compared: 3\n",
     }
+  })
+}
+
+test "a link from another region may end a crossing"
+    with Peers = registers(
+      "Тұран:village, Туран:village, Абай:village, >Шу:street",
+      "Turan:village, Týran:village, Abai:village",
+    ) {
+  with_tool(() => {
+    ended = run_command("rules.json --region c2")
+    expect ended.exit_code == 1
+      and ended.stdout.ends_with(
+        "\n3 problems in 1 Cyrillic and 2 Latin entries\n  collision: 1\n  ambiguous: 2\n"
+      )
+
+    expected = """
+      correct
+        Cyrillic: Туран (village c2)
+        Latin: Turan (village l1)
+        explained by: table 2021
+
+      0 problems in 1 Cyrillic and 1 Latin entries
+        correct: 1
+
+      """
+    write_file("x", rules_text([], "c4-l2"))
+    expect run_command("x --region c2 --all") == CommandResult { stdout: expected }
   })
 }

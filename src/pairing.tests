@@ -80,6 +80,19 @@ test "undoing one pair crosses no other" {
   expect pairs("Турин, Тұрін, Турін, Тұрин", "Turin, Týrın, Turın") == "c3=l3 table 2021"
 }
 
+test "after a crossing, each place is tied for the best unpaired entry that it fits" {
+  inputs = inputs_of(
+    "Тұрин:village, Тұрин:village, Турін:village",
+    "Turın:village, Turin:village, Týrin:village",
+  )
+  expect in_full(inputs) == [
+    "collision c1 c2 c3 (each becomes Turın)",
+    "ambiguous c1 c2 c3 l1",
+    "ambiguous c1 c2 c3 l2",
+    "ambiguous c3 l3",
+  ]
+}
+
 test "only a link pairs what's below a crossed pair" {
   (cyrillic, latin) =
     ("Тұран, Туран, >Байқоңыр, >Шу, >>Абай", "Turan, >Baikonur, >Şu, >>Abai, Týran")

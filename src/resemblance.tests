@@ -448,6 +448,16 @@ test "no stress accent or invisible sign hides a run, a word's start or an excep
   }
 }
 
+test "a name may have both a look-alike and a sign, but a small f is no look-alike" {
+  inputs = inputs_of(
+    "\u{43}еме\u{301}й:village, Ақт\u{275}\u{ad}бе:village, Қара\u{66}анды:village",
+    "Semei:village, Aqtöbe:village, Qarağandy:village",
+  )
+  expect in_brief(inputs)
+    == "extra l3, near_miss c1 l1, near_miss c2 l2, "
+      + "mixed_alphabets c1, mixed_alphabets c2, mixed_alphabets c3, unconvertible c3"
+}
+
 test "no other accent is left out, and nor is a sign that can be seen" {
   sign = each("\u{306}", "\u{307}", "\u{308}", "-", " ")
   expect not in_brief(inputs_by(rules_with_run(), "Али{sign}я", "Alia")).contains("near_miss")
