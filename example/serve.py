@@ -30,7 +30,7 @@ LATIN = [
 
 
 def start(port, cyrillic, latin):
-    """Serves the registers at /cyrillic and /latin, until the process ends."""
+    """Serves the registers at /cyrillic and /latin, until the process ends. Returns the port."""
     children = {}
     for register, rows in [("cyrillic", cyrillic), ("latin", latin)]:
         for place_id, parent, kind, name in rows:
@@ -66,6 +66,7 @@ def start(port, cyrillic, latin):
 
     server = Server(("127.0.0.1", port), Handler)
     threading.Thread(target=server.serve_forever, daemon=True).start()
+    return server.server_port
 
 
 if __name__ == "__main__":
