@@ -41,7 +41,10 @@ test "each listing has 5,000 pages of its own, whether or not they're empty" {
     for n in 0..4999 {
       id = "{listing}{n}"
       var page = Page { places: [], next: id }
-      if has_places { page.places.push(Item { id, name: "Мир", kind: street }) }
+      if has_places {
+        page.places.push(ListedPlace { id, name: "Мир", kind: street })
+      }
+
       pages.push(json.encode(page))
     }
 
@@ -65,7 +68,7 @@ test "a listing ends at the first page that repeats one of its ids, or one from 
   var pages = List<Text>()
   for at in 0..=depth + streets {
     id = if at < depth + streets { at } else { repeated }
-    place = Item { id: "{id}", name: "Шу", kind: if at < depth { "region" } else { street } }
+    place = ListedPlace { id: "{id}", name: "Шу", kind: if at < depth { "region" } else { street } }
     pages.push(json.encode(Page { places: [place], next: if at < depth { none } else { "{at}" } }))
   }
 

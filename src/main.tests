@@ -71,7 +71,7 @@ fn page_of(served: Register, request: PeerRequest) -> FakeResponse {
   )
   start = request.query.get("page")?.to_int() else 0
   places = children[start..].first_items(1)
-    .map(place => api.Item { id: place.id, name: place.name, kind: place.kind })
+    .map(place => api.ListedPlace { id: place.id, name: place.name, kind: place.kind })
   next: Text? = if start + 1 < children.size { "{start + 1}" } else { none }
   FakeResponse { body: json.encode(api.Page { places, next }) }
 }
@@ -344,7 +344,7 @@ LongListing is Peers {
     number = request.query.get("page")?.to_int() else 1
     var page = api.Page { places: [], next: if number < @last { "{number + 1}" } else { none } }
     if number == 5000 {
-      page.places.push(api.Item { id: "l1", name: "Abai", kind: "region" })
+      page.places.push(api.ListedPlace { id: "l1", name: "Abai", kind: "region" })
     }
 
     FakeResponse { body: json.encode(page) }
@@ -381,7 +381,7 @@ Busy is Peers {
     is_latin = request.peer == "latin"
     village = request.query.get("parent")?.to_int() else {
       name = if is_latin { "Abai" } else { "Абай" }
-      places = List.filled_by(@villages, at => api.Item {
+      places = List.filled_by(@villages, at => api.ListedPlace {
         id: "{at + 1}",
         name: "{name} {at + 1}",
         kind: "village",

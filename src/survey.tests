@@ -1,17 +1,17 @@
 import random { Rng }
-import ./api { Excerpt, Item }
+import ./api { Excerpt, ListedPlace }
 import ./register { Register }
 import ./report { Report }
 import ./samples { crossing_country, inputs_of, rules_with }
 
 // Stands in for a server, and gives the top listing and those under these ids.
 fn excerpt_of(whole: Register, ids: [Text]) -> Excerpt {
-  var listings = Map<Text?, List<Item>>()
+  var listings = Map<Text?, List<ListedPlace>>()
   listings[none] = []
   for id in ids { listings[id] = [] }
   for place in whole.places {
     if edit listings.get(place.parent.map(at => whole.places[at].id)) is some(family) {
-      family.push(Item { id: place.id, name: place.name, kind: place.kind })
+      family.push(ListedPlace { id: place.id, name: place.name, kind: place.kind })
     }
   }
 
