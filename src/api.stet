@@ -40,7 +40,7 @@ pub fn Server.new(url: Url, take auth: web.Auth?) -> Server {
 }
 
 // Stops at a repeated id, since a server that ignores `page` or `parent` might go on without end.
-fn Server.children(self, parent: Text?, above: Register) -> List<ListedPlace> {
+fn Server.listing(self, parent: Text?, above: Register) -> List<ListedPlace> {
   claim Server.page.calls.size <= 5000
 
   listing = if parent is some(id) { "the places under {id}" } else { "the top places" }

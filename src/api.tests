@@ -8,7 +8,9 @@ fn answering(bodies: List<Text>) -> web.FakeHttp {
 }
 
 fn read_from(edit http: web.FakeHttp) -> Register {
-  with Http = edit http { Server("https://register.example/v1", none).read_register() }
+  with Http = edit http {
+    Server("https://register.example/v1", none).read_more(Excerpt(), [none], :all_levels).found
+  }
 }
 
 test "the walk follows pages, and stops at streets" {
@@ -220,8 +222,8 @@ fn read_in_rounds(bodies: List<Text>, rounds: [List<Size?>]) -> Excerpt {
   var http = answering(bodies)
   with Http = edit http {
     server = Server("https://register.example/v1", none)
-    var known = server.read_more(Excerpt.empty(), [none])
-    for parents in rounds { known = server.read_more(known, parents) }
+    var known = server.read_more(Excerpt(), [none], :one_level)
+    for parents in rounds { known = server.read_more(known, parents, :one_level) }
     known
   }
 }

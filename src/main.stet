@@ -10,8 +10,7 @@ import system
 import tasks
 import web
 import ./alphabet { Alphabet }
-import ./api { Excerpt, Server }
-
+import ./api { Depth, Excerpt, Server }
 import ./pairing { Inputs }
 import ./register { Register }
 import ./report { Report }
@@ -61,26 +60,38 @@ fn latin_server() -> Server {
   )
 }
 
-fn fetch(side: Alphabet, server: Server) -> Register {
+// Reads more of one register, and says which in any failure.
+fn fetch(
+  side: Alphabet,
+  server: Server,
+  known: Excerpt,
+  parents: [Size?],
+  depth: Depth,
+) -> Excerpt {
   claim if succeeds {
-    any Server.read_register(_) returned whole { identical(whole, result) }
+    any Server.read_more(_, from, under, down_to) returned part {
+      identical(part, result) and identical(from, known) and under == parents and down_to == depth
+    }
   }
 
-  found = server.read_register() catch e { fail unreadable(side, e.message) }
+  more = server.read_more(known, parents, depth) catch e { fail unreadable(side, e.message) }
 
   // The Latin register may be empty, since the work may not have begun.
-  if side is :cyrillic and found.places.is_empty() { fail unreadable(side, "it's empty") }
-  found
-}
-
-fn fetch_more(side: Alphabet, server: Server, known: Excerpt, parents: [Size?]) -> Excerpt {
-  claim if succeeds {
-    any Server.read_more(_, _, _) returned part { identical(part, result) }
-  }
-
-  more = server.read_more(known, parents) catch e { fail unreadable(side, e.message) }
   if side is :cyrillic and more.found.places.is_empty() { fail unreadable(side, "it's empty") }
   more
+}
+
+fn fetch_whole(side: Alphabet, server: Server) -> Register {
+  claim if succeeds {
+    any Server.read_more(_, known, parents, depth) returned whole {
+      known.found.places.is_empty()
+        and parents is [none]
+        and depth is :all_levels
+        and identical(whole.found, result)
+    }
+  }
+
+  fetch(side, server, Excerpt(), [none], :all_levels).found
 }
 
 // Reads all that the region's findings depend on. Returns that, and its top place's position.
@@ -98,23 +109,23 @@ fn fetch_region(servers: (Server, Server), rules: Rulebook, id: Str) -> (Inputs,
       next.is_empty()
         and identical(inputs, result.0)
         and top == result.1
-        and (any fetch_more(side, _, _, _) returned part {
+        and (any fetch(side, _, _, _, _) returned part {
           side is :cyrillic
             and identical(part.found, inputs.cyrillic)
             and part.unread == unread.cyrillic
         })
-        and any fetch_more(side, _, _, _) returned part {
+        and any fetch(side, _, _, _, _) returned part {
           side is :latin and identical(part.found, inputs.latin) and part.unread == unread.latin
         }
     }
   }
 
-  var cyrillic = Excerpt.empty(), latin = Excerpt.empty()
+  var cyrillic = Excerpt(), latin = Excerpt()
   var parents: (List<Size?>, List<Size?>) = ([none], [none])
   loop {
     (cyrillic, latin) = tasks.all(
-      () => fetch_more(:cyrillic, servers.0, cyrillic, parents.0),
-      () => fetch_more(:latin, servers.1, latin, parents.1),
+      () => fetch(:cyrillic, servers.0, cyrillic, parents.0, :one_level),
+      () => fetch(:latin, servers.1, latin, parents.1, :one_level),
     )
     top = cyrillic.found.places.find_where(place => place.parent is none and place.id == id)
       else fail Failure {
@@ -144,10 +155,12 @@ fn run(options: Options) -> u8 {
   claim before Report.new(inputs, _, top) {
     if options.region is none {
       top is none
-        and (any fetch(side, _) returned whole {
+        and (any fetch_whole(side, _) returned whole {
           side is :cyrillic and identical(whole, inputs.cyrillic)
         })
-        and any fetch(side, _) returned whole { side is :latin and identical(whole, inputs.latin) }
+        and any fetch_whole(side, _) returned whole {
+          side is :latin and identical(whole, inputs.latin)
+        }
     }
   }
 
@@ -187,7 +200,8 @@ fn run(options: Options) -> u8 {
     (inputs, top) = fetch_region(servers, rules, id)
     Report(inputs, options.all, top)
   } else {
-    (cyrillic, latin) = tasks.all(() => fetch(:cyrillic, servers.0), () => fetch(:latin, servers.1))
+    (cyrillic, latin) =
+      tasks.all(() => fetch_whole(:cyrillic, servers.0), () => fetch_whole(:latin, servers.1))
     prove cyrillic.places[0].parent is none
 
     Report(Inputs { cyrillic, latin, rules }, options.all)

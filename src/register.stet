@@ -60,6 +60,23 @@ pub fn Register.families(self) -> Map<Size?, List<Size>> {
   @positions().group_by(at => @places[at].parent)
 }
 
+// Returns the same places with the top ones first, then the first one's children, then the
+// second's, and so on. Siblings keep their order.
+pub fn Register.by_level(self) -> Register {
+  families = @families()
+  var sorted = Register(), waiting = Deque<(Size?, Size?)>()
+  waiting.push_back((none, none))
+  while waiting.pop_front() is some((old_parent, parent)) {
+    family = families.get(old_parent) else continue
+    for at in family {
+      waiting.push_back((at, sorted.places.size))
+      sorted.add(Place { ..@places[at], parent }) catch _ { panic("an id names just one place") }
+    }
+  }
+
+  sorted
+}
+
 // Whether this place's parent is one of those.
 pub spec fn Register.is_under(self, at: Size, parents: Set<Size>) -> Bool {
   @places.get(at) is some(place) and place.parent is some(parent) and parents.has(parent)

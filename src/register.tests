@@ -5,6 +5,12 @@ test "a place knows what's above it" {
   expect places.path(2) == ["Абай", "Ақсу", "Мир"]
 }
 
+test "places can be put level by level, each under its own parent" {
+  sorted = register_of("c", "Абай, >Ақсу, >>Мир, >Шу, Ұлытау, >Қапал").by_level()
+  expect sorted.places.map(place => place.id).join(" ") == "c1 c5 c2 c4 c6 c3"
+  expect sorted.places.map(place => place.parent) == [none, none, 0, 0, 1, 2]
+}
+
 test "an id can't be used twice" {
   var places = register_of("c", "Абай")
   expect places.add(Place { id: "c1", name: "Шу", kind: "village", parent: 0 }) fails RepeatedId {

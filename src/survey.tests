@@ -4,45 +4,51 @@ import ./register { Register }
 import ./report { Report }
 import ./samples { crossing_country, inputs_of, rules_with }
 
-// Stands in for a server, and gives the top listing and those under these ids.
-fn excerpt_of(whole: Register, ids: [Text]) -> Excerpt {
-  var listings = Map<Text?, List<ListedPlace>>()
-  listings[none] = []
-  for id in ids { listings[id] = [] }
-  for place in whole.places {
-    if edit listings.get(place.parent.map(at => whole.places[at].id)) is some(family) {
-      family.push(ListedPlace { id: place.id, name: place.name, kind: place.kind })
-    }
+// Stands in for the server of `whole`, and adds the listings under these of the known places.
+fn read_more(edit known: Excerpt, whole: Register, parents: [Size?]) {
+  listings = parents.map(parent => {
+    id = parent.map(at => known.found.places[at].id)
+    whole.places
+      .filter(place => place.parent.map(at => whole.places[at].id) == id)
+      .map(place => ListedPlace { id: place.id, name: place.name, kind: place.kind })
+  })
+
+  known.add(parents, listings)
+}
+
+fn top_of(whole: Register) -> Excerpt {
+  var known = Excerpt()
+  read_more(edit known, whole, [none])
+  known
+}
+
+// Returns the register as the country's run reads it.
+fn walked(whole: Register) -> Register {
+  var known = top_of(whole)
+  while not known.unread.is_empty() {
+    read_more(edit known, whole, known.unread.map(at => some(at)))
   }
 
-  Excerpt(listings)
+  known.found
 }
 
 // Checks that the report of this top place's region is the same as if all had been read. Returns
 // the listings that were asked for, which doesn't count the top ones.
 fn listings_for(whole: Inputs, top: Size = 0) -> Text {
-  var asked = List<Text>()
+  var asked = List<Text>(), cyrillic = top_of(whole.cyrillic), latin = top_of(whole.latin)
   loop {
-    (cyrillic, latin) = (excerpt_of(whole.cyrillic, asked), excerpt_of(whole.latin, asked))
     inputs = Inputs { cyrillic: cyrillic.found, latin: latin.found, rules: whole.rules }
     next = next_listings(inputs, top, Listings { cyrillic: cyrillic.unread, latin: latin.unread })
     if next.is_empty() {
-      expect Report(inputs, true, top).as_text() == Report(walked(whole), true, top).as_text()
+      all = Inputs { ..inputs, cyrillic: walked(whole.cyrillic), latin: walked(whole.latin) }
+      expect Report(inputs, true, top).as_text() == Report(all, true, top).as_text()
       return asked.sorted().join(" ")
     }
 
     asked += next.cyrillic.keys().map(at => inputs.cyrillic.places[at].id)
     asked += next.latin.keys().map(at => inputs.latin.places[at].id)
-  }
-}
-
-// Puts both registers in the order of a whole walk.
-fn walked(whole: Inputs) -> Inputs {
-  ids = (whole.cyrillic.places + whole.latin.places).map(place => place.id)
-  Inputs {
-    cyrillic: excerpt_of(whole.cyrillic, ids).found,
-    latin: excerpt_of(whole.latin, ids).found,
-    rules: whole.rules,
+    read_more(edit cyrillic, whole.cyrillic, next.cyrillic.map(at => some(at)))
+    read_more(edit latin, whole.latin, next.latin.map(at => some(at)))
   }
 }
 

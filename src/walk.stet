@@ -1,4 +1,5 @@
-// Walks down a register, a level at a time.
+// Walks down a register, a level at a time. The country's run goes to the bottom at once, and a
+// region's run asks for a few listings at a time.
 part of api
 
 const max_calls_at_once = 8
@@ -6,9 +7,21 @@ const max_calls_at_once = 8
 // The one kind of place that has nothing below it.
 const street = "street"
 
-// Walks down a level at a time. It fails unless it reads everything, since a gap would be reported
-// as missing places.
-pub fn Server.read_register(self) -> Register {
+// As much of a register as has been read, which may be all of it. Its places are level by level, as
+// the report shows them, so their positions may change as more is read.
+pub type Excerpt {
+  pub readonly found: Register,
+  pub readonly unread: Set<Size>,  // the places whose listings haven't been read, in their order
+}
+
+pub fn Excerpt.new() -> Excerpt { Excerpt { found: Register(), unread: Set() } }
+
+// Whether to stop at the listings that were asked for, or to go on until none is unread.
+pub type Depth = one_level | all_levels
+
+// Returns what's known, with the listings under these of its places, where none is the top. It
+// fails unless it reads them all, since a gap would be reported as missing places.
+pub fn Server.read_more(self, take known: Excerpt, parents: [Size?], depth: Depth) -> Excerpt {
   claim if succeeds { Server.page never failed }
   claim if succeeds {
     every Server.get(_, _) returned response { is_vouched_for(response) }
@@ -16,83 +29,46 @@ pub fn Server.read_register(self) -> Register {
 
   claim never uses web.Http except [Server.get]
 
-  var found = Register()
-  var parents: List<Size?> = [none]
-  while not parents.is_empty() {
-    families = @families(parents, found)
+  var level = copy parents
+  while not level.is_empty() {
+    known.add(level, @listings(level, known.found))
+    level = if depth is :all_levels { known.unread.map(at => some(at)) } else { [] }
+  }
 
-    var next_parents = List<Size?>()
-    for at, family in families {
-      for item in family {
-        if item.kind != street { next_parents.push(found.places.size) }
-        add_item(edit found, item, parents[at])
+  known
+}
+
+fn Server.listings(self, parents: [Size?], found: Register) -> List<List<ListedPlace>> {
+  ids = parents.map(parent => parent.map(at => found.places[at].id))
+  tasks.map(ids, max_tasks: max_calls_at_once, id => @listing(id, found))
+}
+
+// Adds the listing under each of these parents.
+pub fn Excerpt.add(edit self, parents: [Size?], listings: [List<ListedPlace>]) {
+  now_read = Set.of(parents)
+  @unread.retain(at => not now_read.has(at))
+
+  var is_in_order = true
+  for at, listing in listings {
+    parent = parents[at]
+    if (parent else -1) < (@found.places.last()?.parent else -1) { is_in_order = false }
+
+    for listed in listing {
+      if listed.kind != street { @unread.add(@found.places.size) }
+      @found.add(Place { id: listed.id, name: listed.name, kind: listed.kind, parent }) catch e {
+        fail listed_twice(e.id)
       }
     }
-
-    parents = next_parents
   }
 
-  found
+  // A region's report has to be in the country's order, whichever listings were read first.
+  if not is_in_order { @sort_by_level() }
 }
 
-fn add_item(edit found: Register, item: ListedPlace, parent: Size?) {
-  found.add(Place { id: item.id, name: item.name, kind: item.kind, parent }) catch e {
-    fail listed_twice(e.id)
-  }
-}
-
-// The part of a register that has been read. Its places are in the order of a whole walk, since
-// that's the order of the report, so their positions change as more is read.
-pub type Excerpt {
-  listings: Map<Text?, List<ListedPlace>>,  // by the parent's id
-  pub readonly found: Register,
-  pub readonly unread: Set<Size>,  // the places whose listings haven't been read
-}
-
-pub fn Excerpt.empty() -> Excerpt {
-  Excerpt { listings: Map(), found: Register(), unread: Set() }
-}
-
-pub fn Excerpt.new(take listings: Map<Text?, List<ListedPlace>>) -> Excerpt {
-  var found = Register(), unread = Set<Size>()
-  for item in listings.get(none) else panic("the top places are read first") {
-    add_item(edit found, item, none)
-  }
-
-  var at: Size = 0
-  while at < found.places.size {
-    if listings.get(found.places[at].id) is some(family) {
-      for item in family { add_item(edit found, item, at) }
-    } else if found.places[at].kind != street {
-      unread.add(at)
-    }
-
-    at += 1
-  }
-
-  Excerpt { listings, found, unread }
-}
-
-// Returns what's known, with the listings under these of its places, where none is the top.
-pub fn Server.read_more(self, known: Excerpt, parents: [Size?]) -> Excerpt {
-  claim if succeeds { Server.page never failed }
-  claim if succeeds {
-    every Server.get(_, _) returned response { is_vouched_for(response) }
-  }
-
-  claim never uses web.Http except [Server.get]
-
-  if parents.is_empty() { return known }
-
-  var listings = known.listings
-  for at, family in @families(parents, known.found) {
-    listings[parents[at].map(parent => known.found.places[parent].id)] = family
-  }
-
-  Excerpt(listings)
-}
-
-fn Server.families(self, parents: [Size?], found: Register) -> List<List<ListedPlace>> {
-  ids = parents.map(parent => parent.map(at => found.places[at].id))
-  tasks.map(ids, max_tasks: max_calls_at_once, id => @children(id, found))
+fn Excerpt.sort_by_level(edit self) {
+  sorted = @found.by_level()
+  positions = @unread.map(
+    at => sorted.position_of(@found.places[at].id) else panic("sorting keeps every place")
+  )
+  (@found, @unread) = (sorted, Set.of(positions.sorted()))
 }
