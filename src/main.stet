@@ -44,20 +44,10 @@ fn read_rules(file: cli.File) -> Rulebook {
   }
 }
 
-fn cyrillic_server() -> Server {
-  url = settings.url("CYRILLIC_URL") else fail error.other("CYRILLIC_URL isn't set")
-  Server(
-    url,
-    if settings.has("CYRILLIC_TOKEN") { web.bearer_from_env("CYRILLIC_TOKEN", url) } else { none },
-  )
-}
-
-fn latin_server() -> Server {
-  url = settings.url("LATIN_URL") else fail error.other("LATIN_URL isn't set")
-  Server(
-    url,
-    if settings.has("LATIN_TOKEN") { web.bearer_from_env("LATIN_TOKEN", url) } else { none },
-  )
+// Takes the names of the two environment variables. A server needn't have a token.
+fn server_from(url_name: Literal, token_name: Literal) -> Server {
+  url = settings.url(url_name) else fail error.other("{url_name} isn't set")
+  Server(url, if settings.has(token_name) { web.bearer_from_env(token_name, url) } else { none })
 }
 
 // Reads more of one register, and says which in any failure.
@@ -192,7 +182,10 @@ fn run(options: Options) -> u8 {
   }
 
   rules = read_rules(options.rules)
-  servers = (cyrillic_server(), latin_server()) catch e {
+  servers = (
+    server_from("CYRILLIC_URL", "CYRILLIC_TOKEN"),
+    server_from("LATIN_URL", "LATIN_TOKEN"),
+  ) catch e {
     fail Failure { trouble: :bad_setup, message: "{e}" }
   }
 
