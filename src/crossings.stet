@@ -13,7 +13,7 @@ spec fn Pairing.is_crossed(self, inputs: Inputs, c: Size) -> Bool {
 }
 
 // Whether the place is unlinked, and its parent has no partner.
-spec fn Pairing.hides(self, inputs: Inputs, c: Size) -> Bool {
+spec fn Pairing.is_hidden(self, inputs: Inputs, c: Size) -> Bool {
   inputs.cyrillic.places.get(c) is some(place)
     and inputs.link_of_cyrillic(c) is none
     and not @is_compared(place)
@@ -22,10 +22,33 @@ spec fn Pairing.hides(self, inputs: Inputs, c: Size) -> Bool {
 // Whether these are the draft's pairs, but for those that are crossed in it and what they hide.
 spec fn Pairing.is_uncrossed(self, drafted: Pairing, inputs: Inputs) -> Bool {
   every c: Size {
-    if drafted.is_crossed(inputs, c) or @hides(inputs, c) {
+    if drafted.is_crossed(inputs, c) or @is_hidden(inputs, c) {
       not @of_cyrillic.has(c)
     } else {
       @of_cyrillic.get(c) == drafted.of_cyrillic.get(c)
+    }
+  }
+}
+
+// Whether this place is unpaired, and fits no unpaired entry, so that it may be called missing.
+spec fn Pairing.strands_cyrillic(self, inputs: Inputs, c: Size) -> Bool {
+  not @of_cyrillic.has(c) and every l: Size { @of_latin.has(l) or not @could_pair(inputs, c, l) }
+}
+
+// The same for a Latin entry, which may be called extra.
+spec fn Pairing.strands_latin(self, inputs: Inputs, l: Size) -> Bool {
+  not @of_latin.has(l) and every c: Size { @of_cyrillic.has(c) or not @could_pair(inputs, c, l) }
+}
+
+// Whether no table's pair leaves both a place and an entry stranded that each fit one of its two.
+spec fn Pairing.mixes_up_nothing(self, inputs: Inputs) -> Bool {
+  every c, partner in @of_cyrillic {
+    every other: Size, l: Size {
+      if partner.basis is :spelling(:current | :older(_))
+          and @could_pair(inputs, c, l)
+          and @could_pair(inputs, other, partner.at) {
+        not (@strands_cyrillic(inputs, other) and @strands_latin(inputs, l))
+      }
     }
   }
 }
@@ -48,6 +71,13 @@ spec fn Pairing.has_best_ties(self, inputs: Inputs, count: Int) -> Bool {
     }
 }
 
+// Whether the Latin entry has a namesake, or another unpaired place fits it.
+spec fn Pairing.is_real_tie(self, inputs: Inputs, c: Size, tie: Partner) -> Bool {
+  (any l: Size { l != tie.at and @supports(inputs, c, l, tie.basis) }) or any other: Size {
+    other != c and not @of_cyrillic.has(other) and @could_pair(inputs, other, tie.at)
+  }
+}
+
 // Returns the Cyrillic entries whose pairs are crossed.
 fn Pairing.crossed(self, inputs: Inputs, slots: Map<Slot, Occupants>) -> Set<Size> {
   proved require @has_sure_pairs(inputs, slots)
@@ -67,6 +97,25 @@ fn Pairing.crossed(self, inputs: Inputs, slots: Map<Slot, Occupants>) -> Set<Siz
   }
 
   crossed
+}
+
+// Whether an unpaired place fits each of these Latin entries, and they include all that one of the
+// first `count` places fits, apart from namesakes.
+spec fn Pairing.are_sought(
+  self,
+  sought: Set<Size>,
+  inputs: Inputs,
+  slots: Map<Slot, Occupants>,
+  count: Int,
+) -> Bool {
+  (every l in sought {
+    any c: Size { not @of_cyrillic.has(c) and @could_pair(inputs, c, l) }
+  })
+    and every c: Size, l: Size, source: Source {
+      if c < count and not @of_cyrillic.has(c) and @fits(inputs, c, l, source) {
+        sought.has(l) or has_namesake(inputs, slots, l)
+      }
+    }
 }
 
 // Returns the first Latin entry of each slot that an unpaired place fits.
@@ -94,6 +143,23 @@ fn Pairing.sought(self, inputs: Inputs, slots: Map<Slot, Occupants>) -> Set<Size
   }
 
   sought
+}
+
+// Whether just the crossed and the hidden ones among the first `count` places have lost a partner.
+spec fn Pairing.is_undone_from(
+  self,
+  before: Pairing,
+  crossed: Set<Size>,
+  inputs: Inputs,
+  count: Int,
+) -> Bool {
+  every c: Size {
+    if c < count and (crossed.has(c) or @is_hidden(inputs, c)) {
+      not @of_cyrillic.has(c)
+    } else {
+      @of_cyrillic.get(c) == before.of_cyrillic.get(c)
+    }
+  }
 }
 
 // Separates these places from their partners, and so each unlinked one below them.

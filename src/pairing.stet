@@ -140,6 +140,11 @@ pub spec fn Pairing.fits(self, inputs: Inputs, c: Size, l: Size, source: Source)
     }
 }
 
+// Whether these two entries fit, by any source.
+spec fn Pairing.could_pair(self, inputs: Inputs, c: Size, l: Size) -> Bool {
+  any source: Source { @fits(inputs, c, l, source) }
+}
+
 // Whether the entries are linked, or fit, as this basis says.
 pub spec fn Pairing.supports(self, inputs: Inputs, c: Size, l: Size, basis: Basis) -> Bool {
   match basis {
@@ -198,38 +203,14 @@ spec fn Pairing.has_fair_ties(self, inputs: Inputs) -> Bool {
     }
 }
 
-// Whether these two entries fit, by any source.
-spec fn Pairing.could_pair(self, inputs: Inputs, c: Size, l: Size) -> Bool {
-  any source: Source { @fits(inputs, c, l, source) }
-}
-
-// Whether this place is unpaired, and fits no unpaired entry, so that it may be called missing.
-spec fn Pairing.strands_cyrillic(self, inputs: Inputs, c: Size) -> Bool {
-  not @of_cyrillic.has(c) and every l: Size { @of_latin.has(l) or not @could_pair(inputs, c, l) }
-}
-
-// The same for a Latin entry, which may be called extra.
-spec fn Pairing.strands_latin(self, inputs: Inputs, l: Size) -> Bool {
-  not @of_latin.has(l) and every c: Size { @of_cyrillic.has(c) or not @could_pair(inputs, c, l) }
-}
-
-spec fn Pairing.mixes_up_nothing(self, inputs: Inputs) -> Bool {
-  every c, partner in @of_cyrillic {
-    every other: Size, l: Size {
-      if partner.basis is :spelling(:current | :older(_))
-          and @could_pair(inputs, c, l)
-          and @could_pair(inputs, other, partner.at) {
-        not (@strands_cyrillic(inputs, other) and @strands_latin(inputs, l))
-      }
+// Whether the links are kept, and each other pair fits and has no namesake.
+spec fn Pairing.has_sure_pairs(self, inputs: Inputs, slots: Map<Slot, Occupants>) -> Bool {
+  indexes(slots, inputs, inputs.latin.places.size)
+    and @keeps_links(inputs, inputs.cyrillic.places.size)
+    and every c, partner in @of_cyrillic {
+      @supports(inputs, c, partner.at, partner.basis)
+        and (partner.basis is :link or not has_namesake(inputs, slots, partner.at))
     }
-  }
-}
-
-// Whether the Latin entry has a namesake, or another unpaired place fits it.
-spec fn Pairing.is_real_tie(self, inputs: Inputs, c: Size, tie: Partner) -> Bool {
-  (any l: Size { l != tie.at and @supports(inputs, c, l, tie.basis) }) or any other: Size {
-    other != c and not @of_cyrillic.has(other) and @could_pair(inputs, other, tie.at)
-  }
 }
 
 pub fn pair(inputs: Inputs) -> Pairing {

@@ -1,51 +1,5 @@
-// The terms that the proofs of crossings.stet use along the way.
+// The lemmas that take the draft's claims to those of `pair`, once the crossed pairs are undone.
 part of pairing
-
-// Whether the links are kept, and each other pair fits and has no namesake.
-spec fn Pairing.has_sure_pairs(self, inputs: Inputs, slots: Map<Slot, Occupants>) -> Bool {
-  indexes(slots, inputs, inputs.latin.places.size)
-    and @keeps_links(inputs, inputs.cyrillic.places.size)
-    and every c, partner in @of_cyrillic {
-      @supports(inputs, c, partner.at, partner.basis)
-        and (partner.basis is :link or not has_namesake(inputs, slots, partner.at))
-    }
-}
-
-// Whether an unpaired place fits each of these Latin entries, and they include all that one of the
-// first `count` places fits, apart from namesakes.
-spec fn Pairing.are_sought(
-  self,
-  sought: Set<Size>,
-  inputs: Inputs,
-  slots: Map<Slot, Occupants>,
-  count: Int,
-) -> Bool {
-  (every l in sought {
-    any c: Size { not @of_cyrillic.has(c) and @could_pair(inputs, c, l) }
-  })
-    and every c: Size, l: Size, source: Source {
-      if c < count and not @of_cyrillic.has(c) and @fits(inputs, c, l, source) {
-        sought.has(l) or has_namesake(inputs, slots, l)
-      }
-    }
-}
-
-// Whether just the crossed and the hidden ones among the first `count` places have lost a partner.
-spec fn Pairing.is_undone_from(
-  self,
-  before: Pairing,
-  crossed: Set<Size>,
-  inputs: Inputs,
-  count: Int,
-) -> Bool {
-  every c: Size {
-    if c < count and (crossed.has(c) or @hides(inputs, c)) {
-      not @of_cyrillic.has(c)
-    } else {
-      @of_cyrillic.get(c) == before.of_cyrillic.get(c)
-    }
-  }
-}
 
 // Undoing changes nothing of what fits under the parents that keep their partners.
 proof fn siblings_still_fit(drafted: Pairing, made: Pairing, inputs: Inputs) {
@@ -78,7 +32,7 @@ proof fn undoing_keeps_fits(
   claim every l, holder in made.of_latin { drafted.of_latin.get(l) == holder }
   claim every c: Size, l: Size {
     if made.fits(inputs, c, l, :exception) {
-      drafted.fits(inputs, c, l, :exception) and not made.hides(inputs, c)
+      drafted.fits(inputs, c, l, :exception) and not made.is_hidden(inputs, c)
     }
   }
 }
