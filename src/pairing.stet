@@ -1,10 +1,8 @@
 // Pairs the two registers' entries, from the top down. Entries are named by their positions.
 //
-// The linked entries are paired first, and take no further part. Then, under each pair of parents,
-// there's a round for each source of spellings, in order of priority. A round pairs two entries
-// only if neither has a rival in it. A place that may lose its tie is still a rival in later
-// rounds. That gives a draft, from which the crossed pairs are then taken out.
-part crossings, proofs/crossings, proofs/pairing
+// There are two stages. draft.stet gives each Latin name to the place that fits it best, unless
+// that's a tie. crossings.stet then undoes the pairs that may be two places mixed up.
+part draft, crossings, proofs/draft, proofs/crossings
 
 import ./alphabet { Alphabet }
 import ./register { Place, Register }
@@ -158,61 +156,6 @@ pub spec fn Pairing.has_picked_by(self, c: Size, rank: Int) -> Bool {
   @pick(c) is some(picked) and picked.basis.rank() <= rank
 }
 
-// An entry passes over a Latin one that fits it only if a better source has paired that one.
-pub spec fn Pairing.has_had_turn(self, inputs: Inputs, c: Size, source: Source) -> Bool {
-  every l: Size {
-    if @fits(inputs, c, l, source) {
-      @has_picked_by(c, source.rank())
-        or (@of_latin.get(l) is some(holder)
-          and @of_cyrillic.get(holder) is some(won)
-          and won.basis.rank() < source.rank())
-    }
-  }
-}
-
-// Whether either entry also fits some other one, by this source or a better one.
-pub spec fn Pairing.has_rival(self, inputs: Inputs, c: Size, l: Size, source: Source) -> Bool {
-  any other: Size, better: Source {
-    better.rank() <= source.rank()
-      and ((other != l and @fits(inputs, c, other, better))
-        or (other != c and @fits(inputs, other, l, better)))
-  }
-}
-
-// Whether another place is tied for this Latin entry, or may lose its own tie and fits this one, by
-// a source that's at least as good.
-pub spec fn Pairing.is_contested(self, inputs: Inputs, c: Size, tie: Partner) -> Bool {
-  any other: Size, basis: Basis {
-    other != c and basis.rank() <= tie.basis.rank() and @contests(inputs, other, tie.at, basis)
-  }
-}
-
-pub spec fn Pairing.contests(self, inputs: Inputs, c: Size, l: Size, basis: Basis) -> Bool {
-  @supports(inputs, c, l, basis) and (@tied_for.get(c)?.at == l or @may_lose_tie(c))
-}
-
-// Whether each place has had its turns, and each tie is over a namesake or is contested.
-spec fn Pairing.has_fair_ties(self, inputs: Inputs) -> Bool {
-  (every c: Size, source: Source { @has_had_turn(inputs, c, source) })
-    and every c, tie in @tied_for {
-      @supports(inputs, c, tie.at, tie.basis)
-        and not @of_cyrillic.has(c)
-        and not @of_latin.has(tie.at)
-        and ((any l: Size { l != tie.at and @supports(inputs, c, l, tie.basis) })
-          or @is_contested(inputs, c, tie))
-    }
-}
-
-// Whether the links are kept, and each other pair fits and has no namesake.
-spec fn Pairing.has_sure_pairs(self, inputs: Inputs, slots: Map<Slot, Occupants>) -> Bool {
-  indexes(slots, inputs, inputs.latin.places.size)
-    and @keeps_links(inputs, inputs.cyrillic.places.size)
-    and every c, partner in @of_cyrillic {
-      @supports(inputs, c, partner.at, partner.basis)
-        and (partner.basis is :link or not has_namesake(inputs, slots, partner.at))
-    }
-}
-
 pub fn pair(inputs: Inputs) -> Pairing {
   // An approved link whose ids both exist always pairs those two entries.
   claim every c: Size, l: Size {
@@ -269,199 +212,6 @@ pub fn pair(inputs: Inputs) -> Pairing {
   pairing
 }
 
-// Pairs the entries round by round, whether or not a pair turns out to be crossed.
-fn draft(inputs: Inputs, slots: Map<Slot, Occupants>) -> Pairing {
-  proved require indexes(slots, inputs, inputs.latin.places.size)
-
-  // The links are kept, and any other partners fit.
-  claim result.has_sure_pairs(inputs, slots)
-
-  // Entries that fit and have no rival are paired.
-  claim every c: Size, l: Size, source: Source {
-    if result.fits(inputs, c, l, source) and not result.has_rival(inputs, c, l, source) {
-      result.of_latin.get(l) == c
-    }
-  }
-
-  // So are any others that fit, unless one has a better pick or they're in a real tie: the Latin
-  // entry has a namesake, or another place contests it by a source that's at least as good.
-  claim result.has_fair_ties(inputs)
-
-  // No tie is guessed. A partner has no namesake, and any other place that fits it as well or
-  // better had already picked another name, which it can't lose.
-  claim every c, partner in result.of_cyrillic {
-    every l: Size {
-      if result.supports(inputs, c, l, partner.basis) { l == partner.at }
-    }
-  }
-
-  claim every c, partner in result.of_cyrillic {
-    every other: Size, source: Source {
-      if other != c
-          and source.rank() <= partner.basis.rank()
-          and result.fits(inputs, other, partner.at, source) {
-        result.has_picked_by(other, source.rank() - 1) and not result.may_lose_tie(other)
-      }
-    }
-  }
-
-  // Nor is such a place passed over when all it has is a share in a single Latin entry.
-  claim every _, partner in result.of_cyrillic {
-    every other, tie in result.tied_for {
-      every source: Source {
-        if source.rank() <= partner.basis.rank()
-            and result.fits(inputs, other, partner.at, source) {
-          any l: Size { l != tie.at and result.supports(inputs, other, l, tie.basis) }
-        }
-      }
-    }
-  }
-
-  // Where a place's approved spelling is in the Latin register, no table pairs either entry.
-  claim every c: Size, l: Size {
-    if result.fits(inputs, c, l, :exception) {
-      result.of_cyrillic.get(c) == Partner { at: l, basis: :spelling(:exception) }
-        or not (result.of_cyrillic.has(c) or result.of_latin.has(l))
-    }
-  }
-
-  families = inputs.cyrillic.families()
-  var pairing = pair_linked(inputs)
-
-  // The places at the top come first, and then each place's children. A parent comes before its
-  // children, so by then it has the partner that it will keep.
-  for number in 0..inputs.cyrillic.places.size {
-    invariant pairing.is_sound(inputs, slots, number, 0)
-    invariant pairing.is_complete(inputs, slots, number, 0)
-
-    siblings = families.get(Size.of(number - 1)) else continue
-    for rank, source in inputs.rules.sources() {
-      invariant pairing.is_sound(inputs, slots, number, rank)
-      invariant pairing.is_complete(inputs, slots, number, rank)
-
-      pairing.run_round(siblings, source, slots, inputs, proof_only(number))
-    }
-  }
-
-  pairing
-}
-
-fn pair_linked(inputs: Inputs) -> Pairing {
-  claim result.has_only_links(inputs, inputs.cyrillic.places.size)
-
-  var pairing = Pairing { of_cyrillic: Map(), of_latin: Map() }
-  for at in 0..inputs.cyrillic.places.size {
-    invariant pairing.has_only_links(inputs, at)
-
-    if inputs.link_of_cyrillic(at) is some(latin) {
-      pairing.join(at, Partner { at: latin, basis: :link })
-    }
-  }
-
-  pairing
-}
-
-fn Pairing.run_round(
-  edit self,
-  siblings: [Size],
-  source: Source,
-  slots: Map<Slot, Occupants>,
-  inputs: Inputs,
-  family: ProofOnly<Int>,
-) {
-  proved require indexes(slots, inputs, inputs.latin.places.size)
-  proved require source.rank() < inputs.rules.source_count()
-  proved require every c in siblings {
-    c < inputs.cyrillic.places.size and family_of(inputs, c) == family
-  }
-
-  proved require every c: Size {
-    if c < inputs.cyrillic.places.size and family_of(inputs, c) == family { siblings.has(c) }
-  }
-
-  proved require @is_sound(inputs, slots, family, source.rank())
-  proved require @is_complete(inputs, slots, family, source.rank())
-  claim @is_sound(inputs, slots, family, source.rank())
-  claim @is_complete(inputs, slots, family, source.rank() + 1)
-
-  for done, at in siblings {
-    invariant @is_complete(inputs, slots, family, source.rank())
-    invariant every c in siblings[..done] {
-      @has_had_turn(inputs, c, source) and @stays_rival(inputs, slots, c, source)
-    }
-
-    @take_turn(at, source, slots, inputs)
-  }
-}
-
-fn Pairing.take_turn(
-  edit self,
-  at: Size,
-  source: Source,
-  slots: Map<Slot, Occupants>,
-  inputs: Inputs,
-) {
-  spec family = family_of(inputs, at)
-  proved require indexes(slots, inputs, inputs.latin.places.size)
-  proved require at < inputs.cyrillic.places.size and source.rank() < inputs.rules.source_count()
-  proved require @is_sound(inputs, slots, family, source.rank())
-  claim @is_sound(inputs, slots, family, source.rank())
-  claim @has_had_turn(inputs, at, source)
-  claim every c: Size, earlier: Source {
-    if is_by(inputs, c, :spelling(earlier), family, source.rank())
-        and (old self).has_had_turn(inputs, c, earlier) {
-      @has_had_turn(inputs, c, earlier)
-    }
-  }
-
-  claim @stays_rival(inputs, slots, at, source)
-  claim every c: Size, earlier: Source {
-    if is_by(inputs, c, :spelling(earlier), family, source.rank())
-        and (old self).stays_rival(inputs, slots, c, earlier) {
-      @stays_rival(inputs, slots, c, earlier)
-    }
-  }
-
-  if @pick(at) is not none and not @may_lose_tie(at) { return }
-  slot = @slot_for(inputs.cyrillic.places[at], source, inputs.rules) else return
-  occupants = slots.get(slot) else return
-  wanted = Partner { at: occupants.first, basis: :spelling(source) }
-
-  // A better source has won it, unless it was taken in this same round.
-  if @of_latin.get(wanted.at) is some(holder) and @of_cyrillic[holder].basis != wanted.basis {
-    return
-  }
-
-  spec before = self
-  prove @fits(inputs, at, wanted.at, source)
-  prove has_namesake(inputs, slots, wanted.at) == (occupants.count > 1)
-  prove every l: Size {
-    if @fits(inputs, at, l, source) { l == wanted.at or has_namesake(inputs, slots, l) }
-  }
-
-  @bid(at, wanted, occupants.count)
-  prove @fits_as(before, inputs, family)
-  proof bid_is_sound(before, self, inputs, slots, at, wanted, occupants.count)
-  proof bid_undoes_no_turn(before, self, inputs, slots, at, wanted, occupants.count)
-}
-
-// Pairs the entry with the Latin one that it wants, unless that's a tie. `room` counts the Latin
-// entries in that one's slot.
-fn Pairing.bid(edit self, at: Size, wanted: Partner, room: Int) {
-  proved require @may_bid(at, wanted)
-  claim @follows_bid(old self, at, wanted, room)
-
-  if @of_latin.get(wanted.at) is some(holder) {
-    @separate(holder)
-    @tie(holder, wanted, room)
-    @tie(at, wanted, room)
-  } else if room > 1 or @suitors.has(wanted.at) or @tied_for.has(at) {
-    @tie(at, wanted, room)
-  } else {
-    @join(at, wanted)
-  }
-}
-
 fn Pairing.join(edit self, at: Size, partner: Partner) {
   proved require not @of_cyrillic.has(at) and not @of_latin.has(partner.at)
 
@@ -471,18 +221,4 @@ fn Pairing.join(edit self, at: Size, partner: Partner) {
 
 fn Pairing.separate(edit self, at: Size) {
   if @of_cyrillic.swap_remove(at) is some(partner) { _ = @of_latin.swap_remove(partner.at) }
-}
-
-fn Pairing.tie(edit self, at: Size, wanted: Partner, room: Int) {
-  claim if room == 1
-      and (old @suitors).get(wanted.at) is some(earlier)
-      and any other in earlier { other != at } {
-    @crowded.has(wanted)
-  }
-
-  if not @tied_for.has(at) { @tied_for[at] = wanted }
-
-  edit rivals = @suitors.get_or_insert(wanted.at, Set())
-  rivals.add(at)
-  if rivals.size > room { @crowded.add(wanted) }
 }

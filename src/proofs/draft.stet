@@ -1,4 +1,4 @@
-// What holds between one turn of the pairing and the next.
+// What holds between one turn of the draft and the next.
 part of pairing
 
 // Whether the slots hold just the unlinked ones among the first `count` Latin entries.
