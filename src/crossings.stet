@@ -78,6 +78,20 @@ spec fn Pairing.is_real_tie(self, inputs: Inputs, c: Size, tie: Partner) -> Bool
   }
 }
 
+// Turns the draft's pairs and ties into the final ones.
+fn Pairing.uncross(edit self, inputs: Inputs, slots: Map<Slot, Occupants>) {
+  proved require @has_sure_pairs(inputs, slots)
+  proved require @has_best_ties(inputs, inputs.cyrillic.places.size)
+  claim @is_uncrossed(old self, inputs)
+  claim @has_best_ties(inputs, inputs.cyrillic.places.size)
+
+  crossed = @crossed(inputs, slots)
+  if not crossed.is_empty() {
+    @undo(crossed, inputs)
+    @renew_ties(inputs, slots)
+  }
+}
+
 // Returns the Cyrillic entries whose pairs are crossed.
 fn Pairing.crossed(self, inputs: Inputs, slots: Map<Slot, Occupants>) -> Set<Size> {
   proved require @has_sure_pairs(inputs, slots)

@@ -76,14 +76,9 @@ pub type Pairing {
   pub readonly of_cyrillic: Map<Size, Partner>,
   pub readonly of_latin: Map<Size, Size>,
 
-  // The first tie that each Cyrillic entry met, which is named by the first Latin entry of its
-  // slot. A later round can't settle a tie, since it has weaker evidence.
+  // For each unpaired place that fits an unpaired Latin entry, the one that it fits by the best
+  // source. If that one has namesakes, it's the first of them.
   pub readonly tied_for: Map<Size, Partner> = Map(),
-
-  // The Cyrillic entries that contest each slot, and the ties that have more of those than room.
-  // Only the rounds use these.
-  suitors: Map<Size, Set<Size>> = Map(),
-  crowded: Set<Partner> = Set(),
 }
   // Each entry is its partner's only partner.
   claim every cyrillic, partner in @of_cyrillic { @of_latin.get(partner.at) == cyrillic }
@@ -95,12 +90,6 @@ pub fn Pairing.pick(self, at: Size) -> Partner? { @of_cyrillic.get(at) else @tie
 // Returns the name that the Latin register has for this Cyrillic entry, even if it's shared.
 pub fn Pairing.found_name(self, at: Size, latin: Register) -> Text? {
   latin.places[(try @pick(at)).at].name
-}
-
-// Whether this Cyrillic entry's tie has too few Latin entries to go around, so that its own may be
-// spelled another way.
-pub fn Pairing.may_lose_tie(self, at: Size) -> Bool {
-  @tied_for.get(at) is some(tie) and @crowded.has(tie)
 }
 
 // Whether this Cyrillic place is at the top, or has a parent with a partner.
@@ -187,7 +176,7 @@ pub fn pair(inputs: Inputs) -> Pairing {
 
   // The pairs are the draft's, but for those that are crossed in it and what they hide.
   spec drafted = draft(inputs, index_slots(inputs))
-  claim result.is_uncrossed(drafted, inputs)
+  claim result.is_uncrossed(drafted.pairs, inputs)
 
   // A table's pair never leaves one place missing and one entry extra that could each have been
   // paired with one of its two.
@@ -199,15 +188,11 @@ pub fn pair(inputs: Inputs) -> Pairing {
   claim every c, tie in result.tied_for { result.is_real_tie(inputs, c, tie) }
 
   slots = index_slots(inputs)
-  var pairing = draft(inputs, slots)
-  crossed = pairing.crossed(inputs, slots)
-  if not crossed.is_empty() {
-    pairing.undo(crossed, inputs)
-    pairing.renew_ties(inputs, slots)
-  }
+  var pairing = draft(inputs, slots).pairs
+  pairing.uncross(inputs, slots)
 
-  proof undoing_keeps_fits(drafted, pairing, inputs, slots)
-  proof undoing_strands_nothing(drafted, pairing, inputs, slots)
+  proof undoing_keeps_fits(drafted.pairs, pairing, inputs, slots)
+  proof undoing_strands_nothing(drafted.pairs, pairing, inputs, slots)
   proof undoing_leaves_real_ties(drafted, pairing, inputs, slots)
   pairing
 }

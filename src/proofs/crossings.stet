@@ -96,23 +96,23 @@ proof fn undoing_strands_nothing(
 }
 
 proof fn tie_stays_real(
-  drafted: Pairing,
+  drafted: Draft,
   made: Pairing,
   inputs: Inputs,
   slots: Map<Slot, Occupants>,
   c: Size,
   tie: Partner,
 ) {
-  require drafted.has_sure_pairs(inputs, slots) and made.is_uncrossed(drafted, inputs)
+  require drafted.pairs.has_sure_pairs(inputs, slots) and made.is_uncrossed(drafted.pairs, inputs)
   require made.has_best_ties(inputs, inputs.cyrillic.places.size) and made.tied_for.get(c) == tie
   require drafted.has_fair_ties(inputs)
   claim made.is_real_tie(inputs, c, tie)
 
-  siblings_still_fit(drafted, made, inputs)
-  undoing_keeps_fits(drafted, made, inputs, slots)
+  siblings_still_fit(drafted.pairs, made, inputs)
+  undoing_keeps_fits(drafted.pairs, made, inputs, slots)
   prove made.could_pair(inputs, c, tie.at)
-  lost_pairs_still_fit(drafted, made, inputs, slots, c, tie.at)
-  if drafted.of_latin.get(tie.at) is some(lost) {
+  lost_pairs_still_fit(drafted.pairs, made, inputs, slots, c, tie.at)
+  if drafted.pairs.of_latin.get(tie.at) is some(lost) {
     // The entry is sought by the partner that it lost, and by the place that crossed them.
     prove any other: Size {
       other != lost and not made.of_cyrillic.has(other) and made.could_pair(inputs, other, tie.at)
@@ -121,35 +121,38 @@ proof fn tie_stays_real(
     prove made.is_real_tie(inputs, c, tie)
   } else if tie.basis is :spelling(source) {
     // The draft had this tie too.
-    prove drafted.fits(inputs, c, tie.at, source)
-    prove drafted.has_had_turn(inputs, c, source)
-    prove drafted.pick(c) is some(first)
+    prove drafted.pairs.fits(inputs, c, tie.at, source)
+    prove drafted.pairs.has_had_turn(inputs, c, source)
+    prove drafted.pairs.pick(c) is some(first)
       and first.basis is :spelling(best)
       and best.rank() <= source.rank()
       and made.fits(inputs, c, first.at, best)
       and not made.of_latin.has(first.at)
-    prove drafted.pick(c)?.basis == tie.basis
-    if drafted.tied_for.get(c) is some(first) { rival_stays(drafted, made, inputs, c, tie, first) }
-    prove not drafted.of_cyrillic.has(c)
+    prove drafted.pairs.pick(c)?.basis == tie.basis
+    if drafted.pairs.tied_for.get(c) is some(first) {
+      rival_stays(drafted, made, inputs, c, tie, first)
+    }
+
+    prove not drafted.pairs.of_cyrillic.has(c)
   }
 }
 
 proof fn rival_stays(
-  drafted: Pairing,
+  drafted: Draft,
   made: Pairing,
   inputs: Inputs,
   c: Size,
   tie: Partner,
   first: Partner,
 ) {
-  require made.is_uncrossed(drafted, inputs)
-    and every other, _ in drafted.tied_for { not drafted.of_cyrillic.has(other) }
+  require made.is_uncrossed(drafted.pairs, inputs)
+    and every other, _ in drafted.pairs.tied_for { not drafted.pairs.of_cyrillic.has(other) }
   require first.basis == tie.basis
     and tie.basis is :spelling(source)
     and made.fits(inputs, c, tie.at, source)
     and made.fits(inputs, c, first.at, source)
   require (any l: Size {
-    l != first.at and drafted.supports(inputs, c, l, first.basis)
+    l != first.at and drafted.pairs.supports(inputs, c, l, first.basis)
   }) or drafted.is_contested(inputs, c, first)
 
   claim made.is_real_tie(inputs, c, tie)
@@ -162,12 +165,12 @@ proof fn rival_stays(
 }
 
 proof fn undoing_leaves_real_ties(
-  drafted: Pairing,
+  drafted: Draft,
   made: Pairing,
   inputs: Inputs,
   slots: Map<Slot, Occupants>,
 ) {
-  require drafted.has_sure_pairs(inputs, slots) and made.is_uncrossed(drafted, inputs)
+  require drafted.pairs.has_sure_pairs(inputs, slots) and made.is_uncrossed(drafted.pairs, inputs)
   require made.has_best_ties(inputs, inputs.cyrillic.places.size) and drafted.has_fair_ties(inputs)
   claim every c, tie in made.tied_for { made.is_real_tie(inputs, c, tie) } by {
     tie_stays_real(drafted, made, inputs, slots, c, tie)

@@ -40,7 +40,6 @@ spec fn has_namesake(inputs: Inputs, slots: Map<Slot, Occupants>, l: Size) -> Bo
 // Whether the first `count` places have their linked partners, and nothing else has happened.
 spec fn Pairing.has_only_links(self, inputs: Inputs, count: Int) -> Bool {
   @tied_for.is_empty()
-    and @suitors.is_empty()
     and (every c, partner in @of_cyrillic {
       c < count and partner.basis is :link and inputs.are_linked(c, partner.at)
     })
@@ -55,36 +54,36 @@ spec fn Pairing.keeps_links(self, inputs: Inputs, count: Int) -> Bool {
   }
 }
 
-spec fn Pairing.is_sound(
+spec fn Draft.is_sound(
   self,
   inputs: Inputs,
   slots: Map<Slot, Occupants>,
   family: Int,
   rank: Int,
 ) -> Bool {
-  @keeps_links(inputs, inputs.cyrillic.places.size)
+  @pairs.keeps_links(inputs, inputs.cyrillic.places.size)
     and @do_picks_fit(inputs, slots, family, rank)
     and @are_ties_real(inputs, slots)
     and @are_suitors_real(inputs, family, rank)
 }
 
-spec fn Pairing.do_picks_fit(
+spec fn Draft.do_picks_fit(
   self,
   inputs: Inputs,
   slots: Map<Slot, Occupants>,
   family: Int,
   rank: Int,
 ) -> Bool {
-  (every c, partner in @of_cyrillic {
-    @supports(inputs, c, partner.at, partner.basis)
+  (every c, partner in @pairs.of_cyrillic {
+    @pairs.supports(inputs, c, partner.at, partner.basis)
       and (partner.basis is :link
         or (is_by(inputs, c, partner.basis, family, rank)
           and not has_namesake(inputs, slots, partner.at)))
       and not @suitors.has(partner.at)
-      and not @tied_for.has(c)
+      and not @pairs.tied_for.has(c)
   })
-    and (every c, tie in @tied_for {
-      @supports(inputs, c, tie.at, tie.basis)
+    and (every c, tie in @pairs.tied_for {
+      @pairs.supports(inputs, c, tie.at, tie.basis)
         and tie.basis is not :link
         and is_by(inputs, c, tie.basis, family, rank)
         and @is_suitor(c, tie.at)
@@ -92,13 +91,13 @@ spec fn Pairing.do_picks_fit(
 }
 
 // A tie for a single Latin entry has a rival, so either may lose it.
-spec fn Pairing.are_ties_real(self, inputs: Inputs, slots: Map<Slot, Occupants>) -> Bool {
-  every c, tie in @tied_for {
+spec fn Draft.are_ties_real(self, inputs: Inputs, slots: Map<Slot, Occupants>) -> Bool {
+  every c, tie in @pairs.tied_for {
     has_namesake(inputs, slots, tie.at) or (@crowded.has(tie) and @is_contested(inputs, c, tie))
   }
 }
 
-spec fn Pairing.are_suitors_real(self, inputs: Inputs, family: Int, rank: Int) -> Bool {
+spec fn Draft.are_suitors_real(self, inputs: Inputs, family: Int, rank: Int) -> Bool {
   every l, _ in @suitors {
     any c: Size, basis: Basis {
       @is_suitor(c, l) and @contests(inputs, c, l, basis) and is_by(inputs, c, basis, family, rank)
@@ -107,7 +106,7 @@ spec fn Pairing.are_suitors_real(self, inputs: Inputs, family: Int, rank: Int) -
 }
 
 // An entry that may lose an earlier tie lets no other take a Latin one that it fits by this source.
-spec fn Pairing.stays_rival(
+spec fn Draft.stays_rival(
   self,
   inputs: Inputs,
   slots: Map<Slot, Occupants>,
@@ -115,17 +114,19 @@ spec fn Pairing.stays_rival(
   source: Source,
 ) -> Bool {
   every l: Size {
-    if @fits(inputs, c, l, source) and @may_lose_tie(c) and @has_picked_by(c, source.rank() - 1) {
+    if @pairs.fits(inputs, c, l, source)
+        and @may_lose_tie(c)
+        and @pairs.has_picked_by(c, source.rank() - 1) {
       has_namesake(inputs, slots, l)
         or @suitors.has(l)
-        or (@of_latin.get(l) is some(holder)
-          and @of_cyrillic.get(holder) is some(won)
+        or (@pairs.of_latin.get(l) is some(holder)
+          and @pairs.of_cyrillic.get(holder) is some(won)
           and won.basis.rank() < source.rank())
     }
   }
 }
 
-spec fn Pairing.is_complete(
+spec fn Draft.is_complete(
   self,
   inputs: Inputs,
   slots: Map<Slot, Occupants>,
@@ -134,59 +135,60 @@ spec fn Pairing.is_complete(
 ) -> Bool {
   every c: Size, source: Source {
     if is_by(inputs, c, :spelling(source), family, rank - 1) {
-      @has_had_turn(inputs, c, source) and @stays_rival(inputs, slots, c, source)
+      @pairs.has_had_turn(inputs, c, source) and @stays_rival(inputs, slots, c, source)
     }
   }
 }
 
-spec fn Pairing.may_bid(self, at: Size, wanted: Partner) -> Bool {
-  not @of_cyrillic.has(at)
-    and (not @tied_for.has(at) or @may_lose_tie(at))
-    and match @of_latin.get(wanted.at) {
+spec fn Draft.may_bid(self, at: Size, wanted: Partner) -> Bool {
+  not @pairs.of_cyrillic.has(at)
+    and (not @pairs.tied_for.has(at) or @may_lose_tie(at))
+    and match @pairs.of_latin.get(wanted.at) {
       none => true
-      some(holder) => @of_cyrillic.get(holder) == wanted and not @tied_for.has(holder)
+      some(holder) => @pairs.of_cyrillic.get(holder) == wanted and not @pairs.tied_for.has(holder)
     }
 }
 
-spec fn Pairing.is_suitor(self, c: Size, l: Size) -> Bool {
+spec fn Draft.is_suitor(self, c: Size, l: Size) -> Bool {
   @suitors.get(l) is some(rivals) and rivals.has(c)
 }
 
 // A bid changes nothing but who has, or is tied for, the entry that's wanted.
-spec fn Pairing.follows_bid(self, before: Pairing, at: Size, wanted: Partner, room: Int) -> Bool {
-  @pick(at) == (before.pick(at) else wanted)
-    and (every c: Size { c == at or @pick(c) == before.pick(c) })
+spec fn Draft.follows_bid(self, before: Draft, at: Size, wanted: Partner, room: Int) -> Bool {
+  @pairs.pick(at) == (before.pairs.pick(at) else wanted)
+    and (every c: Size { c == at or @pairs.pick(c) == before.pairs.pick(c) })
     and (every c: Size {
       c == at
-        or before.of_latin.get(wanted.at) == c
-        or (@of_cyrillic.get(c) == before.of_cyrillic.get(c)
-          and @tied_for.get(c) == before.tied_for.get(c))
+        or before.pairs.of_latin.get(wanted.at) == c
+        or (@pairs.of_cyrillic.get(c) == before.pairs.of_cyrillic.get(c)
+          and @pairs.tied_for.get(c) == before.pairs.tied_for.get(c))
     })
     and (every l: Size {
       l == wanted.at
-        or (@of_latin.get(l) == before.of_latin.get(l) and @suitors.has(l) == before.suitors.has(l))
+        or (@pairs.of_latin.get(l) == before.pairs.of_latin.get(l)
+          and @suitors.has(l) == before.suitors.has(l))
     })
-    and (every c, tie in before.tied_for { @tied_for.get(c) == tie })
-    and (every c, tie in @tied_for { before.tied_for.has(c) or tie == wanted })
+    and (every c, tie in before.pairs.tied_for { @pairs.tied_for.get(c) == tie })
+    and (every c, tie in @pairs.tied_for { before.pairs.tied_for.has(c) or tie == wanted })
     and (every tie in before.crowded { @crowded.has(tie) })
     and (every tie in @crowded { tie == wanted or before.crowded.has(tie) })
     and (every c: Size, l: Size {
       if before.is_suitor(c, l) { @is_suitor(c, l) }
     })
-    and @tied_for.has(at)
+    and @pairs.tied_for.has(at)
       == (room > 1
-        or before.of_latin.has(wanted.at)
+        or before.pairs.of_latin.has(wanted.at)
         or before.suitors.has(wanted.at)
-        or before.tied_for.has(at))
-    and @tied_for.has(at) != @of_cyrillic.has(at)
-    and @tied_for.has(at) == @suitors.has(wanted.at)
-    and @tied_for.has(at) == @is_suitor(at, wanted.at)
+        or before.pairs.tied_for.has(at))
+    and @pairs.tied_for.has(at) != @pairs.of_cyrillic.has(at)
+    and @pairs.tied_for.has(at) == @suitors.has(wanted.at)
+    and @pairs.tied_for.has(at) == @is_suitor(at, wanted.at)
     and every c: Size {
-      (before.of_latin.get(wanted.at) != c
-          or (not @of_cyrillic.has(c) and @is_suitor(c, wanted.at)))
+      (before.pairs.of_latin.get(wanted.at) != c
+          or (not @pairs.of_cyrillic.has(c) and @is_suitor(c, wanted.at)))
         and (room != 1
           or c == at
-          or not (before.of_latin.get(wanted.at) == c or before.is_suitor(c, wanted.at))
+          or not (before.pairs.of_latin.get(wanted.at) == c or before.is_suitor(c, wanted.at))
           or @crowded.has(wanted))
     }
 }
@@ -201,8 +203,8 @@ spec fn Pairing.fits_as(self, before: Pairing, inputs: Inputs, family: Int) -> B
 }
 
 proof fn bid_is_sound(
-  before: Pairing,
-  after: Pairing,
+  before: Draft,
+  after: Draft,
   inputs: Inputs,
   slots: Map<Slot, Occupants>,
   at: Size,
@@ -210,11 +212,11 @@ proof fn bid_is_sound(
   room: Int,
 ) {
   require before.may_bid(at, wanted) and after.follows_bid(before, at, wanted, room)
-  require wanted.basis is not :link and before.supports(inputs, at, wanted.at, wanted.basis)
-  require after.fits_as(before, inputs, family_of(inputs, at))
+  require wanted.basis is not :link and before.pairs.supports(inputs, at, wanted.at, wanted.basis)
+  require after.pairs.fits_as(before.pairs, inputs, family_of(inputs, at))
   require room >= 1 and has_namesake(inputs, slots, wanted.at) == (room > 1)
   require before.is_sound(inputs, slots, family_of(inputs, at), wanted.basis.rank())
-  claim after.keeps_links(inputs, inputs.cyrillic.places.size)
+  claim after.pairs.keeps_links(inputs, inputs.cyrillic.places.size)
   claim after.do_picks_fit(inputs, slots, family_of(inputs, at), wanted.basis.rank())
   claim after.are_ties_real(inputs, slots)
   claim after.are_suitors_real(inputs, family_of(inputs, at), wanted.basis.rank())
@@ -226,15 +228,15 @@ proof fn bid_is_sound(
     }
   }
 
-  rivals_are_siblings(before, inputs)
-  prove every c, tie in before.tied_for {
+  rivals_are_siblings(before.pairs, inputs)
+  prove every c, tie in before.pairs.tied_for {
     if before.is_contested(inputs, c, tie) { after.is_contested(inputs, c, tie) }
   }
 
-  prove if after.tied_for.has(at) { after.contests(inputs, at, wanted.at, wanted.basis) }
-  prove every c, tie in after.tied_for {
-    before.tied_for.get(c) == tie
-      or (tie == wanted and (c == at or before.of_latin.get(wanted.at) == c))
+  prove if after.pairs.tied_for.has(at) { after.contests(inputs, at, wanted.at, wanted.basis) }
+  prove every c, tie in after.pairs.tied_for {
+    before.pairs.tied_for.get(c) == tie
+      or (tie == wanted and (c == at or before.pairs.of_latin.get(wanted.at) == c))
   }
 
   earlier_ties_stay_real(before, after, inputs, slots)
@@ -249,10 +251,10 @@ proof fn bid_is_sound(
   }
 
   prove every l, _ in after.suitors {
-    before.suitors.has(l) or (l == wanted.at and after.tied_for.has(at))
+    before.suitors.has(l) or (l == wanted.at and after.pairs.tied_for.has(at))
   }
 
-  prove if after.tied_for.has(at) {
+  prove if after.pairs.tied_for.has(at) {
     after.is_suitor(at, wanted.at)
       and is_by(inputs, at, wanted.basis, family_of(inputs, at), wanted.basis.rank())
   }
@@ -260,31 +262,31 @@ proof fn bid_is_sound(
   prove after.are_suitors_real(inputs, family_of(inputs, at), wanted.basis.rank())
 
   // Each pair is the bidder's, or one that the bid didn't touch.
-  prove every c, partner in after.of_cyrillic {
-    if c == at { partner == wanted } else { before.of_latin.get(wanted.at) != c }
+  prove every c, partner in after.pairs.of_cyrillic {
+    if c == at { partner == wanted } else { before.pairs.of_latin.get(wanted.at) != c }
   }
 
-  prove every c, partner in after.of_cyrillic {
-    c == at or (before.of_cyrillic.get(c) == partner and partner.at != wanted.at)
+  prove every c, partner in after.pairs.of_cyrillic {
+    c == at or (before.pairs.of_cyrillic.get(c) == partner and partner.at != wanted.at)
   }
 
-  prove every c, partner in after.of_cyrillic {
-    after.supports(inputs, c, partner.at, partner.basis)
+  prove every c, partner in after.pairs.of_cyrillic {
+    after.pairs.supports(inputs, c, partner.at, partner.basis)
   }
 
-  prove every c, partner in after.of_cyrillic {
-    not after.suitors.has(partner.at) and not after.tied_for.has(c)
+  prove every c, partner in after.pairs.of_cyrillic {
+    not after.suitors.has(partner.at) and not after.pairs.tied_for.has(c)
   }
 
   prove after.do_picks_fit(inputs, slots, family_of(inputs, at), wanted.basis.rank())
 
   // A new tie's rival is the entry's last holder, or an earlier suitor.
-  if before.of_latin.get(wanted.at) is some(holder) {
+  if before.pairs.of_latin.get(wanted.at) is some(holder) {
     prove holder != at and after.crowded.has(wanted)
     prove after.contests(inputs, holder, wanted.at, wanted.basis)
     prove after.is_contested(inputs, at, wanted)
     prove after.is_contested(inputs, holder, wanted)
-  } else if before.suitors.has(wanted.at) and not before.tied_for.has(at) and room == 1 {
+  } else if before.suitors.has(wanted.at) and not before.pairs.tied_for.has(at) and room == 1 {
     prove before.is_contested(inputs, at, wanted)
     prove after.crowded.has(wanted)
     prove after.is_contested(inputs, at, wanted)
@@ -292,28 +294,28 @@ proof fn bid_is_sound(
 }
 
 proof fn earlier_ties_stay_real(
-  before: Pairing,
-  after: Pairing,
+  before: Draft,
+  after: Draft,
   inputs: Inputs,
   slots: Map<Slot, Occupants>,
 ) {
   require before.are_ties_real(inputs, slots)
   require every tie in before.crowded { after.crowded.has(tie) }
-  require every c, tie in before.tied_for { after.tied_for.get(c) == tie }
-  require every c, tie in before.tied_for {
+  require every c, tie in before.pairs.tied_for { after.pairs.tied_for.get(c) == tie }
+  require every c, tie in before.pairs.tied_for {
     if before.is_contested(inputs, c, tie) { after.is_contested(inputs, c, tie) }
   }
 
-  claim every c, tie in after.tied_for {
-    if before.tied_for.has(c) and not has_namesake(inputs, slots, tie.at) {
+  claim every c, tie in after.pairs.tied_for {
+    if before.pairs.tied_for.has(c) and not has_namesake(inputs, slots, tie.at) {
       after.crowded.has(tie) and after.is_contested(inputs, c, tie)
     }
   }
 }
 
 proof fn bid_undoes_no_turn(
-  before: Pairing,
-  after: Pairing,
+  before: Draft,
+  after: Draft,
   inputs: Inputs,
   slots: Map<Slot, Occupants>,
   at: Size,
@@ -321,13 +323,13 @@ proof fn bid_undoes_no_turn(
   room: Int,
 ) {
   require before.may_bid(at, wanted) and after.follows_bid(before, at, wanted, room)
-  require wanted.basis is not :link and before.supports(inputs, at, wanted.at, wanted.basis)
-  require after.fits_as(before, inputs, family_of(inputs, at))
+  require wanted.basis is not :link and before.pairs.supports(inputs, at, wanted.at, wanted.basis)
+  require after.pairs.fits_as(before.pairs, inputs, family_of(inputs, at))
   require before.do_picks_fit(inputs, slots, family_of(inputs, at), wanted.basis.rank())
   claim every c: Size, source: Source {
     if is_by(inputs, c, :spelling(source), family_of(inputs, at), wanted.basis.rank())
-        and before.has_had_turn(inputs, c, source) {
-      after.has_had_turn(inputs, c, source)
+        and before.pairs.has_had_turn(inputs, c, source) {
+      after.pairs.has_had_turn(inputs, c, source)
     }
   }
 
@@ -338,12 +340,12 @@ proof fn bid_undoes_no_turn(
     }
   }
 
-  rivals_are_siblings(before, inputs)
+  rivals_are_siblings(before.pairs, inputs)
   prove every c: Size, source: Source {
     if is_by(inputs, c, :spelling(source), family_of(inputs, at), wanted.basis.rank())
         and after.may_lose_tie(c)
-        and after.has_picked_by(c, source.rank() - 1) {
-      before.may_lose_tie(c) and before.has_picked_by(c, source.rank() - 1)
+        and after.pairs.has_picked_by(c, source.rank() - 1) {
+      before.may_lose_tie(c) and before.pairs.has_picked_by(c, source.rank() - 1)
     }
   }
 }
