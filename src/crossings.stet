@@ -152,7 +152,7 @@ fn Pairing.sought(self, inputs: Inputs, slots: Map<Slot, Occupants>) -> Set<Size
         }
       }
 
-      if @first_fit(at, source, inputs, slots) is some(latin) { sought.add(latin) }
+      if @occupants_for(at, source, inputs, slots) is some(found) { sought.add(found.first) }
     }
   }
 
@@ -229,32 +229,10 @@ fn Pairing.best_unpaired_fit(
       if better.rank() < rank and @fits(inputs, at, l, better) { @of_latin.has(l) }
     }
 
-    if @first_fit(at, source, inputs, slots) is some(latin) and not @of_latin.has(latin) {
-      return Partner { at: latin, basis: :spelling(source) }
+    if @occupants_for(at, source, inputs, slots) is some(found) and not @of_latin.has(found.first) {
+      return Partner { at: found.first, basis: :spelling(source) }
     }
   }
 
   none
-}
-
-// Returns the first Latin entry that this place fits by the source.
-fn Pairing.first_fit(
-  self,
-  at: Size,
-  source: Source,
-  inputs: Inputs,
-  slots: Map<Slot, Occupants>,
-) -> Size? {
-  proved require indexes(slots, inputs, inputs.latin.places.size)
-  proved require at < inputs.cyrillic.places.size and inputs.link_of_cyrillic(at) is none
-  proved require source.rank() < inputs.rules.source_count()
-  claim if result is some(first) { @fits(inputs, at, first, source) }
-  claim every l: Size {
-    if @fits(inputs, at, l, source) {
-      result is some(first)
-        and (l == first or (has_namesake(inputs, slots, l) and has_namesake(inputs, slots, first)))
-    }
-  }
-
-  slots.get(try @slot_for(inputs.cyrillic.places[at], source, inputs.rules))?.first
 }

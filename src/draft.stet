@@ -232,8 +232,7 @@ fn Draft.take_turn(
   }
 
   if @pairs.pick(at) is not none and not @may_lose_tie(at) { return }
-  slot = @pairs.slot_for(inputs.cyrillic.places[at], source, inputs.rules) else return
-  occupants = slots.get(slot) else return
+  occupants = @pairs.occupants_for(at, source, inputs, slots) else return
   wanted = Partner { at: occupants.first, basis: :spelling(source) }
 
   // A better source has won it, unless it was taken in this same round.

@@ -111,6 +111,33 @@ pub fn Pairing.slot_for(self, place: Place, source: Source, rules: Rulebook) -> 
   Slot { parent: @latin_parent(place), kind: place.kind, name: try rules.spell(place, source) }
 }
 
+// Returns the Latin entries that this unlinked place fits by the source, which share a slot.
+fn Pairing.occupants_for(
+  self,
+  at: Size,
+  source: Source,
+  inputs: Inputs,
+  slots: Map<Slot, Occupants>,
+) -> Occupants? {
+  proved require indexes(slots, inputs, inputs.latin.places.size)
+  proved require at < inputs.cyrillic.places.size and inputs.link_of_cyrillic(at) is none
+  proved require source.rank() < inputs.rules.source_count()
+  claim if result is some(found) {
+    @fits(inputs, at, found.first, source)
+      and found.count >= 1
+      and has_namesake(inputs, slots, found.first) == (found.count > 1)
+  }
+
+  claim every l: Size {
+    if @fits(inputs, at, l, source) {
+      result is some(found)
+        and (l == found.first or (found.count > 1 and has_namesake(inputs, slots, l)))
+    }
+  }
+
+  slots.get(try @slot_for(inputs.cyrillic.places[at], source, inputs.rules))
+}
+
 // Two unlinked entries fit by a source if they're of one kind, both are at the top or their parents
 // are partners, and the Latin name is, character for character, what that source gives.
 pub spec fn Pairing.fits(self, inputs: Inputs, c: Size, l: Size, source: Source) -> Bool {
