@@ -1,10 +1,10 @@
-// One of the ministry's conversion tables, and how it spells a name.
+// One of the ministry's conversion tables, and how it spells a name exactly. Only `Table.spell` may
+// pair two entries. The guesses that near misses need are in completions.stet.
+part completions
+
 import json { Json }
 import unicode
 import ./alphabet { Alphabet }
-
-// Each seam doubles the work of completing a name. A real name has one or two at most.
-const max_seams = 6
 
 // A table as the ministry writes it. Everything is in small letters, apart from `capitals`' values.
 pub data TableFile is Json {
@@ -22,8 +22,7 @@ pub type Table {
   letters: Replacements,
   word_start: Replacements,
   capitals: Map<Char, Char>,
-  marks: Set<Char>,          // what it writes besides letters, such as the apostrophe in s'
-  silent: List<List<Char>>,  // the runs that it writes nothing for, as most tables do for ь
+  seam_causes: SeamCauses,
 }
   claim every _, capital in @capitals { Alphabet.latin.allows(capital) }
 
@@ -43,16 +42,12 @@ pub fn Table.new(file: TableFile) -> Table {
   owner = "table {file.name}"
   letters = read_replacements(owner, file.letters)
   word_start = read_replacements(owner, file.word_start)
-  rules = letters.latin_for.entry_list() + word_start.latin_for.entry_list()
   Table {
     name: file.name,
     letters,
     word_start,
     capitals: read_capitals(owner, file.capitals),
-    marks: Set.of(
-      rules.flat_map(rule => rule.value.char_list()).filter(c => alphabet.is_neutral(c))
-    ),
-    silent: rules.filter(rule => rule.value.is_empty()).map(rule => rule.key),
+    seam_causes: SeamCauses(letters, word_start),
   }
 }
 
@@ -156,10 +151,6 @@ fn Table.spell_words(self, name: Str) -> Text? {
   latin
 }
 
-// Converts a Cyrillic name as someone would who copied its Latin letters. None of its letters has
-// been converted yet, so it has no seams. The result is only fit for finding near misses.
-pub fn Table.spell_copying_latin(self, name: Str) -> Text? { @complete(name.char_list(), []) }
-
 // Returns the name's letters that no rule covers where they stand.
 pub fn Table.letters_lacking(self, name: Str) -> List<Char> {
   chars = name.char_list()
@@ -173,82 +164,6 @@ pub fn Table.letters_lacking(self, name: Str) -> List<Char> {
   }
 
   lacking.keys()
-}
-
-// Converts the Cyrillic letters that are left in a Latin name, and copies the rest. There's no
-// result if the table lacks one of them. There can be several, since the name doesn't show where
-// each converted letter ended: a mark may be part of a letter or end a word, and a silent letter
-// leaves nothing behind. A seam is a position at which one is taken to have ended.
-pub fn Table.completions(self, name: Str) -> List<Text> {
-  chars = name.char_list()
-  at_starts = @seams_at_word_starts(chars)
-  seams = (at_starts + @seams_inside_runs(chars)).sorted()
-  choices: List<List<Size>> = if seams.size <= max_seams { subsets(seams) } else { [[], at_starts] }
-
-  Set.of(choices.filter_map(chosen => @complete(chars, chosen))).keys()
-}
-
-// Returns where a letter that `word_start` has may only seem to start a word.
-fn Table.seams_at_word_starts(self, name: [Char]) -> List<Size> {
-  // No word begins with ъ or ь, so dropping those casts no doubt on a word's first letter.
-  may_lose_first = @silent.any(run => run[0] is not 'ъ' | 'ь')
-  if @marks.is_empty() and not may_lose_first { return [] }
-
-  small = name.map(c => unicode.lower_char(c))
-  var seams = List<Size>(), is_in_doubt = may_lose_first
-  for at, c in name {
-    if is_in_doubt and @word_start.longest_match(small[at..]) is not none { seams.push(at) }
-    if alphabet.is_accent(c) { continue }
-    is_in_doubt = @marks.has(c) or (may_lose_first and alphabet.ends_word(c))
-  }
-
-  seams
-}
-
-// Returns where a silent letter may have stood between letters that now make one of the runs.
-fn Table.seams_inside_runs(self, name: [Char]) -> List<Size> {
-  if @silent.is_empty() or max(@letters.longest, @word_start.longest) <= 1 { return [] }
-
-  small = name.map(c => unicode.lower_char(c))
-  var seams = List<Size>(), run_end = 0
-  for at in 0..name.size {
-    if at < run_end { seams.push(at) }
-    for found in [@letters.longest_match(small[at..]), @word_start.longest_match(small[at..])] {
-      if found is some((size, _)) { run_end = max(run_end, at + size) }
-    }
-  }
-
-  seams
-}
-
-// Each subset keeps the items' order.
-fn subsets(items: [Size]) -> List<List<Size>> {
-  var all: List<List<Size>> = [[]]
-  for item in items { all += all.map(subset => subset + [item]) }
-  all
-}
-
-// No word starts at a seam, and no run crosses one.
-fn Table.complete(self, name: [Char], seams: [Size]) -> Text? {
-  var latin = "", from: Size = 0
-  for part, to in seams + [name.size] {
-    var starts_word = part == 0
-    for run in name[from..to].chunks_by(c => Alphabet.latin.allows(c)) {
-      if Alphabet.latin.allows(run[0]) {
-        for c in run {
-          latin.push_char(c)
-          if not alphabet.is_accent(c) { starts_word = alphabet.ends_word(c) }
-        }
-      } else {
-        latin.add(try @spell_letters(run, starts_word))
-        starts_word = false
-      }
-    }
-
-    from = to
-  }
-
-  latin
 }
 
 fn Table.spell_letters(self, run: [Char], starts_word: Bool) -> Text? {

@@ -11,6 +11,8 @@ fn small_table() -> Table {
   )
 }
 
+// ---- Exact spellings
+
 fn spelled(name: Str) -> Text? { small_table().spell(name) }
 
 test spelled {
@@ -75,27 +77,19 @@ test "a word that begins with a capital still does, by any drawn table" (
   }
 }
 
-fn completed(name: Str) -> List<Text> { small_table().completions(name) }
-
-test completed {
-  "Шu-2"                     => ["Shu-2"]
-  "Alия"                     => ["Alia", "Aliia"]  // The second is for Алиья.
-  "Alь"                      => ["Al"]
-  "\u{415}l\u{435} \u{435}l" => ["Yele yel"]
-  "Shaң"                     => []
+test "a spelling is wholly Latin, and comes from a name that's wholly Cyrillic" (name: Text) {
+  if spelled(name) is some(latin) {
+    expect Alphabet.latin.strays(latin).is_empty() and Alphabet.cyrillic.strays(name).is_empty()
+  }
 }
 
-test "an apostrophe that the table writes may or may not end a word" {
-  marked = table_of(`"letters": {"е": "e", "л": "l", "ш": "s'"}, "word_start": {"е": "ye"}`)
-  expect marked.spell("Шел") == "S'el"
-  expect marked.completions("S'ел") == ["S'yel", "S'el"]
-  expect marked.completions("S' ел") == ["S' yel"]
-
-  // Each may go its own way, up to six of them. After that they all go together.
-  expect marked.completions("S'ел'ел").has(marked.spell("Шел'ел") else panic("it has them all"))
-  expect marked.completions("s'е".repeat(6)).size == 64
-  expect marked.completions("s'е".repeat(7)) == ["s'ye".repeat(7), "s'e".repeat(7)]
+test "there's no spelling where NFC would make a Greek letter of it" {
+  marked = table_of(`"letters": {"л": "l", "ь": "\u00a8"}`)
+  expect marked.spell("ль") == "l\u{a8}"
+  expect marked.spell("ль\u{342}") is none
 }
+
+// ---- Tables that are refused
 
 fn refusal(fields: Str) -> Text? {
   _ = table_of(fields) catch InvalidRules(e) { return e.message }
@@ -122,14 +116,26 @@ test "a table's capitals are accepted just if each gives one small letter one ca
   expect (refusal(`"letters": {}, "capitals": ` + capitals) is none) == is_valid
 }
 
-test "a spelling is wholly Latin, and comes from a name that's wholly Cyrillic" (name: Text) {
-  if spelled(name) is some(latin) {
-    expect Alphabet.latin.strays(latin).is_empty() and Alphabet.cyrillic.strays(name).is_empty()
-  }
+// ---- Completions
+
+fn completed(name: Str) -> List<Text> { small_table().completions(name) }
+
+test completed {
+  "Шu-2"                     => ["Shu-2"]
+  "Alия"                     => ["Alia", "Aliia"]  // The second is for Алиья.
+  "Alь"                      => ["Al"]
+  "\u{415}l\u{435} \u{435}l" => ["Yele yel"]
+  "Shaң"                     => []
 }
 
-test "there's no spelling where NFC would make a Greek letter of it" {
-  marked = table_of(`"letters": {"л": "l", "ь": "\u00a8"}`)
-  expect marked.spell("ль") == "l\u{a8}"
-  expect marked.spell("ль\u{342}") is none
+test "an apostrophe that the table writes may or may not end a word" {
+  marked = table_of(`"letters": {"е": "e", "л": "l", "ш": "s'"}, "word_start": {"е": "ye"}`)
+  expect marked.spell("Шел") == "S'el"
+  expect marked.completions("S'ел") == ["S'yel", "S'el"]
+  expect marked.completions("S' ел") == ["S' yel"]
+
+  // Each may go its own way, up to six of them. After that they all go together.
+  expect marked.completions("S'ел'ел").has(marked.spell("Шел'ел") else panic("it has them all"))
+  expect marked.completions("s'е".repeat(6)).size == 64
+  expect marked.completions("s'е".repeat(7)) == ["s'ye".repeat(7), "s'e".repeat(7)]
 }
