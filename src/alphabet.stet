@@ -13,21 +13,6 @@ pub fn Alphabet.other(self) -> Alphabet {
 // Digits, spaces, punctuation and combining accents are at home in either alphabet.
 pub fn is_neutral(c: Char) -> Bool { unicode.script(c) is :common | :inherited }
 
-const zero_width_space: Char = '\u{200b}'
-
-// A combining accent, or an invisible sign such as a joiner or a soft hyphen. It belongs to the
-// letter before it, and doesn't end a word.
-pub fn is_accent(c: Char) -> Bool {
-  match unicode.script(c) {
-    :inherited => true
-    :common => unicode.category(c) is :format and c != zero_width_space
-    else => false
-  }
-}
-
-// A digit, a space or punctuation.
-pub fn ends_word(c: Char) -> Bool { unicode.script(c) is :common and not is_accent(c) }
-
 pub fn Alphabet.allows(self, c: Char) -> Bool {
   is_neutral(c) or match self {
     :cyrillic => unicode.script(c) is :cyrillic

@@ -48,8 +48,8 @@ fn Table.seams_at_word_starts(self, name: [Char]) -> List<Size> {
   var seams = List<Size>(), is_in_doubt = may_lose_first
   for at, c in name {
     if is_in_doubt and @word_start.longest_match(small[at..]) is not none { seams.push(at) }
-    if alphabet.is_accent(c) { continue }
-    is_in_doubt = @seam_causes.marks.has(c) or (may_lose_first and alphabet.ends_word(c))
+    if signs.clings_to_letter(c) { continue }
+    is_in_doubt = @seam_causes.marks.has(c) or (may_lose_first and signs.ends_word(c))
   }
 
   seams
@@ -87,7 +87,7 @@ fn Table.complete(self, name: [Char], seams: [Size]) -> Text? {
       if Alphabet.latin.allows(run[0]) {
         for c in run {
           latin.push_char(c)
-          if not alphabet.is_accent(c) { starts_word = alphabet.ends_word(c) }
+          if not signs.clings_to_letter(c) { starts_word = signs.ends_word(c) }
         }
       } else {
         latin.add(try @spell_letters(run, starts_word))

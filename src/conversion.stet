@@ -5,6 +5,7 @@ part completions
 import json { Json }
 import unicode
 import ./alphabet { Alphabet }
+import ./signs
 
 // A table as the ministry writes it. Everything is in small letters, apart from `capitals`' values.
 pub data TableFile is Json {
@@ -140,8 +141,8 @@ fn Table.spell_words(self, name: Str) -> Text? {
   claim if result is some(latin) { Alphabet.latin.writes(latin) }
 
   var latin = ""
-  for run in name.char_list().chunks_by(c => alphabet.ends_word(c)) {
-    if alphabet.ends_word(run[0]) {
+  for run in name.char_list().chunks_by(c => signs.ends_word(c)) {
+    if signs.ends_word(run[0]) {
       for c in run { latin.push_char(c) }
     } else {
       latin.add(try @spell_letters(run, starts_word: true))
@@ -159,7 +160,7 @@ pub fn Table.letters_lacking(self, name: Str) -> List<Char> {
   while at < chars.size {
     rule = @rule_for(small[at..], starts_word)
     if rule is none and not alphabet.is_neutral(chars[at]) { lacking.add(chars[at]) }
-    if not alphabet.is_accent(chars[at]) { starts_word = alphabet.ends_word(chars[at]) }
+    if not signs.clings_to_letter(chars[at]) { starts_word = signs.ends_word(chars[at]) }
     at += if rule is some((size, _)) { size } else { 1 }
   }
 
@@ -170,7 +171,7 @@ fn Table.spell_letters(self, run: [Char], starts_word: Bool) -> Text? {
   claim if result is some(latin) { Alphabet.latin.writes(latin) }
 
   small = run.map(c => unicode.lower_char(c))
-  is_all_capitals = run.all(c => unicode.is_upper(c) or alphabet.is_accent(c))
+  is_all_capitals = run.all(c => unicode.is_upper(c) or signs.clings_to_letter(c))
     and run.count(c => unicode.is_upper(c)) > 1
 
   var latin = "", at = 0, is_opening = starts_word, is_capital = false
@@ -178,7 +179,7 @@ fn Table.spell_letters(self, run: [Char], starts_word: Bool) -> Text? {
     invariant Alphabet.latin.writes(latin)
 
     (size, replacement) = @rule_for(small[at..], is_opening) else {
-      if not alphabet.is_accent(run[at]) { return none }
+      if not signs.clings_to_letter(run[at]) { return none }
       latin.push_char(run[at])
       at += 1
       continue

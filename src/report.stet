@@ -1,11 +1,11 @@
 // Writes out the findings.
 import json { Json }
-import unicode
 import ./alphabet
 import ./findings { Finding, Kind, find, registers_agree }
 import ./pairing { Inputs, pair }
 import ./region { Region }
 import ./register { Register }
+import ./signs
 
 pub type Report {
   pub readonly problems: Int,
@@ -144,18 +144,14 @@ fn Entry.as_text(self) -> Text {
 
 fn in_words(case_name: Str) -> Text { case_name.replace("_", " ") }
 
-// Spells out the characters that a reader couldn't see, or that a terminal would obey.
+// Spells out the characters that a reader couldn't see, or that a terminal would obey. A plain
+// space is left as it is, except at either end.
 fn visible(text: Str) -> Text {
   chars = text.char_list()
   var shown = ""
   for at, c in chars {
-    is_hidden = if c == ' ' {
-      at == 0 or at == chars.size - 1
-    } else {
-      c.is_space() or c.is_unsafe_to_print() or unicode.is_default_ignorable(c)
-    }
-
-    if is_hidden { shown.add("<{alphabet.code_point(c)}>") } else { shown.push_char(c) }
+    is_plain = not signs.is_hard_to_see(c) or (c == ' ' and 0 < at < chars.size - 1)
+    if is_plain { shown.push_char(c) } else { shown.add("<{alphabet.code_point(c)}>") }
   }
 
   shown

@@ -4,6 +4,7 @@ import unicode
 import ./alphabet { Alphabet }
 import ./register { Place }
 import ./rulebook { Rulebook, Source }
+import ./signs
 
 // Each letter looks like the one at the same position in the other list.
 const cyrillic_twins: List<Char> = "АВЕКМНОРСТУҮХІӘаеорсуүхіһәҺЈјЅѕԚԛ".char_list()
@@ -96,8 +97,7 @@ pub fn readings_of(latin: Place, rules: Rulebook) -> List<Reading> {
 fn without_signs(name: Str) -> Text {
   var kept = ""
   for c in unicode.nfd(name).chars {
-    is_invisible = unicode.is_default_ignorable(c) or unicode.category(c) is :format
-    if not is_invisible and c is not '\u{300}' | '\u{301}' { kept.push_char(c) }
+    if not signs.is_stress_or_invisible(c) { kept.push_char(c) }
   }
 
   unicode.nfc(kept)

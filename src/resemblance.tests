@@ -260,7 +260,7 @@ test "no place is missing, whichever of its runs a drawn table has converted" (
   letters: ShortName,
 ) {
   (written, name) = (drawn.written(), name_of(letters))
-  if name.char_list().chunks_by(c => alphabet.ends_word(c)).any(word => word[0] is 'ь' | 'Ь') {
+  if name.char_list().chunks_by(c => signs.ends_word(c)).any(word => word[0] is 'ь' | 'Ь') {
     return  // No word begins with ь. The next test shows what comes of one that does.
   }
 
@@ -398,7 +398,7 @@ test "a grave accent on е or и leaves a name without a spelling, but not witho
 }
 
 // The stress accents, a soft hyphen, a zero-width space, a joiner and a variation selector.
-const signs: List<Char> = "\u{301}\u{300}\u{ad}\u{200b}\u{200d}\u{fe0f}".char_list()
+const some_signs: List<Char> = "\u{301}\u{300}\u{ad}\u{200b}\u{200d}\u{fe0f}".char_list()
 
 data DrawnSign { choice: u8, after: u8 }
 type FewSigns = List<DrawnSign> where 1 <= it.size <= 3
@@ -413,7 +413,7 @@ test "whatever a name fits or nearly fits by a drawn table, it does with any sig
   plain = name_of(letters).replace("\u{301}", "") + if has_numeral { "ия V" } else { "ия" }
   var chars = plain.char_list()
   for sign in added {
-    chars.insert(Int(sign.after) % (chars.size + 1), signs[Int(sign.choice) % signs.size])
+    chars.insert(Int(sign.after) % (chars.size + 1), some_signs[Int(sign.choice) % some_signs.size])
   }
 
   // These are converted from the start up to each piece in turn.
