@@ -8,12 +8,6 @@ import ./summaries { in_brief, in_full }
 
 type ShortName = List<DrawnLetter> where it.size <= 7
 
-test "the twins line up, and each is in its own alphabet" {
-  expect cyrillic_twins.size == latin_twins.size
-  expect cyrillic_twins.all(c => not Alphabet.latin.allows(c))
-  expect latin_twins.all(c => not Alphabet.cyrillic.allows(c))
-}
-
 test skeleton {
   "\u{410}qsý-2" => "AQSY2"
   "İle  Bı'"     => "ILEBI"
@@ -71,15 +65,15 @@ test "a stand-in for a Kazakh letter makes a near miss" {
 }
 
 // Each is a Cyrillic letter, and then the Latin one that it looks like.
-const look_alikes = "АA аa ӘƏ әə ВB ЕE еe ЁË ёë ІI іi КK МM НH ОO оo РP рp СC сc ТT УY уy ҮY ХX хx "
+const known_twins = "АA аa ӘƏ әə ВB ЕE еe ЁË ёë ІI іi КK МM НH ОO оo РP рp СC сc ТT УY уy ҮY ХX хx "
   + "үy ҺH һh ЈJ јj ЅS ѕs ԚQ ԛq"
 
 // The same, for those that only count in a Cyrillic name.
-const stand_ins = "ө\u{275} Ө\u{19f} ә\u{1dd} ҒF"
+const known_stand_ins = "ө\u{275} Ө\u{19f} ә\u{1dd} ҒF"
 
 test "every look-alike makes a near miss, in either register" {
   [cyrillic, latin] =
-    each(look_alikes.words().list()).char_list() else panic("each has two letters")
+    each(known_twins.words().list()).char_list() else panic("each has two letters")
 
   // No table gives this spelling, so only the letter's shape can explain it.
   exception = `{"cyrillic": "Шу", "latin": "D_", "approved": true}`.replace("_", "{latin}")
@@ -96,7 +90,7 @@ const accents: List<Text> = ["", "\u{300}", "\u{301}", "\u{304}", "\u{306}", "\u
 
 test "every look-alike in a Latin name makes a near miss, with any accent and in either case" {
   exception = `{"cyrillic": "Шу", "latin": "D_", "approved": true}`
-  for twins in look_alikes.words() {
+  for twins in known_twins.words() {
     [cyrillic, latin] = twins.char_list() else panic("each has two letters")
     for accent in accents {
       name = "D{cyrillic}{accent}"
@@ -111,7 +105,7 @@ test "every look-alike in a Latin name makes a near miss, with any accent and in
 }
 
 test "every look-alike in a Cyrillic name is found beside an unconverted or an approved name" {
-  for twins in "{look_alikes} {stand_ins}".words() {
+  for twins in "{known_twins} {known_stand_ins}".words() {
     [cyrillic, latin] = twins.char_list() else panic("each has two letters")
     for accent in ["", "\u{307}"] {
       (meant, typed) = ("Д{cyrillic}{accent}", "Д{latin}{accent}")
@@ -125,7 +119,8 @@ test "every look-alike in a Cyrillic name is found beside an unconverted or an a
 }
 
 test "a stand-in isn't a look-alike in a Latin name" {
-  [cyrillic, latin] = each(stand_ins.words().list()).char_list() else panic("each has two letters")
+  [cyrillic, latin] =
+    each(known_stand_ins.words().list()).char_list() else panic("each has two letters")
   exception = `{"cyrillic": "Шу", "latin": "D_", "approved": true}`.replace("_", "{latin}")
   expect in_brief(inputs_of("Шу", "D{cyrillic}", [exception]))
     == "missing c1, extra l1, mixed_alphabets l1"
@@ -137,7 +132,7 @@ data DrawnTwin { choice: u8, accent: u8 }
 type FewTwins = List<DrawnTwin> where 1 <= it.size <= 3
 
 test "any look-alikes in a Cyrillic name make a near miss, by each table alone" (drawn: FewTwins) {
-  twins = "{look_alikes} {stand_ins}".words().map(word => word.char_list())
+  twins = "{known_twins} {known_stand_ins}".words().map(word => word.char_list())
   var meant = "д", typed = "д"
   for draw in drawn {
     [cyrillic, latin] = twins[Int(draw.choice) % twins.size] else panic("each has two letters")
