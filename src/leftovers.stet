@@ -75,9 +75,9 @@ fn Leftovers.take_near_misses(
     at => {
       place = inputs.cyrillic.places[at]
       if not pairs.is_compared(place) { return List<Reading>() }
-      resemblance.readings_for(place, pairs.latin_parent(place), inputs.rules)
+      resemblance.cyrillic_readings(place, pairs.latin_parent(place), inputs.rules)
     },
-    at => resemblance.readings_of(inputs.latin.places[at], inputs.rules),
+    at => resemblance.latin_readings(inputs.latin.places[at], inputs.rules),
   )
   var findings = @parts_with_leftovers(groups)
   for edit finding in findings {

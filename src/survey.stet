@@ -265,7 +265,7 @@ fn Survey.readings(self, entry: Entry) -> List<Reading> {
 
   place = @place(entry)
   match entry.side {
-    :cyrillic => resemblance.readings_for(place, @pairs.latin_parent(place), @inputs.rules)
-    :latin => resemblance.readings_of(place, @inputs.rules)
+    :cyrillic => resemblance.cyrillic_readings(place, @pairs.latin_parent(place), @inputs.rules)
+    :latin => resemblance.latin_readings(place, @inputs.rules)
   }
 }
