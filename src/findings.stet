@@ -1,5 +1,5 @@
 // Says what became of each entry.
-part leftovers, proofs/findings
+part leftovers, meetings, proofs/findings
 
 import ./alphabet { Alphabet }
 import ./pairing { Inputs, Pairing, Partner, Slot, slot_of }

@@ -58,42 +58,62 @@ spec fn Leftovers.is_rest_of(self, before: Leftovers, findings: [Finding]) -> Bo
     }
 }
 
-// `own` has the number of each of these keys.
-spec fn are_numbered<K: Key + Copy + Owned>(numbers: Map<K, Size>, keys: [K], own: [Size]) -> Bool {
-  every key in keys { numbers.get(key) is some(number) and own.has(number) }
+// Whether `numbers` has the number of each of these keys.
+spec fn are_numbered<K: Key + Copy + Owned>(
+  number_of: Map<K, Size>,
+  keys: [K],
+  numbers: [Size],
+) -> Bool {
+  every key in keys { number_of.get(key) is some(number) and numbers.has(number) }
 }
 
-// The Cyrillic entry `c` is a holder of each of these keys that has a number.
+// Whether the Cyrillic entry `c` is a holder of each of these keys that has a number.
 spec fn are_held<K: Key + Copy + Owned>(
-  numbers: Map<K, Size>,
+  number_of: Map<K, Size>,
   holders: [Set<Size>],
   keys: [K],
   c: Size,
 ) -> Bool {
   every key in keys {
-    if numbers.get(key) is some(number) { holders.get(number) is some(holder) and holder.has(c) }
+    if number_of.get(key) is some(number) { holders.get(number) is some(holder) and holder.has(c) }
   }
 }
 
-spec fn holds_any(holders: [Set<Size>], keys: [Size], c: Size) -> Bool {
-  any key in keys { holders.get(key) is some(holder) and holder.has(c) }
+// Whether each set of holders is as it was, except that it may have gained `at`.
+spec fn only_gain(holders: [Set<Size>], before: [Set<Size>], at: Size) -> Bool {
+  holders.size == before.size and every number, holder in holders {
+    (every c in holder { c == at or before[number].has(c) })
+      and every c in before[number] { holder.has(c) }
+  }
 }
 
-// Each Cyrillic entry that has one of these keys is in some group with the Latin entry `l`.
+spec fn holds_any(holders: [Set<Size>], numbers: [Size], c: Size) -> Bool {
+  any number in numbers { holders.get(number) is some(holder) and holder.has(c) }
+}
+
+// Whether the Cyrillic entry `c` is at this meeting.
+spec fn Meeting.has_holder(self, holders: [Set<Size>], c: Size) -> Bool {
+  holders.get(@number) is some(holder) and holder.has(c) and not holds_any(holders, @earlier, c)
+}
+
+// Whether each holder of one of these numbers is at some meeting with the Latin entry `l`.
 spec fn is_filed(
-  groups: Map<(Size, List<Size>), List<Size>>,
+  groups: Map<Meeting, List<Size>>,
   holders: [Set<Size>],
   l: Size,
-  keys: [Size],
+  numbers: [Size],
 ) -> Bool {
   every c: Size {
-    if holds_any(holders, keys, c) {
-      any name, latin in groups {
-        latin.has(l)
-          and holders.get(name.0) is some(holder)
-          and holder.has(c)
-          and not holds_any(holders, name.1, c)
-      }
+    if holds_any(holders, numbers, c) {
+      any meeting, group in groups { group.has(l) and meeting.has_holder(holders, c) }
+    }
+  }
+}
+
+spec fn are_drawn_from(groups: Map<Meeting, List<Size>>, latin: [Numbered]) -> Bool {
+  every _, group in groups {
+    every l in group {
+      any entry in latin { entry.at == l }
     }
   }
 }
