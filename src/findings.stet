@@ -274,7 +274,11 @@ fn outcomes_of(inputs: Inputs, pairs: Pairing) -> List<Finding> {
   prove left.accounts_for_rest(findings, inputs, pairs)
   prove every c, _ in inputs.cyrillic.places { pairs.of_cyrillic.has(c) or left.cyrillic.has(c) }
   prove every l, _ in inputs.latin.places { pairs.of_latin.has(l) or left.latin.has(l) }
-  unpaired = left
+
+  // This comes before the ties are taken. Or else a place would be called missing, though the entry
+  // that it nearly fits is only tied.
+  alike = left.alike(inputs, pairs)
+  spec unpaired = left
   findings += left.take_ties(inputs, pairs)
   prove fit_nothing(left.cyrillic, left.latin, inputs, pairs)
   prove every finding in findings {
@@ -282,19 +286,16 @@ fn outcomes_of(inputs: Inputs, pairs: Pairing) -> List<Finding> {
   }
 
   prove left.accounts_for_rest(findings, inputs, pairs)
-  findings += left.take_near_misses(unpaired, inputs, pairs)
+  near_misses = left.take_near_misses(alike, inputs)
+  prove every finding in near_misses { finding.kind is :near_miss and unpaired.has_all(finding) }
+  prove every finding in near_misses {
+    finding.is_true(inputs, pairs) and finding.hides_no_fit(inputs, pairs)
+  }
+
+  findings += near_misses
   prove left.accounts_for_rest(findings, inputs, pairs)
-  findings += left.cyrillic.map(at => lone_cyrillic(inputs, pairs, at))
-  findings += left.latin.map(at => lone_latin(inputs, pairs, at))
+  findings += left.lone_outcomes(inputs, pairs)
   prove every finding in findings { finding.is_true(inputs, pairs) }
-  prove every c, _ in inputs.cyrillic.places {
-    any finding in findings { finding.kind.is_outcome and finding.cyrillic.has(c) }
-  }
-
-  prove every l, _ in inputs.latin.places {
-    any finding in findings { finding.kind.is_outcome and finding.latin.has(l) }
-  }
-
   prove every finding in findings { finding.hides_no_fit(inputs, pairs) }
 
   findings

@@ -56,20 +56,11 @@ fn slots_for(inputs: Inputs, pairs: Pairing, sources: [Source], at: Size) -> Lis
   sources.filter_map(source => pairs.slot_for(inputs.cyrillic.places[at], source, inputs.rules))
 }
 
-// These entries don't fit, but they look too much alike to be an omission and an addition.
-// Their kinds may differ. `unpaired` has the tied entries too, since one may be a leftover's own.
-fn Leftovers.take_near_misses(
-  edit self,
-  unpaired: Leftovers,
-  inputs: Inputs,
-  pairs: Pairing,
-) -> List<Finding> {
-  claim @is_rest_of(old self, result)
-  claim every finding in result {
-    finding.kind is :near_miss and unpaired.has_all(finding) and (old self).has_side_of(finding)
-  }
+// Groups the entries that have a reading in common. Their kinds may differ.
+fn Leftovers.alike(self, inputs: Inputs, pairs: Pairing) -> List<Finding> {
+  claim every group in result { group.kind is :near_miss and @has_all(group) }
 
-  groups = unpaired.grouped_by(
+  @grouped_by(
     :near_miss,
     at => {
       place = inputs.cyrillic.places[at]
@@ -78,7 +69,17 @@ fn Leftovers.take_near_misses(
     },
     at => resemblance.latin_readings(inputs.latin.places[at], inputs.rules),
   )
-  var findings = @parts_with_leftovers(groups)
+}
+
+// These entries don't fit, but they look too much alike to be an omission and an addition. The
+// groups were made before the ties were taken, so an entry of theirs that isn't left is tied.
+fn Leftovers.take_near_misses(edit self, groups: [Finding], inputs: Inputs) -> List<Finding> {
+  claim @is_rest_of(old self, result)
+  claim every finding in result {
+    (old self).has_side_of(finding) and any group in groups { finding.is_part_of(group) }
+  }
+
+  var findings = @keep_tied_apart(groups)
   for edit finding in findings {
     if finding.cyrillic is [at] {
       finding.expected = inputs.rules.required(inputs.cyrillic.places[at])
@@ -89,8 +90,10 @@ fn Leftovers.take_near_misses(
   findings
 }
 
-// Splits each group so that it sets no tied entry beside another.
-fn Leftovers.parts_with_leftovers(self, groups: [Finding]) -> List<Finding> {
+// Two tied entries have their outcomes already, and may fit exactly, so they're no near miss. A
+// finding sets each of its places beside each of its Latin entries, so it takes two to show the
+// rest of a group.
+fn Leftovers.keep_tied_apart(self, groups: [Finding]) -> List<Finding> {
   claim every part in result {
     @has_side_of(part) and any group in groups { part.is_part_of(group) }
   }
@@ -102,6 +105,7 @@ fn Leftovers.parts_with_leftovers(self, groups: [Finding]) -> List<Finding> {
       @has_side_of(part) and any whole in groups { part.is_part_of(whole) }
     }
 
+    // The Latin leftovers go beside every place, and the tied Latin entries beside the leftovers.
     parts.push(Finding { ..group, latin: group.latin.filter(at => latin.has(at)) })
     parts.push(Finding {
       ..group,
@@ -111,6 +115,23 @@ fn Leftovers.parts_with_leftovers(self, groups: [Finding]) -> List<Finding> {
   }
 
   parts.filter(part => not part.cyrillic.is_empty() and not part.latin.is_empty())
+}
+
+// These entries have nothing like them in the other register, or weren't compared.
+fn Leftovers.lone_outcomes(self, inputs: Inputs, pairs: Pairing) -> List<Finding> {
+  proved require every c in @cyrillic { not pairs.of_cyrillic.has(c) }
+  proved require every l in @latin { not pairs.of_latin.has(l) }
+  claim every finding in result { finding.is_true(inputs, pairs) and @has_all(finding) }
+  claim every c in @cyrillic {
+    any finding in result { finding.kind.is_outcome and finding.cyrillic.has(c) }
+  }
+
+  claim every l in @latin {
+    any finding in result { finding.kind.is_outcome and finding.latin.has(l) }
+  }
+
+  @cyrillic.map(at => lone_cyrillic(inputs, pairs, at))
+    + @latin.map(at => lone_latin(inputs, pairs, at))
 }
 
 fn Leftovers.remove(edit self, findings: [Finding]) {
