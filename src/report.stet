@@ -12,22 +12,23 @@ pub type Report {
   cyrillic_entries: Int,
   latin_entries: Int,
   counts: Map<Text, Int>,
-  findings: List<Item>,
+  findings: List<ShownFinding>,
 }
 
 Report is Json
 
 // A finding, with its entries looked up.
-data Item {
+data ShownFinding {
   kind: Kind,
-  cyrillic: List<Entry>,
-  latin: List<Entry>,
+  cyrillic: List<ShownEntry>,
+  latin: List<ShownEntry>,
   explained_by: Text?,
   expected: Text?,
   notes: List<Text>,
 }
 
-data Entry { id: Text, kind: Text, path: List<Text>, hides: Int }
+// An entry as the report gives it. `path` has the names from the top down.
+data ShownEntry { id: Text, kind: Text, path: List<Text>, hides: Int }
 
 // How many entries each one hides, by its position.
 data Hides { cyrillic: List<Int>, latin: List<Int> }
@@ -41,7 +42,7 @@ fn Hides.new(inputs: Inputs, found: [Finding]) -> Hides {
   }
 }
 
-spec fn Item.shows(self, finding: Finding, inputs: Inputs) -> Bool {
+spec fn ShownFinding.shows(self, finding: Finding, inputs: Inputs) -> Bool {
   @kind == finding.kind
     and are_shown(@cyrillic, finding.cyrillic, inputs.cyrillic)
     and are_shown(@latin, finding.latin, inputs.latin)
@@ -50,7 +51,7 @@ spec fn Item.shows(self, finding: Finding, inputs: Inputs) -> Bool {
     and @notes == finding.notes
 }
 
-spec fn are_shown(entries: [Entry], positions: [Size], source: Register) -> Bool {
+spec fn are_shown(entries: [ShownEntry], positions: [Size], source: Register) -> Bool {
   entries.size == positions.size and every i, entry in entries {
     source.places.get(positions[i]) is some(place)
       and entry.id == place.id
@@ -66,7 +67,7 @@ pub fn Report.new(inputs: Inputs, lists_all: Bool, top: Size? = none) -> Report 
   spec kept = if top is some(at) { Region(inputs, whole, at).select(whole) } else { whole }
   spec listed = kept.filter(finding => lists_all or finding.kind.is_problem)
   claim result.findings.size == listed.size
-    and every i, item in result.findings { item.shows(listed[i], inputs) }
+    and every i, shown in result.findings { shown.shows(listed[i], inputs) }
   claim result.problems == kept.count(finding => finding.kind.is_problem)
   claim if top is none and result.problems == 0 { registers_agree(inputs, pair(inputs)) }
   claim if top is some(at) {
@@ -91,32 +92,37 @@ pub fn Report.new(inputs: Inputs, lists_all: Bool, top: Size? = none) -> Report 
     ),
     findings: found
       .filter(finding => lists_all or finding.kind.is_problem)
-      .map(finding => item_of(inputs, hides, finding)),
+      .map(finding => shown_finding(inputs, hides, finding)),
   }
 }
 
-fn item_of(inputs: Inputs, hides: Hides, finding: Finding) -> Item {
+fn shown_finding(inputs: Inputs, hides: Hides, finding: Finding) -> ShownFinding {
   claim result.shows(finding, inputs)
 
-  Item {
+  ShownFinding {
     kind: finding.kind,
-    cyrillic: finding.cyrillic.map(at => entry_of(inputs.cyrillic, at, hides.cyrillic[at])),
-    latin: finding.latin.map(at => entry_of(inputs.latin, at, hides.latin[at])),
+    cyrillic: finding.cyrillic.map(at => shown_entry(inputs.cyrillic, at, hides.cyrillic[at])),
+    latin: finding.latin.map(at => shown_entry(inputs.latin, at, hides.latin[at])),
     explained_by: finding.explained_by,
     expected: finding.expected,
     notes: finding.notes,
   }
 }
 
-fn entry_of(source: Register, at: Size, hides: Int) -> Entry {
-  Entry { id: source.places[at].id, kind: source.places[at].kind, path: source.path(at), hides }
+fn shown_entry(source: Register, at: Size, hides: Int) -> ShownEntry {
+  ShownEntry {
+    id: source.places[at].id,
+    kind: source.places[at].kind,
+    path: source.path(at),
+    hides,
+  }
 }
 
 pub fn Report.as_json(self) -> Text { "{json.encode(self)}\n" }
 
 pub fn Report.as_text(self) -> Text {
   var text = ""
-  for item in @findings { text.add("{item.as_text()}\n") }
+  for finding in @findings { text.add("{finding.as_text()}\n") }
 
   text.add("{@problems.with_noun("problem", "problems")} in {@cyrillic_entries} Cyrillic and ")
   text.add("{@latin_entries} Latin entries\n")
@@ -127,7 +133,7 @@ pub fn Report.as_text(self) -> Text {
   text
 }
 
-fn Item.as_text(self) -> Text {
+fn ShownFinding.as_text(self) -> Text {
   var text = "{in_words(@kind.name)}\n"
   for entry in @cyrillic { text.add("  Cyrillic: {entry.as_text()}\n") }
   for entry in @latin { text.add("  Latin: {entry.as_text()}\n") }
@@ -137,7 +143,7 @@ fn Item.as_text(self) -> Text {
   text
 }
 
-fn Entry.as_text(self) -> Text {
+fn ShownEntry.as_text(self) -> Text {
   line = "{@path.map(name => visible(name)).join(" / ")} ({visible(@kind)} {visible(@id)})"
   if @hides == 0 { line } else { "{line}, hides {@hides}" }
 }

@@ -11,7 +11,17 @@ import ./region { Region }
 import ./register { Place }
 import ./resemblance { Reading }
 
-// Each is named by its parent's position.
+// An entry of either register, by its position.
+data Entry { side: Alphabet, at: Size }
+
+fn Entry.is_in(self, region: Region) -> Bool {
+  if @side is :cyrillic { region.cyrillic.has(@at) } else { region.latin.has(@at) }
+}
+
+// The registers as far as they've been read, and their pairs so far.
+type Survey { inputs: read Inputs, pairs: Pairing }
+
+// Some listings of each register. Each is named by its parent's position.
 pub data Listings { cyrillic: Set<Size>, latin: Set<Size> }
 
 pub fn Listings.is_empty(self) -> Bool { @cyrillic.is_empty() and @latin.is_empty() }
@@ -119,61 +129,7 @@ fn Survey.search(self, judged: Set<Entry>, unread: Listings) -> Listings {
   }
 }
 
-data Entry { side: Alphabet, at: Size }
-
-fn Entry.is_in(self, region: Region) -> Bool {
-  if @side is :cyrillic { region.cyrillic.has(@at) } else { region.latin.has(@at) }
-}
-
-// The registers as far as they've been read, and their pairs so far.
-type Survey { inputs: read Inputs, pairs: Pairing }
-
-// A parent comes before its children.
-fn Survey.entries(self) -> List<Entry> {
-  @inputs.cyrillic.positions().map(at => Entry { side: :cyrillic, at })
-    + @inputs.latin.positions().map(at => Entry { side: :latin, at })
-}
-
-fn Survey.place(self, entry: Entry) -> read Place {
-  match entry.side {
-    :cyrillic => @inputs.cyrillic.places[entry.at]
-    :latin => @inputs.latin.places[entry.at]
-  }
-}
-
-fn Survey.parent(self, entry: Entry) -> Entry? { Entry { ..entry, at: try @place(entry).parent } }
-
-fn Survey.partner(self, entry: Entry) -> Entry? {
-  match entry.side {
-    :cyrillic => Entry { side: :latin, at: (try @pairs.of_cyrillic.get(entry.at)).at }
-    :latin => Entry { side: :cyrillic, at: try @pairs.of_latin.get(entry.at) }
-  }
-}
-
-fn Survey.is_linked(self, entry: Entry) -> Bool {
-  match entry.side {
-    :cyrillic => @inputs.link_of_cyrillic(entry.at) is not none
-    :latin => @inputs.link_of_latin(entry.at) is not none
-  }
-}
-
-fn Survey.has_loose_link(self, entry: Entry) -> Bool {
-  claim result or entry.knows_link(@inputs)
-
-  not @is_linked(entry) and match entry.side {
-    :cyrillic => @inputs.rules.links.of_cyrillic.has(@place(entry).id)
-    :latin => @inputs.rules.links.of_latin.has(@place(entry).id)
-  }
-}
-
-fn Survey.has_unpaired_parent(self, entry: Entry) -> Bool {
-  @parent(entry) is some(parent) and @partner(parent) is none
-}
-
-// Returns the parent of the listing in which an unlinked entry looks for its partner.
-fn Survey.counterpart_listing(self, entry: Entry) -> Entry? {
-  if @is_linked(entry) { none } else { @partner(try @parent(entry)) }
-}
+// ---- Which entries the region's findings depend on
 
 spec fn is_among(finding: Finding, entries: Set<Entry>) -> Bool {
   (every at in finding.cyrillic { entries.has(Entry { side: :cyrillic, at }) })
@@ -268,4 +224,53 @@ fn Survey.readings(self, entry: Entry) -> List<Reading> {
     :cyrillic => resemblance.cyrillic_readings(place, @pairs.latin_parent(place), @inputs.rules)
     :latin => resemblance.latin_readings(place, @inputs.rules)
   }
+}
+
+// ---- Looking up an entry of either register
+
+// A parent comes before its children.
+fn Survey.entries(self) -> List<Entry> {
+  @inputs.cyrillic.positions().map(at => Entry { side: :cyrillic, at })
+    + @inputs.latin.positions().map(at => Entry { side: :latin, at })
+}
+
+fn Survey.place(self, entry: Entry) -> read Place {
+  match entry.side {
+    :cyrillic => @inputs.cyrillic.places[entry.at]
+    :latin => @inputs.latin.places[entry.at]
+  }
+}
+
+fn Survey.parent(self, entry: Entry) -> Entry? { Entry { ..entry, at: try @place(entry).parent } }
+
+fn Survey.partner(self, entry: Entry) -> Entry? {
+  match entry.side {
+    :cyrillic => Entry { side: :latin, at: (try @pairs.of_cyrillic.get(entry.at)).at }
+    :latin => Entry { side: :cyrillic, at: try @pairs.of_latin.get(entry.at) }
+  }
+}
+
+fn Survey.is_linked(self, entry: Entry) -> Bool {
+  match entry.side {
+    :cyrillic => @inputs.link_of_cyrillic(entry.at) is not none
+    :latin => @inputs.link_of_latin(entry.at) is not none
+  }
+}
+
+fn Survey.has_loose_link(self, entry: Entry) -> Bool {
+  claim result or entry.knows_link(@inputs)
+
+  not @is_linked(entry) and match entry.side {
+    :cyrillic => @inputs.rules.links.of_cyrillic.has(@place(entry).id)
+    :latin => @inputs.rules.links.of_latin.has(@place(entry).id)
+  }
+}
+
+fn Survey.has_unpaired_parent(self, entry: Entry) -> Bool {
+  @parent(entry) is some(parent) and @partner(parent) is none
+}
+
+// Returns the parent of the listing in which an unlinked entry looks for its partner.
+fn Survey.counterpart_listing(self, entry: Entry) -> Entry? {
+  if @is_linked(entry) { none } else { @partner(try @parent(entry)) }
 }
