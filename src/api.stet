@@ -40,15 +40,12 @@ pub fn Server.new(url: Url, take auth: web.Auth?) -> Server {
 }
 
 // Stops at a repeated id, since a server that ignores `page` or `parent` might go on without end.
-fn Server.listing(self, parent: Text?, above: Register) -> List<ListedPlace> {
+fn Server.listing(self, parent: Text?, known: Register) -> List<ListedPlace> {
   claim Server.page.calls.size <= 5000
 
-  listing = if parent is some(id) { "the places under {id}" } else { "the top places" }
-  var items = List<ListedPlace>()
-  var cursor: Text? = none
-  var cursors_seen = Set<Text>()
-  var ids = Set<Text>()
-  var pages = 0
+  title = if parent is some(id) { "the places under {id}" } else { "the top places" }
+  var places = List<ListedPlace>(), ids = Set<Text>()
+  var cursor: Text? = none, cursors_seen = Set<Text>(), pages = 0
   loop {
     invariant Server.page.calls.size == pages and pages < max_pages
 
@@ -58,22 +55,22 @@ fn Server.listing(self, parent: Text?, above: Register) -> List<ListedPlace> {
         Unreadable(refusal) => refusal.message
       }
 
-      fail Unreadable { message: "{listing}: {reason}" }
+      fail Unreadable { message: "{title}: {reason}" }
     }
 
-    for item in page.places {
-      if above.has_id(item.id) or not ids.add(item.id) { fail listed_twice(item.id) }
-      items.push(item)
+    for place in page.places {
+      if known.has_id(place.id) or not ids.add(place.id) { fail listed_twice(place.id) }
+      places.push(place)
     }
 
-    next = page.next else return items
+    next = page.next else return places
     pages += 1
     if pages == max_pages {
-      fail Unreadable { message: "{listing}: there are more than {max_pages.with_commas()} pages" }
+      fail Unreadable { message: "{title}: there are more than {max_pages.with_commas()} pages" }
     }
 
     if not cursors_seen.add(next) {
-      fail Unreadable { message: "{listing}: the pages go in a circle" }
+      fail Unreadable { message: "{title}: the pages go in a circle" }
     }
 
     cursor = next

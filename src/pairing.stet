@@ -112,7 +112,7 @@ pub fn Pairing.slot_for(self, place: Place, source: Source, rules: Rulebook) -> 
 }
 
 // Returns the Latin entries that this unlinked place fits by the source, which share a slot.
-fn Pairing.occupants_for(
+inline fn Pairing.occupants_for(
   self,
   at: Size,
   source: Source,

@@ -156,7 +156,7 @@ fn visible(text: Str) -> Text {
   chars = text.char_list()
   var shown = ""
   for at, c in chars {
-    is_plain = not signs.is_hard_to_see(c) or (c == ' ' and 0 < at < chars.size - 1)
+    is_plain = if c == ' ' { 0 < at < chars.size - 1 } else { not signs.is_hard_to_see(c) }
     if is_plain { shown.push_char(c) } else { shown.add("<{alphabet.code_point(c)}>") }
   }
 
