@@ -43,9 +43,8 @@ None.
   So with Шу, Шу and Шү against `Şu` and `Shu`, nothing is paired.
 - A place with an exception still competes for its table's spelling. If Хан is approved as `Kan`, and
   the Latin register has only `Han`, then Хан and Һан are ambiguous and collide.
-- Crossing is judged once, so undoing one pair crosses no other. The unpaired entries that cross a pair may be tied.
-- A crossed pair's entries and those others make a tie like any other. So Тұран and Туран collide beside
-  `Turan` and `Týran`, since `Turan` is the best unpaired fit of each.
+- The unpaired entries that cross a pair may be tied. They and the pair's own entries make a tie like any other.
+  So Тұран and Туран collide beside `Turan` and `Týran`, since `Turan` is the best unpaired fit of each.
 
 ### Near misses
 - Look-alikes include Һ for H, Ү for Y, and Ј, Ѕ and Ԛ from other Cyrillic alphabets, with any accent.
