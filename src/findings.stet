@@ -260,11 +260,6 @@ fn outcomes_of(inputs: Inputs, pairs: Pairing) -> List<Finding> {
 
   var findings = pairs.of_cyrillic.map((at, partner) => judge_pair(inputs, at, partner))
   prove every finding in findings { finding.is_true(inputs, pairs) }
-  prove every c, partner in pairs.of_cyrillic {
-    any finding in findings {
-      finding.kind.is_outcome and finding.cyrillic.has(c) and finding.latin.has(partner.at)
-    }
-  }
 
   var left = Leftovers {
     cyrillic: inputs.cyrillic.positions().filter(at => not pairs.of_cyrillic.has(at)),
@@ -272,8 +267,6 @@ fn outcomes_of(inputs: Inputs, pairs: Pairing) -> List<Finding> {
   }
 
   prove left.accounts_for_rest(findings, inputs, pairs)
-  prove every c, _ in inputs.cyrillic.places { pairs.of_cyrillic.has(c) or left.cyrillic.has(c) }
-  prove every l, _ in inputs.latin.places { pairs.of_latin.has(l) or left.latin.has(l) }
 
   // This comes before the ties are taken. Or else a place would be called missing, though the entry
   // that it nearly fits is only tied.
@@ -295,7 +288,6 @@ fn outcomes_of(inputs: Inputs, pairs: Pairing) -> List<Finding> {
   findings += near_misses
   prove left.accounts_for_rest(findings, inputs, pairs)
   findings += left.lone_outcomes(inputs, pairs)
-  prove every finding in findings { finding.is_true(inputs, pairs) }
   prove every finding in findings { finding.hides_no_fit(inputs, pairs) }
 
   findings

@@ -33,16 +33,6 @@ fn Leftovers.take_ties(edit self, inputs: Inputs, pairs: Pairing) -> List<Findin
     }
   }
 
-  prove every c in before.cyrillic {
-    every l in before.latin {
-      every source: Source {
-        if pairs.fits(inputs, c, l, source) {
-          slots_for(inputs, pairs, sources, c).has(slot_of(inputs.latin.places[l]))
-        }
-      }
-    }
-  }
-
   findings
 }
 

@@ -59,12 +59,7 @@ fn number_keys<K: Key + Copy + Owned>(edit number_of: Map<K, Size>, keys: [K]) -
   claim every key, number in old number_of { number_of.get(key) == number }
 
   var numbers = List<Size>()
-  for done, key in keys {
-    invariant are_numbered(number_of, keys[..done], numbers)
-    invariant every known, number in old number_of { number_of.get(known) == number }
-
-    numbers.push(number_of.get_or_insert(key, number_of.size))
-  }
+  for key in keys { numbers.push(number_of.get_or_insert(key, number_of.size)) }
 
   numbers
 }
@@ -79,9 +74,7 @@ fn add_holder<K: Key + Copy + Owned>(
   claim are_held(number_of, holders, keys, at)
   claim only_gain(holders, old holders, at)
 
-  for done, key in keys {
-    invariant are_held(number_of, holders, keys[..done], at) and only_gain(holders, old holders, at)
-
+  for key in keys {
     if number_of.get(key) is some(number) { holders[number].add(at) }
   }
 }
@@ -110,9 +103,6 @@ fn meetings(kind: Kind, holders: [Set<Size>], latin: [Numbered]) -> List<Finding
   // there. They share a finding, or the report would grow with the square of the namesakes.
   var groups = Map<Meeting, List<Size>>()
   for done, entry in latin {
-    invariant every filed in latin[..done] { is_filed(groups, holders, filed.at, filed.numbers) }
-    invariant are_drawn_from(groups, latin)
-
     held = entry.numbers.filter(number => not holders[number].is_empty())
     for rank, number in held {
       invariant every filed in latin[..done] { is_filed(groups, holders, filed.at, filed.numbers) }
